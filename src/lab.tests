@@ -1,0 +1,20 @@
+// Helpers for the tests that run the real server on a simulated network, disk and clock.
+import server/scenarios { Reply, TestClient, as_user }
+import ./main
+
+const manager_token = "the-token-of-the-lab-manager"
+
+pub fn with_server(scene: fn()) {
+  scenarios.run(main.main, settings: ["MANAGER_TOKEN={manager_token}"], scene)
+}
+
+pub fn with_token(name: Str, token: Str) -> TestClient {
+  as_user(name).with_header("authorization", "Bearer {token}")
+}
+
+pub fn the_manager() -> TestClient { with_token("manager", manager_token) }
+
+// A reply's status and error code, as in "409 name_taken".
+pub fn refusal(reply: Reply) -> Text { "{reply.status()} {reply.text_at("error")}" }
+
+pub const nitrate = `{"name":"nitrate","unit":"mg/L","blank_limit":0.05,"holding_minutes":2880}`

@@ -1,0 +1,28 @@
+// The tests that the lab offers, each with its blank limit and holding time.
+import error
+import json { Json }
+import server/http { Created, Reply, Request, Response, Staff }
+import server/verbs { Verbs }
+import ./records { HoldingMinutes, LabTest, Line, Name, Reading }
+import ./state { database }
+
+pub fn add_routes(edit router: http.Router<Text>) { router.write("POST /tests", define) }
+
+data Definition is Json {
+  name: Name,
+  unit: Line,
+  blank_limit: Reading,
+  holding_minutes: HoldingMinutes,
+}
+
+fn define(caller: Staff<Text>, request: Request, new: Definition) -> Response {
+  Definition { name, unit, blank_limit, holding_minutes } = new
+  database.write(request, caller, (state, _) => {
+    if state.lab_tests.has(name) {
+      fail error.conflict("a test already has that name", code: "name_taken")
+    }
+
+    state.lab_tests.insert(name, LabTest { unit, blank_limit, holding_minutes })
+    Created(new).respond()
+  })
+}

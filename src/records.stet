@@ -1,0 +1,23 @@
+// The rows that the lab stores. What's true of a single row is in its type, and state.stet has the
+// rules on how rows may change.
+
+// A short name that goes in a path, such as "nitrate" or "ann.lee". It has no capitals, so two
+// names can't differ only by case.
+pub type Name = Text
+  where is_name(it), "must be 1 to 40 of a-z, 0-9, '.', '_' and '-', and start with a-z or 0-9"
+
+fn is_name(text: Str) -> Bool {
+  text.size <= 40
+    and text.get(0) is some('a'..='z' | '0'..='9')
+    and text.bytes.all(byte => byte is 'a'..='z' | '0'..='9' | '.' | '_' | '-')
+}
+
+pub type Line = Text
+  where not it.is_blank() and it.char_count() <= 500, "must have 1 to 500 characters"
+
+// What an instrument reports, in its test's unit. Near zero, noise can make it negative.
+pub type Reading = Decimal(6) where -1_000_000_000 <= it <= 1_000_000_000
+
+pub type HoldingMinutes = Int where 1 <= it <= 100 * 366 * 24 * 60
+
+pub data LabTest { unit: Line, blank_limit: Reading, holding_minutes: HoldingMinutes }
