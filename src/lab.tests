@@ -1,4 +1,5 @@
 // Helpers for the tests that run the real server on a simulated network, disk and clock.
+import json
 import server/scenarios { Reply, TestClient, as_user }
 import ./main
 
@@ -13,6 +14,11 @@ pub fn with_token(name: Str, token: Str) -> TestClient {
 }
 
 pub fn the_manager() -> TestClient { with_token("manager", manager_token) }
+
+pub fn hire(name: Str, roles: List<Text>) -> TestClient {
+  body = json.object().put("name", name).put("roles", roles).finish()
+  with_token(name, the_manager().post("/staff", body).text_at("token"))
+}
 
 // A reply's status and error code, as in "409 name_taken".
 pub fn refusal(reply: Reply) -> Text { "{reply.status()} {reply.text_at("error")}" }

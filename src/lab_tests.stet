@@ -1,12 +1,16 @@
 // The tests that the lab offers, each with its blank limit and holding time.
 import error
 import json { Json }
-import server/http { Created, Reply, Request, Response, Staff }
+import server/http { Created, Reply, Request, Response, SignedIn, Staff }
 import server/verbs { Verbs }
+import ./paging { Listing, Wanted }
 import ./records { HoldingMinutes, LabTest, Line, Name, Reading }
 import ./state { database }
 
-pub fn add_routes(edit router: http.Router<Text>) { router.write("POST /tests", define) }
+pub fn add_routes(edit router: http.Router<Text>) {
+  router.write("POST /tests", define)
+  router.read("GET /tests", list)
+}
 
 data Definition is Json {
   name: Name,
@@ -24,5 +28,16 @@ fn define(caller: Staff<Text>, request: Request, new: Definition) -> Response {
 
     state.lab_tests.insert(name, LabTest { unit, blank_limit, holding_minutes })
     Created(new).respond()
+  })
+}
+
+fn list(_: SignedIn<Text>, request: Request, wanted: Wanted) -> Listing<Definition> {
+  database.read(request, state => {
+    page = state.lab_tests.all().page(wanted.from, wanted.limit, (name, row) => {
+      LabTest { unit, blank_limit, holding_minutes } = row
+      Definition { name, unit, blank_limit, holding_minutes }
+    })
+
+    paging.listing(page)
   })
 }

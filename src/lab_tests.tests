@@ -1,13 +1,16 @@
 import server/scenarios { anonymous, kill, start }
-import ./lab { nitrate, refusal, the_manager, with_server, with_token }
+import ./lab { hire, nitrate, refusal, the_manager, with_server, with_token }
 
 with scenarios
 
-test "only the manager defines a test" {
+test "only the manager defines a test, and all staff see it" {
   with_server(() => {
+    ann = hire("ann", ["clerk", "analyst", "reviewer"])
+    expect ann.post("/tests", nitrate).status() == 403
     expect anonymous().post("/tests", nitrate).status() == 401
     expect with_token("eve", "a-token-that-nobody-issued").post("/tests", nitrate).status() == 401
     expect the_manager().post("/tests", nitrate).status() == 201
+    expect ann.get("/tests").json_at("items.0") == nitrate.replace("0.05", "0.050000")
   })
 }
 

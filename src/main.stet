@@ -1,6 +1,7 @@
 // An HTTP service that tracks a lab's samples, from their arrival to the release of their results.
 // NOTES.md lists what must always hold, and `State.rules` in state.stet holds every change to it.
 
+import codec
 import cores
 import settings
 import system
@@ -9,17 +10,28 @@ import server/config
 import server/http
 import server/saved_state
 import ./lab_tests
+import ./people
 import ./state { database, manager }
 
+// The library calls whoever has this rank `Staff`, so a route that takes one is the manager's.
 const manager_rank = 1
 
 fn add_routes(edit router: http.Router<Text>) {
   lab_tests.add_routes(edit router)
+  people.add_routes(edit router)
   router.health("/healthz", () => true)
 }
 
 fn sign_in(manager_token: config.Tokens, request: http.SignInRequest) -> auth.SignIn<Text> {
-  auth.by_proof(auth.verify_token(request.bearer(), manager_token), manager_rank)
+  if auth.verify_token(request.bearer(), manager_token) is some(proof) {
+    return auth.by_proof(proof, manager_rank)
+  }
+
+  // A person's roles are read where they're needed, so that a change to them applies at once.
+  auth.by_hash(request.bearer(), hash => {
+    (name, _) = database.state().people.find(it => it.token, codec.hex(hash)) else return :unknown
+    :found(name, 0)
+  })
 }
 
 fn main() {
@@ -28,7 +40,11 @@ fn main() {
   port = settings.port("PORT") else 8080
   manager_token = config.token_from_env("MANAGER_TOKEN", "{manager}")
 
-  http_config = http.Config { max_body: 65_536, staff_role: manager_rank, logged_params: ["id"] }
+  http_config = http.Config {
+    max_body: 65_536,
+    staff_role: manager_rank,
+    logged_params: ["id", "name"],
+  }
 
   // Check the settings first, since opening the data may upgrade it, and that can't be undone.
   http_config.validate(host)

@@ -21,3 +21,9 @@ pub type Reading = Decimal(6) where -1_000_000_000 <= it <= 1_000_000_000
 pub type HoldingMinutes = Int where 1 <= it <= 100 * 366 * 24 * 60
 
 pub data LabTest { unit: Line, blank_limit: Reading, holding_minutes: HoldingMinutes }
+
+pub type Role = clerk | analyst | reviewer
+pub type Roles = List<Role> where 1 <= it.size <= 3, "must have 1 to 3 roles"
+
+// Someone who has left has no token. Their row stays, so that their name keeps its meaning.
+pub data Person { roles: Roles, token_hash: Text? }

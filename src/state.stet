@@ -1,13 +1,23 @@
 // The stored data, and the rules that every change to it has to follow.
+import error
 import server/saved_state { Tx }
 import server/store
-import ./records { LabTest }
+import ./records { LabTest, Person }
 
 // The id of whoever signs in with MANAGER_TOKEN.
 pub const manager: Literal = "manager"
 
+pub data PersonIndexes { token: store.Index<Text> }
+
+pub PersonIndexes is store.Indexes<Text, Person> {
+  fn add_keys(edit self, _name: Text, person: Person) {
+    if person.token_hash is some(hash) { @token.add_unique(hash) }
+  }
+}
+
 pub type State {
-  pub lab_tests: store.Table<Text, LabTest> = store.Table(),  // by name
+  pub lab_tests: store.Table<Text, LabTest> = store.Table(),                             // by name
+  pub people: store.Table<Text, Person, store.InMemory, PersonIndexes> = store.Table(),  // by name
 }
 
 pub State is store.Tables
@@ -15,13 +25,31 @@ pub State is store.Tables
 pub const database = saved_state.Database<State>.new()
 
 pub State is saved_state.Stored {
+  // A token may be revoked while a request that used it is waiting for its turn.
+  fn check_caller(self, user: saved_state.AppUser, _now: Moment) {
+    hash = user.key_hash else return
+    if @people.get(user.id)?.token_hash != hash { fail error.new(401, code: "token_revoked") }
+  }
+
   // These run after every change, and a change that breaks one isn't saved.
   fn rules(before: State, after: State, edit tx: Tx) {
     // A new table won't compile until it's listed here.
-    State { lab_tests } = after
+    State { lab_tests, people } = after
 
     limits_are_fixed = lab_tests.all_old_rows(before.lab_tests, _ => false)
     kept_limits = tx.keeps_rule("a test's limits never change", limits_are_fixed)
     proved require kept_limits
+
+    names_are_kept = people.all_changes(before.people, (name, was, now) => {
+      now is not none and (was is not none or name != manager)
+    })
+
+    kept_names = tx.keeps_rule("a name always means the same person", names_are_kept)
+    proved require kept_names
+
+    set_up_by_manager = tx.user_id == manager
+      or (people.all_changes(before.people, (_, _, _) => false)
+        and lab_tests.all_changes(before.lab_tests, (_, _, _) => false))
+    tx.guard_rule("only the manager sets up people and tests", set_up_by_manager)
   }
 }

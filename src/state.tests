@@ -6,7 +6,13 @@ const nitrate = LabTest { unit: "mg/L", blank_limit: 0.05, holding_minutes: 2880
 fn busy_lab() -> State {
   var state = State {}
   state.lab_tests.put("nitrate", nitrate)
+  state.people.put("cleo", person(:clerk))
+  for name in ["ann", "bo"] { state.people.put(name, person(:analyst)) }
   state
+}
+
+fn person(role: records.Role) -> Person {
+  Person { roles: [role], token_hash: Random.below(1 << 50).hex(16) }
 }
 
 // Returns the name of the rule that stops `user_id` from making this edit, or "" if none does.
@@ -24,4 +30,17 @@ test "a test's limits never change" {
   expect rule_broken(manager, state => state.lab_tests.put("nitrate-2", looser)) == ""
   expect rule_broken(manager, state => state.lab_tests.put("nitrate", looser)) == rule
   expect rule_broken(manager, state => state.lab_tests.remove("nitrate")) == rule
+}
+
+test "a name always means the same person" {
+  rule = "a name always means the same person"
+  expect rule_broken(manager, state => state.people.remove("ann")) == rule
+  expect rule_broken(manager, state => state.people.put(manager, person(:reviewer))) == rule
+}
+
+test "only the manager sets up people and tests" {
+  rule = "only the manager sets up people and tests"
+  expect rule_broken(manager, state => state.people.put("ann", person(:reviewer))) == ""
+  expect rule_broken("ann", state => state.people.put("ann", person(:reviewer))) == rule
+  expect rule_broken("ann", state => state.lab_tests.put("nitrate-2", nitrate)) == rule
 }

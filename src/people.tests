@@ -1,0 +1,63 @@
+import server/scenarios { anonymous, checkpoint, count_writes_containing }
+import ./lab { hire, refusal, the_manager, with_server, with_token }
+
+with scenarios
+
+test "only the manager enrolls people and sets their roles" {
+  with_server(() => {
+    ann = hire("ann", ["analyst"])
+    expect ann.post("/staff", `{"name":"twin","roles":["reviewer"]}`).status() == 403
+    expect ann.put("/staff/ann/roles", `{"roles":["reviewer"]}`).status() == 403
+    expect ann.post("/staff/ann/token", "").status() == 403
+    expect anonymous().get("/staff").status() == 401
+
+    expect the_manager().put("/staff/ann/roles", `{"roles":[]}`).status() == 400
+    expect the_manager().put("/staff/ann/roles", `{"roles":["clerk"]}`).status() == 200
+    expect ann.get("/staff").json_at("items") == `[{"name":"ann","roles":["clerk"],"active":true}]`
+  })
+}
+
+test "a name is never given to a second person" {
+  with_server(() => {
+    _ = hire("ann", ["analyst"])
+    expect the_manager().delete("/staff/ann/token").status() == 204
+    for body in [`{"name":"ann","roles":["clerk"]}`, `{"name":"manager","roles":["clerk"]}`] {
+      expect refusal(the_manager().post("/staff", body)) == "409 name_taken"
+    }
+  })
+}
+
+test "a token stops working once it's replaced or revoked" {
+  with_server(() => {
+    first = hire("ann", ["analyst"])
+    second = with_token("ann", the_manager().post("/staff/ann/token", "").text_at("token"))
+    expect first.get("/staff").status() == 401
+    expect second.get("/staff").status() == 200
+
+    expect the_manager().delete("/staff/ann/token").status() == 204
+    expect second.get("/staff").status() == 401
+    expect the_manager().get("/staff").json_at("items.0.active") == "false"
+  })
+}
+
+test "a token is never saved or logged" {
+  with_server(() => {
+    since = checkpoint()
+    token = the_manager()
+      .with_header("idempotency-key", "k")
+      .post("/staff", `{"name":"ann.lee","roles":["clerk"]}`)
+      .text_at("token")
+    expect count_writes_containing("ann.lee") > 0
+    expect count_writes_containing(token) == 0 and not since.was_logged(token)
+  })
+}
+
+test "a list comes in pages" {
+  with_server(() => {
+    for name in ["cy", "ann", "bo"] { _ = hire(name, ["clerk"]) }
+    first = the_manager().get("/staff?limit=2")
+    expect first.int_at("items.size") == 2
+    second = the_manager().get("/staff?limit=2&from={first.text_at("next")}")
+    expect second.text_at("items.0.name") == "cy" and second.json_at("next") == "null"
+  })
+}
