@@ -24,3 +24,28 @@ pub fn hire(name: Str, roles: List<Text>) -> TestClient {
 pub fn refusal(reply: Reply) -> Text { "{reply.status()} {reply.text_at("error")}" }
 
 pub const nitrate = `{"name":"nitrate","unit":"mg/L","blank_limit":0.05,"holding_minutes":2880}`
+
+// Cleo is a clerk, Ann and Bo are analysts, and Rita and Rex are reviewers.
+pub data Lab {
+  manager: TestClient,
+  cleo: TestClient,
+  ann: TestClient,
+  bo: TestClient,
+  rita: TestClient,
+  rex: TestClient,
+}
+
+// Runs a scene in a lab that has its staff, and a test for nitrate.
+pub fn with_lab(scene: fn(Lab)) {
+  with_server(() => {
+    expect the_manager().post("/tests", nitrate).status() == 201
+    scene(Lab {
+      manager: the_manager(),
+      cleo: hire("cleo", ["clerk"]),
+      ann: hire("ann", ["analyst"]),
+      bo: hire("bo", ["analyst"]),
+      rita: hire("rita", ["reviewer"]),
+      rex: hire("rex", ["reviewer"]),
+    })
+  })
+}

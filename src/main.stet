@@ -11,6 +11,7 @@ import server/http
 import server/saved_state
 import ./lab_tests
 import ./people
+import ./samples
 import ./state { database, manager }
 
 // The library calls whoever has this rank `Staff`, so a route that takes one is the manager's.
@@ -19,6 +20,7 @@ const manager_rank = 1
 fn add_routes(edit router: http.Router<Text>) {
   lab_tests.add_routes(edit router)
   people.add_routes(edit router)
+  samples.add_routes(edit router)
   router.health("/healthz", () => true)
 }
 

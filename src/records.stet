@@ -1,5 +1,6 @@
 // The rows that the lab stores. What's true of a single row is in its type, and state.stet has the
 // rules on how rows may change.
+import ./contents { Contents }
 
 // A short name that goes in a path, such as "nitrate" or "ann.lee". It has no capitals, so two
 // names can't differ only by case.
@@ -27,3 +28,5 @@ pub type Roles = List<Role> where 1 <= it.size <= 3, "must have 1 to 3 roles"
 
 // Someone who has left has no token. Their row stays, so that their name keeps its meaning.
 pub data Person { roles: Roles, token_hash: Text? }
+
+pub data Sample { label: Line?, collected_at: Moment, contents: Contents }

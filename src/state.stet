@@ -2,7 +2,8 @@
 import error
 import server/saved_state { Tx }
 import server/store
-import ./records { LabTest, Person }
+import ./history { Event }
+import ./records { LabTest, Person, Sample }
 
 // The id of whoever signs in with MANAGER_TOKEN.
 pub const manager: Literal = "manager"
@@ -15,9 +16,13 @@ pub PersonIndexes is store.Indexes<Text, Person> {
   }
 }
 
+// Tests and people are keyed by name, history by its container's id and its own, and the rest by
+// id.
 pub type State {
-  pub lab_tests: store.Table<Text, LabTest> = store.Table(),                             // by name
-  pub people: store.Table<Text, Person, store.InMemory, PersonIndexes> = store.Table(),  // by name
+  pub lab_tests: store.Table<Text, LabTest> = store.Table(),
+  pub people: store.Table<Text, Person, store.InMemory, PersonIndexes> = store.Table(),
+  pub samples: store.Table<Text, Sample> = store.Table(),
+  pub history: store.Table<(Text, Text), Event> = store.Table(),
 }
 
 pub State is store.Tables
@@ -34,7 +39,7 @@ pub State is saved_state.Stored {
   // These run after every change, and a change that breaks one isn't saved.
   fn rules(before: State, after: State, edit tx: Tx) {
     // A new table won't compile until it's listed here.
-    State { lab_tests, people } = after
+    State { lab_tests, people, samples, history } = after
 
     limits_are_fixed = lab_tests.all_old_rows(before.lab_tests, _ => false)
     kept_limits = tx.keeps_rule("a test's limits never change", limits_are_fixed)
@@ -51,5 +56,16 @@ pub State is saved_state.Stored {
       or (people.all_changes(before.people, (_, _, _) => false)
         and lab_tests.all_changes(before.lab_tests, (_, _, _) => false))
     tx.guard_rule("only the manager sets up people and tests", set_up_by_manager)
+
+    history_is_fixed = history.all_old_rows(before.history, _ => false)
+    kept_history = tx.keeps_rule("history is never rewritten", history_is_fixed)
+    proved require kept_history
+
+    is_recorded = samples.all_changes(before.samples, (id, _, now) => {
+      now is not none and history.count_under(id) > before.history.count_under(id)
+    })
+
+    kept_record = tx.keeps_rule("a container stays on record, with each change to it", is_recorded)
+    proved require kept_record
   }
 }

@@ -1,5 +1,7 @@
 // These tests break each rule in `State.rules` on purpose. The routes never do, so nothing else
 // would notice if a rule were weakened or removed.
+import ./contents { Contents }
+import ./history { Logged }
 
 const nitrate = LabTest { unit: "mg/L", blank_limit: 0.05, holding_minutes: 2880 }
 
@@ -8,7 +10,23 @@ fn busy_lab() -> State {
   state.lab_tests.put("nitrate", nitrate)
   state.people.put("cleo", person(:clerk))
   for name in ["ann", "bo"] { state.people.put(name, person(:analyst)) }
+  state.samples.put("s", river())
+  note(edit state, "s", "0")
   state
+}
+
+fn river() -> Sample {
+  Sample { label: none, collected_at: Moment.epoch(), contents: Contents(100) }
+}
+
+// Adds to a container's history. The rules only count the events.
+fn note(edit state: State, container_id: Str, event_id: Str = "1") {
+  logged = Logged { label: none, volume_ml: 100, collected_at: Moment.epoch() }
+  state.history.put((container_id, event_id), Event {
+    at: Moment.epoch(),
+    by: "cleo",
+    what: :logged(logged),
+  })
 }
 
 fn person(role: records.Role) -> Person {
@@ -43,4 +61,23 @@ test "only the manager sets up people and tests" {
   expect rule_broken(manager, state => state.people.put("ann", person(:reviewer))) == ""
   expect rule_broken("ann", state => state.people.put("ann", person(:reviewer))) == rule
   expect rule_broken("ann", state => state.lab_tests.put("nitrate-2", nitrate)) == rule
+}
+
+test "history is never rewritten" {
+  expect rule_broken(manager, state => state.history.remove(("s", "0")))
+    == "history is never rewritten"
+}
+
+test "a container stays on record, with each change to it" {
+  rule = "a container stays on record, with each change to it"
+  expect rule_broken("cleo", state => {
+    state.samples.put("new", river())
+    note(edit state, "new")
+  }) == ""
+
+  expect rule_broken("cleo", state => state.samples.put("new", river())) == rule
+  expect rule_broken("cleo", state => {
+    state.samples.remove("s")
+    note(edit state, "s")
+  }) == rule
 }

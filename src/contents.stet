@@ -1,0 +1,24 @@
+// How much is in a container, whether it's a sample's or an aliquot's.
+import server/store
+
+pub type Milliliters = Decimal(3)
+pub type Volume = Milliliters where 0 < it <= 1_000_000
+
+// `volume` is what went in, and `drawn` is the total of the aliquots that were taken out.
+// `is_emptied` means that the rest was used up in a test, or discarded.
+pub type Contents {
+  pub readonly volume: Volume,
+  pub readonly drawn: Milliliters = 0,
+  pub readonly is_emptied: Bool = false,
+} where 0 <= drawn <= volume
+
+pub Contents is store.Row, Equal
+
+pub fn Contents.new(volume: Volume) -> Contents { Contents { volume } }
+
+pub fn Contents.remaining(self) -> Milliliters {
+  claim result >= 0
+  claim result == if @is_emptied { 0 } else { @volume - @drawn }
+
+  if @is_emptied { 0 } else { @volume - @drawn }
+}

@@ -1,0 +1,80 @@
+// Incoming samples, which clerks log.
+import error
+import json { Json }
+import server/http { Created, Reply, Request, Response, SignedIn }
+import server/verbs { Verbs }
+import ./access
+import ./contents { Contents, Milliliters, Volume }
+import ./history { EventView, Logged }
+import ./paging { Listing, Wanted }
+import ./records { Line, Sample }
+import ./state { database }
+
+pub fn add_routes(edit router: http.Router<Text>) {
+  router.write("POST /samples", log)
+  router.read("GET /samples", list)
+  router.read("GET /samples/:id", show)
+  router.read("GET /samples/:id/history", show_history)
+}
+
+data SampleView {
+  id: Text,
+  label: Text?,
+  collected_at: Moment,
+  volume_ml: Milliliters,
+  remaining_ml: Milliliters,
+}
+
+SampleView is Json { writes_null = true }
+
+fn view(id: Str, sample: Sample) -> SampleView {
+  SampleView {
+    id,
+    label: sample.label,
+    collected_at: sample.collected_at,
+    volume_ml: sample.contents.volume,
+    remaining_ml: sample.contents.remaining(),
+  }
+}
+
+data NewSample is Json { label: Line?, volume_ml: Volume, collected_at: Moment }
+
+fn log(caller: SignedIn<Text>, request: Request, new: NewSample) -> Response {
+  NewSample { label, volume_ml, collected_at } = new
+  database.write(request, caller, (state, tx) => {
+    access.permit(state, tx.user_id, :log_samples)
+
+    // A time in the future would stretch the sample's holding times.
+    if collected_at > tx.now {
+      fail error.bad_request("collected_at is in the future", code: "not_yet_collected")
+    }
+
+    id = tx.new_id()
+    sample = Sample { label, collected_at, contents: Contents(volume_ml) }
+    state.samples.insert(id, sample)
+    history.record(edit state, edit tx, id, :logged(Logged { label, volume_ml, collected_at }))
+    Created(view(id, sample)).respond()
+  })
+}
+
+fn list(_: SignedIn<Text>, request: Request, wanted: Wanted) -> Listing<SampleView> {
+  database.read(request, state => {
+    paging.listing(state.samples.all().reversed().page(wanted.from, wanted.limit, view))
+  })
+}
+
+fn show(_: SignedIn<Text>, request: Request, id: Str) -> SampleView {
+  database.read(request, state => view(id, error.found(state.samples.get(id))))
+}
+
+fn show_history(
+  _: SignedIn<Text>,
+  request: Request,
+  id: Str,
+  wanted: Wanted,
+) -> Listing<EventView> {
+  database.read(request, state => {
+    if not state.samples.has(id) { fail error.not_found() }
+    history.of(state, id, wanted)
+  })
+}

@@ -1,0 +1,61 @@
+import server/scenarios { anonymous, power_loss, start }
+import ./lab { refusal, with_lab }
+
+with scenarios
+
+const river = `{"label":"River","volume_ml":250.5,"collected_at":"2027-03-01T09:30:00+01:00"}`
+
+test "a clerk logs a sample, which outlasts a power failure" {
+  with_lab(lab => {
+    id = lab.cleo.post("/samples", river).text_at("id")
+    power_loss()
+    start([])
+
+    sample = lab.ann.get("/samples/{id}")
+    expect sample.text_at("label") == "River"
+    expect sample.text_at("collected_at") == "2027-03-01T08:30:00.000Z"
+    expect sample.json_at("remaining_ml") == "250.500"
+    expect lab.rita.get("/samples").json_at("items.0") == sample.body
+
+    events = lab.rita.get("/samples/{id}/history")
+    expect events.text_at("items.0.by") == "cleo"
+    expect events.text_at("items.0.what.event") == "logged"
+  })
+}
+
+test "only a clerk logs a sample" {
+  with_lab(lab => {
+    for client in [lab.manager, lab.ann, lab.rita] {
+      expect refusal(client.post("/samples", river)) == "403 wrong_role"
+    }
+
+    expect anonymous().post("/samples", river).status() == 401
+  })
+}
+
+test "a sample needs a real volume, and a collection time that has passed" {
+  with_lab(lab => {
+    for volume in ["0", "-1", "0.0001", "1000000.001", "1e400", "null"] {
+      expect lab.cleo.post("/samples", river.replace("250.5", volume)).status() == 400
+    }
+
+    future = river.replace("+01:00", "Z")
+    expect refusal(lab.cleo.post("/samples", future)) == "400 not_yet_collected"
+    expect lab.cleo.get("/samples").int_at("items.size") == 0
+  })
+}
+
+test "a collection time at the edge of the calendar doesn't break the list" {
+  with_lab(lab => {
+    ancient = river.replace("2027-03-01T09:30:00+01:00", "0000-01-01T00:00:00+23:59")
+    expect lab.cleo.post("/samples", ancient).status() == 201
+    expect lab.cleo.get("/samples").text_at("items.0.collected_at") == "-000001-12-31T00:01:00.000Z"
+  })
+}
+
+test "an unknown sample isn't found" {
+  with_lab(lab => {
+    expect lab.ann.get("/samples/nope").status() == 404
+    expect lab.ann.get("/samples/nope/history").status() == 404
+  })
+}
