@@ -1,16 +1,28 @@
 // What each role may do. Anyone who's signed in may read whatever isn't listed here.
 import error
-import ./records { Role }
+import ./records { Aliquot, Role }
 import ./state { State }
 
-pub type Duty = log_samples
+pub type Duty = log_samples | bench_work
 
 table may(role: Role, duty: Duty) -> Bool {
-  :clerk | :log_samples => true
-  _      | _            => false
+  :clerk   | :log_samples => true
+  :analyst | :bench_work  => true
+  _        | _            => false
 }
 
 pub fn permit(state: State, name: Str, duty: Duty) {
   if state.people.get(name) is some(person) and person.roles.any(role => may(role, duty)) { return }
   fail error.forbidden("none of your roles may do this", code: "wrong_role")
+}
+
+// Returns an aliquot for its custodian to work on.
+pub fn own_aliquot(state: State, name: Str, id: Str) -> Aliquot {
+  permit(state, name, :bench_work)
+  aliquot = error.found(state.aliquots.get(id))
+  if aliquot.custodian != name {
+    fail error.forbidden("someone else has custody of the aliquot", code: "not_custodian")
+  }
+
+  aliquot
 }

@@ -1,4 +1,5 @@
 // How much is in a container, whether it's a sample's or an aliquot's.
+import error
 import server/store
 
 pub type Milliliters = Decimal(3)
@@ -21,4 +22,15 @@ pub fn Contents.remaining(self) -> Milliliters {
   claim result == if @is_emptied { 0 } else { @volume - @drawn }
 
   if @is_emptied { 0 } else { @volume - @drawn }
+}
+
+pub fn Contents.draw(edit self, amount: Volume) {
+  claim fails == (amount > (old self).remaining())
+  claim @remaining() == (old self).remaining() - if succeeds { amount } else { 0 }
+
+  if amount > @remaining() {
+    fail error.conflict("that's more than remains in the container", code: "not_enough")
+  }
+
+  @drawn += amount
 }

@@ -7,8 +7,9 @@ import ./records { Line }
 import ./state { State }
 
 pub data Logged { label: Line?, volume_ml: Volume, collected_at: Moment }
+pub data Drawn { from: Text, into: Text, volume_ml: Volume }
 
-pub type Happening = logged(Logged)
+pub type Happening = logged(Logged) | drawn(Drawn)
 pub Happening is Json { tag = :member("event") }
 
 pub data Event { at: Moment, by: Text, what: Happening }

@@ -49,3 +49,19 @@ pub fn with_lab(scene: fn(Lab)) {
     })
   })
 }
+
+// Logs a sample that was collected an hour before the scene began, and returns its id.
+pub fn Lab.log_sample(self, volume: Str) -> Text {
+  body = "\{\"volume_ml\":{volume},\"collected_at\":\"2027-03-01T08:00:00Z\"}"
+  @cleo.post("/samples", body).text_at("id")
+}
+
+fn for_nitrate(volume: Str) -> Text { "\{\"volume_ml\":{volume},\"test\":\"nitrate\"}" }
+
+pub fn draw(client: TestClient, sample: Str, volume: Str) -> Reply {
+  client.post("/samples/{sample}/aliquots", for_nitrate(volume))
+}
+
+pub fn divide(client: TestClient, aliquot: Str, volume: Str) -> Reply {
+  client.post("/aliquots/{aliquot}/aliquots", for_nitrate(volume))
+}

@@ -12,6 +12,7 @@ import server/saved_state
 import ./lab_tests
 import ./people
 import ./samples
+import ./aliquots
 import ./state { database, manager }
 
 // The library calls whoever has this rank `Staff`, so a route that takes one is the manager's.
@@ -21,6 +22,7 @@ fn add_routes(edit router: http.Router<Text>) {
   lab_tests.add_routes(edit router)
   people.add_routes(edit router)
   samples.add_routes(edit router)
+  aliquots.add_routes(edit router)
   router.health("/healthz", () => true)
 }
 

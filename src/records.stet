@@ -30,3 +30,13 @@ pub type Roles = List<Role> where 1 <= it.size <= 3, "must have 1 to 3 roles"
 pub data Person { roles: Roles, token_hash: Text? }
 
 pub data Sample { label: Line?, collected_at: Moment, contents: Contents }
+
+// `parent` is the aliquot that this one was drawn from, or none if it came straight from the
+// sample. One with no `lab_test` is only there to be divided.
+pub data Aliquot {
+  sample: Text,
+  parent: Text?,
+  lab_test: Text?,
+  custodian: Text,
+  contents: Contents,
+}

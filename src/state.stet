@@ -3,7 +3,7 @@ import error
 import server/saved_state { Tx }
 import server/store
 import ./history { Event }
-import ./records { LabTest, Person, Sample }
+import ./records { Aliquot, LabTest, Person, Sample }
 
 // The id of whoever signs in with MANAGER_TOKEN.
 pub const manager: Literal = "manager"
@@ -16,6 +16,12 @@ pub PersonIndexes is store.Indexes<Text, Person> {
   }
 }
 
+pub data AliquotIndexes { sample: store.Index<Text> }
+
+pub AliquotIndexes is store.Indexes<Text, Aliquot> {
+  fn add_keys(edit self, _id: Text, aliquot: Aliquot) { @sample.add(aliquot.sample) }
+}
+
 // Tests and people are keyed by name, history by its container's id and its own, and the rest by
 // id.
 pub type State {
@@ -23,6 +29,7 @@ pub type State {
   pub people: store.Table<Text, Person, store.InMemory, PersonIndexes> = store.Table(),
   pub samples: store.Table<Text, Sample> = store.Table(),
   pub history: store.Table<(Text, Text), Event> = store.Table(),
+  pub aliquots: store.Table<Text, Aliquot, store.InMemory, AliquotIndexes> = store.Table(),
 }
 
 pub State is store.Tables
@@ -39,7 +46,7 @@ pub State is saved_state.Stored {
   // These run after every change, and a change that breaks one isn't saved.
   fn rules(before: State, after: State, edit tx: Tx) {
     // A new table won't compile until it's listed here.
-    State { lab_tests, people, samples, history } = after
+    State { lab_tests, people, samples, history, aliquots } = after
 
     limits_are_fixed = lab_tests.all_old_rows(before.lab_tests, _ => false)
     kept_limits = tx.keeps_rule("a test's limits never change", limits_are_fixed)
@@ -64,8 +71,51 @@ pub State is saved_state.Stored {
     is_recorded = samples.all_changes(before.samples, (id, _, now) => {
       now is not none and history.count_under(id) > before.history.count_under(id)
     })
+      and aliquots.all_changes(before.aliquots, (id, _, now) => {
+        now is not none and history.count_under(id) > before.history.count_under(id)
+      })
 
     kept_record = tx.keeps_rule("a container stays on record, with each change to it", is_recorded)
     proved require kept_record
+
+    origins_are_fixed = aliquots.all_changes(before.aliquots, (_, was, now) => {
+      earlier = was else return true
+      now is some(later) and has_same_origin(earlier, later)
+    })
+
+    kept_origins = tx.keeps_rule("an aliquot's origin never changes", origins_are_fixed)
+    proved require kept_origins
+
+    // `Contents` keeps each container's total within its volume, and this keeps the total honest.
+    kept_volumes =
+      tx.keeps_rule("what's drawn from a container adds up", volumes_add_up(before, after))
+    proved require kept_volumes
   }
+}
+
+fn has_same_origin(a: Aliquot, b: Aliquot) -> Bool {
+  (a.sample, a.parent, a.lab_test, a.contents.volume)
+    == (b.sample, b.parent, b.lab_test, b.contents.volume)
+}
+
+fn volumes_add_up(before: State, after: State) -> Bool {
+  from_samples = after.aliquots.totals_match(
+    before.aliquots,
+    key: aliquot => aliquot.sample,
+    amount: aliquot => if aliquot.parent is none { aliquot.contents.volume.units } else { 0 },
+    totals: after.samples,
+    totals_before: before.samples,
+    total: sample => sample.contents.drawn.units,
+  )
+
+  from_aliquots = after.aliquots.totals_match(
+    before.aliquots,
+    key: aliquot => aliquot.parent else "",
+    amount: aliquot => if aliquot.parent is none { 0 } else { aliquot.contents.volume.units },
+    totals: after.aliquots,
+    totals_before: before.aliquots,
+    total: parent => parent.contents.drawn.units,
+  )
+
+  from_samples and from_aliquots
 }

@@ -1,6 +1,6 @@
 // These tests break each rule in `State.rules` on purpose. The routes never do, so nothing else
 // would notice if a rule were weakened or removed.
-import ./contents { Contents }
+import ./contents { Contents, Volume }
 import ./history { Logged }
 
 const nitrate = LabTest { unit: "mg/L", blank_limit: 0.05, holding_minutes: 2880 }
@@ -12,7 +12,29 @@ fn busy_lab() -> State {
   for name in ["ann", "bo"] { state.people.put(name, person(:analyst)) }
   state.samples.put("s", river())
   note(edit state, "s", "0")
+  change_sample(edit state, sample => sample.contents.draw(10))
+  state.aliquots.put("a", portion(none, 10))
   state
+}
+
+// An aliquot of Ann's, from the river.
+fn portion(parent: Text?, volume: Volume) -> Aliquot {
+  Aliquot { sample: "s", parent, lab_test: "nitrate", custodian: "ann", contents: Contents(volume) }
+}
+
+fn add_aliquot(edit state: State, take aliquot: Aliquot) {
+  state.aliquots.put("new", aliquot)
+  note(edit state, "new")
+}
+
+fn change_sample(edit state: State, change: fn(edit Sample) fails error.Error) {
+  expect state.samples.update("s", change) catch _ { false }
+  note(edit state, "s", "{state.history.size()}")
+}
+
+fn change_aliquot(edit state: State, change: fn(edit Aliquot) fails error.Error) {
+  expect state.aliquots.update("a", change) catch _ { false }
+  note(edit state, "a")
 }
 
 fn river() -> Sample {
@@ -76,8 +98,27 @@ test "a container stays on record, with each change to it" {
   }) == ""
 
   expect rule_broken("cleo", state => state.samples.put("new", river())) == rule
+  expect rule_broken("ann", state => state.aliquots.put("new", portion(none, 1))) == rule
   expect rule_broken("cleo", state => {
     state.samples.remove("s")
     note(edit state, "s")
   }) == rule
+}
+
+test "an aliquot's origin never changes" {
+  expect rule_broken("ann", state => change_aliquot(edit state, aliquot => aliquot.lab_test = none))
+    == "an aliquot's origin never changes"
+}
+
+test "what's drawn from a container adds up" {
+  rule = "what's drawn from a container adds up"
+  expect rule_broken("ann", state => add_aliquot(edit state, portion(none, 5))) == rule
+  expect rule_broken("ann", state => add_aliquot(edit state, portion("a", 5))) == rule
+  expect rule_broken("ann", state => change_sample(edit state, sample => sample = river())) == rule
+  for (taken, verdict) in [(Volume(5), ""), (Volume(4), rule)] {
+    expect verdict == rule_broken("ann", state => {
+      change_aliquot(edit state, aliquot => aliquot.contents.draw(taken))
+      add_aliquot(edit state, portion("a", 5))
+    })
+  }
 }
