@@ -11,9 +11,15 @@ table may(role: Role, duty: Duty) -> Bool {
   _        | _            => false
 }
 
+pub fn is_allowed(state: State, name: Str, duty: Duty) -> Bool {
+  person = state.people.get(name) else return false
+  person.token_hash is not none and person.roles.any(role => may(role, duty))
+}
+
 pub fn permit(state: State, name: Str, duty: Duty) {
-  if state.people.get(name) is some(person) and person.roles.any(role => may(role, duty)) { return }
-  fail error.forbidden("none of your roles may do this", code: "wrong_role")
+  if not is_allowed(state, name, duty) {
+    fail error.forbidden("none of your roles may do this", code: "wrong_role")
+  }
 }
 
 // Returns an aliquot for its custodian to work on.

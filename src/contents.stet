@@ -34,3 +34,9 @@ pub fn Contents.draw(edit self, amount: Volume) {
 
   @drawn += amount
 }
+
+pub fn Contents.check_not_empty(self) {
+  if @remaining() == 0 {
+    fail error.conflict("nothing remains in the container", code: "empty")
+  }
+}

@@ -8,8 +8,9 @@ import ./state { State }
 
 pub data Logged { label: Line?, volume_ml: Volume, collected_at: Moment }
 pub data Drawn { from: Text, into: Text, volume_ml: Volume }
+pub data HandedOver { from: Text, to: Text, note: Line? }
 
-pub type Happening = logged(Logged) | drawn(Drawn)
+pub type Happening = logged(Logged) | drawn(Drawn) | handed_over(HandedOver)
 pub Happening is Json { tag = :member("event") }
 
 pub data Event { at: Moment, by: Text, what: Happening }

@@ -65,3 +65,12 @@ pub fn draw(client: TestClient, sample: Str, volume: Str) -> Reply {
 pub fn divide(client: TestClient, aliquot: Str, volume: Str) -> Reply {
   client.post("/aliquots/{aliquot}/aliquots", for_nitrate(volume))
 }
+
+// Draws 10 mL of a new sample for nitrate, and returns the aliquot's id.
+pub fn Lab.aliquot_for(self, analyst: TestClient) -> Text {
+  draw(analyst, @log_sample("100"), "10").text_at("id")
+}
+
+pub fn hand(client: TestClient, aliquot: Str, to: Str) -> Reply {
+  client.post("/aliquots/{aliquot}/handover", json.object().put("to", to).finish())
+}

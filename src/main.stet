@@ -13,6 +13,7 @@ import ./lab_tests
 import ./people
 import ./samples
 import ./aliquots
+import ./custody
 import ./state { database, manager }
 
 // The library calls whoever has this rank `Staff`, so a route that takes one is the manager's.
@@ -23,6 +24,7 @@ fn add_routes(edit router: http.Router<Text>) {
   people.add_routes(edit router)
   samples.add_routes(edit router)
   aliquots.add_routes(edit router)
+  custody.add_routes(edit router)
   router.health("/healthz", () => true)
 }
 

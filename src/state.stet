@@ -3,7 +3,7 @@ import error
 import server/saved_state { Tx }
 import server/store
 import ./history { Event }
-import ./records { Aliquot, LabTest, Person, Sample }
+import ./records { Aliquot, LabTest, Person, Role, Sample }
 
 // The id of whoever signs in with MANAGER_TOKEN.
 pub const manager: Literal = "manager"
@@ -16,10 +16,14 @@ pub PersonIndexes is store.Indexes<Text, Person> {
   }
 }
 
-pub data AliquotIndexes { sample: store.Index<Text> }
+// `holder` leaves out the empty ones.
+pub data AliquotIndexes { sample: store.Index<Text>, holder: store.Index<Text> }
 
 pub AliquotIndexes is store.Indexes<Text, Aliquot> {
-  fn add_keys(edit self, _id: Text, aliquot: Aliquot) { @sample.add(aliquot.sample) }
+  fn add_keys(edit self, _id: Text, aliquot: Aliquot) {
+    @sample.add(aliquot.sample)
+    if aliquot.contents.remaining() > 0 { @holder.add(aliquot.custodian) }
+  }
 }
 
 // Tests and people are keyed by name, history by its container's id and its own, and the rest by
@@ -90,7 +94,33 @@ pub State is saved_state.Stored {
     kept_volumes =
       tx.keeps_rule("what's drawn from a container adds up", volumes_add_up(before, after))
     proved require kept_volumes
+
+    custodians_are_analysts = aliquots.all_new_values(
+      before.aliquots,
+      aliquot => aliquot.custodian,
+      name => before.has_role(name, :analyst),
+    )
+    kept_custodians =
+      tx.keeps_rule("custody only goes to a current analyst", custodians_are_analysts)
+    proved require kept_custodians
+
+    only_custodian_acts = aliquots.all_changes(before.aliquots, (_, was, now) => {
+      earlier = was else return now?.custodian == tx.user_id
+      earlier.custodian == tx.user_id
+        or (tx.user_id == manager and now?.contents == earlier.contents)
+    })
+
+    kept_custody = tx.keeps_rule(
+      "only its custodian uses an aliquot, though the manager may move it",
+      only_custodian_acts,
+    )
+    proved require kept_custody
   }
+}
+
+// The rules don't call access.stet, so that a slip there can't loosen them too.
+fn State.has_role(self, name: Str, role: Role) -> Bool {
+  @people.get(name) is some(person) and person.token_hash is not none and person.roles.has(role)
 }
 
 fn has_same_origin(a: Aliquot, b: Aliquot) -> Bool {

@@ -122,3 +122,25 @@ test "what's drawn from a container adds up" {
     })
   }
 }
+
+fn give_to(edit state: State, name: Str) {
+  change_aliquot(edit state, aliquot => aliquot.custodian = name)
+}
+
+test "custody only goes to a current analyst" {
+  for name in ["cleo", "nobody", ""] {
+    expect rule_broken("ann", state => give_to(edit state, name))
+      == "custody only goes to a current analyst"
+  }
+}
+
+test "only its custodian uses an aliquot, though the manager may move it" {
+  rule = "only its custodian uses an aliquot, though the manager may move it"
+  expect rule_broken("ann", state => give_to(edit state, "bo")) == ""
+  expect rule_broken(manager, state => give_to(edit state, "bo")) == ""
+  expect rule_broken("bo", state => give_to(edit state, "bo")) == rule
+  expect rule == rule_broken("bo", state => {
+    change_sample(edit state, sample => sample.contents.draw(5))
+    add_aliquot(edit state, portion(none, 5))
+  })
+}
