@@ -3,12 +3,12 @@ import error
 import ./records { Aliquot, Role }
 import ./state { State }
 
-pub type Duty = log_samples | bench_work
+pub type Duty = keep_samples | bench_work
 
 table may(role: Role, duty: Duty) -> Bool {
-  :clerk   | :log_samples => true
-  :analyst | :bench_work  => true
-  _        | _            => false
+  :clerk   | :keep_samples => true
+  :analyst | :bench_work   => true
+  _        | _             => false
 }
 
 pub fn is_allowed(state: State, name: Str, duty: Duty) -> Bool {

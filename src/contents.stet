@@ -40,3 +40,11 @@ pub fn Contents.check_not_empty(self) {
     fail error.conflict("nothing remains in the container", code: "empty")
   }
 }
+
+// Takes all that remains, and returns how much that was.
+pub fn Contents.empty_out(edit self) -> Milliliters {
+  @check_not_empty()
+  rest = @remaining()
+  @is_emptied = true
+  rest
+}

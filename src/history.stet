@@ -1,7 +1,7 @@
 // What has happened to each container, in order.
 import json { Json }
 import server/saved_state { Tx }
-import ./contents { Volume }
+import ./contents { Milliliters, Volume }
 import ./paging { Listing, Wanted }
 import ./records { Line }
 import ./state { State }
@@ -9,8 +9,9 @@ import ./state { State }
 pub data Logged { label: Line?, volume_ml: Volume, collected_at: Moment }
 pub data Drawn { from: Text, into: Text, volume_ml: Volume }
 pub data HandedOver { from: Text, to: Text, note: Line? }
+pub data Discarded { volume_ml: Milliliters, reason: Line }
 
-pub type Happening = logged(Logged) | drawn(Drawn) | handed_over(HandedOver)
+pub type Happening = logged(Logged) | drawn(Drawn) | handed_over(HandedOver) | discarded(Discarded)
 pub Happening is Json { tag = :member("event") }
 
 pub data Event { at: Moment, by: Text, what: Happening }

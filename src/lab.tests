@@ -23,6 +23,8 @@ pub fn hire(name: Str, roles: List<Text>) -> TestClient {
 // A reply's status and error code, as in "409 name_taken".
 pub fn refusal(reply: Reply) -> Text { "{reply.status()} {reply.text_at("error")}" }
 
+pub const because = `{"reason":"See the bench book."}`
+
 pub const nitrate = `{"name":"nitrate","unit":"mg/L","blank_limit":0.05,"holding_minutes":2880}`
 
 // Cleo is a clerk, Ann and Bo are analysts, and Rita and Rex are reviewers.

@@ -14,6 +14,7 @@ import ./people
 import ./samples
 import ./aliquots
 import ./custody
+import ./disposal
 import ./state { database, manager }
 
 // The library calls whoever has this rank `Staff`, so a route that takes one is the manager's.
@@ -25,6 +26,7 @@ fn add_routes(edit router: http.Router<Text>) {
   samples.add_routes(edit router)
   aliquots.add_routes(edit router)
   custody.add_routes(edit router)
+  disposal.add_routes(edit router)
   router.health("/healthz", () => true)
 }
 

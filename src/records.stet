@@ -1,5 +1,6 @@
 // The rows that the lab stores. What's true of a single row is in its type, and state.stet has the
 // rules on how rows may change.
+import json { Json }
 import ./contents { Contents }
 
 // A short name that goes in a path, such as "nitrate" or "ann.lee". It has no capitals, so two
@@ -15,6 +16,10 @@ fn is_name(text: Str) -> Bool {
 
 pub type Line = Text
   where not it.is_blank() and it.char_count() <= 500, "must have 1 to 500 characters"
+
+// The body of a request that only needs a reason.
+pub data Why { reason: Line }
+pub Why is Json
 
 // What an instrument reports, in its test's unit. Near zero, noise can make it negative.
 pub type Reading = Decimal(6) where -1_000_000_000 <= it <= 1_000_000_000

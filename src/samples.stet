@@ -42,7 +42,7 @@ data NewSample is Json { label: Line?, volume_ml: Volume, collected_at: Moment }
 fn log(caller: SignedIn<Text>, request: Request, new: NewSample) -> Response {
   NewSample { label, volume_ml, collected_at } = new
   database.write(request, caller, (state, tx) => {
-    access.permit(state, tx.user_id, :log_samples)
+    access.permit(state, tx.user_id, :keep_samples)
 
     // A time in the future would stretch the sample's holding times.
     if collected_at > tx.now {

@@ -115,6 +115,14 @@ pub State is saved_state.Stored {
       only_custodian_acts,
     )
     proved require kept_custody
+
+    emptied_is_final = aliquots.all_old_rows(before.aliquots, row => not row.contents.is_emptied)
+      and samples.all_changes(before.samples, (_, was, now) => {
+        was?.contents.is_emptied != true or now?.contents == was?.contents
+      })
+
+    kept_emptied = tx.keeps_rule("an emptied container stays empty", emptied_is_final)
+    proved require kept_emptied
   }
 }
 

@@ -14,6 +14,11 @@ fn busy_lab() -> State {
   note(edit state, "s", "0")
   change_sample(edit state, sample => sample.contents.draw(10))
   state.aliquots.put("a", portion(none, 10))
+
+  var spent = Contents(1)
+  _ = spent.empty_out()
+  state.samples.put("spent", Sample { ..river(), contents: spent })
+  state.aliquots.put("spent", Aliquot { ..portion(none, 1), contents: spent })
   state
 }
 
@@ -142,5 +147,18 @@ test "only its custodian uses an aliquot, though the manager may move it" {
   expect rule == rule_broken("bo", state => {
     change_sample(edit state, sample => sample.contents.draw(5))
     add_aliquot(edit state, portion(none, 5))
+  })
+}
+
+test "an emptied container stays empty" {
+  rule = "an emptied container stays empty"
+  expect rule == rule_broken("cleo", state => {
+    state.samples.put("spent", river())
+    note(edit state, "spent")
+  })
+
+  expect rule == rule_broken("ann", state => {
+    state.aliquots.put("spent", portion(none, 1))
+    note(edit state, "spent")
   })
 }
