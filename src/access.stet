@@ -1,14 +1,15 @@
 // What each role may do. Anyone who's signed in may read whatever isn't listed here.
 import error
-import ./records { Aliquot, Role }
+import ./records { Aliquot, Role, Run }
 import ./state { State }
 
-pub type Duty = keep_samples | bench_work
+pub type Duty = keep_samples | bench_work | review | see_unreleased
 
 table may(role: Role, duty: Duty) -> Bool {
-  :clerk   | :keep_samples => true
-  :analyst | :bench_work   => true
-  _        | _             => false
+  :clerk    | :keep_samples                  => true
+  :analyst  | :bench_work or :see_unreleased => true
+  :reviewer | :review or :see_unreleased     => true
+  _         | _                              => false
 }
 
 pub fn is_allowed(state: State, name: Str, duty: Duty) -> Bool {
@@ -31,4 +32,15 @@ pub fn own_aliquot(state: State, name: Str, id: Str) -> Aliquot {
   }
 
   aliquot
+}
+
+// Returns a run for its analyst to work on.
+pub fn own_run(state: State, name: Str, id: Str) -> Run {
+  permit(state, name, :bench_work)
+  run = error.found(state.runs.get(id))
+  if run.analyst != name {
+    fail error.forbidden("the run is another analyst's", code: "not_your_run")
+  }
+
+  run
 }

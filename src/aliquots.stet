@@ -7,7 +7,8 @@ import server/verbs { Verbs }
 import ./access
 import ./contents { Contents, Milliliters, Volume }
 import ./history { Drawn, EventView }
-import ./paging { Listing, PageSize, Wanted }
+import ./lab_tests
+import ./paging { Listing, Wanted }
 import ./records { Aliquot, Name }
 import ./state { State, database }
 
@@ -66,9 +67,7 @@ fn draw_from_aliquot(caller: SignedIn<Text>, request: Request, id: Str, draw: Dr
 }
 
 fn add_aliquot(edit state: State, edit tx: Tx, sample: Str, parent: Str?, draw: Draw) -> Response {
-  if draw.test is some(name) and not state.lab_tests.has(name) {
-    fail error.bad_request("the lab has no such test", code: "unknown_test")
-  }
+  if draw.test is some(name) { lab_tests.check_known(state, name) }
 
   id = tx.new_id()
   aliquot = Aliquot {

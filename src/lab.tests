@@ -76,3 +76,12 @@ pub fn Lab.aliquot_for(self, analyst: TestClient) -> Text {
 pub fn hand(client: TestClient, aliquot: Str, to: Str) -> Reply {
   client.post("/aliquots/{aliquot}/handover", json.object().put("to", to).finish())
 }
+
+// Opens a run for nitrate, and returns its id.
+pub fn open_run(analyst: TestClient) -> Text {
+  analyst.post("/runs", `{"test":"nitrate"}`).text_at("id")
+}
+
+pub fn close_run(client: TestClient, run: Str, blank: Str) -> Reply {
+  client.post("/runs/{run}/close", "\{\"blank\":{blank}}")
+}

@@ -5,11 +5,17 @@ import server/http { Created, Reply, Request, Response, SignedIn, Staff }
 import server/verbs { Verbs }
 import ./paging { Listing, Wanted }
 import ./records { HoldingMinutes, LabTest, Line, Name, Reading }
-import ./state { database }
+import ./state { State, database }
 
 pub fn add_routes(edit router: http.Router<Text>) {
   router.write("POST /tests", define)
   router.read("GET /tests", list)
+}
+
+pub fn check_known(state: State, name: Str) {
+  if not state.lab_tests.has(name) {
+    fail error.bad_request("the lab has no such test", code: "unknown_test")
+  }
 }
 
 data Definition is Json {

@@ -15,6 +15,7 @@ import ./samples
 import ./aliquots
 import ./custody
 import ./disposal
+import ./runs
 import ./state { database, manager }
 
 // The library calls whoever has this rank `Staff`, so a route that takes one is the manager's.
@@ -27,6 +28,7 @@ fn add_routes(edit router: http.Router<Text>) {
   aliquots.add_routes(edit router)
   custody.add_routes(edit router)
   disposal.add_routes(edit router)
+  runs.add_routes(edit router)
   router.health("/healthz", () => true)
 }
 

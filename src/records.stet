@@ -45,3 +45,15 @@ pub data Aliquot {
   custodian: Text,
   contents: Contents,
 }
+
+pub data Blank { value: Reading, at: Moment }
+pub data Remark { by: Text, at: Moment, reason: Line }
+
+// A run is open until it has its blank. `voiding` is set if someone voided it by hand.
+pub data Run {
+  lab_test: Text,
+  analyst: Text,
+  opened_at: Moment,
+  blank: Blank? = none,
+  voiding: Remark? = none,
+}

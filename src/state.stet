@@ -3,7 +3,7 @@ import error
 import server/saved_state { Tx }
 import server/store
 import ./history { Event }
-import ./records { Aliquot, LabTest, Person, Role, Sample }
+import ./records { Aliquot, LabTest, Person, Role, Run, Sample }
 
 // The id of whoever signs in with MANAGER_TOKEN.
 pub const manager: Literal = "manager"
@@ -34,11 +34,17 @@ pub type State {
   pub samples: store.Table<Text, Sample> = store.Table(),
   pub history: store.Table<(Text, Text), Event> = store.Table(),
   pub aliquots: store.Table<Text, Aliquot, store.InMemory, AliquotIndexes> = store.Table(),
+  pub runs: store.Table<Text, Run> = store.Table(),
 }
 
 pub State is store.Tables
 
 pub const database = saved_state.Database<State>.new()
+
+// Follows a reference from another row. No row is ever removed, so it's always there.
+pub fn State.lab_test(self, name: Str) -> LabTest {
+  @lab_tests.get(name) else panic("a row names a test that doesn't exist")
+}
 
 pub State is saved_state.Stored {
   // A token may be revoked while a request that used it is waiting for its turn.
@@ -50,7 +56,7 @@ pub State is saved_state.Stored {
   // These run after every change, and a change that breaks one isn't saved.
   fn rules(before: State, after: State, edit tx: Tx) {
     // A new table won't compile until it's listed here.
-    State { lab_tests, people, samples, history, aliquots } = after
+    State { lab_tests, people, samples, history, aliquots, runs } = after
 
     limits_are_fixed = lab_tests.all_old_rows(before.lab_tests, _ => false)
     kept_limits = tx.keeps_rule("a test's limits never change", limits_are_fixed)
@@ -123,6 +129,15 @@ pub State is saved_state.Stored {
 
     kept_emptied = tx.keeps_rule("an emptied container stays empty", emptied_is_final)
     proved require kept_emptied
+
+    runs_only_advance = runs.all_changes(before.runs, (_, was, now) => {
+      later = now else return false
+      earlier = was else return later.analyst == tx.user_id
+      only_adds_to_run(earlier, later)
+    })
+
+    kept_runs = tx.keeps_rule("a run's analyst, blank and voiding are final", runs_only_advance)
+    proved require kept_runs
   }
 }
 
@@ -156,4 +171,12 @@ fn volumes_add_up(before: State, after: State) -> Bool {
   )
 
   from_samples and from_aliquots
+}
+
+fn only_adds_to_run(earlier: Run, later: Run) -> Bool {
+  later == Run {
+    ..earlier,
+    blank: earlier.blank else later.blank,
+    voiding: earlier.voiding else later.voiding,
+  }
 }

@@ -2,6 +2,7 @@
 // would notice if a rule were weakened or removed.
 import ./contents { Contents, Volume }
 import ./history { Logged }
+import ./records { Blank, Reading, Remark }
 
 const nitrate = LabTest { unit: "mg/L", blank_limit: 0.05, holding_minutes: 2880 }
 
@@ -19,7 +20,23 @@ fn busy_lab() -> State {
   _ = spent.empty_out()
   state.samples.put("spent", Sample { ..river(), contents: spent })
   state.aliquots.put("spent", Aliquot { ..portion(none, 1), contents: spent })
+
+  state.runs.put("open", anns_run(none))
+  state.runs.put("clean", anns_run(0))
+  state.runs.put("dirty", anns_run(1))
+  state.runs.put("voided", Run { ..anns_run(0), voiding: remark })
   state
+}
+
+const remark = Remark { by: "rita", at: Moment.epoch(), reason: "A fault" }
+
+fn anns_run(blank: Reading?) -> Run {
+  Run {
+    lab_test: "nitrate",
+    analyst: "ann",
+    opened_at: Moment.epoch(),
+    blank: blank.map(value => Blank { value, at: Moment.epoch() }),
+  }
 }
 
 // An aliquot of Ann's, from the river.
@@ -161,4 +178,15 @@ test "an emptied container stays empty" {
     state.aliquots.put("spent", portion(none, 1))
     note(edit state, "spent")
   })
+}
+
+test "a run's analyst, blank and voiding are final" {
+  rule = "a run's analyst, blank and voiding are final"
+  expect rule_broken("ann", state => state.runs.put("open", anns_run(0))) == ""
+  expect rule_broken("ann", state => state.runs.put("dirty", anns_run(0))) == rule
+  expect rule_broken("ann", state => state.runs.put("voided", anns_run(0))) == rule
+  expect rule_broken("ann", state => state.runs.remove("dirty")) == rule
+  expect rule_broken("bo", state => state.runs.put("new", anns_run(none))) == rule
+  expect rule_broken("bo", state => state.runs.put("open", Run { ..anns_run(none), analyst: "bo" }))
+    == rule
 }
