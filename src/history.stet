@@ -9,9 +9,16 @@ import ./state { State }
 pub data Logged { label: Line?, volume_ml: Volume, collected_at: Moment }
 pub data Drawn { from: Text, into: Text, volume_ml: Volume }
 pub data HandedOver { from: Text, to: Text, note: Line? }
+pub data Tested { run: Text, volume_ml: Milliliters }
 pub data Discarded { volume_ml: Milliliters, reason: Line }
 
-pub type Happening = logged(Logged) | drawn(Drawn) | handed_over(HandedOver) | discarded(Discarded)
+pub type Happening =
+  | logged(Logged)
+  | drawn(Drawn)
+  | handed_over(HandedOver)
+  | tested(Tested)
+  | discarded(Discarded)
+
 pub Happening is Json { tag = :member("event") }
 
 pub data Event { at: Moment, by: Text, what: Happening }

@@ -85,3 +85,8 @@ pub fn open_run(analyst: TestClient) -> Text {
 pub fn close_run(client: TestClient, run: Str, blank: Str) -> Reply {
   client.post("/runs/{run}/close", "\{\"blank\":{blank}}")
 }
+
+// Records a result of 4.2.
+pub fn enter(client: TestClient, run: Str, aliquot: Str) -> Reply {
+  client.post("/runs/{run}/results", "\{\"aliquot\":\"{aliquot}\",\"value\":4.2}")
+}

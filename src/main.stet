@@ -16,6 +16,7 @@ import ./aliquots
 import ./custody
 import ./disposal
 import ./runs
+import ./results
 import ./state { database, manager }
 
 // The library calls whoever has this rank `Staff`, so a route that takes one is the manager's.
@@ -29,6 +30,7 @@ fn add_routes(edit router: http.Router<Text>) {
   custody.add_routes(edit router)
   disposal.add_routes(edit router)
   runs.add_routes(edit router)
+  results.add_routes(edit router)
   router.health("/healthz", () => true)
 }
 

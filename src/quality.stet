@@ -1,5 +1,5 @@
 // The lab's verdicts. They're worked out from the stored facts each time, so none can be stale.
-import ./records { LabTest, Run }
+import ./records { LabTest, Run, Sample }
 
 pub type RunStatus = open | valid | void
 
@@ -11,4 +11,17 @@ pub fn run_status(run: Run, lab_test: LabTest) -> RunStatus {
   if run.voiding is not none { return :void }
   blank = run.blank else return :open
   if blank.value > lab_test.blank_limit { :void } else { :valid }
+}
+
+pub type ResultStatus = awaiting_blank | in_review | void
+
+pub table result_status(run: RunStatus) -> ResultStatus {
+  :open  => :awaiting_blank
+  :valid => :in_review
+  :void  => :void
+}
+
+// The last moment at which the sample may be tested in time.
+pub fn deadline(sample: Sample, lab_test: LabTest) -> Moment {
+  sample.collected_at + 1m * lab_test.holding_minutes
 }

@@ -57,3 +57,12 @@ pub data Run {
   blank: Blank? = none,
   voiding: Remark? = none,
 }
+
+pub data LabResult {
+  sample: Text,
+  aliquot: Text,
+  run: Text,
+  analyst: Text,
+  value: Reading,
+  tested_at: Moment,
+}

@@ -3,7 +3,7 @@ import error
 import server/saved_state { Tx }
 import server/store
 import ./history { Event }
-import ./records { Aliquot, LabTest, Person, Role, Run, Sample }
+import ./records { Aliquot, LabResult, LabTest, Person, Role, Run, Sample }
 
 // The id of whoever signs in with MANAGER_TOKEN.
 pub const manager: Literal = "manager"
@@ -26,6 +26,12 @@ pub AliquotIndexes is store.Indexes<Text, Aliquot> {
   }
 }
 
+pub data ResultIndexes { run: store.Index<Text> }
+
+pub ResultIndexes is store.Indexes<Text, LabResult> {
+  fn add_keys(edit self, _id: Text, row: LabResult) { @run.add(row.run) }
+}
+
 // Tests and people are keyed by name, history by its container's id and its own, and the rest by
 // id.
 pub type State {
@@ -35,15 +41,24 @@ pub type State {
   pub history: store.Table<(Text, Text), Event> = store.Table(),
   pub aliquots: store.Table<Text, Aliquot, store.InMemory, AliquotIndexes> = store.Table(),
   pub runs: store.Table<Text, Run> = store.Table(),
+  pub results: store.Table<Text, LabResult, store.InMemory, ResultIndexes> = store.Table(),
 }
 
 pub State is store.Tables
 
 pub const database = saved_state.Database<State>.new()
 
-// Follows a reference from another row. No row is ever removed, so it's always there.
+// These follow a reference from another row. No row is ever removed, so it's always there.
 pub fn State.lab_test(self, name: Str) -> LabTest {
   @lab_tests.get(name) else panic("a row names a test that doesn't exist")
+}
+
+pub fn State.sample(self, id: Str) -> Sample {
+  @samples.get(id) else panic("a row names a sample that doesn't exist")
+}
+
+pub fn State.run(self, id: Str) -> Run {
+  @runs.get(id) else panic("a row names a run that doesn't exist")
 }
 
 pub State is saved_state.Stored {
@@ -56,7 +71,7 @@ pub State is saved_state.Stored {
   // These run after every change, and a change that breaks one isn't saved.
   fn rules(before: State, after: State, edit tx: Tx) {
     // A new table won't compile until it's listed here.
-    State { lab_tests, people, samples, history, aliquots, runs } = after
+    State { lab_tests, people, samples, history, aliquots, runs, results } = after
 
     limits_are_fixed = lab_tests.all_old_rows(before.lab_tests, _ => false)
     kept_limits = tx.keeps_rule("a test's limits never change", limits_are_fixed)
@@ -138,6 +153,18 @@ pub State is saved_state.Stored {
 
     kept_runs = tx.keeps_rule("a run's analyst, blank and voiding are final", runs_only_advance)
     proved require kept_runs
+
+    results_are_fixed = results.all_old_rows(before.results, _ => false)
+    kept_results = tx.keeps_rule("a result is never rewritten", results_are_fixed)
+    proved require kept_results
+
+    results_are_genuine = results.all_changes(before.results, (_, was, now) => {
+      if was is none and now is some(row) { is_fresh_result(before, after, tx, row) } else { true }
+    })
+
+    kept_genuine =
+      tx.keeps_rule("a result says truly who tested what, and when", results_are_genuine)
+    proved require kept_genuine
   }
 }
 
@@ -179,4 +206,18 @@ fn only_adds_to_run(earlier: Run, later: Run) -> Bool {
     blank: earlier.blank else later.blank,
     voiding: earlier.voiding else later.voiding,
   }
+}
+
+// Whether this change's analyst has just used up the aliquot, in their own open run for its test.
+fn is_fresh_result(before: State, after: State, tx: Tx, row: LabResult) -> Bool {
+  run = before.runs.get(row.run) else return false
+  aliquot = before.aliquots.get(row.aliquot) else return false
+  row.analyst == tx.user_id
+    and row.tested_at == tx.now
+    and run.analyst == row.analyst
+    and run.blank is none
+    and aliquot.sample == row.sample
+    and aliquot.lab_test == run.lab_test
+    and not aliquot.contents.is_emptied
+    and after.aliquots.get(row.aliquot)?.contents.is_emptied == true
 }

@@ -25,7 +25,19 @@ fn busy_lab() -> State {
   state.runs.put("clean", anns_run(0))
   state.runs.put("dirty", anns_run(1))
   state.runs.put("voided", Run { ..anns_run(0), voiding: remark })
+  for run in ["open", "clean", "dirty", "voided"] { state.results.put(run, anns_result(run)) }
   state
+}
+
+fn anns_result(run: Str) -> LabResult {
+  LabResult {
+    sample: "s",
+    aliquot: "a",
+    run,
+    analyst: "ann",
+    value: 4.2,
+    tested_at: Moment.epoch(),
+  }
 }
 
 const remark = Remark { by: "rita", at: Moment.epoch(), reason: "A fault" }
@@ -189,4 +201,33 @@ test "a run's analyst, blank and voiding are final" {
   expect rule_broken("bo", state => state.runs.put("new", anns_run(none))) == rule
   expect rule_broken("bo", state => state.runs.put("open", Run { ..anns_run(none), analyst: "bo" }))
     == rule
+}
+
+test "a result is never rewritten" {
+  rule = "a result is never rewritten"
+  altered = LabResult { ..anns_result("clean"), value: 0 }
+  expect rule_broken("ann", state => state.results.put("clean", altered)) == rule
+  expect rule_broken("ann", state => state.results.put("dirty", anns_result("clean"))) == rule
+  expect rule_broken("ann", state => state.results.remove("dirty")) == rule
+}
+
+fn add_result(edit state: State, take row: LabResult) {
+  change_aliquot(edit state, aliquot => { _ = aliquot.contents.empty_out() })
+  state.results.put("new", row)
+}
+
+test "a result says truly who tested what, and when" {
+  rule = "a result says truly who tested what, and when"
+  genuine = anns_result("open")
+  expect rule_broken("ann", state => add_result(edit state, genuine)) == ""
+  expect rule_broken("ann", state => state.results.put("new", genuine)) == rule
+  for forged in [
+    LabResult { ..genuine, analyst: "bo" },
+    LabResult { ..genuine, tested_at: Moment.epoch() - 1h },
+    LabResult { ..genuine, run: "clean" },
+    LabResult { ..genuine, sample: "spent" },
+    LabResult { ..genuine, aliquot: "spent" },
+  ] {
+    expect rule_broken("ann", state => add_result(edit state, forged)) == rule
+  }
 }

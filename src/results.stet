@@ -1,0 +1,122 @@
+// Recording results, and showing them with their verdicts.
+import error
+import json { Json }
+import server/http { Created, Reply, Request, Response, SignedIn }
+import server/verbs { Verbs }
+import ./access
+import ./history { Tested }
+import ./paging { Listing, Wanted }
+import ./quality { ResultStatus }
+import ./records { LabResult, Reading }
+import ./runs
+import ./state { State, database }
+
+pub fn add_routes(edit router: http.Router<Text>) {
+  router.write("POST /runs/:id/results", record)
+  router.read("GET /runs/:id/results", list_of_run)
+  router.read("GET /results/:id", show)
+}
+
+pub data ResultView {
+  id: Text,
+  sample: Text,
+  aliquot: Text,
+  run: Text,
+  test: Text,
+  value: Reading,
+  unit: Text,
+  analyst: Text,
+  tested_at: Moment,
+  deadline: Moment,
+  late: Bool,
+  status: ResultStatus,
+}
+
+pub ResultView is Json { writes_null = true }
+
+// Every reply that has a result gets it from here. The claims go by the stored rows, so that they
+// also cover looking those up.
+pub fn view(state: State, id: Str, row: LabResult) -> ResultView {
+  claim state.runs.row(row.run) is some(run)
+    and state.lab_tests.row(run.lab_test) is some(lab_test)
+    and state.samples.row(row.sample) is some(sample)
+    and result.late
+      == (row.tested_at.micros() - sample.collected_at.micros()
+        > lab_test.holding_minutes * 60_000_000)
+    and if run.blank is some(blank) and blank.value > lab_test.blank_limit {
+      result.status == :void
+    }
+
+  run = state.run(row.run)
+  lab_test = state.lab_test(run.lab_test)
+  deadline = quality.deadline(state.sample(row.sample), lab_test)
+  ResultView {
+    id,
+    sample: row.sample,
+    aliquot: row.aliquot,
+    run: row.run,
+    test: run.lab_test,
+    value: row.value,
+    unit: lab_test.unit,
+    analyst: row.analyst,
+    tested_at: row.tested_at,
+    deadline,
+    late: row.tested_at > deadline,
+    status: quality.result_status(quality.run_status(run, lab_test)),
+  }
+}
+
+data NewResult is Json { aliquot: Text, value: Reading }
+
+fn record(caller: SignedIn<Text>, request: Request, id: Str, new: NewResult) -> Response {
+  database.write(request, caller, (state, tx) => {
+    run = access.own_run(state, tx.user_id, id)
+    runs.check_open(run)
+    if not state.aliquots.has(new.aliquot) {
+      fail error.bad_request("there's no such aliquot", code: "unknown_aliquot")
+    }
+
+    var aliquot = access.own_aliquot(state, tx.user_id, new.aliquot)
+    if aliquot.lab_test != run.lab_test {
+      fail error.conflict("the aliquot wasn't drawn for this run's test", code: "wrong_test")
+    }
+
+    tested = Tested { run: id, volume_ml: aliquot.contents.empty_out() }
+    state.aliquots.put(new.aliquot, aliquot)
+    history.record(edit state, edit tx, new.aliquot, :tested(tested))
+
+    result_id = tx.new_id()
+    row = LabResult {
+      sample: aliquot.sample,
+      aliquot: new.aliquot,
+      run: id,
+      analyst: tx.user_id,
+      value: new.value,
+      tested_at: tx.now,
+    }
+
+    state.results.insert(result_id, row)
+    Created(view(state, result_id, row)).respond()
+  })
+}
+
+fn list_of_run(
+  caller: SignedIn<Text>,
+  request: Request,
+  id: Str,
+  wanted: Wanted,
+) -> Listing<ResultView> {
+  database.read(request, state => {
+    access.permit(state, caller.id, :see_unreleased)
+    if not state.runs.has(id) { fail error.not_found() }
+    rows = state.results.all_with_key(it => it.run, id)
+    paging.listing(rows.page(wanted.from, wanted.limit, (key, row) => view(state, key, row)))
+  })
+}
+
+fn show(caller: SignedIn<Text>, request: Request, id: Str) -> ResultView {
+  database.read(request, state => {
+    access.permit(state, caller.id, :see_unreleased)
+    view(state, id, error.found(state.results.get(id)))
+  })
+}

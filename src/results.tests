@@ -1,0 +1,87 @@
+import tasks
+import server/scenarios { move_clock }
+import ./lab { close_run, divide, enter, hand, open_run, refusal, with_lab }
+
+with scenarios
+
+test "a result uses up its aliquot" {
+  with_lab(lab => {
+    (aliquot, run) = (lab.aliquot_for(lab.ann), open_run(lab.ann))
+    id = enter(lab.ann, run, aliquot).text_at("id")
+    shown = lab.rita.get("/results/{id}")
+    expect shown.json_at("value") == "4.200000" and shown.text_at("unit") == "mg/L"
+    expect shown.text_at("status") == "awaiting_blank"
+    expect refusal(lab.cleo.get("/results/{id}")) == "403 wrong_role"
+    expect refusal(lab.cleo.get("/runs/{run}/results")) == "403 wrong_role"
+
+    expect lab.cleo.get("/aliquots/{aliquot}/history").text_at("items.1.what.run") == run
+    expect refusal(enter(lab.ann, open_run(lab.ann), aliquot)) == "409 empty"
+    expect refusal(divide(lab.ann, aliquot, "1")) == "409 not_enough"
+  })
+}
+
+test "a result needs the analyst's own open run, and their own aliquot for its test" {
+  with_lab(lab => {
+    (aliquot, run) = (lab.aliquot_for(lab.ann), open_run(lab.ann))
+    expect refusal(enter(lab.ann, open_run(lab.bo), aliquot)) == "403 not_your_run"
+    expect refusal(enter(lab.ann, run, lab.aliquot_for(lab.bo))) == "403 not_custodian"
+    expect refusal(enter(lab.ann, run, "nope")) == "400 unknown_aliquot"
+
+    spare = lab.ann.post("/aliquots/{aliquot}/aliquots", `{"volume_ml":1}`).text_at("id")
+    expect refusal(enter(lab.ann, run, spare)) == "409 wrong_test"
+
+    expect close_run(lab.ann, run, "0").status() == 200
+    expect refusal(enter(lab.ann, run, aliquot)) == "409 run_not_open"
+  })
+}
+
+test "a blank over its limit voids every result in its run, and no others" {
+  with_lab(lab => {
+    (dirty, clean) = (open_run(lab.ann), open_run(lab.ann))
+    for run in [dirty, clean, dirty] {
+      expect enter(lab.ann, run, lab.aliquot_for(lab.ann)).status() == 201
+    }
+
+    expect close_run(lab.ann, dirty, "0.06").status() == 200
+    expect close_run(lab.ann, clean, "0.04").status() == 200
+    voided = lab.rita.get("/runs/{dirty}/results")
+    expect voided.int_at("items.size") == 2
+    for i in 0..2 { expect voided.text_at("items.{i}.status") == "void" }
+    expect lab.rita.get("/runs/{clean}/results").text_at("items.0.status") == "in_review"
+  })
+}
+
+test "the holding time runs from collection, whenever the run was opened or the aliquot drawn" {
+  with_lab(lab => {
+    (aliquot, run) = (lab.aliquot_for(lab.ann), open_run(lab.ann))
+    move_clock(46h + 59m)
+    in_time = enter(lab.ann, run, divide(lab.ann, aliquot, "1").text_at("id"))
+    expect in_time.text_at("deadline") == "2027-03-03T08:00:00.000Z"
+
+    move_clock(1m)
+    expect enter(lab.ann, run, divide(lab.ann, aliquot, "1").text_at("id")).json_at("late")
+      == "true"
+    expect lab.ann.get("/results/{in_time.text_at("id")}").json_at("late") == "false"
+  })
+}
+
+test "a result can't be backdated" {
+  with_lab(lab => {
+    body = json.object()
+      .put("aliquot", lab.aliquot_for(lab.ann))
+      .put("value", 1)
+      .put("tested_at", "2027-03-01T08:30:00Z")
+    expect lab.ann.post("/runs/{open_run(lab.ann)}/results", body.finish()).status() == 400
+  })
+}
+
+test "an aliquot that's tested twice and handed on, all at once, goes one way" {
+  with_lab(lab => {
+    (aliquot, run) = (lab.aliquot_for(lab.ann), open_run(lab.ann))
+    replies = simulate(only: [], () => tasks.map_index(3, i => {
+      if i == 0 { hand(lab.ann, aliquot, "bo") } else { enter(lab.ann, run, aliquot) }
+    }))
+
+    expect replies.count(reply => reply.status() < 300) == 1
+  })
+}
