@@ -1,6 +1,6 @@
 // What each role may do. Anyone who's signed in may read whatever isn't listed here.
 import error
-import ./records { Aliquot, Role, Run }
+import ./records { Aliquot, LabResult, Role, Run }
 import ./state { State }
 
 pub type Duty = keep_samples | bench_work | review | see_unreleased
@@ -43,4 +43,14 @@ pub fn own_run(state: State, name: Str, id: Str) -> Run {
   }
 
   run
+}
+
+pub fn result_to_review(state: State, name: Str, id: Str) -> LabResult {
+  permit(state, name, :review)
+  row = error.found(state.results.get(id))
+  if row.analyst == name {
+    fail error.forbidden("nobody reviews a test that they performed", code: "own_work")
+  }
+
+  row
 }

@@ -90,3 +90,30 @@ pub fn close_run(client: TestClient, run: Str, blank: Str) -> Reply {
 pub fn enter(client: TestClient, run: Str, aliquot: Str) -> Reply {
   client.post("/runs/{run}/results", "\{\"aliquot\":\"{aliquot}\",\"value\":4.2}")
 }
+
+// The ids of a result, and of its run and its sample.
+pub data Made { id: Text, run: Text, sample: Text }
+
+// Takes a new sample as far as a result that's ready for review.
+pub fn Lab.result_by(self, analyst: TestClient) -> Made {
+  run = open_run(analyst)
+  reply = enter(analyst, run, @aliquot_for(analyst))
+  expect close_run(analyst, run, "0.01").text_at("status") == "valid"
+  Made { id: reply.text_at("id"), run, sample: reply.text_at("sample") }
+}
+
+pub fn sign(client: TestClient, id: Str) -> Reply { client.post("/results/{id}/approve", "") }
+
+pub fn Lab.release(self, id: Str) {
+  expect sign(@rita, id).status() == 200
+  expect sign(@rex, id).text_at("status") == "released"
+}
+
+// The ids on the sample's report, as a clerk sees it.
+pub fn Lab.reported(self, made: Made) -> List<Text> {
+  ids_in(@cleo.get("/samples/{made.sample}/report"))
+}
+
+pub fn ids_in(page: Reply) -> List<Text> {
+  List.filled_by(page.int_at("items.size"), i => page.text_at("items.{i}.id"))
+}

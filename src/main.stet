@@ -17,6 +17,7 @@ import ./custody
 import ./disposal
 import ./runs
 import ./results
+import ./reviews
 import ./state { database, manager }
 
 // The library calls whoever has this rank `Staff`, so a route that takes one is the manager's.
@@ -31,6 +32,7 @@ fn add_routes(edit router: http.Router<Text>) {
   disposal.add_routes(edit router)
   runs.add_routes(edit router)
   results.add_routes(edit router)
+  reviews.add_routes(edit router)
   router.health("/healthz", () => true)
 }
 

@@ -1,5 +1,5 @@
 // The lab's verdicts. They're worked out from the stored facts each time, so none can be stale.
-import ./records { LabTest, Run, Sample }
+import ./records { LabResult, LabTest, Run, Sample }
 
 pub type RunStatus = open | valid | void
 
@@ -13,12 +13,14 @@ pub fn run_status(run: Run, lab_test: LabTest) -> RunStatus {
   if blank.value > lab_test.blank_limit { :void } else { :valid }
 }
 
-pub type ResultStatus = awaiting_blank | in_review | void
+pub type ResultStatus = awaiting_blank | in_review | released | void
 
-pub table result_status(run: RunStatus) -> ResultStatus {
-  :open  => :awaiting_blank
-  :valid => :in_review
-  :void  => :void
+pub fn result_status(row: LabResult, run: RunStatus) -> ResultStatus {
+  match run {
+    :void => :void
+    :open => :awaiting_blank
+    :valid => if row.released_at() is none { :in_review } else { :released }
+  }
 }
 
 // The last moment at which the sample may be tested in time.

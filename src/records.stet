@@ -58,6 +58,9 @@ pub data Run {
   voiding: Remark? = none,
 }
 
+pub data Approval { by: Text, at: Moment }
+pub Approval is Json
+
 pub data LabResult {
   sample: Text,
   aliquot: Text,
@@ -65,4 +68,17 @@ pub data LabResult {
   analyst: Text,
   value: Reading,
   tested_at: Moment,
+  approvals: List<Approval> = [],
+} where are_independent(approvals, analyst)
+
+fn are_independent(approvals: [Approval], analyst: Str) -> Bool {
+  match approvals {
+    [] => true
+    [only] => only.by != analyst
+    [first, second] => first.by != analyst and second.by != analyst and first.by != second.by
+    else => false
+  }
 }
+
+// When it got its second approval. It may have been withdrawn since.
+pub fn LabResult.released_at(self) -> Moment? { @approvals.get(1)?.at }

@@ -7,13 +7,14 @@ import ./access
 import ./history { Tested }
 import ./paging { Listing, Wanted }
 import ./quality { ResultStatus }
-import ./records { LabResult, Reading }
+import ./records { Approval, LabResult, Reading }
 import ./runs
 import ./state { State, database }
 
 pub fn add_routes(edit router: http.Router<Text>) {
   router.write("POST /runs/:id/results", record)
   router.read("GET /runs/:id/results", list_of_run)
+  router.read("GET /results", list)
   router.read("GET /results/:id", show)
 }
 
@@ -30,6 +31,8 @@ pub data ResultView {
   deadline: Moment,
   late: Bool,
   status: ResultStatus,
+  approvals: List<Approval>,
+  released_at: Moment?,
 }
 
 pub ResultView is Json { writes_null = true }
@@ -37,15 +40,17 @@ pub ResultView is Json { writes_null = true }
 // Every reply that has a result gets it from here. The claims go by the stored rows, so that they
 // also cover looking those up.
 pub fn view(state: State, id: Str, row: LabResult) -> ResultView {
-  claim state.runs.row(row.run) is some(run)
-    and state.lab_tests.row(run.lab_test) is some(lab_test)
-    and state.samples.row(row.sample) is some(sample)
-    and result.late
-      == (row.tested_at.micros() - sample.collected_at.micros()
-        > lab_test.holding_minutes * 60_000_000)
-    and if run.blank is some(blank) and blank.value > lab_test.blank_limit {
-      result.status == :void
-    }
+  claim result.late == was_tested_late(state, row)
+  claim if has_dirty_blank(state, row.run) { result.status == :void }
+  claim if result.status == :released {
+    has_clean_blank(state, row.run)
+      and state.runs.row(row.run) is some(run)
+      and run.voiding is none
+      and row.approvals is [first, second]
+      and first.by != second.by
+      and first.by != row.analyst
+      and second.by != row.analyst
+  }
 
   run = state.run(row.run)
   lab_test = state.lab_test(run.lab_test)
@@ -62,8 +67,43 @@ pub fn view(state: State, id: Str, row: LabResult) -> ResultView {
     tested_at: row.tested_at,
     deadline,
     late: row.tested_at > deadline,
-    status: quality.result_status(quality.run_status(run, lab_test)),
+    status: status(state, row),
+    approvals: row.approvals,
+    released_at: row.released_at(),
   }
+}
+
+spec fn was_tested_late(state: State, row: LabResult) -> Bool {
+  state.samples.row(row.sample) is some(sample)
+    and state.runs.row(row.run) is some(run)
+    and state.lab_tests.row(run.lab_test) is some(lab_test)
+    and row.tested_at.micros() - sample.collected_at.micros()
+      > lab_test.holding_minutes * 60_000_000
+}
+
+spec fn has_dirty_blank(state: State, run_id: Str) -> Bool {
+  state.runs.row(run_id) is some(run)
+    and state.lab_tests.row(run.lab_test) is some(lab_test)
+    and run.blank is some(blank)
+    and blank.value > lab_test.blank_limit
+}
+
+spec fn has_clean_blank(state: State, run_id: Str) -> Bool {
+  state.runs.row(run_id) is some(run)
+    and state.lab_tests.row(run.lab_test) is some(lab_test)
+    and run.blank is some(blank)
+    and blank.value <= lab_test.blank_limit
+}
+
+pub fn view_if(state: State, id: Str, row: LabResult, wanted: ResultStatus) -> ResultView? {
+  claim if result is some(shown) { shown.status == wanted }
+
+  if status(state, row) == wanted { view(state, id, row) } else { none }
+}
+
+pub fn status(state: State, row: LabResult) -> ResultStatus {
+  run = state.run(row.run)
+  quality.result_status(row, quality.run_status(run, state.lab_test(run.lab_test)))
 }
 
 data NewResult is Json { aliquot: Text, value: Reading }
@@ -111,6 +151,24 @@ fn list_of_run(
     if not state.runs.has(id) { fail error.not_found() }
     rows = state.results.all_with_key(it => it.run, id)
     paging.listing(rows.page(wanted.from, wanted.limit, (key, row) => view(state, key, row)))
+  })
+}
+
+data Filter is http.Query { status: ResultStatus? }
+
+fn list(
+  caller: SignedIn<Text>,
+  request: Request,
+  filter: Filter,
+  wanted: Wanted,
+) -> Listing<ResultView> {
+  database.read(request, state => {
+    access.permit(state, caller.id, :see_unreleased)
+    page = state.results.all().reversed().page(wanted.from, wanted.limit, (id, row) => {
+      if filter.status is some(only) { view_if(state, id, row, only) } else { view(state, id, row) }
+    })
+
+    paging.listing(page)
   })
 }
 

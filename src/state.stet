@@ -3,7 +3,7 @@ import error
 import server/saved_state { Tx }
 import server/store
 import ./history { Event }
-import ./records { Aliquot, LabResult, LabTest, Person, Role, Run, Sample }
+import ./records { Aliquot, Approval, LabResult, LabTest, Person, Role, Run, Sample }
 
 // The id of whoever signs in with MANAGER_TOKEN.
 pub const manager: Literal = "manager"
@@ -26,10 +26,13 @@ pub AliquotIndexes is store.Indexes<Text, Aliquot> {
   }
 }
 
-pub data ResultIndexes { run: store.Index<Text> }
+pub data ResultIndexes { run: store.Index<Text>, sample: store.Index<Text> }
 
 pub ResultIndexes is store.Indexes<Text, LabResult> {
-  fn add_keys(edit self, _id: Text, row: LabResult) { @run.add(row.run) }
+  fn add_keys(edit self, _id: Text, row: LabResult) {
+    @run.add(row.run)
+    @sample.add(row.sample)
+  }
 }
 
 // Tests and people are keyed by name, history by its container's id and its own, and the rest by
@@ -154,7 +157,11 @@ pub State is saved_state.Stored {
     kept_runs = tx.keeps_rule("a run's analyst, blank and voiding are final", runs_only_advance)
     proved require kept_runs
 
-    results_are_fixed = results.all_old_rows(before.results, _ => false)
+    results_are_fixed = results.all_changes(before.results, (_, was, now) => {
+      earlier = was else return true
+      now is some(later) and has_same_facts(earlier, later)
+    })
+
     kept_results = tx.keeps_rule("a result is never rewritten", results_are_fixed)
     proved require kept_results
 
@@ -165,12 +172,32 @@ pub State is saved_state.Stored {
     kept_genuine =
       tx.keeps_rule("a result says truly who tested what, and when", results_are_genuine)
     proved require kept_genuine
+
+    // `LabResult` itself keeps its approvers apart from each other, and from its analyst.
+    approvals_are_genuine = results.all_changes(before.results, (_, was, now) => {
+      later = now else return true
+      earlier = was else return later.approvals.is_empty()
+      later.approvals == earlier.approvals
+        or (later.approvals == earlier.approvals + [Approval { by: tx.user_id, at: tx.now }]
+          and before.has_role(tx.user_id, :reviewer)
+          and after.is_valid_run(later.run))
+    })
+
+    kept_approvals =
+      tx.keeps_rule("an approval is a reviewer's own, in a valid run", approvals_are_genuine)
+    proved require kept_approvals
   }
 }
 
 // The rules don't call access.stet, so that a slip there can't loosen them too.
 fn State.has_role(self, name: Str, role: Role) -> Bool {
   @people.get(name) is some(person) and person.token_hash is not none and person.roles.has(role)
+}
+
+fn State.is_valid_run(self, id: Str) -> Bool {
+  run = @runs.get(id) else return false
+  lab_test = @lab_tests.get(run.lab_test) else return false
+  run.voiding is none and run.blank is some(blank) and blank.value <= lab_test.blank_limit
 }
 
 fn has_same_origin(a: Aliquot, b: Aliquot) -> Bool {
@@ -206,6 +233,11 @@ fn only_adds_to_run(earlier: Run, later: Run) -> Bool {
     blank: earlier.blank else later.blank,
     voiding: earlier.voiding else later.voiding,
   }
+}
+
+fn has_same_facts(a: LabResult, b: LabResult) -> Bool {
+  (a.sample, a.aliquot, a.run, a.analyst, a.value, a.tested_at)
+    == (b.sample, b.aliquot, b.run, b.analyst, b.value, b.tested_at)
 }
 
 // Whether this change's analyst has just used up the aliquot, in their own open run for its test.

@@ -10,6 +10,7 @@ fn busy_lab() -> State {
   var state = State {}
   state.lab_tests.put("nitrate", nitrate)
   state.people.put("cleo", person(:clerk))
+  state.people.put("rita", person(:reviewer))
   for name in ["ann", "bo"] { state.people.put(name, person(:analyst)) }
   state.samples.put("s", river())
   note(edit state, "s", "0")
@@ -230,4 +231,26 @@ test "a result says truly who tested what, and when" {
   ] {
     expect rule_broken("ann", state => add_result(edit state, forged)) == rule
   }
+}
+
+fn approve_as(edit state: State, id: Str, name: Str) {
+  expect state.results.update(id, row => row.approvals.push(Approval {
+    by: name,
+    at: Moment.epoch(),
+  }))
+}
+
+test "an approval is a reviewer's own, in a valid run" {
+  rule = "an approval is a reviewer's own, in a valid run"
+  expect rule_broken("rita", state => approve_as(edit state, "clean", "rita")) == ""
+  expect rule_broken("rita", state => approve_as(edit state, "clean", "rex")) == rule
+  expect rule_broken("bo", state => approve_as(edit state, "clean", "bo")) == rule
+  for id in ["open", "dirty", "voided"] {
+    expect rule_broken("rita", state => approve_as(edit state, id, "rita")) == rule
+  }
+
+  expect rule == rule_broken("ann", state => {
+    add_result(edit state, anns_result("open"))
+    approve_as(edit state, "new", "rita")
+  })
 }

@@ -1,0 +1,57 @@
+// Reviewing results, and reporting the ones that have been released.
+import error
+import server/http { Request, Response, SignedIn }
+import server/verbs { Verbs }
+import ./access
+import ./paging { Listing, Wanted }
+import ./records { Approval }
+import ./results { ResultView }
+import ./state { State, database }
+
+pub fn add_routes(edit router: http.Router<Text>) {
+  router.write("POST /results/:id/approve", approve)
+  router.read("GET /samples/:id/report", show_report)
+}
+
+// The second approval releases the result.
+fn approve(caller: SignedIn<Text>, request: Request, id: Str) -> Response {
+  database.write(request, caller, (state, tx) => {
+    var row = access.result_to_review(state, tx.user_id, id)
+    match results.status(state, row) {
+      :in_review => {}
+      :awaiting_blank => fail error.conflict("the run has no blank yet", code: "run_open")
+      :void => fail error.conflict("the run is void", code: "run_void")
+      :released => fail error.conflict("the result is already released", code: "already_released")
+    }
+
+    if row.approvals.any(approval => approval.by == tx.user_id) {
+      fail error.conflict("the second approval must be someone else's", code: "already_approved")
+    }
+
+    row.approvals.push(Approval { by: tx.user_id, at: tx.now })
+    state.results.put(id, row)
+    http.json_of(200, results.view(state, id, row))
+  })
+}
+
+fn show_report(
+  _: SignedIn<Text>,
+  request: Request,
+  id: Str,
+  wanted: Wanted,
+) -> Listing<ResultView> {
+  database.read(request, state => {
+    if not state.samples.has(id) { fail error.not_found() }
+    report(state, id, wanted)
+  })
+}
+
+// This is all that a clerk sees of results. `results.view` says what it takes to be released.
+fn report(state: State, sample_id: Str, wanted: Wanted) -> Listing<ResultView> {
+  claim every item in result.items { item.status == :released }
+
+  rows = state.results.all_with_key(it => it.sample, sample_id)
+  paging.listing(
+    rows.page(wanted.from, wanted.limit, (id, row) => results.view_if(state, id, row, :released))
+  )
+}

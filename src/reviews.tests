@@ -1,0 +1,101 @@
+import tasks
+import server/scenarios { kill, move_clock, start }
+import ./lab { because, close_run, enter, hire, open_run, refusal, sign, with_lab, with_token }
+
+with scenarios
+
+test "a result is released by its second approval, and not before" {
+  with_lab(lab => {
+    made = lab.result_by(lab.ann)
+    expect lab.rita.get("/results?status=in_review").text_at("items.0.id") == made.id
+    expect sign(lab.rita, made.id).text_at("status") == "in_review"
+    expect refusal(sign(lab.rita, made.id)) == "409 already_approved"
+    expect lab.reported(made) == []
+
+    expect sign(lab.rex, made.id).text_at("status") == "released"
+    kill()
+    start([])
+    expect lab.reported(made) == [made.id]
+    expect lab.rita.get("/results?status=in_review").int_at("items.size") == 0
+    expect lab.rita.get("/results").text_at("items.0.approvals.1.by") == "rex"
+    expect refusal(lab.cleo.get("/results")) == "403 wrong_role"
+  })
+}
+
+test "only reviewers approve, and never their own work" {
+  with_lab(lab => {
+    both = hire("di", ["analyst", "reviewer"])
+    made = lab.result_by(both)
+    expect refusal(sign(both, made.id)) == "403 own_work"
+    for client in [lab.manager, lab.cleo, lab.ann] {
+      expect refusal(sign(client, made.id)) == "403 wrong_role"
+    }
+
+    expect sign(both, lab.result_by(lab.ann).id).status() == 200
+  })
+}
+
+test "a new role or a new token doesn't make a different person" {
+  with_lab(lab => {
+    made = lab.result_by(lab.ann)
+    expect lab.manager.put("/staff/ann/roles", `{"roles":["reviewer"]}`).status() == 200
+    expect refusal(sign(lab.ann, made.id)) == "403 own_work"
+
+    expect sign(lab.rita, made.id).status() == 200
+    token = lab.manager.post("/staff/rita/token", "").text_at("token")
+    expect refusal(sign(with_token("rita", token), made.id)) == "409 already_approved"
+  })
+}
+
+test "nothing is approved before the blank is in, or if it's over its limit" {
+  with_lab(lab => {
+    run = open_run(lab.ann)
+    id = enter(lab.ann, run, lab.aliquot_for(lab.ann)).text_at("id")
+    expect refusal(sign(lab.rita, id)) == "409 run_open"
+    expect close_run(lab.ann, run, "0.050001").status() == 200
+    expect refusal(sign(lab.rita, id)) == "409 run_void"
+  })
+}
+
+test "voiding a run takes its released results off the report" {
+  with_lab(lab => {
+    made = lab.result_by(lab.ann)
+    lab.release(made.id)
+    expect lab.rex.post("/runs/{made.run}/void", because).status() == 200
+    expect lab.reported(made) == []
+    shown = lab.ann.get("/results/{made.id}")
+    expect shown.text_at("status") == "void" and shown.json_at("released_at") != "null"
+  })
+}
+
+test "a late result is released with its mark" {
+  with_lab(lab => {
+    move_clock(48h)
+    made = lab.result_by(lab.ann)
+    lab.release(made.id)
+    expect lab.cleo.get("/samples/{made.sample}/report").json_at("items.0.late") == "true"
+  })
+}
+
+test "one reviewer who approves twice at once counts once" {
+  with_lab(lab => {
+    made = lab.result_by(lab.ann)
+    statuses = simulate(only: [], () => tasks.map_index(2, _ => sign(lab.rita, made.id).status()))
+    expect statuses.sorted() == [200, 409] and lab.reported(made) == []
+  })
+}
+
+test "a run that's voided while reviewers approve ends with nothing reported" {
+  with_lab(lab => {
+    made = lab.result_by(lab.ann)
+    statuses = simulate(only: [], () => tasks.map_index(3, i => match i {
+      0 => sign(lab.rita, made.id).status()
+      1 => sign(lab.rex, made.id).status()
+      else => lab.ann.post("/runs/{made.run}/void", because).status()
+    }))
+
+    approvals = lab.ann.get("/results/{made.id}").int_at("approvals.size")
+    expect statuses[2] == 200 and approvals == statuses[..2].count(status => status == 200)
+    expect lab.reported(made) == []
+  })
+}
