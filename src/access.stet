@@ -45,6 +45,16 @@ pub fn own_run(state: State, name: Str, id: Str) -> Run {
   run
 }
 
+pub fn own_result(state: State, name: Str, id: Str) -> LabResult {
+  permit(state, name, :bench_work)
+  row = error.found(state.results.get(id))
+  if row.analyst != name {
+    fail error.forbidden("the result is from another analyst's run", code: "not_your_run")
+  }
+
+  row
+}
+
 pub fn result_to_review(state: State, name: Str, id: Str) -> LabResult {
   permit(state, name, :review)
   row = error.found(state.results.get(id))

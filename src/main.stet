@@ -18,6 +18,7 @@ import ./disposal
 import ./runs
 import ./results
 import ./reviews
+import ./corrections
 import ./state { database, manager }
 
 // The library calls whoever has this rank `Staff`, so a route that takes one is the manager's.
@@ -33,6 +34,7 @@ fn add_routes(edit router: http.Router<Text>) {
   runs.add_routes(edit router)
   results.add_routes(edit router)
   reviews.add_routes(edit router)
+  corrections.add_routes(edit router)
   router.health("/healthz", () => true)
 }
 

@@ -13,14 +13,14 @@ pub fn run_status(run: Run, lab_test: LabTest) -> RunStatus {
   if blank.value > lab_test.blank_limit { :void } else { :valid }
 }
 
-pub type ResultStatus = awaiting_blank | in_review | released | void
+pub type ResultStatus = awaiting_blank | in_review | released | rejected | superseded | void
 
 pub fn result_status(row: LabResult, run: RunStatus) -> ResultStatus {
-  match run {
-    :void => :void
-    :open => :awaiting_blank
-    :valid => if row.released_at() is none { :in_review } else { :released }
-  }
+  if run == :void { return :void }
+  if row.superseded_by is not none { return :superseded }
+  if row.rejection is not none { return :rejected }
+  if run == :open { return :awaiting_blank }
+  if row.released_at() is none { :in_review } else { :released }
 }
 
 // The last moment at which the sample may be tested in time.

@@ -61,6 +61,10 @@ pub data Run {
 pub data Approval { by: Text, at: Moment }
 pub Approval is Json
 
+pub data Correction { of: Text, at: Moment, reason: Line }
+pub Correction is Json
+
+// A value never changes. A correction is a new result, and the two name each other.
 pub data LabResult {
   sample: Text,
   aliquot: Text,
@@ -69,6 +73,9 @@ pub data LabResult {
   value: Reading,
   tested_at: Moment,
   approvals: List<Approval> = [],
+  rejection: Remark? = none,
+  correction: Correction? = none,
+  superseded_by: Text? = none,
 } where are_independent(approvals, analyst)
 
 fn are_independent(approvals: [Approval], analyst: Str) -> Bool {

@@ -7,7 +7,7 @@ import ./access
 import ./history { Tested }
 import ./paging { Listing, Wanted }
 import ./quality { ResultStatus }
-import ./records { Approval, LabResult, Reading }
+import ./records { Approval, Correction, LabResult, Reading, Remark }
 import ./runs
 import ./state { State, database }
 
@@ -33,6 +33,9 @@ pub data ResultView {
   status: ResultStatus,
   approvals: List<Approval>,
   released_at: Moment?,
+  rejection: Remark?,
+  correction: Correction?,
+  superseded_by: Text?,
 }
 
 pub ResultView is Json { writes_null = true }
@@ -46,6 +49,8 @@ pub fn view(state: State, id: Str, row: LabResult) -> ResultView {
     has_clean_blank(state, row.run)
       and state.runs.row(row.run) is some(run)
       and run.voiding is none
+      and row.rejection is none
+      and row.superseded_by is none
       and row.approvals is [first, second]
       and first.by != second.by
       and first.by != row.analyst
@@ -70,6 +75,9 @@ pub fn view(state: State, id: Str, row: LabResult) -> ResultView {
     status: status(state, row),
     approvals: row.approvals,
     released_at: row.released_at(),
+    rejection: row.rejection,
+    correction: row.correction,
+    superseded_by: row.superseded_by,
   }
 }
 
@@ -104,6 +112,18 @@ pub fn view_if(state: State, id: Str, row: LabResult, wanted: ResultStatus) -> R
 pub fn status(state: State, row: LabResult) -> ResultStatus {
   run = state.run(row.run)
   quality.result_status(row, quality.run_status(run, state.lab_test(run.lab_test)))
+}
+
+// The reply to a request that a result's status rules out.
+pub fn conflict_with(status: ResultStatus) -> error.Error {
+  match status {
+    :awaiting_blank => error.conflict("the run has no blank yet", code: "run_open")
+    :in_review => error.conflict("the result is in review", code: "in_review")
+    :released => error.conflict("the result is already released", code: "already_released")
+    :rejected => error.conflict("a reviewer has rejected the result", code: "rejected")
+    :superseded => error.conflict("a correction has replaced the result", code: "superseded")
+    :void => error.conflict("the run is void", code: "run_void")
+  }
 }
 
 data NewResult is Json { aliquot: Text, value: Reading }

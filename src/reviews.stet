@@ -4,12 +4,13 @@ import server/http { Request, Response, SignedIn }
 import server/verbs { Verbs }
 import ./access
 import ./paging { Listing, Wanted }
-import ./records { Approval }
+import ./records { Approval, Remark, Why }
 import ./results { ResultView }
 import ./state { State, database }
 
 pub fn add_routes(edit router: http.Router<Text>) {
   router.write("POST /results/:id/approve", approve)
+  router.write("POST /results/:id/reject", reject)
   router.read("GET /samples/:id/report", show_report)
 }
 
@@ -17,18 +18,25 @@ pub fn add_routes(edit router: http.Router<Text>) {
 fn approve(caller: SignedIn<Text>, request: Request, id: Str) -> Response {
   database.write(request, caller, (state, tx) => {
     var row = access.result_to_review(state, tx.user_id, id)
-    match results.status(state, row) {
-      :in_review => {}
-      :awaiting_blank => fail error.conflict("the run has no blank yet", code: "run_open")
-      :void => fail error.conflict("the run is void", code: "run_void")
-      :released => fail error.conflict("the result is already released", code: "already_released")
-    }
-
+    status = results.status(state, row)
+    if status != :in_review { fail results.conflict_with(status) }
     if row.approvals.any(approval => approval.by == tx.user_id) {
       fail error.conflict("the second approval must be someone else's", code: "already_approved")
     }
 
     row.approvals.push(Approval { by: tx.user_id, at: tx.now })
+    state.results.put(id, row)
+    http.json_of(200, results.view(state, id, row))
+  })
+}
+
+// One reviewer is enough to stop a result, even after its release.
+fn reject(caller: SignedIn<Text>, request: Request, id: Str, why: Why) -> Response {
+  database.write(request, caller, (state, tx) => {
+    var row = access.result_to_review(state, tx.user_id, id)
+    status = results.status(state, row)
+    if status is :void | :superseded | :rejected { fail results.conflict_with(status) }
+    row.rejection = Remark { by: tx.user_id, at: tx.now, reason: why.reason }
     state.results.put(id, row)
     http.json_of(200, results.view(state, id, row))
   })

@@ -68,6 +68,21 @@ test "voiding a run takes its released results off the report" {
   })
 }
 
+test "one rejection stops a result, before its release or after" {
+  with_lab(lab => {
+    (early, late) = (lab.result_by(lab.ann), lab.result_by(lab.ann))
+    expect refusal(lab.bo.post("/results/{early.id}/reject", because)) == "403 wrong_role"
+    expect sign(lab.rita, early.id).status() == 200
+    expect lab.rita.post("/results/{early.id}/reject", because).text_at("status") == "rejected"
+    expect refusal(sign(lab.rex, early.id)) == "409 rejected"
+    expect refusal(lab.rex.post("/results/{early.id}/reject", because)) == "409 rejected"
+
+    lab.release(late.id)
+    expect lab.rex.post("/results/{late.id}/reject", because).text_at("rejection.by") == "rex"
+    expect lab.reported(late) == []
+  })
+}
+
 test "a late result is released with its mark" {
   with_lab(lab => {
     move_clock(48h)

@@ -159,14 +159,20 @@ pub State is saved_state.Stored {
 
     results_are_fixed = results.all_changes(before.results, (_, was, now) => {
       earlier = was else return true
-      now is some(later) and has_same_facts(earlier, later)
+      now is some(later) and only_adds_to_result(earlier, later)
     })
 
     kept_results = tx.keeps_rule("a result is never rewritten", results_are_fixed)
     proved require kept_results
 
-    results_are_genuine = results.all_changes(before.results, (_, was, now) => {
-      if was is none and now is some(row) { is_fresh_result(before, after, tx, row) } else { true }
+    results_are_genuine = results.all_changes(before.results, (id, was, now) => {
+      (none, some(row)) = (was, now) else return true
+      correction = row.correction else return is_fresh_result(before, after, tx, row)
+      original = before.results.get(correction.of) else return false
+      row.analyst == tx.user_id
+        and has_same_testing(original, row)
+        and original.superseded_by is none
+        and results.get(correction.of)?.superseded_by == id
     })
 
     kept_genuine =
@@ -235,9 +241,18 @@ fn only_adds_to_run(earlier: Run, later: Run) -> Bool {
   }
 }
 
-fn has_same_facts(a: LabResult, b: LabResult) -> Bool {
-  (a.sample, a.aliquot, a.run, a.analyst, a.value, a.tested_at)
-    == (b.sample, b.aliquot, b.run, b.analyst, b.value, b.tested_at)
+// Approvals have a rule of their own.
+fn only_adds_to_result(earlier: LabResult, later: LabResult) -> Bool {
+  has_same_testing(earlier, later)
+    and later.value == earlier.value
+    and later.correction == earlier.correction
+    and (earlier.rejection is none or later.rejection == earlier.rejection)
+    and (earlier.superseded_by is none or later.superseded_by == earlier.superseded_by)
+}
+
+fn has_same_testing(a: LabResult, b: LabResult) -> Bool {
+  (a.sample, a.aliquot, a.run, a.analyst, a.tested_at)
+    == (b.sample, b.aliquot, b.run, b.analyst, b.tested_at)
 }
 
 // Whether this change's analyst has just used up the aliquot, in their own open run for its test.

@@ -2,7 +2,7 @@
 // would notice if a rule were weakened or removed.
 import ./contents { Contents, Volume }
 import ./history { Logged }
-import ./records { Blank, Reading, Remark }
+import ./records { Blank, Correction, Reading, Remark }
 
 const nitrate = LabTest { unit: "mg/L", blank_limit: 0.05, holding_minutes: 2880 }
 
@@ -27,6 +27,8 @@ fn busy_lab() -> State {
   state.runs.put("dirty", anns_run(1))
   state.runs.put("voided", Run { ..anns_run(0), voiding: remark })
   for run in ["open", "clean", "dirty", "voided"] { state.results.put(run, anns_result(run)) }
+  state.results.put("rejected", LabResult { ..anns_result("clean"), rejection: remark })
+  state.results.put("superseded", LabResult { ..anns_result("clean"), superseded_by: "clean" })
   state
 }
 
@@ -208,7 +210,10 @@ test "a result is never rewritten" {
   rule = "a result is never rewritten"
   altered = LabResult { ..anns_result("clean"), value: 0 }
   expect rule_broken("ann", state => state.results.put("clean", altered)) == rule
-  expect rule_broken("ann", state => state.results.put("dirty", anns_result("clean"))) == rule
+  for id in ["dirty", "rejected", "superseded"] {
+    expect rule_broken("ann", state => state.results.put(id, anns_result("clean"))) == rule
+  }
+
   expect rule_broken("ann", state => state.results.remove("dirty")) == rule
 }
 
@@ -231,6 +236,22 @@ test "a result says truly who tested what, and when" {
   ] {
     expect rule_broken("ann", state => add_result(edit state, forged)) == rule
   }
+}
+
+fn correct(edit state: State, id: Str, row: LabResult) {
+  expect state.results.update(id, original => original.superseded_by = "new")
+  correction = Correction { of: id, at: Moment.epoch(), reason: "A slip" }
+  state.results.put("new", LabResult { ..row, value: 1, correction })
+}
+
+test "a correction keeps its result's analyst, run and time" {
+  rule = "a result says truly who tested what, and when"
+  genuine = anns_result("clean")
+  backdated = LabResult { ..genuine, tested_at: Moment.epoch() - 1h }
+  expect rule_broken("ann", state => correct(edit state, "clean", genuine)) == ""
+  expect rule_broken("bo", state => correct(edit state, "clean", genuine)) == rule
+  expect rule_broken("ann", state => correct(edit state, "dirty", genuine)) == rule
+  expect rule_broken("ann", state => correct(edit state, "clean", backdated)) == rule
 }
 
 fn approve_as(edit state: State, id: Str, name: Str) {

@@ -1,0 +1,63 @@
+import server/scenarios { move_clock }
+import ./lab { because, close_run, enter, open_run, refusal, sign, with_lab }
+
+with scenarios
+
+const retyped = `{"value":2.4,"reason":"Two digits were swapped."}`
+
+test "a correction replaces a released result, and needs two approvals of its own" {
+  with_lab(lab => {
+    made = lab.result_by(lab.ann)
+    lab.release(made.id)
+    fixed = lab.ann.post("/results/{made.id}/correct", retyped)
+    expect fixed.text_at("correction.of") == made.id and fixed.int_at("approvals.size") == 0
+    expect lab.reported(made) == []
+
+    original = lab.rita.get("/results/{made.id}")
+    expect original.text_at("status") == "superseded" and original.json_at("value") == "4.200000"
+    expect original.text_at("superseded_by") == fixed.text_at("id")
+
+    lab.release(fixed.text_at("id"))
+    expect lab.reported(made) == [fixed.text_at("id")]
+  })
+}
+
+test "a reviewer who saw the old value can't approve the new one by accident" {
+  with_lab(lab => {
+    made = lab.result_by(lab.ann)
+    expect lab.ann.post("/results/{made.id}/correct", retyped).status() == 201
+    expect refusal(sign(lab.rita, made.id)) == "409 superseded"
+    expect refusal(lab.ann.post("/results/{made.id}/correct", retyped)) == "409 superseded"
+  })
+}
+
+test "a correction is no earlier or later than the test itself" {
+  with_lab(lab => {
+    in_time = lab.result_by(lab.ann)
+    move_clock(48h)
+    late = lab.result_by(lab.ann)
+    expect lab.ann.post("/results/{in_time.id}/correct", retyped).json_at("late") == "false"
+    expect lab.ann.post("/results/{late.id}/correct", retyped).json_at("late") == "true"
+  })
+}
+
+test "only its analyst corrects a result, and not to rescue it from a void run" {
+  with_lab(lab => {
+    run = open_run(lab.ann)
+    id = enter(lab.ann, run, lab.aliquot_for(lab.ann)).text_at("id")
+    expect refusal(lab.bo.post("/results/{id}/correct", retyped)) == "403 not_your_run"
+    expect refusal(lab.rita.post("/results/{id}/correct", retyped)) == "403 wrong_role"
+    expect close_run(lab.ann, run, "1").status() == 200
+    expect refusal(lab.ann.post("/results/{id}/correct", retyped)) == "409 run_void"
+  })
+}
+
+test "a rejected result comes back only with a new value" {
+  with_lab(lab => {
+    made = lab.result_by(lab.ann)
+    expect lab.rita.post("/results/{made.id}/reject", because).status() == 200
+    same = retyped.replace("2.4", "4.20")
+    expect refusal(lab.ann.post("/results/{made.id}/correct", same)) == "409 unchanged"
+    expect lab.ann.post("/results/{made.id}/correct", retyped).text_at("status") == "in_review"
+  })
+}
