@@ -35,6 +35,19 @@ pub fn Contents.draw(edit self, amount: Volume) {
   @drawn += amount
 }
 
+pub fn Contents.correct_volume(edit self, volume: Volume) {
+  if volume == @volume { return }
+  if @is_emptied {
+    fail error.conflict("the container has been emptied", code: "empty")
+  }
+
+  if volume < @drawn {
+    fail error.conflict("more than that has already been drawn", code: "already_drawn")
+  }
+
+  @volume = volume
+}
+
 pub fn Contents.check_not_empty(self) {
   if @remaining() == 0 {
     fail error.conflict("nothing remains in the container", code: "empty")

@@ -4,12 +4,52 @@ import json { Json }
 import server/http { Created, Reply, Request, Response, SignedIn }
 import server/verbs { Verbs }
 import ./access
+import ./contents { Volume }
+import ./history { Corrected }
 import ./records { Correction, LabResult, Line, Reading }
 import ./results
+import ./samples
 import ./state { database }
 
 pub fn add_routes(edit router: http.Router<Text>) {
+  router.write("POST /samples/:id/correct", correct_sample)
   router.write("POST /results/:id/correct", correct_result)
+}
+
+// A field that's left out stays as it is.
+data NewDetails is Json { label: Line?, volume_ml: Volume?, collected_at: Moment?, reason: Line }
+
+fn correct_sample(caller: SignedIn<Text>, request: Request, id: Str, new: NewDetails) -> Response {
+  database.write(request, caller, (state, tx) => {
+    access.permit(state, tx.user_id, :keep_samples)
+    original = error.found(state.samples.get(id))
+    var sample = copy original
+    sample.label = new.label else original.label
+    if new.volume_ml is some(volume) { sample.contents.correct_volume(volume) }
+    if new.collected_at is some(collected_at) {
+      samples.check_collected(collected_at, sample.logged_at)
+      if collected_at > sample.collected_at and state.results.count_by(it => it.sample, id) > 0 {
+        fail error.conflict("a later time could clear a result's late mark", code: "already_tested")
+      }
+
+      sample.collected_at = collected_at
+    }
+
+    if sample == original {
+      fail error.conflict("that changes nothing", code: "unchanged")
+    }
+
+    state.samples.put(id, sample)
+    corrected = Corrected {
+      label: sample.label,
+      volume_ml: sample.contents.volume,
+      collected_at: sample.collected_at,
+      reason: new.reason,
+    }
+
+    history.record(edit state, edit tx, id, :corrected(corrected))
+    http.json_of(200, samples.view(id, sample))
+  })
 }
 
 data NewValue is Json { value: Reading, reason: Line }

@@ -1,5 +1,5 @@
-import server/scenarios { move_clock }
-import ./lab { because, close_run, enter, open_run, refusal, sign, with_lab }
+import server/scenarios { TestClient, move_clock }
+import ./lab { because, close_run, draw, enter, open_run, refusal, sign, with_lab }
 
 with scenarios
 
@@ -59,5 +59,49 @@ test "a rejected result comes back only with a new value" {
     same = retyped.replace("2.4", "4.20")
     expect refusal(lab.ann.post("/results/{made.id}/correct", same)) == "409 unchanged"
     expect lab.ann.post("/results/{made.id}/correct", retyped).text_at("status") == "in_review"
+  })
+}
+
+fn amend(client: TestClient, sample: Str, field: Str) -> scenarios.Reply {
+  client.post("/samples/{sample}/correct", "\{{field},\"reason\":\"Misread.\"}")
+}
+
+test "a clerk corrects a volume, though not to less than has been drawn" {
+  with_lab(lab => {
+    sample = lab.log_sample("100")
+    expect draw(lab.ann, sample, "30").status() == 201
+    expect refusal(amend(lab.ann, sample, `"volume_ml":200`)) == "403 wrong_role"
+    expect refusal(amend(lab.cleo, sample, `"volume_ml":29.999`)) == "409 already_drawn"
+    expect refusal(amend(lab.cleo, sample, `"volume_ml":100`)) == "409 unchanged"
+    expect amend(lab.cleo, sample, `"volume_ml":50`).json_at("remaining_ml") == "20.000"
+
+    events = lab.rita.get("/samples/{sample}/history")
+    expect events.json_at("items.0.what.volume_ml") == "100.000"
+    expect events.json_at("items.2.what.volume_ml") == "50.000"
+
+    expect lab.cleo.post("/samples/{sample}/discard", because).status() == 204
+    expect refusal(amend(lab.cleo, sample, `"volume_ml":60`)) == "409 empty"
+    expect amend(lab.cleo, sample, `"label":"Well 2"`).text_at("label") == "Well 2"
+  })
+}
+
+test "an untested sample's collection time moves either way, up to when it was logged" {
+  with_lab(lab => {
+    sample = lab.log_sample("100")
+    move_clock(24h)
+    expect amend(lab.cleo, sample, `"collected_at":"2027-03-01T08:45:00Z"`).status() == 200
+    after_logging = amend(lab.cleo, sample, `"collected_at":"2027-03-01T10:00:00Z"`)
+    expect refusal(after_logging) == "400 not_yet_collected"
+  })
+}
+
+test "a corrected collection time can mark a released result late, but never clears the mark" {
+  with_lab(lab => {
+    made = lab.result_by(lab.ann)
+    lab.release(made.id)
+    expect amend(lab.cleo, made.sample, `"collected_at":"2027-02-01T08:00:00Z"`).status() == 200
+    back = amend(lab.cleo, made.sample, `"collected_at":"2027-03-01T08:00:00Z"`)
+    expect refusal(back) == "409 already_tested"
+    expect lab.cleo.get("/samples/{made.sample}/report").json_at("items.0.late") == "true"
   })
 }

@@ -7,6 +7,7 @@ import ./records { Line }
 import ./state { State }
 
 pub data Logged { label: Line?, volume_ml: Volume, collected_at: Moment }
+pub data Corrected { label: Line?, volume_ml: Volume, collected_at: Moment, reason: Line }
 pub data Drawn { from: Text, into: Text, volume_ml: Volume }
 pub data HandedOver { from: Text, to: Text, note: Line? }
 pub data Tested { run: Text, volume_ml: Milliliters }
@@ -14,6 +15,7 @@ pub data Discarded { volume_ml: Milliliters, reason: Line }
 
 pub type Happening =
   | logged(Logged)
+  | corrected(Corrected)
   | drawn(Drawn)
   | handed_over(HandedOver)
   | tested(Tested)

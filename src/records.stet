@@ -34,7 +34,8 @@ pub type Roles = List<Role> where 1 <= it.size <= 3, "must have 1 to 3 roles"
 // Someone who has left has no token. Their row stays, so that their name keeps its meaning.
 pub data Person { roles: Roles, token_hash: Text? }
 
-pub data Sample { label: Line?, collected_at: Moment, contents: Contents }
+pub data Sample { label: Line?, collected_at: Moment, logged_at: Moment, contents: Contents }
+  where collected_at <= logged_at
 
 // `parent` is the aliquot that this one was drawn from, or none if it came straight from the
 // sample. One with no `lab_test` is only there to be divided.

@@ -17,23 +17,32 @@ pub fn add_routes(edit router: http.Router<Text>) {
   router.read("GET /samples/:id/history", show_history)
 }
 
-data SampleView {
+pub data SampleView {
   id: Text,
   label: Text?,
   collected_at: Moment,
+  logged_at: Moment,
   volume_ml: Milliliters,
   remaining_ml: Milliliters,
 }
 
-SampleView is Json { writes_null = true }
+pub SampleView is Json { writes_null = true }
 
-fn view(id: Str, sample: Sample) -> SampleView {
+pub fn view(id: Str, sample: Sample) -> SampleView {
   SampleView {
     id,
     label: sample.label,
     collected_at: sample.collected_at,
+    logged_at: sample.logged_at,
     volume_ml: sample.contents.volume,
     remaining_ml: sample.contents.remaining(),
+  }
+}
+
+// A time in the future would stretch the sample's holding times.
+pub fn check_collected(collected_at: Moment, logged_at: Moment) {
+  if collected_at > logged_at {
+    fail error.bad_request("a sample is collected before it's logged", code: "not_yet_collected")
   }
 }
 
@@ -43,14 +52,9 @@ fn log(caller: SignedIn<Text>, request: Request, new: NewSample) -> Response {
   NewSample { label, volume_ml, collected_at } = new
   database.write(request, caller, (state, tx) => {
     access.permit(state, tx.user_id, :keep_samples)
-
-    // A time in the future would stretch the sample's holding times.
-    if collected_at > tx.now {
-      fail error.bad_request("collected_at is in the future", code: "not_yet_collected")
-    }
-
+    check_collected(collected_at, tx.now)
     id = tx.new_id()
-    sample = Sample { label, collected_at, contents: Contents(volume_ml) }
+    sample = Sample { label, collected_at, logged_at: tx.now, contents: Contents(volume_ml) }
     state.samples.insert(id, sample)
     history.record(edit state, edit tx, id, :logged(Logged { label, volume_ml, collected_at }))
     Created(view(id, sample)).respond()

@@ -192,6 +192,15 @@ pub State is saved_state.Stored {
     kept_approvals =
       tx.keeps_rule("an approval is a reviewer's own, in a valid run", approvals_are_genuine)
     proved require kept_approvals
+
+    late_stays_late = samples.all_changes(before.samples, (id, was, now) => {
+      (some(earlier), some(later)) = (was, now) else return true
+      later.collected_at <= earlier.collected_at
+        or before.results.count_by(it => it.sample, id) == 0
+    })
+
+    kept_late = tx.keeps_rule("a tested sample never gets younger", late_stays_late)
+    proved require kept_late
   }
 }
 

@@ -75,7 +75,12 @@ fn change_aliquot(edit state: State, change: fn(edit Aliquot) fails error.Error)
 }
 
 fn river() -> Sample {
-  Sample { label: none, collected_at: Moment.epoch(), contents: Contents(100) }
+  Sample {
+    label: none,
+    collected_at: Moment.epoch() - 2h,
+    logged_at: Moment.epoch(),
+    contents: Contents(100),
+  }
 }
 
 // Adds to a container's history. The rules only count the events.
@@ -274,4 +279,13 @@ test "an approval is a reviewer's own, in a valid run" {
     add_result(edit state, anns_result("open"))
     approve_as(edit state, "new", "rita")
   })
+}
+
+test "a tested sample never gets younger" {
+  for (shift, verdict) in [(-1h, ""), (1h, "a tested sample never gets younger")] {
+    expect verdict == rule_broken(
+      "cleo",
+      state => change_sample(edit state, sample => sample.collected_at += shift),
+    )
+  }
 }
