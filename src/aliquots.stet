@@ -9,6 +9,7 @@ import ./contents { Contents, Milliliters, Volume }
 import ./history { Drawn, EventView }
 import ./lab_tests
 import ./paging { Listing, Wanted }
+import ./quality
 import ./records { Aliquot, Name }
 import ./state { State, database }
 
@@ -25,6 +26,7 @@ pub data AliquotView {
   sample: Text,
   parent: Text?,
   test: Text?,
+  deadline: Moment?,
   custodian: Text,
   volume_ml: Milliliters,
   remaining_ml: Milliliters,
@@ -32,12 +34,17 @@ pub data AliquotView {
 
 pub AliquotView is Json { writes_null = true }
 
-pub fn view(id: Str, aliquot: Aliquot) -> AliquotView {
+pub fn deadline(state: State, aliquot: Aliquot) -> Moment? {
+  quality.deadline(state.sample(aliquot.sample), state.lab_test(try aliquot.lab_test))
+}
+
+pub fn view(state: State, id: Str, aliquot: Aliquot) -> AliquotView {
   AliquotView {
     id,
     sample: aliquot.sample,
     parent: aliquot.parent,
     test: aliquot.lab_test,
+    deadline: deadline(state, aliquot),
     custodian: aliquot.custodian,
     volume_ml: aliquot.contents.volume,
     remaining_ml: aliquot.contents.remaining(),
@@ -82,7 +89,7 @@ fn add_aliquot(edit state: State, edit tx: Tx, sample: Str, parent: Str?, draw: 
   drawn = Drawn { from: parent else sample, into: id, volume_ml: draw.volume_ml }
   history.record(edit state, edit tx, drawn.from, :drawn(drawn))
   history.record(edit state, edit tx, id, :drawn(drawn))
-  Created(view(id, aliquot)).respond()
+  Created(view(state, id, aliquot)).respond()
 }
 
 fn list_of_sample(
@@ -94,12 +101,12 @@ fn list_of_sample(
   database.read(request, state => {
     if not state.samples.has(id) { fail error.not_found() }
     rows = state.aliquots.all_with_key(it => it.sample, id)
-    paging.listing(rows.page(wanted.from, wanted.limit, view))
+    paging.listing(rows.page(wanted.from, wanted.limit, (key, row) => view(state, key, row)))
   })
 }
 
 fn show(_: SignedIn<Text>, request: Request, id: Str) -> AliquotView {
-  database.read(request, state => view(id, error.found(state.aliquots.get(id))))
+  database.read(request, state => view(state, id, error.found(state.aliquots.get(id))))
 }
 
 fn show_history(

@@ -44,7 +44,7 @@ fn hand_over(caller: SignedIn<Text>, request: Request, id: Str, handover: Handov
 
     aliquot.custodian = to
     state.aliquots.put(id, aliquot)
-    http.json_of(200, aliquots.view(id, aliquot))
+    http.json_of(200, aliquots.view(state, id, aliquot))
   })
 }
 
@@ -57,6 +57,6 @@ fn list_held(
   database.read(request, state => {
     if not state.people.has(name) { fail error.not_found() }
     rows = state.aliquots.all_with_key(it => it.holder, name)
-    paging.listing(rows.page(wanted.from, wanted.limit, aliquots.view))
+    paging.listing(rows.page(wanted.from, wanted.limit, (id, row) => aliquots.view(state, id, row)))
   })
 }

@@ -19,6 +19,7 @@ import ./runs
 import ./results
 import ./reviews
 import ./corrections
+import ./deadlines
 import ./state { database, manager }
 
 // The library calls whoever has this rank `Staff`, so a route that takes one is the manager's.
@@ -35,6 +36,7 @@ fn add_routes(edit router: http.Router<Text>) {
   results.add_routes(edit router)
   reviews.add_routes(edit router)
   corrections.add_routes(edit router)
+  deadlines.add_routes(edit router)
   router.health("/healthz", () => true)
 }
 

@@ -16,13 +16,19 @@ pub PersonIndexes is store.Indexes<Text, Person> {
   }
 }
 
-// `holder` leaves out the empty ones.
-pub data AliquotIndexes { sample: store.Index<Text>, holder: store.Index<Text> }
+// `holder` and `waiting` leave out the empty ones.
+pub data AliquotIndexes {
+  sample: store.Index<Text>,
+  holder: store.Index<Text>,
+  waiting: store.Index<Bool>,
+}
 
 pub AliquotIndexes is store.Indexes<Text, Aliquot> {
   fn add_keys(edit self, _id: Text, aliquot: Aliquot) {
     @sample.add(aliquot.sample)
-    if aliquot.contents.remaining() > 0 { @holder.add(aliquot.custodian) }
+    if aliquot.contents.remaining() == 0 { return }
+    @holder.add(aliquot.custodian)
+    if aliquot.lab_test is not none { @waiting.add(true) }
   }
 }
 
