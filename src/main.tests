@@ -1,0 +1,74 @@
+// Tests that find every route by themselves, including any that's added later.
+import json
+import server/access_test { Customer }
+import server/request_search
+import server/scenarios
+import ./lab {
+  because, close_run, divide, draw, enter, hand, hire, nitrate, open_run, sign, the_manager,
+  with_server,
+}
+
+with scenarios
+
+fn with_nitrate(scene: fn()) {
+  with_server(() => {
+    expect the_manager().post("/tests", nitrate).status() == 201
+    scene()
+  })
+}
+
+// Takes a sample through every stage, and leaves some work unfinished at each.
+fn set_up_team(name: Str) -> Customer {
+  boss = the_manager()
+  clerk = hire("{name}-clerk", ["clerk"])
+  analyst = hire("{name}-analyst", ["analyst"])
+  both = hire("{name}-both", ["analyst", "reviewer"])
+  reviewer = hire("{name}-reviewer", ["reviewer"])
+  leaver = hire("{name}-leaver", ["clerk", "analyst", "reviewer"])
+  expect boss.delete("/staff/{name}-leaver/token").status() == 204
+
+  details =
+    json.object().put("label", name).put("volume_ml", 9).put("collected_at", "2027-03-01T08:00:00Z")
+  sample = clerk.post("/samples", details.finish()).text_at("id")
+  expect clerk.post("/samples/{sample}/correct", `{"volume_ml":10,"reason":"Misread."}`).status()
+    == 200
+  held = draw(analyst, sample, "5").text_at("id")
+  expect hand(analyst, divide(analyst, held, "1").text_at("id"), "{name}-both").status() == 200
+
+  run = open_run(analyst)
+  ids = List.filled_by(
+    2,
+    _ => enter(analyst, run, divide(analyst, held, "1").text_at("id")).text_at("id"),
+  )
+  expect close_run(analyst, run, "0").status() == 200
+  for client in [reviewer, both] { expect sign(client, ids[0]).status() == 200 }
+  expect sign(reviewer, ids[1]).status() == 200
+  _ = open_run(analyst)
+
+  Customer {
+    people: [both, analyst, reviewer, clerk],
+    staff: [boss],
+    staff_only: ["POST /tests", "POST PUT DELETE /staff/*"],
+    refused: [
+      (leaver, "/* except /healthz"),
+      (clerk, "/runs/*"),
+      (clerk, "/results/*"),
+      (clerk, "POST /* except /samples /samples/:id/correct /samples/:id/discard"),
+      (analyst, "POST /samples/* except /samples/:id/aliquots"),
+      (analyst, "POST /results/* except /results/:id/correct"),
+      (reviewer, "POST /* except /results/:id/approve /results/:id/reject /runs/:id/void"),
+    ],
+  }
+}
+
+// The whole lab shares its records, so this is about roles, and about tokens that were never
+// issued.
+test "each route refuses those who may not use it" {
+  set_time_limit(5m)
+  access_test.run(with_nitrate, set_up_team, [:shared("/*")])
+}
+
+test "no sequence of requests breaks a rule, or gets a 500" (seed: request_search.Seed) {
+  set_time_limit(5m)
+  request_search.run(with_nitrate, seed, set_up_team)
+}
