@@ -1,0 +1,123 @@
+#!/usr/bin/env python3
+"""Drives the built server, for what a simulation can't show: real cores, sockets and files.
+
+It runs in an empty folder, with the program's path in PROGRAM and a free port in PORT. To try a
+larger lab by hand, set RESULTS.
+"""
+import http.client
+import json
+import os
+import secrets
+import subprocess
+import threading
+import time
+from concurrent.futures import ThreadPoolExecutor
+
+RESULTS = int(os.environ.get("RESULTS", 1000))
+MANAGER = secrets.token_hex(16)
+LONGEST_LINE = "\U0001F9EA" * 500
+local = threading.local()
+
+
+def start():
+    server = subprocess.Popen(
+        [os.environ["PROGRAM"]],
+        env={**os.environ, "MANAGER_TOKEN": MANAGER},
+        stdout=subprocess.PIPE,
+        stderr=open("server.log", "a"),
+    )
+    assert server.stdout.readline(), "the server didn't start"
+    local.connection = None
+    return server
+
+
+def send(token, method, path, body=None):
+    if not getattr(local, "connection", None):
+        local.connection = http.client.HTTPConnection("127.0.0.1", os.environ["PORT"], timeout=60)
+    headers = {"authorization": f"Bearer {token}", "content-type": "application/json"}
+    local.connection.request(method, path, None if body is None else json.dumps(body), headers)
+    reply = local.connection.getresponse()
+    return reply.status, json.loads(reply.read())
+
+
+def post(token, path, body=None):
+    status, reply = send(token, "POST", path, body)
+    assert status in (200, 201), (path, status, reply)
+    return reply
+
+
+def get(token, path):
+    status, reply = send(token, "GET", path)
+    assert status == 200, (path, status, reply)
+    return reply
+
+
+def first_page(token, path):
+    began = time.monotonic()
+    items = get(token, path + ("&" if "?" in path else "?") + "limit=200")["items"]
+    print(f"{time.monotonic() - began:.3f}s {path}")
+    return items
+
+
+def at_once(work, items):
+    with ThreadPoolExecutor(32) as pool:
+        return list(pool.map(work, items))
+
+
+def hire(name, role):
+    return post(MANAGER, "/staff", {"name": name, "roles": [role]})["token"]
+
+
+def log_sample(volume):
+    details = {"label": LONGEST_LINE, "volume_ml": volume, "collected_at": "2020-01-01T00:00:00Z"}
+    return post(clerk, "/samples", details)["id"]
+
+
+def record_one(_):
+    aliquot = post(ann, f"/samples/{large}/aliquots", {"volume_ml": 2, "test": test})["id"]
+    part = post(ann, f"/aliquots/{aliquot}/aliquots", {"volume_ml": 1, "test": test})["id"]
+    return post(ann, f"/runs/{run}/results", {"aliquot": part, "value": -1_000_000_000})["id"]
+
+
+server = start()
+try:
+    clerk, ann, bo = hire("cleo", "clerk"), hire("ann", "analyst"), hire("bo", "analyst")
+    reviewers = [hire("rita", "reviewer"), hire("rex", "reviewer")]
+    test = "t" * 40
+    limits = {"blank_limit": 1_000_000_000, "holding_minutes": 100 * 366 * 24 * 60}
+    post(MANAGER, "/tests", {"name": test, "unit": LONGEST_LINE, **limits})
+
+    # 200 draws race for a sample that has enough for 33.
+    small = log_sample(100)
+    statuses = at_once(
+        lambda token: send(token, "POST", f"/samples/{small}/aliquots", {"volume_ml": 3})[0],
+        [ann, bo] * 100,
+    )
+    assert sorted(statuses) == [201] * 33 + [409] * 167, statuses
+
+    # One large run, from the largest sample. Half of each aliquot is left waiting.
+    large = log_sample(1_000_000)
+    run = post(ann, "/runs", {"test": test})["id"]
+    results = at_once(record_one, range(RESULTS))
+    post(ann, f"/runs/{run}/close", {"blank": 1_000_000_000})
+    for reviewer in reviewers:
+        at_once(lambda id: post(reviewer, f"/results/{id}/approve"), results)
+
+    server.kill()
+    server.wait()
+    server = start()
+    assert get(clerk, f"/samples/{small}")["remaining_ml"] == 1
+    assert get(clerk, f"/samples/{large}")["remaining_ml"] == 1_000_000 - 2 * RESULTS
+    assert first_page(ann, "/results?status=in_review") == []
+    for path in ["/deadlines", "/results", f"/runs/{run}/results", "/staff/ann/aliquots"]:
+        assert len(first_page(ann, path)) == 200
+    for part in ["report", "aliquots", "history"]:
+        assert len(first_page(clerk, f"/samples/{large}/{part}")) == 200
+
+    post(reviewers[0], f"/runs/{run}/void", {"reason": LONGEST_LINE})
+    assert first_page(clerk, f"/samples/{large}/report") == []
+
+    server.terminate()
+    assert server.wait(30) == 0, "the server didn't stop cleanly"
+finally:
+    server.kill()
