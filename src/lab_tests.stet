@@ -18,6 +18,13 @@ pub fn check_known(state: State, name: Str) {
   }
 }
 
+data TestView is Json { name: Text, unit: Text, blank_limit: Reading, holding_minutes: Int }
+
+fn view(name: Str, lab_test: LabTest) -> TestView {
+  LabTest { unit, blank_limit, holding_minutes } = lab_test
+  TestView { name, unit, blank_limit, holding_minutes }
+}
+
 data Definition is Json {
   name: Name,
   unit: Line,
@@ -32,18 +39,14 @@ fn define(caller: Staff<Text>, request: Request, new: Definition) -> Response {
       fail error.conflict("a test already has that name", code: "name_taken")
     }
 
-    state.lab_tests.insert(name, LabTest { unit, blank_limit, holding_minutes })
-    Created(new).respond()
+    lab_test = LabTest { unit, blank_limit, holding_minutes }
+    state.lab_tests.insert(name, lab_test)
+    Created(view(name, lab_test)).respond()
   })
 }
 
-fn list(_: SignedIn<Text>, request: Request, wanted: Wanted) -> Listing<Definition> {
+fn list(_: SignedIn<Text>, request: Request, wanted: Wanted) -> Listing<TestView> {
   database.read(request, state => {
-    page = state.lab_tests.all().page(wanted.from, wanted.limit, (name, row) => {
-      LabTest { unit, blank_limit, holding_minutes } = row
-      Definition { name, unit, blank_limit, holding_minutes }
-    })
-
-    paging.listing(page)
+    paging.listing(state.lab_tests.all().page(wanted.from, wanted.limit, view))
   })
 }

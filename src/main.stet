@@ -1,6 +1,8 @@
 // An HTTP service that tracks a lab's samples, from their arrival to the release of their results.
 // NOTES.md lists what must always hold, and `State.rules` in state.stet holds every change to it.
 
+must only panic explicitly
+
 import codec
 import cores
 import settings
