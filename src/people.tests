@@ -1,4 +1,5 @@
-import server/scenarios { anonymous, checkpoint, count_writes_containing }
+import tasks
+import server/scenarios { anonymous, checkpoint, count_writes_containing, wait }
 import ./lab { hire, refusal, the_manager, with_server, with_token }
 
 with scenarios
@@ -37,6 +38,24 @@ test "a token stops working once it's replaced or revoked" {
     expect the_manager().delete("/staff/ann/token").status() == 204
     expect second.get("/staff").status() == 401
     expect the_manager().get("/staff").json_at("items.0.active") == "false"
+  })
+}
+
+test "a request that's under way when its token is replaced saves nothing" {
+  // The library turns away the slower one itself, before it gets as far as `check_caller`.
+  (delay, expected) = each((400ms, "401 token_revoked"), (4s, "503 unavailable"))
+  with_server(() => {
+    cleo = hire("cleo", ["clerk"]).with_slow_body(delay)
+    (slow, _) = tasks.all(
+      () => cleo.post("/samples", `{"volume_ml":1,"collected_at":"2027-03-01T08:00:00Z"}`),
+      () => {
+        wait(100ms)
+        the_manager().post("/staff/cleo/token", "")
+      },
+    )
+
+    expect refusal(slow) == expected
+    expect the_manager().get("/samples").int_at("items.size") == 0
   })
 }
 
