@@ -18,3 +18,29 @@
 5. A result is released only from a valid run, after approval by two different reviewers who didn't
    perform the test.
 6. History is never lost or rewritten: a correction adds to the record.
+
+## Other rules
+- A sample is in shared storage and has no custodian, so any analyst may draw from it. Whoever draws
+  an aliquot is its first custodian.
+- A handover takes effect at once, and the receiver doesn't confirm it. An empty aliquot stays with
+  its last custodian, and is left out of the list of what they hold.
+- Revoking someone's token or role leaves their aliquots with them until the manager moves those,
+  and their approvals stand. Nobody else can finish their open run, so a reviewer voids it.
+- A name is never reused, and "manager" is reserved. Names have only a-z, 0-9, `.`, `_` and `-`, and
+  at most 40 of them. Labels, units, notes and reasons have at most 500 characters.
+- To change a test's limits, define a new test under a new name. The old one stays usable.
+- An aliquot is drawn for one test, or for none if it's only to be divided. It doesn't inherit its
+  parent's test. Only an aliquot with a test has a deadline.
+- The holding time runs from collection. A result at exactly its deadline is in time, and a blank at
+  exactly its limit is valid.
+- A run has one test and one analyst. Its blank closes it, and it takes no new aliquots after that.
+- Recording a result uses up the aliquot. A retest needs a new aliquot, and is judged by its own
+  time and run. A report lists every released result, even several for one test.
+- A blank can't be corrected. If it was mistyped, void the run and retest.
+- Voiding a run, rejecting a result or correcting it takes a released result off the report at once.
+  It keeps its `released_at`, but nobody is notified.
+- One reviewer's rejection is final. The analyst may answer it with a correction to another value.
+- A correction is a new result with the original's run and time, and needs two approvals of its own.
+- A sample's collection time can't be after it was logged. Once it has a result, a correction can
+  only move that time earlier, which may mark results late, even released ones.
+- A sample's volume can't be corrected to less than has been drawn, or after it's discarded.
