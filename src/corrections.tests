@@ -105,3 +105,26 @@ test "a corrected collection time can mark a released result late, but never cle
     expect lab.cleo.get("/samples/{made.sample}/report").json_at("items.0.late") == "true"
   })
 }
+
+test "a late mark stays, whatever has become of the result" {
+  fate = each("rejected", "superseded", "void")
+  with_lab(lab => {
+    move_clock(47h)
+    made = lab.result_by(lab.ann)
+    reply = match fate {
+      "rejected" => lab.rita.post("/results/{made.id}/reject", because)
+      "superseded" => lab.ann.post("/results/{made.id}/correct", retyped)
+      else => lab.rita.post("/runs/{made.run}/void", because)
+    }
+
+    expect reply.status() < 300
+    later = amend(lab.cleo, made.sample, `"collected_at":"2027-03-01T09:00:00Z"`)
+    expect refusal(later) == "409 already_tested"
+
+    shown = lab.rita.get("/results/{made.id}")
+    expect shown.text_at("status") == fate and shown.json_at("late") == "true"
+    if fate == "rejected" {
+      expect lab.ann.post("/results/{made.id}/correct", retyped).json_at("late") == "true"
+    }
+  })
+}

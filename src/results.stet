@@ -4,6 +4,7 @@ import json { Json }
 import server/http { Created, Reply, Request, Response, SignedIn }
 import server/verbs { Verbs }
 import ./access
+import ./definitions { has_clean_blank, has_dirty_blank, was_tested_late }
 import ./history { Tested }
 import ./paging { Listing, Wanted }
 import ./quality { ResultStatus }
@@ -79,28 +80,6 @@ pub fn view(state: State, id: Str, row: LabResult) -> ResultView {
     correction: row.correction,
     superseded_by: row.superseded_by,
   }
-}
-
-spec fn was_tested_late(state: State, row: LabResult) -> Bool {
-  state.samples.row(row.sample) is some(sample)
-    and state.runs.row(row.run) is some(run)
-    and state.lab_tests.row(run.lab_test) is some(lab_test)
-    and row.tested_at.micros() - sample.collected_at.micros()
-      > lab_test.holding_minutes * 60_000_000
-}
-
-spec fn has_dirty_blank(state: State, run_id: Str) -> Bool {
-  state.runs.row(run_id) is some(run)
-    and state.lab_tests.row(run.lab_test) is some(lab_test)
-    and run.blank is some(blank)
-    and blank.value > lab_test.blank_limit
-}
-
-spec fn has_clean_blank(state: State, run_id: Str) -> Bool {
-  state.runs.row(run_id) is some(run)
-    and state.lab_tests.row(run.lab_test) is some(lab_test)
-    and run.blank is some(blank)
-    and blank.value <= lab_test.blank_limit
 }
 
 pub fn view_if(state: State, id: Str, row: LabResult, wanted: ResultStatus) -> ResultView? {

@@ -2,6 +2,7 @@
 import error
 import server/saved_state { Tx }
 import server/store
+import ./definitions
 import ./history { Event }
 import ./records { Aliquot, Approval, LabResult, LabTest, Person, Role, Run, Sample }
 
@@ -207,6 +208,12 @@ pub State is saved_state.Stored {
 
     kept_late = tx.keeps_rule("a tested sample never gets younger", late_stays_late)
     proved require kept_late
+
+    // These are about every stored row, so they're only proved, and never run. Only the tests that
+    // break a rule on purpose skip them.
+    if not tx.skips_proof {
+      proved require definitions.late_marks_stay(before, after)
+    }
   }
 }
 
