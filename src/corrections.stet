@@ -78,6 +78,6 @@ fn correct_result(caller: SignedIn<Text>, request: Request, id: Str, new: NewVal
 
     state.results.put(id, LabResult { ..original, superseded_by: new_id })
     state.results.insert(new_id, replacement)
-    Created(results.view(state, new_id, replacement)).respond()
+    Created(results.view(state, new_id)).respond()
   })
 }

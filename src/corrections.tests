@@ -128,3 +128,36 @@ test "a late mark stays, whatever has become of the result" {
     }
   })
 }
+
+test "a correction is sent with the test's own time, and the correction's beside it" {
+  with_lab(lab => {
+    made = lab.result_by(lab.ann)
+    original = lab.rita.get("/results/{made.id}")
+    move_clock(24h)
+    id = lab.ann.post("/results/{made.id}/correct", retyped).text_at("id")
+    move_clock(24h)
+    expect sign(lab.rita, id).status() == 200
+    move_clock(24h)
+    expect sign(lab.rex, id).status() == 200
+
+    shown = lab.cleo.get("/samples/{made.sample}/report")
+    for field in ["sample", "aliquot", "run", "test", "unit", "analyst", "tested_at", "deadline"] {
+      expect shown.text_at("items.0.{field}") == original.text_at(field)
+    }
+
+    for (field, start) in [
+      ("analyst", "ann"),
+      ("tested_at", "2027-03-01T09:00"),
+      ("correction.at", "2027-03-02T09:00"),
+      ("correction.reason", "Two digits"),
+      ("approvals.0.by", "rita"),
+      ("approvals.0.at", "2027-03-03T09:00"),
+      ("approvals.1.by", "rex"),
+      ("released_at", "2027-03-04T09:00"),
+    ] {
+      expect shown.text_at("items.0.{field}").starts_with(start)
+    }
+
+    expect shown.json_at("items.0.value") == "2.400000" and shown.json_at("items.0.late") == "false"
+  })
+}

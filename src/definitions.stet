@@ -1,7 +1,18 @@
 // What the words of SPEC.md mean, in terms of the stored rows. Only claims use these. They call no
 // index and none of the code that they judge, so that one slip can't change both.
+import ./quality { ResultStatus }
 import ./records { LabResult }
 import ./state { State }
+
+// The latest Moment, in microseconds. It's some 18,000 years away, and a sum stops there.
+const end_of_time = 1 << 59
+
+pub spec fn is_deadline(state: State, sample_id: Str, test_name: Str, micros: Int) -> Bool {
+  state.samples.row(sample_id) is some(sample)
+    and state.lab_tests.row(test_name) is some(lab_test)
+    and micros
+      == min(sample.collected_at.micros() + lab_test.holding_minutes * 60_000_000, end_of_time)
+}
 
 pub spec fn was_tested_late(state: State, row: LabResult) -> Bool {
   state.samples.row(row.sample) is some(sample)
@@ -23,6 +34,23 @@ pub spec fn has_clean_blank(state: State, run_id: Str) -> Bool {
     and state.lab_tests.row(run.lab_test) is some(lab_test)
     and run.blank is some(blank)
     and blank.value <= lab_test.blank_limit
+}
+
+pub spec fn is_void(state: State, run_id: Str) -> Bool {
+  has_dirty_blank(state, run_id) or state.runs.row(run_id)?.voiding is not none
+}
+
+pub spec fn has_status(state: State, row: LabResult, status: ResultStatus) -> Bool {
+  is_current = not is_void(state, row.run) and row.superseded_by is none
+  stands = is_current and row.rejection is none
+  match status {
+    :awaiting_blank => stands and not has_clean_blank(state, row.run)
+    :in_review => stands and has_clean_blank(state, row.run) and row.approvals.size < 2
+    :released => stands and has_clean_blank(state, row.run) and row.approvals.size == 2
+    :rejected => is_current and row.rejection is not none
+    :superseded => not is_void(state, row.run) and row.superseded_by is not none
+    :void => is_void(state, row.run)
+  }
 }
 
 // No change clears a result's late mark, or gives a late result a correction that's in time.

@@ -19,45 +19,49 @@ pub fn add_routes(edit router: http.Router<Text>) {
   router.read("GET /results/:id", show)
 }
 
-pub data ResultView {
-  id: Text,
-  sample: Text,
-  aliquot: Text,
-  run: Text,
-  test: Text,
-  value: Reading,
-  unit: Text,
-  analyst: Text,
-  tested_at: Moment,
-  deadline: Moment,
-  late: Bool,
-  status: ResultStatus,
-  approvals: List<Approval>,
-  released_at: Moment?,
-  rejection: Remark?,
-  correction: Correction?,
-  superseded_by: Text?,
+// Other modules can neither build nor edit one, so whatever they send comes from `view`.
+pub type ResultView {
+  pub readonly id: Text,
+  pub readonly sample: Text,
+  pub readonly aliquot: Text,
+  pub readonly run: Text,
+  pub readonly test: Text,
+  pub readonly value: Reading,
+  pub readonly unit: Text,
+  pub readonly analyst: Text,
+  pub readonly tested_at: Moment,
+  pub readonly deadline: Moment,
+  pub readonly late: Bool,
+  pub readonly status: ResultStatus,
+  pub readonly approvals: List<Approval>,
+  pub readonly released_at: Moment?,
+  pub readonly rejection: Remark?,
+  pub readonly correction: Correction?,
+  pub readonly superseded_by: Text?,
 }
 
 pub ResultView is Json { writes_null = true }
 
-// Every reply that has a result gets it from here. The claims go by the stored rows, so that they
-// also cover looking those up.
-pub fn view(state: State, id: Str, row: LabResult) -> ResultView {
-  claim result.late == was_tested_late(state, row)
-  claim if has_dirty_blank(state, row.run) { result.status == :void }
+// Every reply that has a result gets it from here. It reads the row itself, so that no caller can
+// pass a stale or altered one.
+pub fn view(state: State, id: Str) -> ResultView {
+  claim result.id == id and is_true_to_record(state, result)
+
+  // These would still show a slip in the definitions of the statuses.
+  claim if has_dirty_blank(state, result.run) { result.status == :void }
   claim if result.status == :released {
-    has_clean_blank(state, row.run)
-      and state.runs.row(row.run) is some(run)
+    has_clean_blank(state, result.run)
+      and state.runs.row(result.run) is some(run)
       and run.voiding is none
-      and row.rejection is none
-      and row.superseded_by is none
-      and row.approvals is [first, second]
+      and result.rejection is none
+      and result.superseded_by is none
+      and result.approvals is [first, second]
       and first.by != second.by
-      and first.by != row.analyst
-      and second.by != row.analyst
+      and first.by != result.analyst
+      and second.by != result.analyst
   }
 
+  row = state.results.get(id) else panic("the caller has found or saved the result")
   run = state.run(row.run)
   lab_test = state.lab_test(run.lab_test)
   deadline = quality.deadline(state.sample(row.sample), lab_test)
@@ -82,10 +86,39 @@ pub fn view(state: State, id: Str, row: LabResult) -> ResultView {
   }
 }
 
-pub fn view_if(state: State, id: Str, row: LabResult, wanted: ResultStatus) -> ResultView? {
-  claim if result is some(shown) { shown.status == wanted }
+// Whether every field says what's stored under the view's id.
+pub spec fn is_true_to_record(state: State, shown: ResultView) -> Bool {
+  state.results.row(shown.id) is some(row)
+    and state.runs.row(row.run) is some(run)
+    and state.lab_tests.row(run.lab_test) is some(lab_test)
+    and shown.sample == row.sample
+    and shown.aliquot == row.aliquot
+    and shown.run == row.run
+    and shown.test == run.lab_test
+    and shown.value == row.value
+    and shown.unit == lab_test.unit
+    and shown.analyst == row.analyst
+    and shown.tested_at == row.tested_at
+    and definitions.is_deadline(state, row.sample, run.lab_test, shown.deadline.micros())
+    and shown.late == was_tested_late(state, row)
+    and definitions.has_status(state, row, shown.status)
+    and shown.approvals == row.approvals
+    and (if row.approvals is [_, second] {
+      shown.released_at == second.at
+    } else {
+      shown.released_at is none
+    })
+    and shown.rejection == row.rejection
+    and shown.correction == row.correction
+    and shown.superseded_by == row.superseded_by
+}
 
-  if status(state, row) == wanted { view(state, id, row) } else { none }
+pub fn view_if(state: State, id: Str, row: LabResult, wanted: ResultStatus) -> ResultView? {
+  claim (result is not none) == definitions.has_status(state, row, wanted)
+  claim if result is some(shown) { shown.id == id and is_true_to_record(state, shown) }
+  claim if result is some(shown) and state.results.row(id) == some(row) { shown.status == wanted }
+
+  if status(state, row) == wanted { view(state, id) } else { none }
 }
 
 pub fn status(state: State, row: LabResult) -> ResultStatus {
@@ -135,7 +168,7 @@ fn record(caller: SignedIn<Text>, request: Request, id: Str, new: NewResult) -> 
     }
 
     state.results.insert(result_id, row)
-    Created(view(state, result_id, row)).respond()
+    Created(view(state, result_id)).respond()
   })
 }
 
@@ -149,7 +182,7 @@ fn list_of_run(
     access.permit(state, caller.id, :see_unreleased)
     if not state.runs.has(id) { fail error.not_found() }
     rows = state.results.all_with_key(it => it.run, id)
-    paging.listing(rows.page(wanted.from, wanted.limit, (key, row) => view(state, key, row)))
+    paging.listing(rows.page(wanted.from, wanted.limit, (key, _) => view(state, key)))
   })
 }
 
@@ -164,7 +197,7 @@ fn list(
   database.read(request, state => {
     access.permit(state, caller.id, :see_unreleased)
     page = state.results.all().reversed().page(wanted.from, wanted.limit, (id, row) => {
-      if filter.status is some(only) { view_if(state, id, row, only) } else { view(state, id, row) }
+      if filter.status is some(only) { view_if(state, id, row, only) } else { view(state, id) }
     })
 
     paging.listing(page)
@@ -174,6 +207,7 @@ fn list(
 fn show(caller: SignedIn<Text>, request: Request, id: Str) -> ResultView {
   database.read(request, state => {
     access.permit(state, caller.id, :see_unreleased)
-    view(state, id, error.found(state.results.get(id)))
+    if not state.results.has(id) { fail error.not_found() }
+    view(state, id)
   })
 }

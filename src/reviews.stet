@@ -26,7 +26,7 @@ fn approve(caller: SignedIn<Text>, request: Request, id: Str) -> Response {
 
     row.approvals.push(Approval { by: tx.user_id, at: tx.now })
     state.results.put(id, row)
-    http.json_of(200, results.view(state, id, row))
+    http.json_of(200, results.view(state, id))
   })
 }
 
@@ -38,7 +38,7 @@ fn reject(caller: SignedIn<Text>, request: Request, id: Str, why: Why) -> Respon
     if status is :void | :superseded | :rejected { fail results.conflict_with(status) }
     row.rejection = Remark { by: tx.user_id, at: tx.now, reason: why.reason }
     state.results.put(id, row)
-    http.json_of(200, results.view(state, id, row))
+    http.json_of(200, results.view(state, id))
   })
 }
 
@@ -56,9 +56,16 @@ fn show_report(
 
 // This is all that a clerk sees of results. `results.view` says what it takes to be released.
 fn report(state: State, sample_id: Str, wanted: Wanted) -> Listing<ResultView> {
-  claim every item in result.items { item.status == :released }
+  claim every item in result.items { item.status == :released and item.sample == sample_id }
+  claim every item in result.items { results.is_true_to_record(state, item) }
 
   rows = state.results.all_with_key(it => it.sample, sample_id)
+  prove every id: Text {
+    if rows.rows_left().get(id) is some(row) {
+      state.results.row(id) == some(row) and row.sample == sample_id
+    }
+  }
+
   paging.listing(
     rows.page(wanted.from, wanted.limit, (id, row) => results.view_if(state, id, row, :released))
   )
