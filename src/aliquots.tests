@@ -1,6 +1,6 @@
 import tasks
 import server/scenarios { TestClient }
-import ./lab { divide, draw, refusal, with_lab }
+import ./lab { divide, draw, enter, open_run, refusal, with_lab }
 
 with scenarios
 
@@ -31,6 +31,24 @@ test "an aliquot is divided again, by its custodian alone" {
     events = lab.bo.get("/aliquots/{parent}/history")
     expect events.text_at("items.0.what.from") == sample
     expect events.text_at("items.1.what.into") == child.text_at("id")
+  })
+}
+
+test "however often it's divided, an aliquot has its own sample's deadline" {
+  with_lab(lab => {
+    details = `{"volume_ml":9,"collected_at":"2027-02-01T08:00:00Z"}`
+    sample = lab.cleo.post("/samples", details).text_at("id")
+    _ = lab.log_sample("100")
+    var id = draw(lab.ann, sample, "9").text_at("id")
+    for volume in ["8", "7", "6"] {
+      child = divide(lab.ann, id, volume)
+      expect child.text_at("sample") == sample
+      expect child.text_at("deadline") == "2027-02-03T08:00:00.000Z"
+      id = child.text_at("id")
+    }
+
+    recorded = enter(lab.ann, open_run(lab.ann), id)
+    expect recorded.text_at("sample") == sample and recorded.json_at("late") == "true"
   })
 }
 

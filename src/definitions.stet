@@ -53,6 +53,31 @@ pub spec fn has_status(state: State, row: LabResult, status: ResultStatus) -> Bo
   }
 }
 
+// Every result leads back through its aliquot and that one's parents to a single sample, and has
+// its run's analyst and test. So it's judged by the right collection time and holding time, and its
+// reviewers are kept apart from the right person.
+pub spec fn is_traceable(state: State) -> Bool {
+  (every id: Text {
+    if state.aliquots.row(id) is some(aliquot) {
+      state.samples.row(aliquot.sample) is not none
+        and if aliquot.parent is some(parent_id) {
+          state.aliquots.row(parent_id) is some(parent) and parent.sample == aliquot.sample
+        }
+    }
+  })
+    and every id: Text {
+      if state.results.row(id) is some(row) {
+        state.aliquots.row(row.aliquot) is some(aliquot)
+          and state.runs.row(row.run) is some(run)
+          and aliquot.sample == row.sample
+          and aliquot.lab_test == run.lab_test
+          and run.analyst == row.analyst
+      }
+    }
+}
+
+pub proof fn new_lab_is_traceable() { claim is_traceable(State {}) }
+
 // No change clears a result's late mark, or gives a late result a correction that's in time.
 pub spec fn late_marks_stay(before: State, after: State) -> Bool {
   every id: Text {

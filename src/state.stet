@@ -121,6 +121,16 @@ pub State is saved_state.Stored {
     kept_origins = tx.keeps_rule("an aliquot's origin never changes", origins_are_fixed)
     proved require kept_origins
 
+    // Its deadline and its result's late mark come from that sample.
+    lineage_is_true = aliquots.all_changes(before.aliquots, (_, was, now) => {
+      (none, some(aliquot)) = (was, now) else return true
+      parent = aliquot.parent else return before.samples.has(aliquot.sample)
+      before.aliquots.get(parent)?.sample == aliquot.sample
+    })
+
+    kept_lineage = tx.keeps_rule("an aliquot belongs to its parent's sample", lineage_is_true)
+    proved require kept_lineage
+
     // `Contents` keeps each container's total within its volume, and this keeps the total honest.
     kept_volumes =
       tx.keeps_rule("what's drawn from a container adds up", volumes_add_up(before, after))
@@ -212,6 +222,7 @@ pub State is saved_state.Stored {
     // These are about every stored row, so they're only proved, and never run. Only the tests that
     // break a rule on purpose skip them.
     if not tx.skips_proof {
+      proved require if definitions.is_traceable(before) { definitions.is_traceable(after) }
       proved require definitions.late_marks_stay(before, after)
     }
   }

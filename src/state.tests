@@ -152,6 +152,24 @@ test "an aliquot's origin never changes" {
     == "an aliquot's origin never changes"
 }
 
+test "an aliquot belongs to its parent's sample" {
+  rule = "an aliquot belongs to its parent's sample"
+  for (sample, verdict) in [("s", ""), ("spent", rule), ("nope", rule)] {
+    expect verdict == rule_broken("ann", state => {
+      change_aliquot(edit state, aliquot => aliquot.contents.draw(5))
+      add_aliquot(edit state, Aliquot { ..portion("a", 5), sample })
+    })
+  }
+
+  for stray in [
+    portion("nope", 5),
+    portion("new", 5),
+    Aliquot { ..portion(none, 5), sample: "nope" },
+  ] {
+    expect rule_broken("ann", state => add_aliquot(edit state, stray)) == rule
+  }
+}
+
 test "what's drawn from a container adds up" {
   rule = "what's drawn from a container adds up"
   expect rule_broken("ann", state => add_aliquot(edit state, portion(none, 5))) == rule
