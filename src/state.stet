@@ -1,10 +1,12 @@
 // The stored data, and the rules that every change to it has to follow.
+part authority
+
 import error
 import server/saved_state { Tx }
 import server/store
 import ./definitions
 import ./history { Event }
-import ./records { Aliquot, Approval, LabResult, LabTest, Person, Role, Run, Sample }
+import ./records { Aliquot, Approval, LabResult, LabTest, Person, Remark, Role, Run, Sample }
 
 // The id of whoever signs in with MANAGER_TOKEN.
 pub const manager: Literal = "manager"
@@ -174,6 +176,22 @@ pub State is saved_state.Stored {
     kept_runs = tx.keeps_rule("a run's analyst, blank and voiding are final", runs_only_advance)
     proved require kept_runs
 
+    blanks_are_genuine = runs.all_changes(before.runs, (_, was, now) => {
+      is_run_by_analyst(before, tx, was, now else return true)
+    })
+
+    kept_blanks =
+      tx.keeps_rule("only its analyst opens a run and enters its blank", blanks_are_genuine)
+    proved require kept_blanks
+
+    voidings_are_genuine = runs.all_changes(before.runs, (_, was, now) => {
+      is_voiding_allowed(before, tx, was, now else return true)
+    })
+
+    kept_voidings =
+      tx.keeps_rule("only its analyst or a reviewer voids a run", voidings_are_genuine)
+    proved require kept_voidings
+
     results_are_fixed = results.all_changes(before.results, (_, was, now) => {
       earlier = was else return true
       now is some(later) and only_adds_to_result(earlier, later)
@@ -184,9 +202,12 @@ pub State is saved_state.Stored {
 
     results_are_genuine = results.all_changes(before.results, (id, was, now) => {
       (none, some(row)) = (was, now) else return true
+      if not before.has_role(tx.user_id, :analyst) { return false }
       correction = row.correction else return is_fresh_result(before, after, tx, row)
       original = before.results.get(correction.of) else return false
       row.analyst == tx.user_id
+        and correction.at == tx.now
+        and row.value != original.value
         and has_same_testing(original, row)
         and original.superseded_by is none
         and results.get(correction.of)?.superseded_by == id
@@ -210,6 +231,24 @@ pub State is saved_state.Stored {
       tx.keeps_rule("an approval is a reviewer's own, in a valid run", approvals_are_genuine)
     proved require kept_approvals
 
+    rejections_are_genuine = results.all_changes(before.results, (_, was, now) => {
+      is_rejection_allowed(before, tx, was, now else return true)
+    })
+
+    kept_rejections =
+      tx.keeps_rule("only a reviewer who didn't test it rejects a result", rejections_are_genuine)
+    proved require kept_rejections
+
+    // Otherwise, anyone could take a result off its report by calling it superseded.
+    successors_are_corrections = results.all_changes(before.results, (id, was, now) => {
+      (none, some(next)) = (was?.superseded_by, now?.superseded_by) else return true
+      not before.results.has(next) and results.get(next)?.correction?.of == id
+    })
+
+    kept_successors =
+      tx.keeps_rule("only a correction supersedes a result", successors_are_corrections)
+    proved require kept_successors
+
     late_stays_late = samples.all_changes(before.samples, (id, was, now) => {
       (some(earlier), some(later)) = (was, now) else return true
       later.collected_at <= earlier.collected_at
@@ -226,11 +265,6 @@ pub State is saved_state.Stored {
       proved require definitions.late_marks_stay(before, after)
     }
   }
-}
-
-// The rules don't call access.stet, so that a slip there can't loosen them too.
-fn State.has_role(self, name: Str, role: Role) -> Bool {
-  @people.get(name) is some(person) and person.token_hash is not none and person.roles.has(role)
 }
 
 fn State.is_valid_run(self, id: Str) -> Bool {
@@ -296,8 +330,9 @@ fn is_fresh_result(before: State, after: State, tx: Tx, row: LabResult) -> Bool 
     and row.tested_at == tx.now
     and run.analyst == row.analyst
     and run.blank is none
+    and run.voiding is none
     and aliquot.sample == row.sample
     and aliquot.lab_test == run.lab_test
-    and not aliquot.contents.is_emptied
+    and aliquot.contents.remaining() > 0
     and after.aliquots.get(row.aliquot)?.contents.is_emptied == true
 }

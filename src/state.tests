@@ -11,6 +11,7 @@ fn busy_lab() -> State {
   state.lab_tests.put("nitrate", nitrate)
   state.people.put("cleo", person(:clerk))
   state.people.put("rita", person(:reviewer))
+  state.people.put("di", Person { ..person(:analyst), roles: [:analyst, :reviewer] })
   for name in ["ann", "bo"] { state.people.put(name, person(:analyst)) }
   state.samples.put("s", river())
   note(edit state, "s", "0")
@@ -26,6 +27,8 @@ fn busy_lab() -> State {
   state.runs.put("clean", anns_run(0))
   state.runs.put("dirty", anns_run(1))
   state.runs.put("voided", Run { ..anns_run(0), voiding: remark })
+  state.runs.put("abandoned", Run { ..anns_run(none), voiding: remark })
+  state.results.put("di's", LabResult { ..anns_result("clean"), analyst: "di" })
   for run in ["open", "clean", "dirty", "voided"] { state.results.put(run, anns_result(run)) }
   state.results.put("rejected", LabResult { ..anns_result("clean"), rejection: remark })
   state.results.put("superseded", LabResult { ..anns_result("clean"), superseded_by: "clean" })
@@ -99,7 +102,23 @@ fn person(role: records.Role) -> Person {
 
 // Returns the name of the rule that stops `user_id` from making this edit, or "" if none does.
 fn rule_broken(user_id: Str, make_edit: fn(edit State)) -> Text {
-  before = busy_lab()
+  rule_broken_in(busy_lab(), user_id, make_edit)
+}
+
+// The lab once someone's only role is as a clerk, or once they've left.
+fn each_lab_without(name: Str) -> State {
+  var state = busy_lab()
+  has_left = each(false, true)
+  expect state.people.update(name, row => if has_left {
+    row.token_hash = none
+  } else {
+    row.roles = [:clerk]
+  })
+
+  state
+}
+
+fn rule_broken_in(before: State, user_id: Str, make_edit: fn(edit State)) -> Text {
   var after = copy before, tx = saved_state.fake_tx(user_id, Moment.epoch())
   make_edit(edit after)
   saved_state.run_rules(before, after, edit tx)
@@ -229,6 +248,49 @@ test "a run's analyst, blank and voiding are final" {
     == rule
 }
 
+test "only its analyst opens a run and enters its blank" {
+  rule = "only its analyst opens a run and enters its blank"
+  earlier = Moment.epoch() - 1h
+  expect rule_broken("ann", state => state.runs.put("new", anns_run(none))) == ""
+  for name in ["bo", "rita", "cleo", manager, ""] {
+    expect rule_broken(name, state => state.runs.put("open", anns_run(0))) == rule
+  }
+
+  for (id, forged) in [
+    ("new", anns_run(0)),
+    ("new", Run { ..anns_run(none), opened_at: earlier }),
+    ("open", Run { ..anns_run(none), blank: Blank { value: 0, at: earlier } }),
+    ("abandoned", Run { ..anns_run(0), voiding: remark }),
+  ] {
+    expect rule_broken("ann", state => state.runs.put(id, forged)) == rule
+  }
+
+  later = each_lab_without("ann")
+  expect rule_broken_in(later, "ann", state => state.runs.put("open", anns_run(0))) == rule
+  expect rule_broken_in(later, "ann", state => state.runs.put("new", anns_run(none))) == rule
+}
+
+fn void_as(edit state: State, name: Str, at: Moment = Moment.epoch()) {
+  expect state.runs.update("clean", run => run.voiding = Remark { ..remark, by: name, at })
+}
+
+test "only its analyst or a reviewer voids a run" {
+  rule = "only its analyst or a reviewer voids a run"
+  for name in ["ann", "rita"] {
+    expect rule_broken(name, state => void_as(edit state, name)) == ""
+    expect rule_broken(name, state => void_as(edit state, "di")) == rule
+    expect rule_broken(name, state => void_as(edit state, name, Moment.epoch() - 1h)) == rule
+    expect rule_broken_in(each_lab_without(name), name, state => void_as(edit state, name)) == rule
+  }
+
+  for name in ["bo", "cleo", manager, ""] {
+    expect rule_broken(name, state => void_as(edit state, name)) == rule
+  }
+
+  born_void = Run { ..anns_run(none), voiding: remark }
+  expect rule_broken("ann", state => state.runs.put("new", born_void)) == rule
+}
+
 test "a result is never rewritten" {
   rule = "a result is never rewritten"
   altered = LabResult { ..anns_result("clean"), value: 0 }
@@ -254,6 +316,7 @@ test "a result says truly who tested what, and when" {
     LabResult { ..genuine, analyst: "bo" },
     LabResult { ..genuine, tested_at: Moment.epoch() - 1h },
     LabResult { ..genuine, run: "clean" },
+    LabResult { ..genuine, run: "abandoned" },
     LabResult { ..genuine, sample: "spent" },
     LabResult { ..genuine, aliquot: "spent" },
   ] {
@@ -275,6 +338,24 @@ test "a correction keeps its result's analyst, run and time" {
   expect rule_broken("bo", state => correct(edit state, "clean", genuine)) == rule
   expect rule_broken("ann", state => correct(edit state, "dirty", genuine)) == rule
   expect rule_broken("ann", state => correct(edit state, "clean", backdated)) == rule
+  expect rule_broken_in(
+    each_lab_without("ann"),
+    "ann",
+    state => correct(edit state, "clean", genuine),
+  ) == rule
+}
+
+test "a correction has a new value, and says truly when it was made" {
+  backdated = Correction { of: "rejected", at: Moment.epoch() - 1h, reason: "A slip" }
+  is_backdated = each(false, true)
+  expect "a result says truly who tested what, and when" == rule_broken("ann", state => {
+    correct(edit state, "rejected", anns_result("clean"))
+    expect state.results.update("new", row => if is_backdated {
+      row.correction = backdated
+    } else {
+      row.value = 4.2
+    })
+  })
 }
 
 fn approve_as(edit state: State, id: Str, name: Str) {
@@ -296,6 +377,43 @@ test "an approval is a reviewer's own, in a valid run" {
   expect rule == rule_broken("ann", state => {
     add_result(edit state, anns_result("open"))
     approve_as(edit state, "new", "rita")
+  })
+}
+
+fn reject_as(edit state: State, id: Str, name: Str, at: Moment = Moment.epoch()) {
+  expect state.results.update(id, row => row.rejection = Remark { ..remark, by: name, at })
+}
+
+test "only a reviewer who didn't test it rejects a result" {
+  rule = "only a reviewer who didn't test it rejects a result"
+  expect rule_broken("di", state => reject_as(edit state, "clean", "di")) == ""
+  expect rule_broken("di", state => reject_as(edit state, "di's", "di")) == rule
+  expect rule_broken("di", state => reject_as(edit state, "clean", "rita")) == rule
+  expect rule_broken("di", state => reject_as(edit state, "clean", "di", Moment.epoch() - 1h))
+    == rule
+  expect rule_broken_in(each_lab_without("di"), "di", state => reject_as(edit state, "clean", "di"))
+    == rule
+  for name in ["ann", "bo", "cleo", manager, ""] {
+    expect rule_broken(name, state => reject_as(edit state, "clean", name)) == rule
+  }
+
+  born_rejected = LabResult { ..anns_result("open"), rejection: remark }
+  expect rule_broken("ann", state => add_result(edit state, born_rejected)) == rule
+}
+
+fn supersede(edit state: State, id: Str, next: Str) {
+  expect state.results.update(id, row => row.superseded_by = next)
+}
+
+test "only a correction supersedes a result" {
+  rule = "only a correction supersedes a result"
+  for next in ["nope", "open", "clean"] {
+    expect rule_broken("ann", state => supersede(edit state, "clean", next)) == rule
+  }
+
+  expect rule == rule_broken("ann", state => {
+    correct(edit state, "clean", anns_result("clean"))
+    supersede(edit state, "open", "new")
   })
 }
 
