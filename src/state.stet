@@ -115,6 +115,14 @@ pub State is saved_state.Stored {
     kept_record = tx.keeps_rule("a container stays on record, with each change to it", is_recorded)
     proved require kept_record
 
+    samples_are_kept_by_clerks = samples.all_changes(before.samples, (_, was, now) => {
+      is_sample_change_allowed(before, tx, was, now else return true)
+    })
+
+    kept_samples =
+      tx.keeps_rule("only clerks keep samples, and only analysts draw", samples_are_kept_by_clerks)
+    proved require kept_samples
+
     origins_are_fixed = aliquots.all_changes(before.aliquots, (_, was, now) => {
       earlier = was else return true
       now is some(later) and has_same_origin(earlier, later)
@@ -149,7 +157,7 @@ pub State is saved_state.Stored {
 
     only_custodian_acts = aliquots.all_changes(before.aliquots, (_, was, now) => {
       earlier = was else return now?.custodian == tx.user_id
-      earlier.custodian == tx.user_id
+      (earlier.custodian == tx.user_id and before.has_role(tx.user_id, :analyst))
         or (tx.user_id == manager and now?.contents == earlier.contents)
     })
 

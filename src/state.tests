@@ -166,6 +166,39 @@ test "a container stays on record, with each change to it" {
   }) == rule
 }
 
+fn log_as(name: Str, sample: Sample) -> Text {
+  rule_broken(name, state => {
+    state.samples.put("new", sample)
+    note(edit state, "new")
+  })
+}
+
+test "only clerks keep samples, and only analysts draw" {
+  rule = "only clerks keep samples, and only analysts draw"
+  (name, verdict) = each(("cleo", ""), ("ann", rule), ("rita", rule), (manager, rule), ("", rule))
+  expect log_as(name, river()) == verdict
+  for detail in 0..4 {
+    expect verdict == rule_broken(name, state => change_sample(edit state, sample => match detail {
+      0 => sample.label = "Lake"
+      1 => sample.collected_at -= 1h
+      2 => sample.contents.correct_volume(200)
+      else => { _ = sample.contents.empty_out() }
+    }))
+  }
+
+  expect (if name == "ann" { "" } else { rule }) == rule_broken(name, state => {
+    change_sample(edit state, sample => sample.contents.draw(5))
+    add_aliquot(edit state, portion(none, 5))
+  })
+}
+
+test "a sample says truly when it was logged" {
+  rule = "only clerks keep samples, and only analysts draw"
+  expect log_as("cleo", Sample { ..river(), logged_at: Moment.epoch() + 1h }) == rule
+  expect rule_broken("cleo", state => change_sample(edit state, sample => sample.logged_at += 1h))
+    == rule
+}
+
 test "an aliquot's origin never changes" {
   expect rule_broken("ann", state => change_aliquot(edit state, aliquot => aliquot.lab_test = none))
     == "an aliquot's origin never changes"
@@ -218,6 +251,11 @@ test "only its custodian uses an aliquot, though the manager may move it" {
   expect rule_broken("ann", state => give_to(edit state, "bo")) == ""
   expect rule_broken(manager, state => give_to(edit state, "bo")) == ""
   expect rule_broken("bo", state => give_to(edit state, "bo")) == rule
+  expect rule_broken_in(each_lab_without("ann"), "ann", state => give_to(edit state, "bo")) == rule
+  expect rule_broken(manager, state => change_aliquot(edit state, aliquot => {
+    _ = aliquot.contents.empty_out()
+  })) == rule
+
   expect rule == rule_broken("bo", state => {
     change_sample(edit state, sample => sample.contents.draw(5))
     add_aliquot(edit state, portion(none, 5))
