@@ -1,12 +1,13 @@
 // The stored data, and the rules that every change to it has to follow.
-part authority
+part authority, true_events
 
 import error
 import server/saved_state { Tx }
 import server/store
+import ./contents { Milliliters, Volume }
 import ./definitions
 import ./history { Event }
-import ./records { Aliquot, Approval, LabResult, LabTest, Person, Remark, Role, Run, Sample }
+import ./records { Aliquot, Approval, LabResult, LabTest, Line, Person, Remark, Role, Run, Sample }
 
 // The id of whoever signs in with MANAGER_TOKEN.
 pub const manager: Literal = "manager"
@@ -265,6 +266,13 @@ pub State is saved_state.Stored {
 
     kept_late = tx.keeps_rule("a tested sample never gets younger", late_stays_late)
     proved require kept_late
+
+    events_are_true = history.all_changes(before.history, ((id, _), _, now) => {
+      is_true_event(before, after, tx, id, now else return true)
+    })
+
+    kept_events = tx.keeps_rule("an event says truly what happened", events_are_true)
+    proved require kept_events
 
     // These are about every stored row, so they're only proved, and never run. Only the tests that
     // break a rule on purpose skip them.

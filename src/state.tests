@@ -1,7 +1,7 @@
 // These tests break each rule in `State.rules` on purpose. The routes never do, so nothing else
 // would notice if a rule were weakened or removed.
 import ./contents { Contents, Volume }
-import ./history { Logged }
+import ./history { Corrected, Discarded, Drawn, HandedOver, Happening, Logged, Tested }
 import ./records { Blank, Correction, Reading, Remark }
 
 const nitrate = LabTest { unit: "mg/L", blank_limit: 0.05, holding_minutes: 2880 }
@@ -14,7 +14,7 @@ fn busy_lab() -> State {
   state.people.put("di", Person { ..person(:analyst), roles: [:analyst, :reviewer] })
   for name in ["ann", "bo"] { state.people.put(name, person(:analyst)) }
   state.samples.put("s", river())
-  note(edit state, "s", "0")
+  note(edit state, "s")
   change_sample(edit state, sample => sample.contents.draw(10))
   state.aliquots.put("a", portion(none, 10))
 
@@ -63,18 +63,37 @@ fn portion(parent: Text?, volume: Volume) -> Aliquot {
 }
 
 fn add_aliquot(edit state: State, take aliquot: Aliquot) {
+  from = aliquot.parent else aliquot.sample
+  note(edit state, "new", :drawn(Drawn { from, into: "new", volume_ml: aliquot.contents.volume }))
   state.aliquots.put("new", aliquot)
-  note(edit state, "new")
 }
 
 fn change_sample(edit state: State, change: fn(edit Sample) fails error.Error) {
   expect state.samples.update("s", change) catch _ { false }
-  note(edit state, "s", "{state.history.size()}")
+  Sample { label, collected_at, contents, .. } = state.sample("s")
+  note(edit state, "s", :corrected(Corrected {
+    label,
+    volume_ml: contents.volume,
+    collected_at,
+    reason: "A slip",
+  }))
 }
 
+// Changes Ann's 10 mL aliquot. Whatever is drawn from it is taken to go into "new".
 fn change_aliquot(edit state: State, change: fn(edit Aliquot) fails error.Error) {
   expect state.aliquots.update("a", change) catch _ { false }
-  note(edit state, "a")
+  Aliquot { custodian, contents, .. } = state.aliquots.get("a") else panic("it was just updated")
+  note(
+    edit state,
+    "a",
+    if contents.is_emptied {
+      discarded(10)
+    } else if Volume.of(contents.drawn) is some(volume_ml) {
+      :drawn(Drawn { from: "a", into: "new", volume_ml })
+    } else {
+      handed_over("ann", custodian)
+    },
+  )
 }
 
 fn river() -> Sample {
@@ -86,14 +105,20 @@ fn river() -> Sample {
   }
 }
 
-// Adds to a container's history. The rules only count the events.
-fn note(edit state: State, container_id: Str, event_id: Str = "1") {
-  logged = Logged { label: none, volume_ml: 100, collected_at: Moment.epoch() }
-  state.history.put((container_id, event_id), Event {
-    at: Moment.epoch(),
-    by: "cleo",
-    what: :logged(logged),
-  })
+const river_logged = Logged { label: none, volume_ml: 100, collected_at: Moment.epoch() - 2h }
+
+fn discarded(volume_ml: Milliliters) -> Happening {
+  :discarded(Discarded { volume_ml, reason: "Spilled" })
+}
+
+fn handed_over(from: Str, to: Str) -> Happening {
+  :handed_over(HandedOver { from, to, note: none })
+}
+
+// Adds to a container's history. `rule_broken_in` fills in who did it.
+fn note(edit state: State, container_id: Str, what: Happening = :logged(river_logged)) {
+  key = (container_id, "{state.history.size()}")
+  state.history.put(key, Event { at: Moment.epoch(), by: "", what })
 }
 
 fn person(role: records.Role) -> Person {
@@ -121,6 +146,10 @@ fn each_lab_without(name: Str) -> State {
 fn rule_broken_in(before: State, user_id: Str, make_edit: fn(edit State)) -> Text {
   var after = copy before, tx = saved_state.fake_tx(user_id, Moment.epoch())
   make_edit(edit after)
+  for key in after.history.all().keys().filter(key => not before.history.has(key)) {
+    expect after.history.update(key, event => if event.by == "" { event.by = user_id })
+  }
+
   saved_state.run_rules(before, after, edit tx)
   if tx.broken_rule is some(broken) { broken.text() } else { "" }
 }
@@ -462,4 +491,105 @@ test "a tested sample never gets younger" {
       state => change_sample(edit state, sample => sample.collected_at += shift),
     )
   }
+}
+
+// Checks that `truth` may be recorded for an edit, and that none of the `lies` may be added to it.
+fn expect_only(
+  user_id: Str,
+  id: Str,
+  truth: Happening,
+  lies: [Happening],
+  make_edit: fn(edit State),
+) {
+  for what in [truth] + lies {
+    verdict = if what == truth { "" } else { "an event says truly what happened" }
+    expect verdict == rule_broken(user_id, state => {
+      make_edit(edit state)
+      note(edit state, id, what)
+    })
+  }
+}
+
+test "an event has its change's caller and time" {
+  (by, at) = each(("bo", Moment.epoch()), ("ann", Moment.epoch() - 1h))
+  expect "an event says truly what happened" == rule_broken("ann", state => {
+    give_to(edit state, "bo")
+    state.history.put(("a", "forged"), Event { at, by, what: handed_over("ann", "bo") })
+  })
+}
+
+test "an event says truly what was logged or corrected" {
+  corrected = Corrected {
+    label: "Lake",
+    volume_ml: 100,
+    collected_at: river().collected_at,
+    reason: "A slip",
+  }
+
+  lies: List<Happening> = [
+    :logged(Logged { ..river_logged, label: "Lake" }),
+    :logged(Logged { ..river_logged, volume_ml: 99 }),
+    :logged(Logged { ..river_logged, collected_at: Moment.epoch() }),
+    :corrected(Corrected { ..corrected, label: none }),
+  ]
+
+  expect_only(
+    "cleo",
+    "new",
+    :logged(river_logged),
+    lies,
+    state => state.samples.put("new", river()),
+  )
+  expect_only(
+    "cleo",
+    "s",
+    :corrected(corrected),
+    lies,
+    state => change_sample(edit state, sample => sample.label = "Lake"),
+  )
+}
+
+test "an event says truly what was drawn, and who got it" {
+  drawn = Drawn { from: "s", into: "new", volume_ml: 5 }
+  lies: List<Happening> = [
+    :drawn(Drawn { ..drawn, from: "a" }),
+    :drawn(Drawn { ..drawn, volume_ml: 4 }),
+    :drawn(Drawn { from: "s", into: "a", volume_ml: 10 }),
+  ]
+
+  expect_only("ann", each("s", "new"), :drawn(drawn), lies, state => {
+    change_sample(edit state, sample => sample.contents.draw(5))
+    add_aliquot(edit state, portion(none, 5))
+  })
+
+  other_hands = [handed_over("di", "bo"), handed_over("ann", "di"), discarded(10)]
+  expect_only(
+    manager,
+    "a",
+    handed_over("ann", "bo"),
+    other_hands,
+    state => give_to(edit state, "bo"),
+  )
+}
+
+test "an event says truly what was tested or discarded" {
+  tested = Tested { run: "open", volume_ml: 10 }
+  lies: List<Happening> = [
+    :tested(Tested { ..tested, run: "clean" }),
+    :tested(Tested { ..tested, volume_ml: 9 }),
+  ]
+  expect_only(
+    "ann",
+    "a",
+    :tested(tested),
+    lies,
+    state => add_result(edit state, anns_result("open")),
+  )
+  expect_only("ann", "a", discarded(10), [discarded(9), :tested(tested)], state => {
+    change_aliquot(edit state, aliquot => { _ = aliquot.contents.empty_out() })
+  })
+
+  expect_only("cleo", "s", discarded(90), [discarded(100)], state => {
+    change_sample(edit state, sample => { _ = sample.contents.empty_out() })
+  })
 }
