@@ -6,6 +6,7 @@ import server/saved_state { Tx }
 import server/verbs { Verbs }
 import ./access
 import ./contents { Contents, Milliliters, Volume }
+import ./definitions
 import ./history { Drawn, EventView }
 import ./lab_tests
 import ./paging { Listing, Wanted }
@@ -35,6 +36,11 @@ pub data AliquotView {
 pub AliquotView is Json { writes_null = true }
 
 pub fn deadline(state: State, aliquot: Aliquot) -> Moment? {
+  claim (result is none) == (aliquot.lab_test is none)
+  claim if result is some(moment) and aliquot.lab_test is some(name) {
+    definitions.is_deadline(state, aliquot.sample, name, moment.micros())
+  }
+
   quality.deadline(state.sample(aliquot.sample), state.lab_test(try aliquot.lab_test))
 }
 

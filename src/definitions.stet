@@ -90,3 +90,18 @@ pub spec fn late_marks_stay(before: State, after: State) -> Bool {
     }
   }
 }
+
+// No change revives a void run, or a result that has been voided, rejected or corrected.
+pub spec fn withdrawals_stay(before: State, after: State) -> Bool {
+  (every id: Text {
+    if is_void(before, id) { is_void(after, id) }
+  })
+    and every id: Text {
+      if is_withdrawn(before, id) { is_withdrawn(after, id) }
+    }
+}
+
+spec fn is_withdrawn(state: State, id: Str) -> Bool {
+  state.results.row(id) is some(row)
+    and (is_void(state, row.run) or row.rejection is not none or row.superseded_by is not none)
+}

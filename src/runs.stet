@@ -4,6 +4,7 @@ import json { Json }
 import server/http { Created, Reply, Request, Response, SignedIn }
 import server/verbs { Verbs }
 import ./access
+import ./definitions { has_clean_blank, is_void }
 import ./lab_tests
 import ./paging { Listing, Wanted }
 import ./quality { RunStatus }
@@ -33,6 +34,11 @@ data RunView {
 RunView is Json { writes_null = true }
 
 fn view(state: State, id: Str, run: Run) -> RunView {
+  claim if state.runs.row(id) == some(run) {
+    (result.status == :void) == is_void(state, id)
+      and (result.status == :valid) == (has_clean_blank(state, id) and run.voiding is none)
+  }
+
   lab_test = state.lab_test(run.lab_test)
   RunView {
     id,

@@ -29,6 +29,11 @@ pub data AliquotIndexes {
 
 pub AliquotIndexes is store.Indexes<Text, Aliquot> {
   fn add_keys(edit self, _id: Text, aliquot: Aliquot) {
+    claim @sample.has(aliquot.sample)
+    claim if not aliquot.contents.is_emptied and aliquot.contents.drawn < aliquot.contents.volume {
+      @holder.has(aliquot.custodian) and (aliquot.lab_test is none or @waiting.has(true))
+    }
+
     @sample.add(aliquot.sample)
     if aliquot.contents.remaining() == 0 { return }
     @holder.add(aliquot.custodian)
@@ -40,6 +45,9 @@ pub data ResultIndexes { run: store.Index<Text>, sample: store.Index<Text> }
 
 pub ResultIndexes is store.Indexes<Text, LabResult> {
   fn add_keys(edit self, _id: Text, row: LabResult) {
+    // A result that's left out would be missing from its run's list or its sample's report.
+    claim @run.has(row.run) and @sample.has(row.sample)
+
     @run.add(row.run)
     @sample.add(row.sample)
   }
@@ -279,6 +287,7 @@ pub State is saved_state.Stored {
     if not tx.skips_proof {
       proved require if definitions.is_traceable(before) { definitions.is_traceable(after) }
       proved require definitions.late_marks_stay(before, after)
+      proved require definitions.withdrawals_stay(before, after)
     }
   }
 }
