@@ -1,191 +1,372 @@
 // Compares the server with a plain model of SPEC.md and NOTES.md, which calls none of its code. The
 // proofs show that nothing wrong is accepted, and this also shows that nothing right is refused.
-import server/scenarios { TestClient, move_clock }
-import ./lab {
-  Lab, because, close_run, divide, draw, enter, hand, hire, ids_in, open_run, sign, with_lab,
+import json
+import server/scenarios { Reply, TestClient, move_clock }
+import ./lab { Lab, because, close_run, hand, hire, ids_in, sign, with_lab }
+
+table Who | is_clerk: Bool | analyzes: Bool | reviews: Bool {
+  cleo    | true           | false          | false
+  ann     | false          | true           | false
+  di      | false          | true           | true
+  rita    | false          | false          | true
+  rex     | false          | false          | true
 }
 
-table Who | analyzes: Bool | reviews: Bool {
-  ann     | true           | false
-  di      | true           | true
-  rita    | false          | true
-  rex     | false          | true
+table Assay | holding_days: Int | max_blank: Int {
+  nitrate   | 2                 | 50_000
+  lead      | 1                 | 50_001
 }
+
+const lead = `{"name":"lead","unit":"ug/L","blank_limit":0.050001,"holding_minutes":1440}`
 
 type Amount = Int where 1 <= it <= 4
 type Pick = Int where 0 <= it <= 3  // counts back from the newest
+type Value = Int where 0 <= it <= 2
+type Shift = Int where -2 <= it <= 2                // in days
+type BlankValue = Int where 50_000 <= it <= 50_002  // in millionths
 
 type Step =
-  | draw(Who, Amount)
-  | divide(Who, Pick, Amount)
-  | hand(Who, Pick, Who)
-  | open(Who)
-  | enter(Who, Pick, Pick)
-  | close(Who, Pick, Bool)
-  | void(Who, Pick)
-  | approve(Who, Pick)
-  | reject(Who, Pick)
+  | log(Shift)
+  | redate(Pick, Shift)
+  | resize(Pick, Shift)
+  | discard_sample(Pick)
+  | draw(Pick, Amount, Assay?)
+  | divide(Pick, Amount, Assay?)
+  | hand(Pick, Who)
+  | discard(Pick)
+  | open(Assay)
+  | enter(Pick, Pick, Value)
+  | close(Pick, BlankValue)
+  | void(Pick)
+  | approve(Pick)
+  | reject(Pick)
   | wait_a_day
 
-data Tube { id: Text, holder: Who, left: Int }
-data Batch { id: Text, analyst: Who, is_open: Bool = true, is_void: Bool = false }
+// A step with nobody named is taken by whoever it's most likely to work for. Without those, nearly
+// every drawn step would be refused.
+type Move = (Who?, Step)
+
+// Days count from the start of the scene.
+data Jar {
+  id: Text,
+  collected: Int,
+  logged: Int,
+  volume: Int = 20,
+  drawn: Int = 0,
+  is_discarded: Bool = false,
+}
+
+data Tube { id: Text, jar: Int, assay: Assay?, holder: Who, left: Int }
+data Batch { id: Text, assay: Assay, analyst: Who, is_open: Bool = true, is_void: Bool = false }
 
 data Finding {
   id: Text,
+  tube: Int,
   batch: Int,
-  is_late: Bool,
+  value: Value,
+  tested: Int,
   approvers: List<Who> = [],
   is_rejected: Bool = false,
 }
 
 data Model {
-  lab: Lab,
-  di: TestClient,
-  sample: Text,
-  left: Int = 20,
-  days: Int = 0,
+  clients: List<TestClient>,
+  auditor: TestClient,
+  today: Int = 0,
+  jars: List<Jar> = [],
   tubes: List<Tube> = [],
   batches: List<Batch> = [],
   findings: List<Finding> = [],
 }
 
-fn Model.client(self, who: Who) -> TestClient {
-  match who {
-    :ann => @lab.ann
-    :di => @di
-    :rita => @lab.rita
-    :rex => @lab.rex
+fn Model.new(lab: Lab) -> Model {
+  expect lab.manager.post("/tests", lead).status() == 201
+  di = hire("di", ["analyst", "reviewer"])
+  Model {
+    clients: [lab.cleo, lab.ann, di, lab.rita, lab.rex],
+    auditor: hire("audrey", ["reviewer"]),
   }
 }
+
+fn Model.client(self, who: Who) -> TestClient { @clients[Int(who)] }
 
 fn index(pick: Pick, size: Int) -> Int { size - 1 - pick % size }
 
-// Expects the request to have worked exactly if it's allowed, and returns whether it did.
-fn works_if(is_allowed: Bool, reply: scenarios.Reply) -> Bool {
-  expect (if is_allowed { [200, 201] } else { [403, 409] }).has(reply.status())
-  is_allowed
+// Samples are collected at 08:00, and the scene stays just past 09:00.
+fn morning_of(day: Int) -> Text { "{Moment.from_seconds(1_803_888_000) + 24h * day}" }
+
+// Expects the request to have worked exactly if the caller may make it and it's possible, and
+// returns whether it did.
+fn works(reply: Reply, may: Bool, is_possible: Bool, refusal: Int = 409) -> Bool {
+  status = if [200, 201, 204].has(reply.status()) { 200 } else { reply.status() }
+  expect status == if not may { 403 } else if not is_possible { refusal } else { 200 }
+  may and is_possible
 }
 
-fn Model.take_step(edit self, step: Step) {
+fn Model.take_step(edit self, who: Who?, step: Step) {
   match step {
-    :draw(who, amount) => {
-      reply = draw(@client(who), @sample, "{amount}")
-      if not works_if(who.analyzes and amount <= @left, reply) { return }
-      @left -= amount
-      @tubes.push(Tube { id: reply.text_at("id"), holder: who, left: amount })
-    }
-    :divide(who, pick, amount) => {
-      at = index(pick, @tubes.size)
-      reply = divide(@client(who), @tubes[at].id, "{amount}")
-      if not works_if(@tubes[at].holder == who and amount <= @tubes[at].left, reply) { return }
-      @tubes[at].left -= amount
-      @tubes.push(Tube { id: reply.text_at("id"), holder: who, left: amount })
-    }
-    :hand(who, pick, to) => {
-      at = index(pick, @tubes.size)
-      is_allowed = @tubes[at].holder == who and @tubes[at].left > 0 and to.analyzes and to != who
-      if works_if(is_allowed, hand(@client(who), @tubes[at].id, to.name)) { @tubes[at].holder = to }
-    }
-    :open(who) => if who.analyzes {
-      @batches.push(Batch { id: open_run(@client(who)), analyst: who })
-    }
-    :enter(who, run_pick, pick) => {
-      (batch, at) = (index(run_pick, @batches.size), index(pick, @tubes.size))
-      reply = enter(@client(who), @batches[batch].id, @tubes[at].id)
-      is_own = @batches[batch].analyst == who and @tubes[at].holder == who
-      if not works_if(is_own and @batches[batch].is_open and @tubes[at].left > 0, reply) { return }
-      @tubes[at].left = 0
-
-      // The sample was an hour old at the start, and nitrate may be held for two days.
-      @findings.push(Finding { id: reply.text_at("id"), batch, is_late: @days >= 2 })
-    }
-    :close(who, pick, is_dirty) => {
-      at = index(pick, @batches.size)
-      reply = close_run(@client(who), @batches[at].id, if is_dirty { "0.051" } else { "0.05" })
-      if not works_if(@batches[at].analyst == who and @batches[at].is_open, reply) { return }
-      @batches[at].is_open = false
-      @batches[at].is_void = is_dirty
-    }
-    :void(who, pick) => {
-      at = index(pick, @batches.size)
-      is_allowed = (who.reviews or @batches[at].analyst == who) and not @batches[at].is_void
-      if not works_if(is_allowed, @client(who).post("/runs/{@batches[at].id}/void", because)) {
-        return
-      }
-
-      @batches[at].is_open = false
-      @batches[at].is_void = true
-    }
-    :approve(who, pick) => {
-      at = index(pick, @findings.size)
-      found = copy @findings[at]
-      is_wanted = not @batches[found.batch].is_open
-        and found.approvers.size < 2
-        and not found.approvers.has(who)
-      if works_if(@may_review(who, found) and is_wanted, sign(@client(who), found.id)) {
-        @findings[at].approvers.push(who)
-      }
-    }
-    :reject(who, pick) => {
-      at = index(pick, @findings.size)
-      reply = @client(who).post("/results/{@findings[at].id}/reject", because)
-      if works_if(@may_review(who, @findings[at]), reply) { @findings[at].is_rejected = true }
-    }
+    :log(shift) => @log(who else :cleo, @today + shift)
+    :redate(pick, shift) => @redate(who else :cleo, index(pick, @jars.size), shift)
+    :resize(pick, shift) => @resize(who else :cleo, index(pick, @jars.size), shift)
+    :discard_sample(pick) => @discard_sample(who else :cleo, index(pick, @jars.size))
+    :draw(pick, amount, assay) => @draw(who else :ann, index(pick, @jars.size), amount, assay)
+    :divide(pick, amount, assay) => @divide(who, index(pick, @tubes.size), amount, assay)
+    :hand(pick, to) => @hand(who, index(pick, @tubes.size), to)
+    :discard(pick) => @discard(who, index(pick, @tubes.size))
+    :open(assay) => @open(who else :ann, assay)
+    :enter(run, pick, value) =>
+      @enter(who, index(run, @batches.size), index(pick, @tubes.size), value)
+    :close(pick, blank) => @close(who, index(pick, @batches.size), blank)
+    :void(pick) => @void(who, index(pick, @batches.size))
+    :approve(pick) => @approve(who, index(pick, @findings.size))
+    :reject(pick) => @reject(who else :rita, index(pick, @findings.size))
     :wait_a_day => {
       move_clock(24h)
-      @days += 1
+      @today += 1
     }
   }
 }
 
-fn Model.stands(self, found: Finding) -> Bool {
-  not found.is_rejected and not @batches[found.batch].is_void
+fn Jar.left(self) -> Int {
+  if @is_discarded { 0 } else { @volume - @drawn }
+}
+
+fn Model.log(edit self, who: Who, collected: Int) {
+  body = json.object().put("volume_ml", 20).put("collected_at", morning_of(collected))
+  reply = @client(who).post("/samples", body.finish())
+  if works(reply, who.is_clerk, collected <= @today, refusal: 400) {
+    @jars.push(Jar { id: reply.text_at("id"), collected, logged: @today })
+  }
+}
+
+fn Model.redate(edit self, who: Who, at: Int, shift: Int) {
+  collected = @jars[at].collected + shift
+  body = json.object().put("collected_at", morning_of(collected)).put("reason", "Misread.")
+  reply = @client(who).post("/samples/{@jars[at].id}/correct", body.finish())
+  is_tested = @findings.any(found => @tubes[found.tube].jar == at)
+  is_after_logging = collected > @jars[at].logged
+  is_possible = shift < 0 or (shift > 0 and not is_tested and not is_after_logging)
+  if works(reply, who.is_clerk, is_possible, if is_after_logging { 400 } else { 409 }) {
+    @jars[at].collected = collected
+  }
+}
+
+// The new volume is close to what has been drawn, since that's where the limit is.
+fn Model.resize(edit self, who: Who, at: Int, shift: Int) {
+  jar = copy @jars[at]
+  volume = max(jar.drawn + shift, 1)
+  body = json.object().put("volume_ml", volume).put("reason", "Misread.")
+  reply = @client(who).post("/samples/{jar.id}/correct", body.finish())
+  is_possible = volume != jar.volume and volume >= jar.drawn and not jar.is_discarded
+  if works(reply, who.is_clerk, is_possible) { @jars[at].volume = volume }
+}
+
+fn Model.discard_sample(edit self, who: Who, at: Int) {
+  reply = @client(who).post("/samples/{@jars[at].id}/discard", because)
+  if works(reply, who.is_clerk, @jars[at].left() > 0) { @jars[at].is_discarded = true }
+}
+
+fn portion(amount: Int, assay: Assay?) -> Text {
+  body = json.object().put("volume_ml", amount)
+  if assay is some(chosen) { body.put("test", chosen.name).finish() } else { body.finish() }
+}
+
+fn Model.draw(edit self, who: Who, at: Int, amount: Int, assay: Assay?) {
+  reply = @client(who).post("/samples/{@jars[at].id}/aliquots", portion(amount, assay))
+  if not works(reply, who.analyzes, amount <= @jars[at].left()) { return }
+  @jars[at].drawn += amount
+  @tubes.push(Tube { id: reply.text_at("id"), jar: at, assay, holder: who, left: amount })
+}
+
+fn Model.holds(self, who: Who, at: Int) -> Bool { who.analyzes and @tubes[at].holder == who }
+
+fn Model.divide(edit self, named: Who?, at: Int, amount: Int, assay: Assay?) {
+  who = named else @tubes[at].holder
+  reply = @client(who).post("/aliquots/{@tubes[at].id}/aliquots", portion(amount, assay))
+  if not works(reply, @holds(who, at), amount <= @tubes[at].left) { return }
+  @tubes[at].left -= amount
+  @tubes.push(Tube {
+    id: reply.text_at("id"),
+    jar: @tubes[at].jar,
+    assay,
+    holder: who,
+    left: amount,
+  })
+}
+
+fn Model.hand(edit self, named: Who?, at: Int, to: Who) {
+  who = named else @tubes[at].holder
+  reply = hand(@client(who), @tubes[at].id, to.name)
+  is_possible = @tubes[at].left > 0 and to.analyzes and to != @tubes[at].holder
+  if works(reply, @holds(who, at), is_possible) { @tubes[at].holder = to }
+}
+
+fn Model.discard(edit self, named: Who?, at: Int) {
+  who = named else @tubes[at].holder
+  reply = @client(who).post("/aliquots/{@tubes[at].id}/discard", because)
+  if works(reply, @holds(who, at), @tubes[at].left > 0) { @tubes[at].left = 0 }
+}
+
+fn Model.open(edit self, who: Who, assay: Assay) {
+  reply = @client(who).post("/runs", json.object().put("test", assay.name).finish())
+  if works(reply, who.analyzes, true) {
+    @batches.push(Batch { id: reply.text_at("id"), assay, analyst: who })
+  }
+}
+
+fn Model.runs(self, who: Who, at: Int) -> Bool { who.analyzes and @batches[at].analyst == who }
+
+fn Model.enter(edit self, named: Who?, batch: Int, tube: Int, value: Value) {
+  who = named else @batches[batch].analyst
+  body = json.object().put("aliquot", @tubes[tube].id).put("value", value)
+  reply = @client(who).post("/runs/{@batches[batch].id}/results", body.finish())
+
+  // A run that's closed refuses every aliquot alike, whoever holds it.
+  is_open = @batches[batch].is_open
+  may = @runs(who, batch) and (@holds(who, tube) or not is_open)
+  is_suitable = @tubes[tube].left > 0 and @tubes[tube].assay == @batches[batch].assay
+  if not works(reply, may, is_open and is_suitable) { return }
+  @tubes[tube].left = 0
+  @findings.push(Finding { id: reply.text_at("id"), tube, batch, value, tested: @today })
+}
+
+fn Model.close(edit self, named: Who?, at: Int, blank: Int) {
+  who = named else @batches[at].analyst
+  reply = close_run(@client(who), @batches[at].id, "0.0{blank}")
+  if not works(reply, @runs(who, at), @batches[at].is_open) { return }
+  @batches[at].is_open = false
+  @batches[at].is_void = blank > @batches[at].assay.max_blank
+}
+
+fn Model.void(edit self, named: Who?, at: Int) {
+  who = named else @batches[at].analyst
+  reply = @client(who).post("/runs/{@batches[at].id}/void", because)
+  if not works(reply, who.reviews or @runs(who, at), not @batches[at].is_void) { return }
+  @batches[at].is_open = false
+  @batches[at].is_void = true
 }
 
 fn Model.may_review(self, who: Who, found: Finding) -> Bool {
-  who.reviews and who != @batches[found.batch].analyst and @stands(found)
+  who.reviews and who != @batches[found.batch].analyst
 }
 
-fn Model.compare(self) {
-  clerk = @lab.cleo
-  expect clerk.get("/samples/{@sample}").json_at("remaining_ml") == "{@left}.000"
+fn Model.approve(edit self, named: Who?, at: Int) {
+  found = copy @findings[at]
+  who = named else (if found.approvers.has(:rita) { Who.rex } else { Who.rita })
+  is_wanted = @status(found) == "in_review" and not found.approvers.has(who)
+  if works(sign(@client(who), found.id), @may_review(who, found), is_wanted) {
+    @findings[at].approvers.push(who)
+  }
+}
+
+fn Model.reject(edit self, who: Who, at: Int) {
+  found = copy @findings[at]
+  reply = @client(who).post("/results/{found.id}/reject", because)
+  stands = ["awaiting_blank", "in_review", "released"].has(@status(found))
+  if works(reply, @may_review(who, found), stands) { @findings[at].is_rejected = true }
+}
+
+fn Model.status(self, found: Finding) -> Text {
+  if @batches[found.batch].is_void { return "void" }
+  if found.is_rejected { return "rejected" }
+  if @batches[found.batch].is_open { return "awaiting_blank" }
+  if found.approvers.size == 2 { "released" } else { "in_review" }
+}
+
+// The day on whose morning the aliquot's time runs out.
+fn Model.due(self, tube: Tube) -> Int? { @jars[tube.jar].collected + (try tube.assay).holding_days }
+
+fn Model.compare_results(self) {
+  for found in @findings {
+    (tube, batch) = (@tubes[found.tube], @batches[found.batch])
+    due = @due(tube) else panic("only an aliquot with a test is tested")
+    shown = @auditor.get("/results/{found.id}")
+    expect shown.text_at("status") == @status(found)
+    expect shown.json_at("late") == "{found.tested >= due}"
+    expect shown.text_at("deadline") == morning_of(due)
+    expect shown.text_at("tested_at").starts_with(morning_of(found.tested).first_bytes(11) + "09:")
+    expect shown.json_at("value") == "{found.value}.000000"
+    expect ["sample", "aliquot", "run", "test", "analyst"].map(field => shown.text_at(field))
+      == [@jars[tube.jar].id, tube.id, batch.id, batch.assay.name, batch.analyst.name]
+    expect List.filled_by(shown.int_at("approvals.size"), i => shown.text_at("approvals.{i}.by"))
+      == found.approvers.map(who => copy who.name)
+  }
+
+  for at, jar in @jars {
+    released =
+      @findings.filter(found => @tubes[found.tube].jar == at and @status(found) == "released")
+    expect ids_in(@auditor.get("/samples/{jar.id}/report?limit=200"))
+      == released.map(found => found.id)
+  }
+
+  for batch_at, batch in @batches {
+    status = if batch.is_void { "void" } else if batch.is_open { "open" } else { "valid" }
+    expect @auditor.get("/runs/{batch.id}").text_at("status") == status
+    expect ids_in(@auditor.get("/runs/{batch.id}/results?limit=200"))
+      == @findings.filter(found => found.batch == batch_at).map(found => found.id)
+  }
+}
+
+fn Model.compare_containers(self) {
+  for jar in @jars {
+    shown = @auditor.get("/samples/{jar.id}")
+    expect shown.json_at("remaining_ml") == "{jar.left()}.000"
+    expect shown.text_at("collected_at") == morning_of(jar.collected)
+  }
+
   for tube in @tubes {
-    shown = clerk.get("/aliquots/{tube.id}")
+    shown = @auditor.get("/aliquots/{tube.id}")
     expect shown.text_at("custodian") == tube.holder.name
+    expect shown.text_at("sample") == @jars[tube.jar].id
     expect shown.json_at("remaining_ml") == "{tube.left}.000"
   }
 
-  for found in @findings {
-    shown = @lab.rita.get("/results/{found.id}")
-    expect shown.json_at("late") == "{found.is_late}"
-    expect (shown.text_at("status") == "void") == @batches[found.batch].is_void
+  for who in Who.all {
+    held = @tubes.filter(tube => tube.holder == who and tube.left > 0)
+    expect ids_in(@auditor.get("/staff/{who.name}/aliquots?limit=200")) == held.map(tube => tube.id)
   }
 
-  released = @findings.filter(found => found.approvers.size == 2 and @stands(found))
-  expect ids_in(clerk.get("/samples/{@sample}/report")) == released.map(found => found.id)
+  queue = @auditor.get("/deadlines?limit=200")
+  waiting = @tubes.filter(tube => tube.left > 0).filter_map(tube => (try @due(tube), copy tube.id))
+  expect queue.int_at("items.size") == waiting.size
+  for i, (due, id) in waiting.sorted() {
+    expect queue.text_at("items.{i}.aliquot.id") == id
+    expect queue.json_at("items.{i}.overdue") == "{@today >= due}"
+  }
 }
 
 // Leaves work at every stage, so that a few generated steps can reach any rule.
-const opening: List<Step> = [
-  :draw(:di, 2),
-  :open(:di),
-  :enter(:di, 0, 0),
-  :close(:di, 0, false),
-  :approve(:rita, 0),
-  :wait_a_day,
-  :draw(:ann, 2),
-  :open(:ann),
-  :enter(:ann, 0, 0),
-  :open(:di),
-  :draw(:di, 4),
-  :draw(:ann, 4),
+const opening: List<Move> = [
+  (none, :log(0)),
+  (:di, :draw(0, 2, :nitrate)),
+  (:di, :open(:nitrate)),
+  (none, :enter(0, 0, 0)),  // in time, with one approval
+  (none, :close(0, 50_000)),
+  (none, :approve(0)),
+  (none, :wait_a_day),
+  (none, :log(-1)),
+  (none, :draw(0, 2, :lead)),
+  (none, :open(:lead)),
+  (none, :enter(0, 0, 1)),  // late, and released
+  (none, :close(0, 50_001)),
+  (none, :approve(0)),
+  (none, :approve(0)),
+  (none, :draw(1, 2, :nitrate)),
+  (none, :open(:nitrate)),
+  (none, :enter(0, 0, 2)),  // a day from being late, and with no blank yet
+  (none, :log(-1)),
+  (:di, :open(:lead)),
+  (:di, :draw(0, 4, :lead)),
+  (none, :draw(0, 4, :nitrate)),
 ]
 
-test "the server agrees with a plain model" (steps: List<Step>) with scenarios {
-  set_time_limit(120s)
+// A plain list is usually too short to get a new result as far as its release.
+test "the server agrees with a plain model" (moves: [Move; 30], more: List<Move>) with scenarios {
+  set_time_limit(5m)
   with_lab(lab => {
-    var model = Model { lab, di: hire("di", ["analyst", "reviewer"]), sample: lab.log_sample("20") }
-    for step in opening + steps { model.take_step(step) }
-    model.compare()
+    var model = Model(lab)
+    for (who, step) in opening + moves[..] + more { model.take_step(who, step) }
+    model.compare_results()
+    model.compare_containers()
   })
 }
