@@ -1,16 +1,11 @@
 // Compares the server with a plain model of SPEC.md and NOTES.md, which calls none of its code. The
 // proofs show that nothing wrong is accepted, and this also shows that nothing right is refused.
 import json
-import server/scenarios { Reply, TestClient, move_clock }
-import ./lab { Lab, because, close_run, hand, hire, ids_in, sign, with_lab }
+import server/scenarios { Reply, TestClient, kill, move_clock, start }
+import ./lab { Lab, because, close_run, hand, hire, ids_in, sign, with_lab, with_token }
 
-table Who | is_clerk: Bool | analyzes: Bool | reviews: Bool {
-  cleo    | true           | false          | false
-  ann     | false          | true           | false
-  di      | false          | true           | true
-  rita    | false          | false          | true
-  rex     | false          | false          | true
-}
+type Who = cleo | ann | di | rita | rex | manager
+type Job = clerk | analyst | reviewer
 
 table Assay | holding_days: Int | max_blank: Int {
   nitrate   | 2                 | 50_000
@@ -40,11 +35,19 @@ type Step =
   | void(Pick)
   | approve(Pick)
   | reject(Pick)
+  | correct(Pick, Value)
+  | move(Pick, Who)
+  | set_jobs(Who, Job, Job)
+  | revoke(Who)
+  | reissue(Who)
+  | restart
   | wait_a_day
 
 // A step with nobody named is taken by whoever it's most likely to work for. Without those, nearly
 // every drawn step would be refused.
 type Move = (Who?, Step)
+
+data Member { client: TestClient, jobs: List<Job>, has_token: Bool = true }
 
 // Days count from the start of the scene.
 data Jar {
@@ -67,10 +70,11 @@ data Finding {
   tested: Int,
   approvers: List<Who> = [],
   is_rejected: Bool = false,
+  is_superseded: Bool = false,
 }
 
 data Model {
-  clients: List<TestClient>,
+  members: List<Member>,
   auditor: TestClient,
   today: Int = 0,
   jars: List<Jar> = [],
@@ -81,14 +85,24 @@ data Model {
 
 fn Model.new(lab: Lab) -> Model {
   expect lab.manager.post("/tests", lead).status() == 201
-  di = hire("di", ["analyst", "reviewer"])
   Model {
-    clients: [lab.cleo, lab.ann, di, lab.rita, lab.rex],
+    members: [
+      Member { client: lab.cleo, jobs: [:clerk] },
+      Member { client: lab.ann, jobs: [:analyst] },
+      Member { client: hire("di", ["analyst", "reviewer"]), jobs: [:analyst, :reviewer] },
+      Member { client: lab.rita, jobs: [:reviewer] },
+      Member { client: lab.rex, jobs: [:reviewer] },
+      Member { client: lab.manager, jobs: [] },
+    ],
     auditor: hire("audrey", ["reviewer"]),
   }
 }
 
-fn Model.client(self, who: Who) -> TestClient { @clients[Int(who)] }
+fn Model.client(self, who: Who) -> TestClient { @members[Int(who)].client }
+
+fn Model.is_a(self, who: Who, job: Job) -> Bool {
+  @members[Int(who)].has_token and @members[Int(who)].jobs.has(job)
+}
 
 fn index(pick: Pick, size: Int) -> Int { size - 1 - pick % size }
 
@@ -97,8 +111,20 @@ fn morning_of(day: Int) -> Text { "{Moment.from_seconds(1_803_888_000) + 24h * d
 
 // Expects the request to have worked exactly if the caller may make it and it's possible, and
 // returns whether it did.
-fn works(reply: Reply, may: Bool, is_possible: Bool, refusal: Int = 409) -> Bool {
+fn Model.works(
+  self,
+  who: Who,
+  reply: Reply,
+  may: Bool,
+  is_possible: Bool,
+  refusal: Int = 409,
+) -> Bool {
   status = if [200, 201, 204].has(reply.status()) { 200 } else { reply.status() }
+  if not @members[Int(who)].has_token {
+    expect status == 401
+    return false
+  }
+
   expect status == if not may { 403 } else if not is_possible { refusal } else { 200 }
   may and is_possible
 }
@@ -120,11 +146,43 @@ fn Model.take_step(edit self, who: Who?, step: Step) {
     :void(pick) => @void(who, index(pick, @batches.size))
     :approve(pick) => @approve(who, index(pick, @findings.size))
     :reject(pick) => @reject(who else :rita, index(pick, @findings.size))
+    :correct(pick, value) => @correct(who, index(pick, @findings.size), value)
+    :move(pick, to) => @hand(:manager, index(pick, @tubes.size), to)
+    :set_jobs(member, first, second) => @set_jobs(who else :manager, member, [first, second])
+    :revoke(member) => @revoke(who else :manager, member)
+    :reissue(member) => @reissue(who else :manager, member)
+    :restart => {
+      kill()
+      start([])
+    }
     :wait_a_day => {
       move_clock(24h)
       @today += 1
     }
   }
+}
+
+// The manager isn't on the staff, so their own roles and token aren't found.
+fn Model.manages(self, who: Who, member: Who, reply: Reply) -> Bool {
+  @works(who, reply, who == :manager, member != :manager, refusal: 404)
+}
+
+fn Model.set_jobs(edit self, who: Who, member: Who, jobs: List<Job>) {
+  body = json.object().put("roles", jobs.map(job => copy job.name))
+  reply = @client(who).put("/staff/{member.name}/roles", body.finish())
+  if @manages(who, member, reply) { @members[Int(member)].jobs = jobs }
+}
+
+fn Model.revoke(edit self, who: Who, member: Who) {
+  reply = @client(who).delete("/staff/{member.name}/token")
+  if @manages(who, member, reply) { @members[Int(member)].has_token = false }
+}
+
+fn Model.reissue(edit self, who: Who, member: Who) {
+  reply = @client(who).post("/staff/{member.name}/token", "")
+  if not @manages(who, member, reply) { return }
+  @members[Int(member)].client = with_token(member.name, reply.text_at("token"))
+  @members[Int(member)].has_token = true
 }
 
 fn Jar.left(self) -> Int {
@@ -134,7 +192,7 @@ fn Jar.left(self) -> Int {
 fn Model.log(edit self, who: Who, collected: Int) {
   body = json.object().put("volume_ml", 20).put("collected_at", morning_of(collected))
   reply = @client(who).post("/samples", body.finish())
-  if works(reply, who.is_clerk, collected <= @today, refusal: 400) {
+  if @works(who, reply, @is_a(who, :clerk), collected <= @today, refusal: 400) {
     @jars.push(Jar { id: reply.text_at("id"), collected, logged: @today })
   }
 }
@@ -146,7 +204,7 @@ fn Model.redate(edit self, who: Who, at: Int, shift: Int) {
   is_tested = @findings.any(found => @tubes[found.tube].jar == at)
   is_after_logging = collected > @jars[at].logged
   is_possible = shift < 0 or (shift > 0 and not is_tested and not is_after_logging)
-  if works(reply, who.is_clerk, is_possible, if is_after_logging { 400 } else { 409 }) {
+  if @works(who, reply, @is_a(who, :clerk), is_possible, if is_after_logging { 400 } else { 409 }) {
     @jars[at].collected = collected
   }
 }
@@ -158,12 +216,12 @@ fn Model.resize(edit self, who: Who, at: Int, shift: Int) {
   body = json.object().put("volume_ml", volume).put("reason", "Misread.")
   reply = @client(who).post("/samples/{jar.id}/correct", body.finish())
   is_possible = volume != jar.volume and volume >= jar.drawn and not jar.is_discarded
-  if works(reply, who.is_clerk, is_possible) { @jars[at].volume = volume }
+  if @works(who, reply, @is_a(who, :clerk), is_possible) { @jars[at].volume = volume }
 }
 
 fn Model.discard_sample(edit self, who: Who, at: Int) {
   reply = @client(who).post("/samples/{@jars[at].id}/discard", because)
-  if works(reply, who.is_clerk, @jars[at].left() > 0) { @jars[at].is_discarded = true }
+  if @works(who, reply, @is_a(who, :clerk), @jars[at].left() > 0) { @jars[at].is_discarded = true }
 }
 
 fn portion(amount: Int, assay: Assay?) -> Text {
@@ -173,17 +231,19 @@ fn portion(amount: Int, assay: Assay?) -> Text {
 
 fn Model.draw(edit self, who: Who, at: Int, amount: Int, assay: Assay?) {
   reply = @client(who).post("/samples/{@jars[at].id}/aliquots", portion(amount, assay))
-  if not works(reply, who.analyzes, amount <= @jars[at].left()) { return }
+  if not @works(who, reply, @is_a(who, :analyst), amount <= @jars[at].left()) { return }
   @jars[at].drawn += amount
   @tubes.push(Tube { id: reply.text_at("id"), jar: at, assay, holder: who, left: amount })
 }
 
-fn Model.holds(self, who: Who, at: Int) -> Bool { who.analyzes and @tubes[at].holder == who }
+fn Model.holds(self, who: Who, at: Int) -> Bool {
+  @is_a(who, :analyst) and @tubes[at].holder == who
+}
 
 fn Model.divide(edit self, named: Who?, at: Int, amount: Int, assay: Assay?) {
   who = named else @tubes[at].holder
   reply = @client(who).post("/aliquots/{@tubes[at].id}/aliquots", portion(amount, assay))
-  if not works(reply, @holds(who, at), amount <= @tubes[at].left) { return }
+  if not @works(who, reply, @holds(who, at), amount <= @tubes[at].left) { return }
   @tubes[at].left -= amount
   @tubes.push(Tube {
     id: reply.text_at("id"),
@@ -197,24 +257,26 @@ fn Model.divide(edit self, named: Who?, at: Int, amount: Int, assay: Assay?) {
 fn Model.hand(edit self, named: Who?, at: Int, to: Who) {
   who = named else @tubes[at].holder
   reply = hand(@client(who), @tubes[at].id, to.name)
-  is_possible = @tubes[at].left > 0 and to.analyzes and to != @tubes[at].holder
-  if works(reply, @holds(who, at), is_possible) { @tubes[at].holder = to }
+  is_possible = @tubes[at].left > 0 and @is_a(to, :analyst) and to != @tubes[at].holder
+  if @works(who, reply, @holds(who, at) or who == :manager, is_possible) { @tubes[at].holder = to }
 }
 
 fn Model.discard(edit self, named: Who?, at: Int) {
   who = named else @tubes[at].holder
   reply = @client(who).post("/aliquots/{@tubes[at].id}/discard", because)
-  if works(reply, @holds(who, at), @tubes[at].left > 0) { @tubes[at].left = 0 }
+  if @works(who, reply, @holds(who, at), @tubes[at].left > 0) { @tubes[at].left = 0 }
 }
 
 fn Model.open(edit self, who: Who, assay: Assay) {
   reply = @client(who).post("/runs", json.object().put("test", assay.name).finish())
-  if works(reply, who.analyzes, true) {
+  if @works(who, reply, @is_a(who, :analyst), true) {
     @batches.push(Batch { id: reply.text_at("id"), assay, analyst: who })
   }
 }
 
-fn Model.runs(self, who: Who, at: Int) -> Bool { who.analyzes and @batches[at].analyst == who }
+fn Model.runs(self, who: Who, at: Int) -> Bool {
+  @is_a(who, :analyst) and @batches[at].analyst == who
+}
 
 fn Model.enter(edit self, named: Who?, batch: Int, tube: Int, value: Value) {
   who = named else @batches[batch].analyst
@@ -225,7 +287,7 @@ fn Model.enter(edit self, named: Who?, batch: Int, tube: Int, value: Value) {
   is_open = @batches[batch].is_open
   may = @runs(who, batch) and (@holds(who, tube) or not is_open)
   is_suitable = @tubes[tube].left > 0 and @tubes[tube].assay == @batches[batch].assay
-  if not works(reply, may, is_open and is_suitable) { return }
+  if not @works(who, reply, may, is_open and is_suitable) { return }
   @tubes[tube].left = 0
   @findings.push(Finding { id: reply.text_at("id"), tube, batch, value, tested: @today })
 }
@@ -233,7 +295,7 @@ fn Model.enter(edit self, named: Who?, batch: Int, tube: Int, value: Value) {
 fn Model.close(edit self, named: Who?, at: Int, blank: Int) {
   who = named else @batches[at].analyst
   reply = close_run(@client(who), @batches[at].id, "0.0{blank}")
-  if not works(reply, @runs(who, at), @batches[at].is_open) { return }
+  if not @works(who, reply, @runs(who, at), @batches[at].is_open) { return }
   @batches[at].is_open = false
   @batches[at].is_void = blank > @batches[at].assay.max_blank
 }
@@ -241,20 +303,23 @@ fn Model.close(edit self, named: Who?, at: Int, blank: Int) {
 fn Model.void(edit self, named: Who?, at: Int) {
   who = named else @batches[at].analyst
   reply = @client(who).post("/runs/{@batches[at].id}/void", because)
-  if not works(reply, who.reviews or @runs(who, at), not @batches[at].is_void) { return }
+  if not @works(who, reply, @is_a(who, :reviewer) or @runs(who, at), not @batches[at].is_void) {
+    return
+  }
+
   @batches[at].is_open = false
   @batches[at].is_void = true
 }
 
 fn Model.may_review(self, who: Who, found: Finding) -> Bool {
-  who.reviews and who != @batches[found.batch].analyst
+  @is_a(who, :reviewer) and who != @batches[found.batch].analyst
 }
 
 fn Model.approve(edit self, named: Who?, at: Int) {
   found = copy @findings[at]
   who = named else (if found.approvers.has(:rita) { Who.rex } else { Who.rita })
   is_wanted = @status(found) == "in_review" and not found.approvers.has(who)
-  if works(sign(@client(who), found.id), @may_review(who, found), is_wanted) {
+  if @works(who, sign(@client(who), found.id), @may_review(who, found), is_wanted) {
     @findings[at].approvers.push(who)
   }
 }
@@ -263,11 +328,26 @@ fn Model.reject(edit self, who: Who, at: Int) {
   found = copy @findings[at]
   reply = @client(who).post("/results/{found.id}/reject", because)
   stands = ["awaiting_blank", "in_review", "released"].has(@status(found))
-  if works(reply, @may_review(who, found), stands) { @findings[at].is_rejected = true }
+  if @works(who, reply, @may_review(who, found), stands) { @findings[at].is_rejected = true }
+}
+
+fn Model.correct(edit self, named: Who?, at: Int, value: Value) {
+  Finding { tube, batch, tested, .. } = copy @findings[at]
+  who = named else @batches[batch].analyst
+  body = json.object().put("value", value).put("reason", "Mistyped.")
+  reply = @client(who).post("/results/{@findings[at].id}/correct", body.finish())
+  is_current = not @batches[batch].is_void and not @findings[at].is_superseded
+  if not @works(who, reply, @runs(who, batch), is_current and value != @findings[at].value) {
+    return
+  }
+
+  @findings[at].is_superseded = true
+  @findings.push(Finding { id: reply.text_at("id"), tube, batch, value, tested })
 }
 
 fn Model.status(self, found: Finding) -> Text {
   if @batches[found.batch].is_void { return "void" }
+  if found.is_superseded { return "superseded" }
   if found.is_rejected { return "rejected" }
   if @batches[found.batch].is_open { return "awaiting_blank" }
   if found.approvers.size == 2 { "released" } else { "in_review" }
@@ -321,7 +401,7 @@ fn Model.compare_containers(self) {
     expect shown.json_at("remaining_ml") == "{tube.left}.000"
   }
 
-  for who in Who.all {
+  for who in Who.all.filter(who => who != :manager) {
     held = @tubes.filter(tube => tube.holder == who and tube.left > 0)
     expect ids_in(@auditor.get("/staff/{who.name}/aliquots?limit=200")) == held.map(tube => tube.id)
   }
@@ -335,38 +415,63 @@ fn Model.compare_containers(self) {
   }
 }
 
+const late_release: List<Move> = [
+  (none, :wait_a_day),
+  (none, :log(-1)),
+  (none, :draw(0, 2, :lead)),
+  (none, :open(:lead)),
+  (none, :enter(0, 0, 1)),
+  (none, :close(0, 50_001)),
+  (none, :approve(0)),
+  (none, :approve(0)),
+]
+
 // Leaves work at every stage, so that a few generated steps can reach any rule.
-const opening: List<Move> = [
-  (none, :log(0)),
+const more_work: List<Move> = [
+  (none, :log(-1)),
   (:di, :draw(0, 2, :nitrate)),
   (:di, :open(:nitrate)),
   (none, :enter(0, 0, 0)),  // in time, with one approval
   (none, :close(0, 50_000)),
   (none, :approve(0)),
-  (none, :wait_a_day),
-  (none, :log(-1)),
-  (none, :draw(0, 2, :lead)),
-  (none, :open(:lead)),
-  (none, :enter(0, 0, 1)),  // late, and released
-  (none, :close(0, 50_001)),
-  (none, :approve(0)),
-  (none, :approve(0)),
-  (none, :draw(1, 2, :nitrate)),
+  (none, :draw(0, 2, :nitrate)),
   (none, :open(:nitrate)),
-  (none, :enter(0, 0, 2)),  // a day from being late, and with no blank yet
+  (none, :enter(0, 0, 2)),  // with no blank yet
   (none, :log(-1)),
   (:di, :open(:lead)),
   (:di, :draw(0, 4, :lead)),
   (none, :draw(0, 4, :nitrate)),
 ]
 
-// A plain list is usually too short to get a new result as far as its release.
-test "the server agrees with a plain model" (moves: [Move; 30], more: List<Move>) with scenarios {
-  set_time_limit(5m)
+fn agrees_on(moves: [Move]) {
   with_lab(lab => {
     var model = Model(lab)
-    for (who, step) in opening + moves[..] + more { model.take_step(who, step) }
+    for (who, step) in moves { model.take_step(who, step) }
     model.compare_results()
     model.compare_containers()
   })
+}
+
+// A plain list is usually too short to get a new result as far as its release.
+test "the server agrees with a plain model" (moves: [Move; 50], more: List<Move>) with scenarios {
+  set_time_limit(5m)
+  agrees_on(late_release + more_work + moves[..] + more)
+}
+
+// What can happen to a late result after its release. Each picks the result, or its correction once
+// it has one.
+const afterthoughts: List<Move> = [
+  (none, :reject(0)),
+  (none, :correct(0, 0)),
+  (none, :approve(0)),
+  (none, :void(0)),
+  (none, :redate(0, 1)),
+  (none, :set_jobs(:ann, :reviewer, :clerk)),
+  (:ann, :approve(0)),
+]
+
+test "the model agrees on every order of second thoughts about a late result" with scenarios {
+  set_time_limit(5m)
+  moves = List.filled_by(3, _ => each(afterthoughts))
+  agrees_on(late_release + moves + [(:di, :approve(0))])
 }
