@@ -38,18 +38,18 @@ pub data Lab {
 }
 
 // Runs a scene in a lab that has its staff, and a test for nitrate.
-pub fn with_lab(scene: fn(Lab)) {
-  with_server(() => {
-    expect the_manager().post("/tests", nitrate).status() == 201
-    scene(Lab {
-      manager: the_manager(),
-      cleo: hire("cleo", ["clerk"]),
-      ann: hire("ann", ["analyst"]),
-      bo: hire("bo", ["analyst"]),
-      rita: hire("rita", ["reviewer"]),
-      rex: hire("rex", ["reviewer"]),
-    })
-  })
+pub fn with_lab(scene: fn(Lab)) { with_server(() => scene(set_up_lab())) }
+
+pub fn set_up_lab() -> Lab {
+  expect the_manager().post("/tests", nitrate).status() == 201
+  Lab {
+    manager: the_manager(),
+    cleo: hire("cleo", ["clerk"]),
+    ann: hire("ann", ["analyst"]),
+    bo: hire("bo", ["analyst"]),
+    rita: hire("rita", ["reviewer"]),
+    rex: hire("rex", ["reviewer"]),
+  }
 }
 
 // Logs a sample that was collected an hour before the scene began, and returns its id.

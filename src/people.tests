@@ -1,6 +1,6 @@
 import tasks
 import server/scenarios { anonymous, checkpoint, count_writes_containing, wait }
-import ./lab { hire, refusal, the_manager, with_server, with_token }
+import ./lab { enter, hire, open_run, refusal, the_manager, with_lab, with_server, with_token }
 
 with scenarios
 
@@ -78,5 +78,19 @@ test "a list comes in pages" {
     expect first.int_at("items.size") == 2
     second = the_manager().get("/staff?limit=2&from={first.text_at("next")}")
     expect second.text_at("items.0.name") == "cy" and second.json_at("next") == "null"
+  })
+}
+
+test "a repeated request doesn't show a result to someone who has since become a clerk" {
+  with_lab(lab => {
+    (ann, run) = (lab.ann.with_header("idempotency-key", "k"), open_run(lab.ann))
+    aliquot = lab.aliquot_for(lab.ann)
+    first = enter(ann, run, aliquot)
+    expect first.contains("4.200000") and enter(ann, run, aliquot).body == first.body
+
+    expect lab.manager.put("/staff/ann/roles", `{"roles":["clerk"]}`).status() == 200
+    repeat = enter(ann, run, aliquot)
+    expect not repeat.contains("4.200000")
+    expect refusal(repeat) == "409 already_done"
   })
 }

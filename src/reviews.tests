@@ -1,6 +1,11 @@
+import json
 import tasks
-import server/scenarios { kill, move_clock, start }
-import ./lab { because, close_run, enter, hire, open_run, refusal, sign, with_lab, with_token }
+import server/scenarios { Reply, anonymous, kill, move_clock, start }
+import server/two_worlds
+import ./lab {
+  Lab, because, close_run, draw, enter, hand, hire, open_run, refusal, set_up_lab, sign, with_lab,
+  with_server, with_token,
+}
 
 with scenarios
 
@@ -112,5 +117,47 @@ test "a run that's voided while reviewers approve ends with nothing reported" {
     approvals = lab.ann.get("/results/{made.id}").int_at("approvals.size")
     expect statuses[2] == 200 and approvals == statuses[..2].count(status => status == 200)
     expect lab.reported(made) == []
+  })
+}
+
+type Secret = value | blank | review | correction
+
+// Does one of two things, as `choice` is 0 or 1. A blank of 1 voids the run.
+fn act_in_secret(lab: Lab, secret: Secret, run: Str, aliquot: Str, id: Str, choice: Int) -> Reply {
+  body = json.object().put("value", choice)
+  match secret {
+    :value => lab.ann.post("/runs/{run}/results", body.put("aliquot", aliquot).finish())
+    :blank => close_run(lab.ann, run, "{choice}")
+    :review => if choice == 0 {
+      sign(lab.rita, id)
+    } else {
+      lab.rita.post("/results/{id}/reject", because)
+    }
+    :correction => lab.ann.post("/results/{id}/correct", body.put("reason", "Mistyped.").finish())
+  }
+}
+
+// The sample also has a released result, so that its report has something to count and to page.
+test "a clerk or the manager can't tell what an unreleased result says, or how it's faring" {
+  set_time_limit(5m)
+  secret = each(Secret.all)
+  two_worlds.run(with_server, worlds => {
+    lab = set_up_lab()
+    made = lab.result_by(lab.ann)
+    lab.release(made.id)
+    (run, aliquot) = (open_run(lab.ann), draw(lab.ann, made.sample, "1").text_at("id"))
+    id = if secret == :value { "" } else { enter(lab.ann, run, aliquot).text_at("id") }
+    if secret == :review { expect close_run(lab.ann, run, "0").status() == 200 }
+
+    _ = worlds.secretly_either(
+      owner: lab.rita,
+      outsiders: [lab.cleo, lab.manager, anonymous()],
+      () => act_in_secret(lab, secret, run, aliquot, id, 0),
+      () => act_in_secret(lab, secret, run, aliquot, id, 1),
+    )
+
+    // The test can't make up a handover by itself.
+    for client in [lab.cleo, lab.manager, anonymous()] { _ = hand(client, aliquot, "bo") }
+    worlds.also_get(["/samples/{made.sample}/report?limit=1"])
   })
 }
