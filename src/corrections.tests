@@ -1,5 +1,6 @@
+import tasks
 import server/scenarios { TestClient, move_clock }
-import ./lab { because, close_run, draw, enter, open_run, refusal, sign, with_lab }
+import ./lab { because, close_run, draw, enter, ids_in, open_run, refusal, sign, with_lab }
 
 with scenarios
 
@@ -159,5 +160,75 @@ test "a correction is sent with the test's own time, and the correction's beside
     }
 
     expect shown.json_at("items.0.value") == "2.400000" and shown.json_at("items.0.late") == "false"
+  })
+}
+
+test "a result that races a later collection time keeps the mark that it was given" {
+  with_lab(lab => {
+    sample = lab.log_sample("100")
+    (aliquot, run) = (draw(lab.ann, sample, "10").text_at("id"), open_run(lab.ann))
+    move_clock(47h + 30m)
+    (recorded, amended) = simulate(
+      only: [],
+      () => tasks.all(
+        () => enter(lab.ann, run, aliquot),
+        () => amend(lab.cleo, sample, `"collected_at":"2027-03-01T09:00:00Z"`),
+      ),
+    )
+
+    is_late = recorded.json_at("late")
+    expect (is_late, amended.status()) is ("true", 409) | ("false", 200)
+    expect lab.rita.get("/results/{recorded.text_at("id")}").json_at("late") == is_late
+  })
+}
+
+test "a draw that races a smaller volume never overdraws" {
+  with_lab(lab => {
+    sample = lab.log_sample("100")
+    statuses = simulate(
+      only: [],
+      () => tasks.all(
+        () => draw(lab.ann, sample, "60").status(),
+        () => amend(lab.cleo, sample, `"volume_ml":50`).status(),
+      ),
+    )
+
+    remaining = lab.cleo.get("/samples/{sample}").json_at("remaining_ml")
+    expect (statuses, remaining) is ((201, 409), "40.000") | ((409, 200), "50.000")
+  })
+}
+
+test "two corrections that race the last approval leave one successor, with no approvals" {
+  with_lab(lab => {
+    made = lab.result_by(lab.ann)
+    expect sign(lab.rita, made.id).status() == 200
+    statuses = simulate(only: [], () => tasks.map_index(3, i => {
+      if i == 0 {
+        sign(lab.rex, made.id).status()
+      } else {
+        lab.ann.post("/results/{made.id}/correct", retyped).status()
+      }
+    }))
+
+    shown = lab.rita.get("/runs/{made.run}/results")
+    expect (statuses[0], shown.int_at("items.0.approvals.size")) is (200, 2) | (409, 1)
+    expect statuses[1..].sorted() == [201, 409] and shown.int_at("items.size") == 2
+    expect shown.int_at("items.1.approvals.size") == 0 and lab.reported(made) == []
+  })
+}
+
+test "whatever fails, a correction is saved whole or not at all, and a retry adds no other" {
+  with_lab(lab => {
+    made = lab.result_by(lab.ann)
+    lab.release(made.id)
+    ann = lab.ann.with_header("idempotency-key", "k")
+    reply = simulate(() => ann.post("/results/{made.id}/correct", retyped))
+
+    saved = ids_in(lab.rita.get("/runs/{made.run}/results"))
+    if reply.end is :status(201) { expect saved == [made.id, reply.text_at("id")] }
+    expect lab.reported(made) == if saved.size == 1 { saved } else { [] }
+
+    id = ann.post("/results/{made.id}/correct", retyped).text_at("id")
+    expect ids_in(lab.rita.get("/runs/{made.run}/results")) == [made.id, id]
   })
 }

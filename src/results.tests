@@ -85,3 +85,22 @@ test "an aliquot that's tested twice and handed on, all at once, goes one way" {
     expect replies.count(reply => reply.status() < 300) == 1
   })
 }
+
+test "a result that races its run's blank is either refused, or voided by it" {
+  with_lab(lab => {
+    (aliquot, run) = (lab.aliquot_for(lab.ann), open_run(lab.ann))
+    (recorded, closed) = simulate(
+      only: [],
+      () => tasks.all(() => enter(lab.ann, run, aliquot), () => close_run(lab.ann, run, "1")),
+    )
+
+    expect closed.text_at("status") == "void"
+    listed = lab.rita.get("/runs/{run}/results")
+    if recorded.status() == 201 {
+      expect listed.text_at("items.0.status") == "void"
+    } else {
+      expect refusal(recorded) == "409 run_not_open" and listed.int_at("items.size") == 0
+      expect lab.ann.get("/aliquots/{aliquot}").json_at("remaining_ml") == "10.000"
+    }
+  })
+}
