@@ -9,15 +9,23 @@
 - **May a late result be released?** SPEC.md only asks for the mark, so it may, with the mark.
 - **Who sets up people and tests?** SPEC.md names nobody, so we added a manager, who does no lab
   work. The manager is trusted to give each person one account, and to hand over its token.
+- **May a rejected value come back?** A correction only has to differ from the result that it
+  replaces, so two in a row can restore a rejected value. That then needs two new approvals.
+- **May one person be both clerk and analyst?** Today they may, so they can move an overdue sample's
+  collection time later, up to when it was logged, before they test it. Its history shows that.
 
 ## Rules that must always hold
 1. Nobody draws more than remains in a container, even when two people try at once.
 2. Every aliquot has exactly one custodian, and nobody but the manager can take it from them.
 3. A blank over its limit voids every result in its run, for good.
-4. A result that was tested past its holding time is always marked late.
+4. A result that was tested past its holding time is always marked late. That goes by the sample
+   that its aliquot came from, however often it was divided, and the mark is never cleared.
 5. A result is released only from a valid run, after approval by two different reviewers who didn't
    perform the test.
 6. History is never lost or rewritten: a correction adds to the record.
+7. Only clerks keep samples. Only a run's analyst enters its blank, only they or a reviewer void it,
+   and only a reviewer who didn't perform the test rejects a result. Each acts in their own name.
+8. A result is shown as it was recorded, and only to analysts and reviewers unless it's released.
 
 ## Other rules
 - A sample is in shared storage and has no custodian, so any analyst may draw from it. Whoever draws
@@ -26,6 +34,8 @@
   its last custodian, and is left out of the list of what they hold.
 - Revoking someone's token or role leaves their aliquots with them until the manager moves those,
   and their approvals stand. Nobody else can finish their open run, so a reviewer voids it.
+- Once someone's roles have changed, a repeat of an earlier request of theirs gets 409, and not its
+  first reply.
 - A name is never reused, and "manager" is reserved. Names have only a-z, 0-9, `.`, `_` and `-`, and
   at most 40 of them. Labels, units, notes and reasons have at most 500 characters.
 - To change a test's limits, define a new test under a new name. The old one stays usable.

@@ -73,31 +73,59 @@ Bodies are JSON, and a field with `?` is optional. A person may have several rol
 
 ## What's proved
 
-These hold for every change that any route can make, and all but the last two are checked again
-before each change is saved. The proofs trust the library's store, which makes one change at a time.
+**About what's saved.** These hold for every change that any route can make. A rule also runs before
+each change is saved, as a second line of defense.
 
 - The aliquots drawn from a container never add up to more than its volume, and nothing is drawn
-  once it has been used up or discarded. A draw's test of the volume refuses only an amount that's
+  once it has been tested or discarded. A draw's test of the volume refuses only an amount that's
   more than remains.
+- Only a current clerk logs, corrects or discards a sample, and only a current analyst draws.
 - Every aliquot has one custodian, who was a current analyst when they got it. Only they can use it
-  or hand it on, except that the manager may move it.
-- Each change to a sample or an aliquot adds an event to its history, and no event is ever changed
-  or removed. What the event says is only tested.
+  or hand it on, and only while they're an analyst, except that the manager may move it.
+- A divided aliquot belongs to its parent's sample. A result has its aliquot's sample and test, and
+  its run's analyst.
+- Only a run's analyst enters its blank, and records or corrects its results. Only that analyst or a
+  reviewer voids it. Only a reviewer who isn't its analyst approves or rejects a result, and an
+  approval needs a valid run. Each of those is done by someone who has the role at that moment, and
+  is saved with the server's time, in no name but their own.
 - A test's limits, a run's blank, and a result's value, analyst, run and time never change. That
-  time is the server's when the result was first recorded. A sample's collection time can't move
-  later once a result is found for it. Finding a sample's results is only tested.
-- Each approval was given by the reviewer that it names, while the run was valid.
-- The function that builds every result in a reply marks it late exactly if it was tested more than
-  its holding time after collection, and void if its run's blank is over the limit. It says released
-  only if the blank is within the limit, nobody has voided, rejected or corrected the result, and
-  two different people other than its analyst have approved it.
-- A report has only released results.
+  time is the server's when the result was first recorded. Only a correction supersedes a result.
+- No change clears a late mark, whether the result stands or not, and a late result's correction is
+  late too. A void run stays void, and a rejected or superseded result is never released again.
+- Each change to a sample or an aliquot adds an event to its history, and no event is ever changed
+  or removed. An event's person and time are the change's, and its volumes, details, custodians and
+  run are what the change saved. That a change adds every event that it should is only tested.
+
+**About what's sent.**
+
+- Every field of a result is the stored one, or is worked out from the stored rows. That includes
+  its value, time, analyst and approvals. It's late exactly if it was tested more than its holding
+  time after collection, and void exactly if its run's blank is over the limit or someone voided the
+  run. It's released exactly if the blank is within the limit, nobody has voided, rejected or
+  corrected it, and two different people other than its analyst have approved it. This is proved of
+  `results.view`, and no other module can build or edit what that returns.
+- A report has only released results, of its own sample.
+- The functions that work out a run's status and an aliquot's deadline agree with the stored rows.
+- The indexes leave no result out of its run or its sample, and no aliquot out of its sample, nor
+  out of its custodian's list or the deadlines while it belongs there. That a list's pages then have
+  every such row is only tested.
+
+**Where the proofs stop.** They trust the library's store, which makes one change at a time, and
+they start from an empty lab. They take the caller's name from sign-in, and the time from the
+machine's clock. They don't see a request or the bytes of a reply, so they don't show that a route
+saves the number that it was sent, answers about the row that was asked for, or accepts anything.
 
 ## What's only tested, or checked at run time
 
 - Checked on every change: only the manager sets up people and tests, and a revoked token saves
   nothing.
-- Tested: sign-in, the other limits on each role, that legitimate requests are accepted (against a
-  plain model), the list of deadlines, paging, the JSON that's sent, requests that race, and
+- Tested against a plain model: that a legitimate request is accepted and saves what it says, that
+  any other gets the right status, and that reports, deadlines and custody lists are complete. The
+  model has several samples and tests, corrections, discards, changes of role and token, the
+  manager's moves, restarts and passing days.
+- Tested in two worlds that differ in one secret: no reply tells a clerk, the manager or a stranger
+  an unreleased result's value, its run's blank, or how its review is going. A container's history
+  does show them that a test was done, and in which run.
+- Also tested: sign-in, who may read what, paging, the JSON that's sent, requests that race, and
   crashes, power failures and disk faults.
 - The server trusts its machine's clock, and what people type in.

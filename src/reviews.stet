@@ -60,6 +60,8 @@ fn report(state: State, sample_id: Str, wanted: Wanted) -> Listing<ResultView> {
   claim every item in result.items { results.is_true_to_record(state, item) }
 
   rows = state.results.all_with_key(it => it.sample, sample_id)
+
+  // The walk's rows are the stored ones, which is what `view_if`'s claims ask.
   prove every id: Text {
     if rows.rows_left().get(id) is some(row) {
       state.results.row(id) == some(row) and row.sample == sample_id
