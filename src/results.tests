@@ -1,5 +1,5 @@
 import tasks
-import server/scenarios { move_clock }
+import server/scenarios { kill, move_clock, start }
 import ./lab { close_run, divide, enter, hand, open_run, refusal, with_lab }
 
 with scenarios
@@ -72,6 +72,21 @@ test "a result can't be backdated" {
       .put("value", 1)
       .put("tested_at", "2027-03-01T08:30:00Z")
     expect lab.ann.post("/runs/{open_run(lab.ann)}/results", body.finish()).status() == 400
+  })
+}
+
+test "a clock that has been reset doesn't put an overdue test in time" {
+  ten_years = 24h * 3650
+  with_lab(lab => {
+    (aliquot, run) = (lab.aliquot_for(lab.ann), open_run(lab.ann))
+    move_clock(48h)
+    kill()
+    move_clock(-ten_years)
+    start([])
+    expect refusal(enter(lab.ann, run, aliquot)) == "409 clock_is_behind"
+
+    move_clock(ten_years)
+    expect enter(lab.ann, run, aliquot).json_at("late") == "true"
   })
 }
 
