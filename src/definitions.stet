@@ -78,6 +78,17 @@ pub spec fn is_traceable(state: State) -> Bool {
 
 pub proof fn new_lab_is_traceable() { claim is_traceable(State {}) }
 
+// No result is dated before its sample was collected. Such a one would always count as in time.
+pub spec fn tests_follow_collection(state: State) -> Bool {
+  every id: Text {
+    if state.results.row(id) is some(row) {
+      state.samples.row(row.sample) is some(sample) and sample.collected_at <= row.tested_at
+    }
+  }
+}
+
+pub proof fn new_lab_has_no_early_test() { claim tests_follow_collection(State {}) }
+
 // No change clears a result's late mark, or gives a late result a correction that's in time.
 pub spec fn late_marks_stay(before: State, after: State) -> Bool {
   every id: Text {

@@ -286,6 +286,10 @@ pub State is saved_state.Stored {
     // break a rule on purpose skip them.
     if not tx.skips_proof {
       proved require if definitions.is_traceable(before) { definitions.is_traceable(after) }
+      proved require if definitions.tests_follow_collection(before) {
+        definitions.tests_follow_collection(after)
+      }
+
       proved require definitions.late_marks_stay(before, after)
       proved require definitions.withdrawals_stay(before, after)
     }
@@ -351,8 +355,10 @@ fn has_same_testing(a: LabResult, b: LabResult) -> Bool {
 fn is_fresh_result(before: State, after: State, tx: Tx, row: LabResult) -> Bool {
   run = before.runs.get(row.run) else return false
   aliquot = before.aliquots.get(row.aliquot) else return false
+  sample = after.samples.get(row.sample) else return false
   row.analyst == tx.user_id
     and row.tested_at == tx.now
+    and row.tested_at >= sample.collected_at
     and run.analyst == row.analyst
     and run.blank is none
     and run.voiding is none

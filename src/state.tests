@@ -391,6 +391,19 @@ test "a result says truly who tested what, and when" {
   }
 }
 
+test "a result isn't dated before its sample was collected" {
+  rule = "a result says truly who tested what, and when"
+  (collected_at, verdict) = each((Moment.epoch(), ""), (Moment.epoch() + 1ms, rule))
+  var before = busy_lab()
+  expect before.samples.update("s", sample => {
+    sample.logged_at = collected_at
+    sample.collected_at = collected_at
+  })
+
+  expect verdict
+    == rule_broken_in(before, "ann", state => add_result(edit state, anns_result("open")))
+}
+
 fn correct(edit state: State, id: Str, row: LabResult) {
   expect state.results.update(id, original => original.superseded_by = "new")
   correction = Correction { of: id, at: Moment.epoch(), reason: "A slip" }
