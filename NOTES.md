@@ -20,6 +20,7 @@
 3. A blank over its limit voids every result in its run, for good.
 4. A result that was tested past its holding time is always marked late. That goes by the sample
    that its aliquot came from, however often it was divided, and the mark is never cleared.
+   A result is refused if the server's clock would date it before its sample was collected.
 5. A result is released only from a valid run, after approval by two different reviewers who didn't
    perform the test.
 6. History is never lost or rewritten: a correction adds to the record.

@@ -89,7 +89,8 @@ each change is saved, as a second line of defense.
   approval needs a valid run. Each of those is done by someone who has the role at that moment, and
   is saved with the server's time, in no name but their own.
 - A test's limits, a run's blank, and a result's value, analyst, run and time never change. That
-  time is the server's when the result was first recorded. Only a correction supersedes a result.
+  time is the server's when the result was first recorded, and is never before its sample was
+  collected. Only a correction supersedes a result.
 - No change clears a late mark, whether the result stands or not, and a late result's correction is
   late too. A void run stays void, and a rejected or superseded result is never released again.
 - Each change to a sample or an aliquot adds an event to its history, and no event is ever changed

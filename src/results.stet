@@ -153,6 +153,14 @@ fn record(caller: SignedIn<Text>, request: Request, id: Str, new: NewResult) -> 
       fail error.conflict("the aliquot wasn't drawn for this run's test", code: "wrong_test")
     }
 
+    // A result with that date would count as in time, however long the sample had waited.
+    if tx.now < state.sample(aliquot.sample).collected_at {
+      fail error.conflict(
+        "the server's clock says that the sample hasn't been collected yet",
+        code: "clock_is_behind",
+      )
+    }
+
     tested = Tested { run: id, volume_ml: aliquot.contents.empty_out() }
     state.aliquots.put(new.aliquot, aliquot)
     history.record(edit state, edit tx, new.aliquot, :tested(tested))
