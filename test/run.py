@@ -12,6 +12,7 @@ import subprocess
 import threading
 import time
 from concurrent.futures import ThreadPoolExecutor
+from datetime import datetime, timezone
 
 RESULTS = int(os.environ.get("RESULTS", 1000))
 MANAGER = secrets.token_hex(16)
@@ -86,6 +87,11 @@ try:
     test = "t" * 40
     limits = {"blank_limit": 1_000_000_000, "holding_minutes": 100 * 366 * 24 * 60}
     post(MANAGER, "/tests", {"name": test, "unit": LONGEST_LINE, **limits})
+
+    # A client's own clock has microseconds, and its request often arrives in the same millisecond.
+    for _ in range(200):
+        just_now = datetime.now(timezone.utc).isoformat()
+        post(clerk, "/samples", {"volume_ml": 1, "collected_at": just_now})
 
     # 200 draws race for a sample that has enough for 33.
     small = log_sample(100)
