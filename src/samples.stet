@@ -41,6 +41,14 @@ pub fn view(id: Str, sample: Sample) -> SampleView {
 
 // A time in the future would stretch the sample's holding times.
 pub fn check_collected(collected_at: Moment, logged_at: Moment) {
+  // `logged_at` only has the clock's whole milliseconds. Whatever the clock really read, a time
+  // that had passed is accepted.
+  claim every clock: Moment {
+    if clock.ms() == logged_at.ms() and collected_at <= clock { succeeds }
+  }
+
+  claim if succeeds { collected_at - logged_at < 1ms }
+
   if collected_at > logged_at {
     fail error.bad_request("a sample is collected before it's logged", code: "not_yet_collected")
   }
