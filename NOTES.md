@@ -52,6 +52,7 @@
   It keeps its `released_at`, but nobody is notified.
 - One reviewer's rejection is final. The analyst may answer it with a correction to another value.
 - A correction is a new result with the original's run and time, and needs two approvals of its own.
-- A sample's collection time can't be after it was logged. Once it has a result, a correction can
-  only move that time earlier, which may mark results late, even released ones.
+- A sample's collection time can't be after it was logged, though one that's later in the same
+  millisecond is saved as that time. Once it has a result, a correction can only move it earlier,
+  which may mark results late, even released ones.
 - A sample's volume can't be corrected to less than has been drawn, or after it's discarded.

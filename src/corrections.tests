@@ -1,4 +1,5 @@
 import tasks
+import time
 import server/scenarios { TestClient, move_clock }
 import ./lab { because, close_run, draw, enter, ids_in, open_run, refusal, sign, with_lab }
 
@@ -93,6 +94,20 @@ test "an untested sample's collection time moves either way, up to when it was l
     expect amend(lab.cleo, sample, `"collected_at":"2027-03-01T08:45:00Z"`).status() == 200
     after_logging = amend(lab.cleo, sample, `"collected_at":"2027-03-01T10:00:00Z"`)
     expect refusal(after_logging) == "400 not_yet_collected"
+  })
+}
+
+test "a collection time may be anywhere in the millisecond in which the sample was logged" {
+  with_lab(lab => {
+    sample = lab.log_sample("100")
+    shown = lab.cleo.get("/samples/{sample}").text_at("logged_at")
+    logged_at = time.parse(shown) else panic("the server sends RFC 3339")
+    expect refusal(amend(lab.cleo, sample, "\"collected_at\":\"{logged_at + 1ms}\""))
+      == "400 not_yet_collected"
+    for (sent, saved) in [(logged_at - 1us, logged_at - 1us), (logged_at + 999us, logged_at)] {
+      reply = amend(lab.cleo, sample, "\"collected_at\":\"{sent}\"")
+      expect reply.text_at("collected_at") == "{saved}"
+    }
   })
 }
 

@@ -39,28 +39,30 @@ pub fn view(id: Str, sample: Sample) -> SampleView {
   }
 }
 
-// A time in the future would stretch the sample's holding times.
-pub fn check_collected(collected_at: Moment, logged_at: Moment) {
+// The collection time to save. One in the future would stretch the sample's holding times.
+pub fn collection_time(sent: Moment, logged_at: Moment) -> Moment {
   // `logged_at` only has the clock's whole milliseconds. Whatever the clock really read, a time
   // that had passed is accepted.
   claim every clock: Moment {
-    if clock.ms() == logged_at.ms() and collected_at <= clock { succeeds }
+    if clock.ms() == logged_at.ms() and sent <= clock { succeeds }
   }
 
-  claim if succeeds { collected_at - logged_at < 1ms }
+  claim if succeeds { sent - logged_at < 1ms }
 
-  if collected_at > logged_at {
+  if sent.ms() > logged_at.ms() {
     fail error.bad_request("a sample is collected before it's logged", code: "not_yet_collected")
   }
+
+  min(sent, logged_at)
 }
 
 data NewSample is Json { label: Line?, volume_ml: Volume, collected_at: Moment }
 
 fn log(caller: SignedIn<Text>, request: Request, new: NewSample) -> Response {
-  NewSample { label, volume_ml, collected_at } = new
+  NewSample { label, volume_ml, .. } = new
   database.write(request, caller, (state, tx) => {
     access.permit(state, tx.user_id, :keep_samples)
-    check_collected(collected_at, tx.now)
+    collected_at = collection_time(new.collected_at, tx.now)
     id = tx.new_id()
     sample = Sample { label, collected_at, logged_at: tx.now, contents: Contents(volume_ml) }
     state.samples.insert(id, sample)
