@@ -47,9 +47,16 @@ test "a sample needs a real volume, and a collection time that has passed" {
 
 test "a collection time at the edge of the calendar doesn't break the list" {
   with_lab(lab => {
-    ancient = river.replace("2027-03-01T09:30:00+01:00", "0000-01-01T00:00:00+23:59")
-    expect lab.cleo.post("/samples", ancient).status() == 201
-    expect lab.cleo.get("/samples").text_at("items.0.collected_at") == "-000001-12-31T00:01:00.000Z"
+    for (sent, status) in [
+      ("0000-01-01T00:00:00Z", 201),
+      ("0000-01-01T00:00:00+23:59", 400),
+      ("-010000-01-01T00:00:00Z", 400),
+    ] {
+      reply = lab.cleo.post("/samples", river.replace("2027-03-01T09:30:00+01:00", sent))
+      expect reply.status() == status
+    }
+
+    expect lab.cleo.get("/samples").text_at("items.0.collected_at") == "0000-01-01T00:00:00.000Z"
   })
 }
 
