@@ -1,5 +1,7 @@
+import json
+import time
 import server/scenarios { anonymous, power_loss, start }
-import ./lab { refusal, with_lab }
+import ./lab { draw, refusal, with_lab }
 
 with scenarios
 
@@ -57,6 +59,34 @@ test "a collection time at the edge of the calendar doesn't break the list" {
     }
 
     expect lab.cleo.get("/samples").text_at("items.0.collected_at") == "0000-01-01T00:00:00.000Z"
+  })
+}
+
+// Any time up to the start of the scene.
+type Past = Moment where it <= Moment.from_seconds(1_803_891_600)
+
+// `time.parse` reads RFC 3339 and nothing else, as a strict client does.
+test "a past time is taken exactly if it can be sent back as RFC 3339" (collected_at: Past) {
+  is_correction = each(false, true)
+  with_lab(lab => {
+    body = json.object().put("volume_ml", 5).put("collected_at", "{collected_at}")
+    reply = if is_correction {
+      lab.cleo.post(
+        "/samples/{lab.log_sample("9")}/correct",
+        body.put("reason", "Misread.").finish(),
+      )
+    } else {
+      lab.cleo.post("/samples", body.finish())
+    }
+
+    if time.parse("{collected_at}") is none {
+      expect reply.status() == 400
+      return
+    }
+
+    aliquot = draw(lab.ann, reply.text_at("id"), "1")
+    expect time.parse(reply.text_at("collected_at")) == collected_at
+    expect time.parse(aliquot.text_at("deadline")) == collected_at + 48h
   })
 }
 
