@@ -8,7 +8,7 @@ import ./contents { Volume }
 import ./history { Corrected }
 import ./records { Correction, LabResult, Line, Reading }
 import ./results
-import ./samples
+import ./samples { SentTime }
 import ./state { database }
 
 pub fn add_routes(edit router: http.Router<Text>) {
@@ -17,7 +17,7 @@ pub fn add_routes(edit router: http.Router<Text>) {
 }
 
 // A field that's left out stays as it is.
-data NewDetails is Json { label: Line?, volume_ml: Volume?, collected_at: Moment?, reason: Line }
+data NewDetails is Json { label: Line?, volume_ml: Volume?, collected_at: SentTime?, reason: Line }
 
 fn correct_sample(caller: SignedIn<Text>, request: Request, id: Str, new: NewDetails) -> Response {
   database.write(request, caller, (state, tx) => {

@@ -39,8 +39,13 @@ pub fn view(id: Str, sample: Sample) -> SampleView {
   }
 }
 
+const start_of_year_0 = Moment.from_seconds(-62_167_219_200)
+
+// Times are sent back in UTC, and RFC 3339 can't write an earlier one.
+pub type SentTime = Moment where it >= start_of_year_0, "can't be before the year 0000 in UTC"
+
 // The collection time to save. One in the future would stretch the sample's holding times.
-pub fn collection_time(sent: Moment, logged_at: Moment) -> Moment {
+pub fn collection_time(sent: SentTime, logged_at: Moment) -> Moment {
   // `logged_at` only has the clock's whole milliseconds. Whatever the clock really read, a time
   // that had passed is accepted.
   claim every clock: Moment {
@@ -56,7 +61,7 @@ pub fn collection_time(sent: Moment, logged_at: Moment) -> Moment {
   min(sent, logged_at)
 }
 
-data NewSample is Json { label: Line?, volume_ml: Volume, collected_at: Moment }
+data NewSample is Json { label: Line?, volume_ml: Volume, collected_at: SentTime }
 
 fn log(caller: SignedIn<Text>, request: Request, new: NewSample) -> Response {
   NewSample { label, volume_ml, .. } = new
