@@ -1,0 +1,55 @@
+import server/scenarios { Reply }
+import ./lab { close_run, divide, draw, enter, nitrate, open_run, with_lab }
+
+with scenarios
+
+fn items_in(page: Reply) -> List<Text> {
+  List.filled_by(page.int_at("items.size"), i => page.json_at("items.{i}"))
+}
+
+test "every list has the same rows in small pages as in one" {
+  with_lab(lab => {
+    expect lab.manager.post("/tests", nitrate.replace("nitrate", "nitrite")).status() == 201
+    sample = lab.result_by(lab.ann).sample
+    _ = lab.log_sample("1")
+    (parent, run) = (draw(lab.ann, sample, "10").text_at("id"), open_run(lab.ann))
+    _ = divide(lab.ann, parent, "1")
+    ids = List.filled_by(5, _ => {
+      enter(lab.ann, run, divide(lab.ann, parent, "1").text_at("id")).text_at("id")
+    })
+
+    // The report and the filtered list each have rows to skip between their items.
+    expect close_run(lab.ann, run, "0").status() == 200
+    for i in [0, 2, 3] { lab.release(ids[i]) }
+
+    for (list, size) in [
+      ("/tests?", 2),
+      ("/staff?", 5),
+      ("/staff/ann/aliquots?", 2),
+      ("/samples?", 2),
+      ("/samples/{sample}/aliquots?", 8),
+      ("/samples/{sample}/history?", 3),
+      ("/samples/{sample}/report?", 3),
+      ("/aliquots/{parent}/history?", 7),
+      ("/deadlines?", 2),
+      ("/runs?", 2),
+      ("/runs/{run}/results?", 5),
+      ("/results?", 6),
+      ("/results?status=in_review&", 3),
+    ] {
+      whole = items_in(lab.rita.get("{list}limit=200"))
+      expect whole.size == size
+
+      var from = ""
+      for i, item in whole {
+        page = lab.rita.get("{list}limit=1&from={from}")
+        expect items_in(page) == [item]
+        if i == size - 1 {
+          expect page.json_at("next") == "null"
+        } else {
+          from = page.text_at("next")
+        }
+      }
+    }
+  })
+}
