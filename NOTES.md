@@ -1,6 +1,16 @@
 # Notes
 
 ## Open questions for the owner
+- **How long may a result be corrected?** Today there's no limit, and a correction keeps the first
+  time and blank. So an analyst can enter any value in time, test a month later, and "correct" it,
+  and it isn't marked late. Reviewers do see the correction's date and reason. We could instead mark
+  a correction late if it's made after the deadline, but that would mark mended typos too.
+- **What if the server's clock is behind?** A result is only refused if the clock is before its
+  sample's collection. If it's a day behind, a test that's an hour overdue counts as in time. We
+  could refuse any time that's earlier than one already saved, but a clock that had once run fast
+  would then stop the lab until real time caught up.
+- **May a clerk's clock be fast?** Today a collection time that's a second ahead of the server is
+  refused. Allowing some minutes would stretch holding times by as much.
 - **When was a result tested?** SPEC.md doesn't say. We use the server's time when the result is
   recorded, so that nobody can backdate one. A result that was read in time but typed in after the
   deadline is therefore marked late, and so may be one from a test that takes days to finish.
@@ -8,11 +18,18 @@
   or carried the aliquot may review its result.
 - **May a late result be released?** SPEC.md only asks for the mark, so it may, with the mark.
 - **Who sets up people and tests?** SPEC.md names nobody, so we added a manager, who does no lab
-  work. The manager is trusted to give each person one account, and to hand over its token.
+  work. The manager is trusted to give each person one account, and to hand over its token. One who
+  issued new tokens for two reviewers could release a result alone, in their names. Changes of token
+  and role are in the server's log, but in no history. We could save them, or have a second person
+  confirm them.
 - **May a rejected value come back?** A correction only has to differ from the result that it
-  replaces, so two in a row can restore a rejected value. That then needs two new approvals.
+  replaces, so two in a row can restore a rejected value. That then needs two new approvals,
+  which needn't include the reviewer who rejected it, and the new result doesn't show the rejection.
+  Banning that value wouldn't help, as 4.200001 would do for 4.2. We could make a rejection need a
+  retest, or make its reviewer approve any correction.
 - **May one person be both clerk and analyst?** Today they may, so they can move an overdue sample's
-  collection time later, up to when it was logged, before they test it. Its history shows that.
+  collection time later, up to when it was logged, before they test it. Its history shows that, but
+  its result doesn't. We could refuse a later time once an aliquot has been drawn.
 
 ## Rules that must always hold
 1. Nobody draws more than remains in a container, even when two people try at once.
@@ -55,4 +72,5 @@
 - A sample's collection time can't be after it was logged, though one that's later in the same
   millisecond is saved as that time. Once it has a result, a correction can only move it earlier,
   which may mark results late, even released ones.
-- A sample's volume can't be corrected to less than has been drawn, or after it's discarded.
+- A sample's volume can't be corrected to less than has been drawn, or after it's discarded. Its
+  label can be replaced but not removed, since a null counts as left out.

@@ -11,8 +11,9 @@ NOTES.md has the open questions and the rules that were left to us.
     tmp/main &
 
 It listens on `HOST`:`PORT` (127.0.0.1:8080), and saves each change in the folder `DATA` (data)
-before it replies. All rows are also kept in memory. `MANAGER_TOKEN` signs in the lab's manager, who
-defines the tests and gives everyone else a token. This takes one sample through to its report:
+before it replies. All rows are also kept in memory, which takes about 400 MB for 300,000 results.
+`MANAGER_TOKEN` signs in the lab's manager, who defines the tests and gives everyone else a token.
+This takes one sample through to its report:
 
     post() { curl -s "127.0.0.1:8080$2" -H "Authorization: Bearer $1" --json "$3"; }
     field() { python3 -c "import json, sys; print(json.load(sys.stdin)['$1'])"; }
@@ -79,6 +80,7 @@ each change is saved, as a second line of defense.
 - The aliquots drawn from a container never add up to more than its volume, and nothing is drawn
   once it has been tested or discarded. A draw's test of the volume refuses only an amount that's
   more than remains.
+- The test that a collection time isn't in the future accepts every time that has passed.
 - Only a current clerk logs, corrects or discards a sample, and only a current analyst draws.
 - Every aliquot has one custodian, who was a current analyst when they got it. Only they can use it
   or hand it on, and only while they're an analyst, except that the manager may move it.
@@ -95,7 +97,8 @@ each change is saved, as a second line of defense.
   late too. A void run stays void, and a rejected or superseded result is never released again.
 - Each change to a sample or an aliquot adds an event to its history, and no event is ever changed
   or removed. An event's person and time are the change's, and its volumes, details, custodians and
-  run are what the change saved. That a change adds every event that it should is only tested.
+  run are what the change saved. That a change adds every event that it should, with the reason or
+  note that was given, is only tested.
 
 **About what's sent.**
 
@@ -104,7 +107,7 @@ each change is saved, as a second line of defense.
   time after collection, and void exactly if its run's blank is over the limit or someone voided the
   run. It's released exactly if the blank is within the limit, nobody has voided, rejected or
   corrected it, and two different people other than its analyst have approved it. This is proved of
-  `results.view`, and no other module can build or edit what that returns.
+  `results.view`. That each route sends what that returns is only tested.
 - A report has only released results, of its own sample.
 - The functions that work out a run's status and an aliquot's deadline agree with the stored rows.
 - The indexes leave no result out of its run or its sample, and no aliquot out of its sample, nor
@@ -129,4 +132,5 @@ saves the number that it was sent, answers about the row that was asked for, or 
   does show them that a test was done, and in which run.
 - Also tested: sign-in, who may read what, paging, the JSON that's sent, requests that race, and
   crashes, power failures and disk faults.
-- The server trusts its machine's clock, and what people type in.
+- The server trusts what people type in, and its machine's clock. One that's behind can make a late
+  result count as in time (NOTES.md).

@@ -19,7 +19,7 @@ pub fn add_routes(edit router: http.Router<Text>) {
   router.read("GET /results/:id", show)
 }
 
-// Other modules can neither build nor edit one, so whatever they send comes from `view`.
+// Other modules can't set its fields, so short of decoding JSON, they have to get one from `view`.
 pub type ResultView {
   pub readonly id: Text,
   pub readonly sample: Text,
