@@ -91,6 +91,10 @@ pub fn enter(client: TestClient, run: Str, aliquot: Str) -> Reply {
   client.post("/runs/{run}/results", "\{\"aliquot\":\"{aliquot}\",\"value\":4.2}")
 }
 
+pub fn retype(client: TestClient, id: Str, value: Str) -> Reply {
+  client.post("/results/{id}/correct", "\{\"value\":{value},\"reason\":\"Mistyped.\"}")
+}
+
 // The ids of a result, and of its run and its sample.
 pub data Made { id: Text, run: Text, sample: Text }
 

@@ -1,0 +1,86 @@
+import json
+import server/scenarios { Reply, TestClient }
+import ./lab { draw, enter, hire, ids_in, open_run, refusal, retype, sign, with_lab }
+
+with scenarios
+
+fn reject(client: TestClient, id: Str, reason: Str) -> Reply {
+  client.post("/results/{id}/reject", json.object().put("reason", reason).finish())
+}
+
+// What `earlier_rejections` should be, given the replies to those rejections.
+fn listing_of(rejected: [Reply]) -> Text {
+  items = rejected.map(reply => {
+    remark = ["by", "at", "reason"].map(field => "\"{field}\":{reply.json_at("rejection.{field}")}")
+    "\{\"result\":{reply.json_at("id")},\"value\":{reply.json_at("value")},{remark.join(",")}}"
+  })
+
+  "[{items.join(",")}]"
+}
+
+test "a rejected value can't come back by way of another" {
+  with_lab(lab => {
+    a = lab.result_by(lab.ann).id
+    rejected = reject(lab.rita, a, "printout says 4.3")
+    expect refusal(retype(lab.ann, a, "4.2")) == "409 unchanged"
+    b = retype(lab.ann, a, "4.3").text_at("id")
+    expect refusal(retype(lab.ann, b, "4.20")) == "409 was_rejected"
+
+    shown = lab.rex.get("/results/{b}")
+    expect shown.text_at("status") == "in_review"
+    expect shown.json_at("earlier_rejections") == listing_of([rejected])
+    expect lab.rex.get("/results/{a}").json_at("earlier_rejections") == "[]"
+    expect ids_in(lab.rex.get("/results")) == [b, a]
+
+    // Nothing can tell this from an honest correction, so it's left to the reviewers.
+    expect retype(lab.ann, b, "4.200001").json_at("earlier_rejections") == listing_of([rejected])
+  })
+}
+
+test "reviewers see each earlier rejection, oldest first, and a report shows none" {
+  with_lab(lab => {
+    roy = hire("roy", ["reviewer"])
+    made = lab.result_by(lab.ann)
+    first = reject(lab.rita, made.id, "printout says 4.3")
+    b = retype(lab.ann, made.id, "4.3").text_at("id")
+    c = retype(lab.ann, b, "4.4").text_at("id")
+    second = reject(lab.rex, c, "so does the bench book")
+    expect refusal(retype(lab.ann, c, "4.2")) == "409 was_rejected"
+
+    // 4.3 was only superseded.
+    corrected = retype(lab.ann, c, "4.3")
+    expect corrected.status() == 201
+    (d, both) = (corrected.text_at("id"), listing_of([first, second]))
+    for (list, at) in [
+      ("/results?status=in_review", 0),
+      ("/results", 0),
+      ("/runs/{made.run}/results", 3),
+    ] {
+      expect roy.get(list).json_at("items.{at}.earlier_rejections") == both
+    }
+
+    for reply in [corrected, roy.get("/results/{d}"), sign(lab.rita, d), sign(roy, d)] {
+      expect reply.json_at("earlier_rejections") == both
+    }
+
+    for client in [lab.cleo, lab.rita] {
+      report = client.get("/samples/{made.sample}/report")
+      expect ids_in(report) == [d]
+      expect not report.contains("earlier_rejections") and not report.contains("printout")
+    }
+
+    expect reject(lab.rex, d, "on second thought").json_at("earlier_rejections") == both
+  })
+}
+
+test "a retest may have a value that was rejected" {
+  with_lab(lab => {
+    made = lab.result_by(lab.ann)
+    expect reject(lab.rita, made.id, "printout says 4.3").status() == 200
+    retest = enter(lab.ann, open_run(lab.ann), draw(lab.ann, made.sample, "10").text_at("id"))
+    expect retest.status() == 201 and retest.json_at("earlier_rejections") == "[]"
+
+    other = retype(lab.ann, retest.text_at("id"), "4.3").text_at("id")
+    expect retype(lab.ann, other, "4.2").json_at("earlier_rejections") == "[]"
+  })
+}
