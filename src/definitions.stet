@@ -89,6 +89,40 @@ pub spec fn tests_follow_collection(state: State) -> Bool {
 
 pub proof fn new_lab_has_no_early_test() { claim tests_follow_collection(State {}) }
 
+// A chain is a first result and each correction that follows from it. This says that it's also all
+// the results of one aliquot: a correction stays with its aliquot, and no aliquot has two first
+// results, or enough left for another.
+pub spec fn has_one_chain_per_aliquot(state: State) -> Bool {
+  (every id: Text {
+    if state.results.row(id) is some(row) {
+      state.aliquots.row(row.aliquot)?.contents.is_emptied == true
+        and if row.correction is some(correction) {
+          state.results.row(correction.of)?.aliquot == row.aliquot
+        }
+    }
+  })
+    and every a: Text, b: Text {
+      if state.results.row(a) is some(one) and state.results.row(b) is some(other) {
+        if one.aliquot == other.aliquot and one.correction is none and other.correction is none {
+          a == b
+        }
+      }
+    }
+}
+
+pub proof fn new_lab_has_no_stray_chain() { claim has_one_chain_per_aliquot(State {}) }
+
+// No change adds a result with a value that a reviewer has rejected for the same aliquot.
+pub spec fn rejected_values_stay_out(before: State, after: State) -> Bool {
+  every old_id: Text, new_id: Text {
+    if before.results.row(old_id) is some(earlier) and after.results.row(new_id) is some(later) {
+      if earlier.rejection is not none and before.results.row(new_id) is none {
+        later.aliquot != earlier.aliquot or later.value != earlier.value
+      }
+    }
+  }
+}
+
 // No change clears a result's late mark, or gives a late result a correction that's in time.
 pub spec fn late_marks_stay(before: State, after: State) -> Bool {
   every id: Text {

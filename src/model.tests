@@ -68,6 +68,7 @@ data Finding {
   batch: Int,
   value: Value,
   tested: Int,
+  rejected_before: List<Int> = [],  // the positions of the rejected ones earlier in its chain
   approvers: List<Who> = [],
   is_rejected: Bool = false,
   is_superseded: Bool = false,
@@ -337,12 +338,13 @@ fn Model.correct(edit self, named: Who?, at: Int, value: Value) {
   body = json.object().put("value", value).put("reason", "Mistyped.")
   reply = @client(who).post("/results/{@findings[at].id}/correct", body.finish())
   is_current = not @batches[batch].is_void and not @findings[at].is_superseded
-  if not @works(who, reply, @runs(who, batch), is_current and value != @findings[at].value) {
-    return
-  }
+  var rejected_before = copy @findings[at].rejected_before
+  if @findings[at].is_rejected { rejected_before.push(at) }
+  is_new = value != @findings[at].value and rejected_before.all(i => @findings[i].value != value)
+  if not @works(who, reply, @runs(who, batch), is_current and is_new) { return }
 
   @findings[at].is_superseded = true
-  @findings.push(Finding { id: reply.text_at("id"), tube, batch, value, tested })
+  @findings.push(Finding { id: reply.text_at("id"), tube, batch, value, tested, rejected_before })
 }
 
 fn Model.status(self, found: Finding) -> Text {
@@ -370,6 +372,11 @@ fn Model.compare_results(self) {
       == [@jars[tube.jar].id, tube.id, batch.id, batch.assay.name, batch.analyst.name]
     expect List.filled_by(shown.int_at("approvals.size"), i => shown.text_at("approvals.{i}.by"))
       == found.approvers.map(who => copy who.name)
+    expect shown.int_at("earlier_rejections.size") == found.rejected_before.size
+    for i, at in found.rejected_before {
+      expect shown.text_at("earlier_rejections.{i}.result") == @findings[at].id
+      expect shown.json_at("earlier_rejections.{i}.value") == "{@findings[at].value}.000000"
+    }
   }
 
   for at, jar in @jars {
@@ -474,4 +481,19 @@ test "the model agrees on every order of second thoughts about a late result" wi
   set_time_limit(5m)
   moves = List.filled_by(3, _ => each(afterthoughts))
   agrees_on(late_release + moves + [(:di, :approve(0))])
+}
+
+type Turn = reject | correct(Value) | approve | restart
+
+// Every turn is about the newest result, so its chain gets long enough for a value to come round.
+test "the model agrees on a long chain of corrections" (turns: [Turn; 12]) with scenarios {
+  set_time_limit(5m)
+  moves: List<Move> = turns.map(turn => match turn {
+    :reject => (none, :reject(0))
+    :correct(value) => (none, :correct(0, value))
+    :approve => (none, :approve(0))
+    :restart => (none, :restart)
+  })
+
+  agrees_on(late_release + more_work + moves)
 }

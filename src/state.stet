@@ -290,6 +290,14 @@ pub State is saved_state.Stored {
         definitions.tests_follow_collection(after)
       }
 
+      proved require if definitions.has_one_chain_per_aliquot(before) {
+        definitions.has_one_chain_per_aliquot(after)
+      }
+
+      proved require if definitions.has_one_chain_per_aliquot(before) {
+        definitions.rejected_values_stay_out(before, after)
+      }
+
       proved require definitions.late_marks_stay(before, after)
       proved require definitions.withdrawals_stay(before, after)
     }
