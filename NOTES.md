@@ -22,11 +22,6 @@
   issued new tokens for two reviewers could release a result alone, in their names. Changes of token
   and role are in the server's log, but in no history. We could save them, or have a second person
   confirm them.
-- **May a rejected value come back?** A correction only has to differ from the result that it
-  replaces, so two in a row can restore a rejected value. That then needs two new approvals,
-  which needn't include the reviewer who rejected it, and the new result doesn't show the rejection.
-  Banning that value wouldn't help, as 4.200001 would do for 4.2. We could make a rejection need a
-  retest, or make its reviewer approve any correction.
 - **May one person be both clerk and analyst?** Today they may, so they can move an overdue sample's
   collection time later, up to when it was logged, before they test it. Its history shows that, but
   its result doesn't. We could refuse a later time once an aliquot has been drawn.
@@ -44,6 +39,8 @@
 7. Only clerks keep samples. Only a run's analyst enters its blank, only they or a reviewer void it,
    and only a reviewer who didn't perform the test rejects a result. Each acts in their own name.
 8. A result is shown as it was recorded, and only to analysts and reviewers unless it's released.
+9. No correction restores a value that was rejected in its chain, and reviewers are shown every such
+   rejection. A chain is a first result and each correction that follows from it.
 
 ## Other rules
 - A sample is in shared storage and has no custodian, so any analyst may draw from it. Whoever draws
@@ -68,6 +65,8 @@
 - Voiding a run, rejecting a result or correcting it takes a released result off the report at once.
   It keeps its `released_at`, but nobody is notified.
 - One reviewer's rejection is final. The analyst may answer it with a correction to another value.
+  A result that's already saved with a value that was rejected earlier in its chain keeps its
+  status, so one that's in review can still be approved.
 - A correction is a new result with the original's run and time, and needs two approvals of its own.
 - A sample's collection time can't be after it was logged, though one that's later in the same
   millisecond is saved as that time. Once it has a result, a correction can only move it earlier,

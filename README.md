@@ -66,6 +66,13 @@ Bodies are JSON, and a field with `?` is optional. A person may have several rol
 
 - A run is `open`, `valid` or `void`. A result is `awaiting_blank`, `in_review`, `released`,
   `rejected`, `superseded` or `void`, and always says whether it's `late`.
+- A result's chain is the first result and each correction that follows from it. A correction gets
+  409 `unchanged` if it repeats the value that it corrects, and otherwise 409 `was_rejected` if its
+  value was rejected anywhere in the chain. A value that was only superseded may come back, and a
+  retest may have any value.
+- Except in a report, a result has `earlier_rejections`, with `{result, value, by, at, reason}` for
+  each rejected result before it in its chain, oldest first. The server can't tell whether 4.200001
+  is an honest correction of a rejected 4.2. It accepts it, and its reviewers have to judge.
 - Volumes have up to 3 decimal places, and go up to 1,000,000 mL. Readings have up to 6, and go up
   to 1,000,000,000 either side of zero. Nothing is rounded. Times are RFC 3339.
 - A list is `{"items": […], "next": …}`. Pass `next` back as `?from=`, and `?limit=` for up to 200.
@@ -95,6 +102,7 @@ each change is saved, as a second line of defense.
   collected. Only a correction supersedes a result.
 - No change clears a late mark, whether the result stands or not, and a late result's correction is
   late too. A void run stays void, and a rejected or superseded result is never released again.
+- No correction has a value that had been rejected in its chain.
 - Each change to a sample or an aliquot adds an event to its history, and no event is ever changed
   or removed. An event's person and time are the change's, and its volumes, details, custodians and
   run are what the change saved. That a change adds every event that it should, with the reason or
@@ -107,8 +115,11 @@ each change is saved, as a second line of defense.
   time after collection, and void exactly if its run's blank is over the limit or someone voided the
   run. It's released exactly if the blank is within the limit, nobody has voided, rejected or
   corrected it, and two different people other than its analyst have approved it. This is proved of
-  `results.view`. That each route sends what that returns is only tested.
-- A report has only released results, of its own sample.
+  `results.view` and of a report's items. That each route sends those is only tested.
+- `earlier_rejections` has every rejected result of the same aliquot that has a lower id, as it's
+  stored and in the order of those ids, and nothing else. An aliquot's results are a single chain.
+  That their ids rise along it rests on the library's `tx.new_id`, and is only tested.
+- A report has only released results, of its own sample. Its type has no `earlier_rejections`.
 - The functions that work out a run's status and an aliquot's deadline agree with the stored rows.
 - The indexes leave no result out of its run or its sample, and no aliquot out of its sample, nor
   out of its custodian's list or the deadlines while it belongs there. That a list's pages then have
@@ -130,7 +141,7 @@ saves the number that it was sent, answers about the row that was asked for, or 
 - Tested in two worlds that differ in one secret: no reply tells a clerk, the manager or a stranger
   an unreleased result's value, its run's blank, or how its review is going. A container's history
   does show them that a test was done, and in which run.
-- Also tested: sign-in, who may read what, paging, the JSON that's sent, requests that race, and
-  crashes, power failures and disk faults.
+- Also tested: sign-in, who may read what, paging, the JSON that's sent, requests that race,
+  data from an earlier build, and crashes, power failures and disk faults.
 - The server trusts what people type in, and its machine's clock. One that's behind can make a late
   result count as in time (NOTES.md).

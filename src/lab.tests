@@ -5,8 +5,10 @@ import ./main
 
 const manager_token = "the-token-of-the-lab-manager"
 
-pub fn with_server(scene: fn()) {
-  scenarios.run(main.main, settings: ["MANAGER_TOKEN={manager_token}"], scene)
+pub fn with_server(scene: fn()) { with_files([], scene) }
+
+pub fn with_files(files: [(Str, [u8])], scene: fn()) {
+  scenarios.run(main.main, settings: ["MANAGER_TOKEN={manager_token}"], files: files, scene)
 }
 
 pub fn with_token(name: Str, token: Str) -> TestClient {

@@ -1,5 +1,6 @@
 import json
-import server/scenarios { Reply, TestClient }
+import tasks
+import server/scenarios { Reply, TestClient, kill, move_clock, start }
 import ./lab { draw, enter, hire, ids_in, open_run, refusal, retype, sign, with_lab }
 
 with scenarios
@@ -82,5 +83,40 @@ test "a retest may have a value that was rejected" {
 
     other = retype(lab.ann, retest.text_at("id"), "4.3").text_at("id")
     expect retype(lab.ann, other, "4.2").json_at("earlier_rejections") == "[]"
+  })
+}
+
+test "a chain keeps its order when the clock goes back" {
+  with_lab(lab => {
+    a = lab.result_by(lab.ann).id
+    first = reject(lab.rita, a, "printout says 4.3")
+    kill()
+    move_clock(-24h)
+    start([])
+    b = retype(lab.ann, a, "4.3").text_at("id")
+    second = reject(lab.rex, b, "it says 4.4")
+    expect retype(lab.ann, b, "4.4").json_at("earlier_rejections") == listing_of([first, second])
+    expect lab.rex.get("/results/{a}").json_at("earlier_rejections") == "[]"
+  })
+}
+
+test "a rejection that races a correction is either refused, or final" {
+  with_lab(lab => {
+    a = lab.result_by(lab.ann).id
+    (rejected, corrected) = simulate(
+      only: [],
+      () => tasks.all(
+        () => reject(lab.rita, a, "printout says 4.3"),
+        () => retype(lab.ann, a, "4.3"),
+      ),
+    )
+
+    back = retype(lab.ann, corrected.text_at("id"), "4.2")
+    if rejected.status() == 200 {
+      expect corrected.json_at("earlier_rejections") == listing_of([rejected])
+      expect refusal(back) == "409 was_rejected"
+    } else {
+      expect refusal(rejected) == "409 superseded" and back.json_at("earlier_rejections") == "[]"
+    }
   })
 }

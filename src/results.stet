@@ -1,5 +1,6 @@
 // Recording results, and showing them with their verdicts.
 import error
+import format { Flat }
 import json { Json }
 import server/http { Created, Reply, Request, Response, SignedIn }
 import server/verbs { Verbs }
@@ -9,6 +10,7 @@ import ./history { Tested }
 import ./paging { Listing, Wanted }
 import ./quality { ResultStatus }
 import ./records { Approval, Correction, LabResult, Reading, Remark }
+import ./rejections { Rejection }
 import ./runs
 import ./state { State, database }
 
@@ -19,8 +21,13 @@ pub fn add_routes(edit router: http.Router<Text>) {
   router.read("GET /results/:id", show)
 }
 
-// Other modules can't set its fields, so short of decoding JSON, they have to get one from `view`.
-pub type ResultView {
+// A result as analysts and reviewers see it. Other modules can't set its fields, so short of
+// decoding JSON, they have to get one from `view`.
+pub type ResultView { summary: Flat<Summary>, earlier_rejections: List<Rejection> }
+pub ResultView is Json
+
+// The part of it that's on a report. Clerks read those, so it mustn't show other results' values.
+pub type Summary {
   pub readonly id: Text,
   pub readonly sample: Text,
   pub readonly aliquot: Text,
@@ -40,11 +47,22 @@ pub type ResultView {
   pub readonly superseded_by: Text?,
 }
 
-pub ResultView is Json { writes_null = true }
+pub Summary is Json { writes_null = true }
 
-// Every reply that has a result gets it from here. It reads the row itself, so that no caller can
-// pass a stale or altered one.
+// Every reply that has a result gets it from here, except for a report.
 pub fn view(state: State, id: Str) -> ResultView {
+  claim result.summary.value.id == id and is_true_to_record(state, result.summary.value)
+  claim rejections.are_all_before(
+    state, result.summary.value.aliquot, id, result.earlier_rejections,
+  )
+
+  shown = summary(state, id)
+  earlier_rejections = rejections.before(state, shown.aliquot, id)
+  ResultView { summary: Flat(shown), earlier_rejections }
+}
+
+// It reads the row itself, so that no caller can pass a stale or altered one.
+fn summary(state: State, id: Str) -> Summary {
   claim result.id == id and is_true_to_record(state, result)
 
   // These would still show a slip in the definitions of the statuses.
@@ -65,7 +83,7 @@ pub fn view(state: State, id: Str) -> ResultView {
   run = state.run(row.run)
   lab_test = state.lab_test(run.lab_test)
   deadline = quality.deadline(state.sample(row.sample), lab_test)
-  ResultView {
+  Summary {
     id,
     sample: row.sample,
     aliquot: row.aliquot,
@@ -86,8 +104,8 @@ pub fn view(state: State, id: Str) -> ResultView {
   }
 }
 
-// Whether every field says what's stored under the view's id.
-pub spec fn is_true_to_record(state: State, shown: ResultView) -> Bool {
+// Whether every field says what's stored under the summary's id.
+pub spec fn is_true_to_record(state: State, shown: Summary) -> Bool {
   state.results.row(shown.id) is some(row)
     and state.runs.row(row.run) is some(run)
     and state.lab_tests.row(run.lab_test) is some(lab_test)
@@ -113,15 +131,19 @@ pub spec fn is_true_to_record(state: State, shown: ResultView) -> Bool {
     and shown.superseded_by == row.superseded_by
 }
 
-pub fn view_if(state: State, id: Str, row: LabResult, wanted: ResultStatus) -> ResultView? {
+pub fn summary_if(state: State, id: Str, row: LabResult, wanted: ResultStatus) -> Summary? {
   claim (result is not none) == definitions.has_status(state, row, wanted)
   claim if result is some(shown) { shown.id == id and is_true_to_record(state, shown) }
   claim if result is some(shown) and state.results.row(id) == some(row) { shown.status == wanted }
 
-  if status(state, row) == wanted { view(state, id) } else { none }
+  if status(state, row) == wanted { summary(state, id) } else { none }
 }
 
 pub fn status(state: State, row: LabResult) -> ResultStatus {
+  claim every named: ResultStatus {
+    (result == named) == definitions.has_status(state, row, named)
+  }
+
   run = state.run(row.run)
   quality.result_status(row, quality.run_status(run, state.lab_test(run.lab_test)))
 }
@@ -205,7 +227,11 @@ fn list(
   database.read(request, state => {
     access.permit(state, caller.id, :see_unreleased)
     page = state.results.all().reversed().page(wanted.from, wanted.limit, (id, row) => {
-      if filter.status is some(only) { view_if(state, id, row, only) } else { view(state, id) }
+      if filter.status is none or filter.status == status(state, row) {
+        view(state, id)
+      } else {
+        none
+      }
     })
 
     paging.listing(page)

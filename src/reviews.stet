@@ -5,7 +5,7 @@ import server/verbs { Verbs }
 import ./access
 import ./paging { Listing, Wanted }
 import ./records { Approval, Remark, Why }
-import ./results { ResultView }
+import ./results { Summary }
 import ./state { State, database }
 
 pub fn add_routes(edit router: http.Router<Text>) {
@@ -42,26 +42,21 @@ fn reject(caller: SignedIn<Text>, request: Request, id: Str, why: Why) -> Respon
   })
 }
 
-fn show_report(
-  _: SignedIn<Text>,
-  request: Request,
-  id: Str,
-  wanted: Wanted,
-) -> Listing<ResultView> {
+fn show_report(_: SignedIn<Text>, request: Request, id: Str, wanted: Wanted) -> Listing<Summary> {
   database.read(request, state => {
     if not state.samples.has(id) { fail error.not_found() }
     report(state, id, wanted)
   })
 }
 
-// This is all that a clerk sees of results. `results.view` says what it takes to be released.
-fn report(state: State, sample_id: Str, wanted: Wanted) -> Listing<ResultView> {
+// This is all that a clerk sees of results. `results.summary` says what it takes to be released.
+fn report(state: State, sample_id: Str, wanted: Wanted) -> Listing<Summary> {
   claim every item in result.items { item.status == :released and item.sample == sample_id }
   claim every item in result.items { results.is_true_to_record(state, item) }
 
   rows = state.results.all_with_key(it => it.sample, sample_id)
 
-  // The walk's rows are the stored ones, which is what `view_if`'s claims ask.
+  // The walk's rows are the stored ones, which is what `summary_if`'s claims ask.
   prove every id: Text {
     if rows.rows_left().get(id) is some(row) {
       state.results.row(id) == some(row) and row.sample == sample_id
@@ -69,6 +64,6 @@ fn report(state: State, sample_id: Str, wanted: Wanted) -> Listing<ResultView> {
   }
 
   paging.listing(
-    rows.page(wanted.from, wanted.limit, (id, row) => results.view_if(state, id, row, :released))
+    rows.page(wanted.from, wanted.limit, (id, row) => results.summary_if(state, id, row, :released))
   )
 }

@@ -41,7 +41,12 @@ pub AliquotIndexes is store.Indexes<Text, Aliquot> {
   }
 }
 
-pub data ResultIndexes { run: store.Index<Text>, sample: store.Index<Text> }
+// `rejected` has the rejected ones, by their aliquot.
+pub data ResultIndexes {
+  run: store.Index<Text>,
+  sample: store.Index<Text>,
+  rejected: store.Index<Text>,
+}
 
 pub ResultIndexes is store.Indexes<Text, LabResult> {
   fn add_keys(edit self, _id: Text, row: LabResult) {
@@ -50,6 +55,7 @@ pub ResultIndexes is store.Indexes<Text, LabResult> {
 
     @run.add(row.run)
     @sample.add(row.sample)
+    if row.rejection is not none { @rejected.add(row.aliquot) }
   }
 }
 
@@ -233,6 +239,18 @@ pub State is saved_state.Stored {
     kept_genuine =
       tx.keeps_rule("a result says truly who tested what, and when", results_are_genuine)
     proved require kept_genuine
+
+    rejections_are_final = results.all_changes(before.results, (_, was, now) => {
+      (none, some(row)) = (was, now) else return true
+      row.correction is none
+        or before.results
+          .all_with_key(it => it.rejected, row.aliquot)
+          .values()
+          .all(rejected => rejected.value != row.value)
+    })
+
+    kept_final = tx.keeps_rule("no correction restores a rejected value", rejections_are_final)
+    proved require kept_final
 
     // `LabResult` itself keeps its approvers apart from each other, and from its analyst.
     approvals_are_genuine = results.all_changes(before.results, (_, was, now) => {

@@ -438,6 +438,16 @@ test "a correction has a new value, and says truly when it was made" {
   })
 }
 
+test "no correction restores a rejected value" {
+  rule = "no correction restores a rejected value"
+  (aliquot, rejection, verdict) =
+    each(("a", some(remark), rule), ("a", none, ""), ("spent", some(remark), ""))
+  var before = busy_lab()
+  before.results.put("earlier", LabResult { ..anns_result("clean"), aliquot, value: 1, rejection })
+  expect verdict
+    == rule_broken_in(before, "ann", state => correct(edit state, "clean", anns_result("clean")))
+}
+
 fn approve_as(edit state: State, id: Str, name: Str) {
   expect state.results.update(id, row => row.approvals.push(Approval {
     by: name,

@@ -1,0 +1,39 @@
+// What has been rejected in a result's chain, which is the first result and each correction that
+// follows from it. Those are all the results of one aliquot, in the order of their ids. An index
+// has the rejected ones, so a long chain is never walked.
+import json { Json }
+import ./records { Line, Reading }
+import ./state { State }
+
+pub data Rejection { result: Text, value: Reading, by: Text, at: Moment, reason: Line }
+pub Rejection is Json
+
+// The rejections of the results that come before `id` in its aliquot's chain.
+pub fn before(state: State, aliquot_id: Str, id: Str) -> List<Rejection> {
+  claim are_all_before(state, aliquot_id, id, result)
+
+  keys = state.results.all_with_key(it => it.rejected, aliquot_id).keys().filter(key => key < id)
+  keys.map(key => {
+    row = state.results.get(key) else panic("the index only has stored results")
+    remark = row.rejection else panic("the index only has rejected results")
+    Rejection { result: key, value: row.value, by: remark.by, at: remark.at, reason: remark.reason }
+  })
+}
+
+// Whether the list has every such rejection as it's stored, oldest first, and nothing else.
+pub spec fn are_all_before(state: State, aliquot_id: Str, id: Str, shown: [Rejection]) -> Bool {
+  (every item in shown {
+    item.result < id
+      and state.results.row(item.result) is some(row)
+      and row.aliquot == aliquot_id
+      and row.value == item.value
+      and row.rejection is some(remark)
+      and (remark.by, remark.at, remark.reason) == (item.by, item.at, item.reason)
+  })
+    and (every i in 1..shown.size { shown[i - 1].result < shown[i].result })
+    and every other: Text {
+      if other < id and state.results.row(other) is some(row) and row.aliquot == aliquot_id {
+        row.rejection is none or any item in shown { item.result == other }
+      }
+    }
+}

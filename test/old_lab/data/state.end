@@ -1,0 +1,2 @@
+
+3558308348 6775 21 2 2635
