@@ -41,6 +41,15 @@ test "a token stops working once it's replaced or revoked" {
   })
 }
 
+test "asking to keep a token neither replaces nor revokes it" {
+  method = each("POST", "DELETE")
+  with_server(() => {
+    roy = hire("roy", ["reviewer"])
+    expect the_manager().call(method, "/staff/roy/token", `{"keep":true}`).status() == 400
+    expect roy.get("/staff").status() == 200
+  })
+}
+
 test "a request that's under way when its token is replaced saves nothing" {
   // The library turns away the slower one itself, before it gets as far as `check_caller`.
   (delay, expected) = each((400ms, "401 token_revoked"), (4s, "503 unavailable"))

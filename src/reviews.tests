@@ -27,6 +27,19 @@ test "a result is released by its second approval, and not before" {
   })
 }
 
+test "saying no doesn't approve a result" {
+  with_lab(lab => {
+    id = lab.result_by(lab.ann).id
+    for body in [`{"approve":false}`, "no"] {
+      expect lab.rita.post("/results/{id}/approve", body).status() == 400
+    }
+
+    expect lab.rita.get("/results/{id}").json_at("approvals") == "[]"
+    expect lab.rita.post("/results/{id}/approve", `{}`).status() == 200
+    expect lab.rex.post("/results/{id}/approve", "").text_at("status") == "released"
+  })
+}
+
 test "only reviewers approve, and never their own work" {
   with_lab(lab => {
     both = hire("di", ["analyst", "reviewer"])
