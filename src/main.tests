@@ -2,7 +2,7 @@
 import json
 import server/access_test { Customer }
 import server/request_search
-import server/scenarios
+import server/scenarios { fill_in_path, served_routes, stored_rows }
 import ./lab {
   because, close_run, divide, draw, enter, hand, hire, nitrate, open_run, sign, the_manager,
   with_server,
@@ -71,4 +71,22 @@ test "each route refuses those who may not use it" {
 test "no sequence of requests breaks a rule, or gets a 500" (seed: request_search.Seed) {
   set_time_limit(5m)
   request_search.run(with_nitrate, seed, set_up_team)
+}
+
+// A body is read before its row is looked up, so the paths needn't name real ones.
+test "every write refuses a body that it doesn't understand, and saves nothing" {
+  body = each(`{"approve":false}`, `{"":null}`, "no", "false", "null", `""`, "[]", " ", `{`, `{}{}`)
+  with_server(() => {
+    _ = hire("roy", ["reviewer"])
+    saved = stored_rows()
+    writes = served_routes().filter(((method, _)) => method != "GET")
+    expect not writes.is_empty()
+    heedless = writes.filter(((method, pattern)) => {
+      fill_in_path(pattern, ["roy"])
+        .any(path => the_manager().call(method, path, body).status() != 400)
+    })
+
+    expect heedless == []
+    expect stored_rows() == saved
+  })
 }
