@@ -33,7 +33,8 @@ This takes one sample through to its report:
 
 ## Routes
 
-Bodies are JSON, and a field with `?` is optional. A person may have several roles.
+Bodies are JSON, and a field with `?` is optional. A write that takes no body accepts only an empty
+one or `{}`, and anything else gets 400. A person may have several roles.
 
 | Who | Request | Body |
 |-|-|-|
@@ -141,7 +142,7 @@ saves the number that it was sent, answers about the row that was asked for, or 
 - Tested in two worlds that differ in one secret: no reply tells a clerk, the manager or a stranger
   an unreleased result's value, its run's blank, or how its review is going. A container's history
   does show them that a test was done, and in which run.
-- Also tested: sign-in, who may read what, paging, the JSON that's sent, requests that race,
-  data from an earlier build, and crashes, power failures and disk faults.
+- Also tested: sign-in, who may read what, paging, the JSON that's sent, bodies that are refused,
+  requests that race, data from an earlier build, and crashes, power failures and disk faults.
 - The server trusts what people type in, and its machine's clock. One that's behind can make a late
   result count as in time (NOTES.md).

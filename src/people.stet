@@ -5,6 +5,7 @@ import json { Json }
 import server/auth
 import server/http { Created, Reply, Request, Response, SignedIn, Staff }
 import server/verbs { Verbs }
+import ./no_body
 import ./paging { Listing, Wanted }
 import ./records { Name, Person, Roles }
 import ./state { database, manager }
@@ -55,7 +56,13 @@ fn set_roles(caller: Staff<Text>, request: Request, name: Str, new: NewRoles) ->
   })
 }
 
-fn replace_token(caller: Staff<Text>, request: Request, name: Str) -> Response {
+fn replace_token(
+  caller: Staff<Text>,
+  request: Request,
+  name: Str,
+  body: http.TextBody,
+) -> Response {
+  no_body.check(body)
   token = auth.new_token()
   database.write(request, caller, (state, _) => {
     person = Person { ..error.found(state.people.get(name)), token_hash: codec.hex(token.hash) }
@@ -64,7 +71,8 @@ fn replace_token(caller: Staff<Text>, request: Request, name: Str) -> Response {
   })
 }
 
-fn revoke_token(caller: Staff<Text>, request: Request, name: Str) -> Response {
+fn revoke_token(caller: Staff<Text>, request: Request, name: Str, body: http.TextBody) -> Response {
+  no_body.check(body)
   database.write(request, caller, (state, _) => {
     state.people.put(name, Person { ..error.found(state.people.get(name)), token_hash: none })
     http.empty(204)

@@ -3,6 +3,7 @@ import error
 import server/http { Request, Response, SignedIn }
 import server/verbs { Verbs }
 import ./access
+import ./no_body
 import ./paging { Listing, Wanted }
 import ./records { Approval, Remark, Why }
 import ./results { Summary }
@@ -15,7 +16,8 @@ pub fn add_routes(edit router: http.Router<Text>) {
 }
 
 // The second approval releases the result.
-fn approve(caller: SignedIn<Text>, request: Request, id: Str) -> Response {
+fn approve(caller: SignedIn<Text>, request: Request, id: Str, body: http.TextBody) -> Response {
+  no_body.check(body)
   database.write(request, caller, (state, tx) => {
     var row = access.result_to_review(state, tx.user_id, id)
     status = results.status(state, row)

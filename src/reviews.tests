@@ -169,8 +169,13 @@ test "a clerk or the manager can't tell what an unreleased result says, or how i
       () => act_in_secret(lab, secret, run, aliquot, id, 1),
     )
 
-    // The test can't make up a handover by itself.
-    for client in [lab.cleo, lab.manager, anonymous()] { _ = hand(client, aliquot, "bo") }
+    // The test can't make up a handover or an empty body by itself.
+    for client in [lab.cleo, lab.manager, anonymous()] {
+      _ = hand(client, aliquot, "bo")
+      _ = client.post("/staff/rex/token", "")
+      _ = client.delete("/staff/rex/token")
+    }
+
     worlds.also_get(["/samples/{made.sample}/report?limit=1"])
   })
 }
