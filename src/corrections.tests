@@ -1,7 +1,9 @@
 import tasks
 import time
-import server/scenarios { TestClient, move_clock }
-import ./lab { because, close_run, draw, enter, ids_in, open_run, refusal, sign, with_lab }
+import server/scenarios { TestClient, checkpoint, move_clock }
+import ./lab {
+  Lab, because, close_run, draw, enter, ids_in, nitrate, open_run, refusal, retype, sign, with_lab,
+}
 
 with scenarios
 
@@ -41,6 +43,70 @@ test "a correction is no earlier or later than the test itself" {
     expect lab.ann.post("/results/{in_time.id}/correct", retyped).json_at("late") == "false"
     expect lab.ann.post("/results/{late.id}/correct", retyped).json_at("late") == "true"
   })
+}
+
+// Has the next request arrive at that time. One takes a millisecond to reach the server.
+fn set_clock(to: Moment) { move_clock(to - 1ms - Moment.from_ms(checkpoint().at)) }
+
+const ten_o_clock = Moment.from_seconds(1_803_895_200)
+
+// Records 4.2 in a valid run, this long after a sample that keeps for 15 minutes was collected.
+fn Lab.quick_test(self, after: Duration) -> scenarios.Reply {
+  expect @manager.post("/tests", nitrate.replace("nitrate", "chlorine").replace("2880", "15"))
+      .status()
+    == 201
+  set_clock(ten_o_clock + after)
+  sample =
+    @cleo.post("/samples", `{"volume_ml":9,"collected_at":"2027-03-01T10:00:00Z"}`).text_at("id")
+  aliquot =
+    @ann.post("/samples/{sample}/aliquots", `{"volume_ml":1,"test":"chlorine"}`).text_at("id")
+  run = @ann.post("/runs", `{"test":"chlorine"}`).text_at("id")
+  reply = enter(@ann, run, aliquot)
+  expect close_run(@ann, run, "0").text_at("status") == "valid"
+  reply
+}
+
+// A result's `late` and `corrected_after_deadline`.
+fn marks(reply: scenarios.Reply, path: Str = "") -> Text {
+  "{reply.json_at("{path}late")} {reply.json_at("{path}corrected_after_deadline")}"
+}
+
+test "a correction is marked if it's made after the deadline, and not at it" {
+  with_lab(lab => {
+    first = lab.quick_test(5m)
+    set_clock(ten_o_clock + 15m)
+    second = retype(lab.ann, first.text_at("id"), "4.3")
+    expect second.text_at("correction.at") == second.text_at("deadline")
+    set_clock(ten_o_clock + 16m)
+    third = retype(lab.ann, second.text_at("id"), "4.4")
+    expect marks(second) == "false false" and marks(third) == "false true"
+
+    lab.release(third.text_at("id"))
+    expect marks(lab.cleo.get("/samples/{first.text_at("sample")}/report"), "items.0.")
+      == "false true"
+    for earlier in [first, second] {
+      expect marks(lab.rita.get("/results/{earlier.text_at("id")}")) == "false false"
+    }
+  })
+}
+
+test "a correction's mark follows a corrected collection time" {
+  with_lab(lab => {
+    first = lab.quick_test(5m)
+    set_clock(ten_o_clock + 12m)
+    second = retype(lab.ann, first.text_at("id"), "4.3")
+    expect marks(second) == "false false"
+
+    expect amend(lab.cleo, first.text_at("sample"), `"collected_at":"2027-03-01T09:55:00Z"`)
+        .status()
+      == 200
+    expect marks(lab.rita.get("/results/{first.text_at("id")}")) == "false false"
+    expect marks(lab.rita.get("/results/{second.text_at("id")}")) == "false true"
+  })
+}
+
+test "a first result that's late isn't marked as a correction" {
+  with_lab(lab => { expect marks(lab.quick_test(20m)) == "true false" })
 }
 
 test "only its analyst corrects a result, and not to rescue it from a void run" {
