@@ -22,6 +22,15 @@ pub spec fn was_tested_late(state: State, row: LabResult) -> Bool {
       > lab_test.holding_minutes * 60_000_000
 }
 
+// Whether the value reached the record more than its holding time after collection, by any route.
+pub spec fn was_entered_late(state: State, row: LabResult) -> Bool {
+  state.samples.row(row.sample) is some(sample)
+    and state.runs.row(row.run) is some(run)
+    and state.lab_tests.row(run.lab_test) is some(lab_test)
+    and (row.correction?.at else row.tested_at).micros() - sample.collected_at.micros()
+      > lab_test.holding_minutes * 60_000_000
+}
+
 pub spec fn has_dirty_blank(state: State, run_id: Str) -> Bool {
   state.runs.row(run_id) is some(run)
     and state.lab_tests.row(run.lab_test) is some(lab_test)

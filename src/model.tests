@@ -68,6 +68,7 @@ data Finding {
   batch: Int,
   value: Value,
   tested: Int,
+  corrected: Int? = none,
   rejected_before: List<Int> = [],  // the positions of the rejected ones earlier in its chain
   approvers: List<Who> = [],
   is_rejected: Bool = false,
@@ -344,7 +345,15 @@ fn Model.correct(edit self, named: Who?, at: Int, value: Value) {
   if not @works(who, reply, @runs(who, batch), is_current and is_new) { return }
 
   @findings[at].is_superseded = true
-  @findings.push(Finding { id: reply.text_at("id"), tube, batch, value, tested, rejected_before })
+  @findings.push(Finding {
+    id: reply.text_at("id"),
+    tube,
+    batch,
+    value,
+    tested,
+    corrected: @today,
+    rejected_before,
+  })
 }
 
 fn Model.status(self, found: Finding) -> Text {
@@ -365,6 +374,8 @@ fn Model.compare_results(self) {
     shown = @auditor.get("/results/{found.id}")
     expect shown.text_at("status") == @status(found)
     expect shown.json_at("late") == "{found.tested >= due}"
+    expect shown.json_at("corrected_after_deadline")
+      == "{found.corrected is some(day) and day >= due}"
     expect shown.text_at("deadline") == morning_of(due)
     expect shown.text_at("tested_at").starts_with(morning_of(found.tested).first_bytes(11) + "09:")
     expect shown.json_at("value") == "{found.value}.000000"
@@ -483,9 +494,10 @@ test "the model agrees on every order of second thoughts about a late result" wi
   agrees_on(late_release + moves + [(:di, :approve(0))])
 }
 
-type Turn = reject | correct(Value) | approve | restart
+type Turn = reject | correct(Value) | approve | restart | wait_a_day | backdate
 
-// Every turn is about the newest result, so its chain gets long enough for a value to come round.
+// Every turn is about the newest result or its sample, so its chain gets long enough for a value to
+// come round.
 test "the model agrees on a long chain of corrections" (turns: [Turn; 12]) with scenarios {
   set_time_limit(5m)
   moves: List<Move> = turns.map(turn => match turn {
@@ -493,6 +505,8 @@ test "the model agrees on a long chain of corrections" (turns: [Turn; 12]) with 
     :correct(value) => (none, :correct(0, value))
     :approve => (none, :approve(0))
     :restart => (none, :restart)
+    :wait_a_day => (none, :wait_a_day)
+    :backdate => (none, :redate(1, -1))
   })
 
   agrees_on(late_release + more_work + moves)

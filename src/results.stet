@@ -5,7 +5,7 @@ import json { Json }
 import server/http { Created, Reply, Request, Response, SignedIn }
 import server/verbs { Verbs }
 import ./access
-import ./definitions { has_clean_blank, has_dirty_blank, was_tested_late }
+import ./definitions { has_clean_blank, has_dirty_blank, was_entered_late, was_tested_late }
 import ./history { Tested }
 import ./paging { Listing, Wanted }
 import ./quality { ResultStatus }
@@ -64,6 +64,9 @@ pub fn view(state: State, id: Str) -> ResultView {
 // It reads the row itself, so that no caller can pass a stale or altered one.
 fn summary(state: State, id: Str) -> Summary {
   claim result.id == id and is_true_to_record(state, result)
+
+  // A value that was entered after its deadline never looks like any other.
+  claim if state.results.row(id) is some(row) and was_entered_late(state, row) { result.late }
 
   // These would still show a slip in the definitions of the statuses.
   claim if has_dirty_blank(state, result.run) { result.status == :void }
