@@ -1,10 +1,6 @@
 # Notes
 
 ## Open questions for the owner
-- **How long may a result be corrected?** Today there's no limit, and a correction keeps the first
-  time and blank. So an analyst can enter any value in time, test a month later, and "correct" it,
-  and it isn't marked late. Reviewers do see the correction's date and reason. We could instead mark
-  a correction late if it's made after the deadline, but that would mark mended typos too.
 - **What if the server's clock is behind?** A result is only refused if the clock is before its
   sample's collection. If it's a day behind, a test that's an hour overdue counts as in time. We
   could refuse any time that's earlier than one already saved, but a clock that had once run fast
@@ -68,8 +64,9 @@
   A result that's already saved with a value that was rejected earlier in its chain keeps its
   status, so one that's in review can still be approved.
 - A correction is a new result with the original's run and time, and needs two approvals of its own.
+  There's no time limit on making one.
 - A sample's collection time can't be after it was logged, though one that's later in the same
   millisecond is saved as that time. Once it has a result, a correction can only move it earlier,
-  which may mark results late, even released ones.
+  which may mark results late or corrected after their deadline, even released ones.
 - A sample's volume can't be corrected to less than has been drawn, or after it's discarded. Its
   label can be replaced but not removed, since a null counts as left out.

@@ -74,6 +74,10 @@ one or `{}`, and anything else gets 400. A person may have several roles.
 - Except in a report, a result has `earlier_rejections`, with `{result, value, by, at, reason}` for
   each rejected result before it in its chain, oldest first. The server can't tell whether 4.200001
   is an honest correction of a rejected 4.2. It accepts it, and its reviewers have to judge.
+- A correction keeps its result's time, and so its `late`. Every result also has
+  `corrected_after_deadline`, which is true if it's a correction that was made after its deadline.
+  Both follow a corrected collection time. A correction is for a value that was written down wrong.
+  **Testing again calls for a new aliquot, and not a correction,** though the server can't tell.
 - Volumes have up to 3 decimal places, and go up to 1,000,000 mL. Readings have up to 6, and go up
   to 1,000,000,000 either side of zero. Nothing is rounded. Times are RFC 3339.
 - A list is `{"items": […], "next": …}`. Pass `next` back as `?from=`, and `?limit=` for up to 200.
@@ -117,6 +121,8 @@ each change is saved, as a second line of defense.
   run. It's released exactly if the blank is within the limit, nobody has voided, rejected or
   corrected it, and two different people other than its analyst have approved it. This is proved of
   `results.view` and of a report's items. That each route sends those is only tested.
+- A result is marked `corrected_after_deadline` exactly if it's a correction that was made more than
+  its holding time after collection. So a value that was entered that late has one of the two marks.
 - `earlier_rejections` has every rejected result of the same aliquot that has a lower id, as it's
   stored and in the order of those ids, and nothing else. An aliquot's results are a single chain.
   That their ids rise along it rests on the library's `tx.new_id`, and is only tested.

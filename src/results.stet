@@ -39,6 +39,7 @@ pub type Summary {
   pub readonly tested_at: Moment,
   pub readonly deadline: Moment,
   pub readonly late: Bool,
+  pub readonly corrected_after_deadline: Bool,
   pub readonly status: ResultStatus,
   pub readonly approvals: List<Approval>,
   pub readonly released_at: Moment?,
@@ -66,7 +67,9 @@ fn summary(state: State, id: Str) -> Summary {
   claim result.id == id and is_true_to_record(state, result)
 
   // A value that was entered after its deadline never looks like any other.
-  claim if state.results.row(id) is some(row) and was_entered_late(state, row) { result.late }
+  claim if state.results.row(id) is some(row) and was_entered_late(state, row) {
+    result.late or result.corrected_after_deadline
+  }
 
   // These would still show a slip in the definitions of the statuses.
   claim if has_dirty_blank(state, result.run) { result.status == :void }
@@ -98,6 +101,7 @@ fn summary(state: State, id: Str) -> Summary {
     tested_at: row.tested_at,
     deadline,
     late: row.tested_at > deadline,
+    corrected_after_deadline: row.correction is some(correction) and correction.at > deadline,
     status: status(state, row),
     approvals: row.approvals,
     released_at: row.released_at(),
@@ -122,6 +126,8 @@ pub spec fn is_true_to_record(state: State, shown: Summary) -> Bool {
     and shown.tested_at == row.tested_at
     and definitions.is_deadline(state, row.sample, run.lab_test, shown.deadline.micros())
     and shown.late == was_tested_late(state, row)
+    and shown.corrected_after_deadline
+      == (row.correction is not none and was_entered_late(state, row))
     and definitions.has_status(state, row, shown.status)
     and shown.approvals == row.approvals
     and (if row.approvals is [_, second] {
