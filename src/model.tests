@@ -47,7 +47,12 @@ type Step =
 // every drawn step would be refused.
 type Move = (Who?, Step)
 
-data Member { client: TestClient, jobs: List<Job>, has_token: Bool = true }
+data Member {
+  client: TestClient,
+  jobs: List<Job>,
+  has_token: Bool = true,
+  changes: List<Text> = [],
+}
 
 // Days count from the start of the scene.
 data Jar {
@@ -170,14 +175,21 @@ fn Model.manages(self, who: Who, member: Who, reply: Reply) -> Bool {
 }
 
 fn Model.set_jobs(edit self, who: Who, member: Who, jobs: List<Job>) {
-  body = json.object().put("roles", jobs.map(job => copy job.name))
+  names = jobs.map(job => copy job.name)
+  body = json.object().put("roles", names)
   reply = @client(who).put("/staff/{member.name}/roles", body.finish())
-  if @manages(who, member, reply) { @members[Int(member)].jobs = jobs }
+  if not @manages(who, member, reply) { return }
+  @members[Int(member)].changes.push(
+    json.object().put("event", "roles_changed").put("roles", names).finish()
+  )
+  @members[Int(member)].jobs = jobs
 }
 
 fn Model.revoke(edit self, who: Who, member: Who) {
   reply = @client(who).delete("/staff/{member.name}/token")
-  if @manages(who, member, reply) { @members[Int(member)].has_token = false }
+  if not @manages(who, member, reply) { return }
+  @members[Int(member)].has_token = false
+  @members[Int(member)].changes.push(`{"event":"token_revoked"}`)
 }
 
 fn Model.reissue(edit self, who: Who, member: Who) {
@@ -185,6 +197,7 @@ fn Model.reissue(edit self, who: Who, member: Who) {
   if not @manages(who, member, reply) { return }
   @members[Int(member)].client = with_token(member.name, reply.text_at("token"))
   @members[Int(member)].has_token = true
+  @members[Int(member)].changes.push(`{"event":"token_replaced"}`)
 }
 
 fn Jar.left(self) -> Int {
@@ -433,6 +446,15 @@ fn Model.compare_containers(self) {
   }
 }
 
+fn Model.compare_staff(self) {
+  for who in Who.all.filter(who => who != :manager) {
+    shown = @auditor.get("/staff/{who.name}/history?limit=200")
+    expect shown.text_at("items.0.what.event") == "enrolled"
+    expect List.filled_by(shown.int_at("items.size") - 1, i => shown.json_at("items.{i + 1}.what"))
+      == @members[Int(who)].changes
+  }
+}
+
 const late_release: List<Move> = [
   (none, :wait_a_day),
   (none, :log(-1)),
@@ -467,6 +489,7 @@ fn agrees_on(moves: [Move]) {
     for (who, step) in moves { model.take_step(who, step) }
     model.compare_results()
     model.compare_containers()
+    model.compare_staff()
   })
 }
 

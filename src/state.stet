@@ -8,6 +8,7 @@ import ./contents { Milliliters, Volume }
 import ./definitions
 import ./history { Event }
 import ./records { Aliquot, Approval, LabResult, LabTest, Line, Person, Remark, Role, Run, Sample }
+import ./staff_history { Given, StaffChange, StaffEvent }
 
 // The id of whoever signs in with MANAGER_TOKEN.
 pub const manager: Literal = "manager"
@@ -59,11 +60,12 @@ pub ResultIndexes is store.Indexes<Text, LabResult> {
   }
 }
 
-// Tests and people are keyed by name, history by its container's id and its own, and the rest by
-// id.
+// Tests and people are keyed by name, an event by its container's id or its person's name and then
+// its own id, and the rest by id. A name may look like an id, so the histories are kept apart.
 pub type State {
   pub lab_tests: store.Table<Text, LabTest> = store.Table(),
   pub people: store.Table<Text, Person, store.InMemory, PersonIndexes> = store.Table(),
+  pub staff_history: store.Table<(Text, Text), StaffEvent> = store.Table(),
   pub samples: store.Table<Text, Sample> = store.Table(),
   pub history: store.Table<(Text, Text), Event> = store.Table(),
   pub aliquots: store.Table<Text, Aliquot, store.InMemory, AliquotIndexes> = store.Table(),
@@ -98,7 +100,7 @@ pub State is saved_state.Stored {
   // These run after every change, and a change that breaks one isn't saved.
   fn rules(before: State, after: State, edit tx: Tx) {
     // A new table won't compile until it's listed here.
-    State { lab_tests, people, samples, history, aliquots, runs, results } = after
+    State { lab_tests, people, staff_history, samples, history, aliquots, runs, results } = after
 
     limits_are_fixed = lab_tests.all_old_rows(before.lab_tests, _ => false)
     kept_limits = tx.keeps_rule("a test's limits never change", limits_are_fixed)
@@ -117,8 +119,17 @@ pub State is saved_state.Stored {
     tx.guard_rule("only the manager sets up people and tests", set_up_by_manager)
 
     history_is_fixed = history.all_old_rows(before.history, _ => false)
+      and staff_history.all_old_rows(before.staff_history, _ => false)
     kept_history = tx.keeps_rule("history is never rewritten", history_is_fixed)
     proved require kept_history
+
+    staff_are_recorded = people.all_changes(before.people, (name, was, now) => {
+      is_staff_change_recorded(before, after, name, was, now else return true)
+    })
+
+    if not tx.skips_proof {
+      proved require staff_are_recorded
+    }
 
     is_recorded = samples.all_changes(before.samples, (id, _, now) => {
       now is not none and history.count_under(id) > before.history.count_under(id)

@@ -1,4 +1,4 @@
-// What each event in a container's history says about the change that added it.
+// What each event in a history says about the change that added it.
 part of state
 
 fn is_true_event(before: State, after: State, tx: Tx, id: Str, event: Event) -> Bool {
@@ -40,5 +40,32 @@ fn is_sample_emptied(before: State, after: State, id: Str, rest: Milliliters) ->
 fn adds_result(before: State, after: State, aliquot_id: Str, run_id: Str) -> Bool {
   not after.results.all_changes(before.results, (_, was, now) => {
     not (was is none and now?.aliquot == aliquot_id and now?.run == run_id)
+  })
+}
+
+// Whether there's a new event for each way in which the person's row has changed.
+fn is_staff_change_recorded(
+  before: State,
+  after: State,
+  name: Str,
+  was: Person?,
+  person: Person,
+) -> Bool {
+  given = Given { roles: person.roles }
+  earlier = was else return adds_staff_event(before, after, name, :enrolled(given))
+  token_change: StaffChange = if person.token_hash is none {
+    :token_revoked
+  } else {
+    :token_replaced
+  }
+
+  (person.roles == earlier.roles or adds_staff_event(before, after, name, :roles_changed(given)))
+    and (person.token_hash == earlier.token_hash
+      or adds_staff_event(before, after, name, token_change))
+}
+
+fn adds_staff_event(before: State, after: State, name: Str, what: StaffChange) -> Bool {
+  not after.staff_history.all_changes(before.staff_history, ((whose, _), was, now) => {
+    not (was is none and whose == name and now?.what == what)
   })
 }
