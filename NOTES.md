@@ -37,6 +37,7 @@
 8. A result is shown as it was recorded, and only to analysts and reviewers unless it's released.
 9. No correction restores a value that was rejected in its chain, and reviewers are shown every such
    rejection. A chain is a first result and each correction that follows from it.
+10. Every change to someone's roles or token is in their history, for good.
 
 ## Other rules
 - A sample is in shared storage and has no custodian, so any analyst may draw from it. Whoever draws

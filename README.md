@@ -62,7 +62,7 @@ one or `{}`, and anything else gets 400. A person may have several roles.
 | Anyone signed in | `GET /deadlines`, the untested aliquots, most urgent first | |
 | Anyone signed in | `GET /samples`, `/samples/:id`, `/samples/:id/aliquots`, `/samples/:id/history` | |
 | Anyone signed in | `GET /aliquots/:id`, `/aliquots/:id/history` | |
-| Anyone signed in | `GET /tests`, `/staff`, `/staff/:name/aliquots` | |
+| Anyone signed in | `GET /tests`, `/staff`, `/staff/:name/aliquots`, `/staff/:name/history` | |
 | Anyone | `GET /healthz` | |
 
 - A run is `open`, `valid` or `void`. A result is `awaiting_blank`, `in_review`, `released`,
@@ -78,6 +78,10 @@ one or `{}`, and anything else gets 400. A person may have several roles.
   `corrected_after_deadline`, which is true if it's a correction that was made after its deadline.
   Both follow a corrected collection time. A correction is for a value that was written down wrong.
   **Testing again calls for a new aliquot, and not a correction,** though the server can't tell.
+- A history lists `{at, by, what}`, oldest first. In a person's, `what.event` is `enrolled` or
+  `roles_changed`, each with the new `roles`, or `token_replaced` or `token_revoked`. Each accepted
+  request adds one, even if it changes nothing. Changes from before the server kept these histories
+  aren't in them.
 - Volumes have up to 3 decimal places, and go up to 1,000,000 mL. Readings have up to 6, and go up
   to 1,000,000,000 either side of zero. Nothing is rounded. Times are RFC 3339.
 - A list is `{"items": […], "next": …}`. Pass `next` back as `?from=`, and `?limit=` for up to 200.
@@ -112,6 +116,10 @@ each change is saved, as a second line of defense.
   or removed. An event's person and time are the change's, and its volumes, details, custodians and
   run are what the change saved. That a change adds every event that it should, with the reason or
   note that was given, is only tested.
+- Enrolling someone, or changing their roles or token, adds an event of that kind to their history,
+  with the change's person, time and new roles. None is ever changed or removed, and its type has no
+  place for a token. That each accepted request adds just one, even if it changes nothing, is only
+  tested.
 
 **About what's sent.**
 
@@ -142,9 +150,9 @@ saves the number that it was sent, answers about the row that was asked for, or 
 - Checked on every change: only the manager sets up people and tests, and a revoked token saves
   nothing.
 - Tested against a plain model: that a legitimate request is accepted and saves what it says, that
-  any other gets the right status, and that reports, deadlines and custody lists are complete. The
-  model has several samples and tests, corrections, discards, changes of role and token, the
-  manager's moves, restarts and passing days.
+  any other gets the right status, and that reports, deadlines, custody lists and people's
+  histories are complete. The model has several samples and tests, long chains of corrections,
+  discards, changes of role and token, the manager's moves, restarts and passing days.
 - Tested in two worlds that differ in one secret: no reply tells a clerk, the manager or a stranger
   an unreleased result's value, its run's blank, or how its review is going. A container's history
   does show them that a test was done, and in which run.

@@ -5,7 +5,7 @@ import server/request_search
 import server/scenarios { fill_in_path, served_routes, stored_rows }
 import ./lab {
   because, close_run, divide, draw, enter, hand, hire, nitrate, open_run, sign, the_manager,
-  with_server,
+  with_server, with_token,
 }
 
 with scenarios
@@ -24,7 +24,8 @@ fn set_up_team(name: Str) -> Customer {
   analyst = hire("{name}-analyst", ["analyst"])
   both = hire("{name}-both", ["analyst", "reviewer"])
   reviewer = hire("{name}-reviewer", ["reviewer"])
-  leaver = hire("{name}-leaver", ["clerk", "analyst", "reviewer"])
+  _ = hire("{name}-leaver", ["clerk", "analyst", "reviewer"])
+  leaver = with_token("{name}-leaver", boss.post("/staff/{name}-leaver/token", "").text_at("token"))
   expect boss.delete("/staff/{name}-leaver/token").status() == 204
 
   details =

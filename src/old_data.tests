@@ -24,3 +24,15 @@ test "a rejected value that was released earlier stays released, and shows its r
     expect refusal(retype(ann, next, "4.2")) == "409 was_rejected"
   })
 }
+
+test "someone who was enrolled earlier has an empty history until their next change" {
+  with_files(old_files, () => {
+    for name in ["cleo", "ann", "rita", "rex", "roy"] {
+      expect the_manager().get("/staff/{name}/history").body == `{"items":[],"next":null}`
+      expect the_manager().delete("/staff/{name}/token").status() == 204
+      events = the_manager().get("/staff/{name}/history")
+      expect events.int_at("items.size") == 1
+      expect events.text_at("items.0.what.event") == "token_revoked"
+    }
+  })
+}

@@ -10,6 +10,7 @@ fn items_in(page: Reply) -> List<Text> {
 test "every list has the same rows in small pages as in one" {
   with_lab(lab => {
     expect lab.manager.post("/tests", nitrate.replace("nitrate", "nitrite")).status() == 201
+    expect lab.manager.delete("/staff/bo/token").status() == 204
     sample = lab.result_by(lab.ann).sample
     _ = lab.log_sample("1")
     (parent, run) = (draw(lab.ann, sample, "10").text_at("id"), open_run(lab.ann))
@@ -26,6 +27,7 @@ test "every list has the same rows in small pages as in one" {
       ("/tests?", 2),
       ("/staff?", 5),
       ("/staff/ann/aliquots?", 2),
+      ("/staff/bo/history?", 2),
       ("/samples?", 2),
       ("/samples/{sample}/aliquots?", 8),
       ("/samples/{sample}/history?", 3),

@@ -8,6 +8,7 @@ import server/verbs { Verbs }
 import ./no_body
 import ./paging { Listing, Wanted }
 import ./records { Name, Person, Roles }
+import ./staff_history { Given, StaffEvent }
 import ./state { database, manager }
 
 pub fn add_routes(edit router: http.Router<Text>) {
@@ -16,6 +17,7 @@ pub fn add_routes(edit router: http.Router<Text>) {
   router.write("PUT /staff/:name/roles", set_roles)
   router.write("POST /staff/:name/token", replace_token)
   router.write("DELETE /staff/:name/token", revoke_token)
+  router.read("GET /staff/:name/history", show_history)
 }
 
 data PersonView is Json { name: Text, roles: Roles, active: Bool }
@@ -28,13 +30,14 @@ data NewPerson is Json { name: Name, roles: Roles }
 
 fn enroll(caller: Staff<Text>, request: Request, new: NewPerson) -> Response {
   token = auth.new_token()
-  database.write(request, caller, (state, _) => {
+  database.write(request, caller, (state, tx) => {
     if new.name == manager or state.people.has(new.name) {
       fail error.conflict("someone already has that name", code: "name_taken")
     }
 
     person = Person { roles: new.roles, token_hash: codec.hex(token.hash) }
     state.people.insert(new.name, person)
+    staff_history.record(edit state, edit tx, new.name, :enrolled(Given { roles: new.roles }))
     Created(view(new.name, person)).respond().with_token("token", token)
   })
 }
@@ -51,6 +54,7 @@ fn set_roles(caller: Staff<Text>, request: Request, name: Str, new: NewRoles) ->
   database.write(request, caller, (state, tx) => {
     person = Person { ..error.found(state.people.get(name)), roles: new.roles }
     state.people.put(name, person)
+    staff_history.record(edit state, edit tx, name, :roles_changed(Given { roles: new.roles }))
     tx.withhold_stored_responses(name)  // They may show what the new roles can't see.
     http.json_of(200, view(name, person))
   })
@@ -64,17 +68,31 @@ fn replace_token(
 ) -> Response {
   no_body.check(body)
   token = auth.new_token()
-  database.write(request, caller, (state, _) => {
+  database.write(request, caller, (state, tx) => {
     person = Person { ..error.found(state.people.get(name)), token_hash: codec.hex(token.hash) }
     state.people.put(name, person)
+    staff_history.record(edit state, edit tx, name, :token_replaced)
     Created(view(name, person)).respond().with_token("token", token)
   })
 }
 
 fn revoke_token(caller: Staff<Text>, request: Request, name: Str, body: http.TextBody) -> Response {
   no_body.check(body)
-  database.write(request, caller, (state, _) => {
+  database.write(request, caller, (state, tx) => {
     state.people.put(name, Person { ..error.found(state.people.get(name)), token_hash: none })
+    staff_history.record(edit state, edit tx, name, :token_revoked)
     http.empty(204)
+  })
+}
+
+fn show_history(
+  _: SignedIn<Text>,
+  request: Request,
+  name: Str,
+  wanted: Wanted,
+) -> Listing<StaffEvent> {
+  database.read(request, state => {
+    if not state.people.has(name) { fail error.not_found() }
+    staff_history.of(state, name, wanted)
   })
 }

@@ -1,3 +1,4 @@
+import tasks
 import server/scenarios { Reply, anonymous, kill, start }
 import ./lab { hire, refusal, sign, the_manager, with_lab, with_server, with_token }
 
@@ -62,5 +63,46 @@ test "each accepted request adds one event, and a refusal or a retry adds none" 
 
     for name in ["nobody", "manager"] { expect cleo.get("/staff/{name}/history").status() == 404 }
     expect anonymous().get("/staff/uma/history").status() == 401
+  })
+}
+
+test "a history has only its own person's events, whatever their name looks like" {
+  with_lab(lab => {
+    sample = lab.log_sample("1")
+    for name in [sample, "rex.b", "re"] {
+      _ = hire(name, ["reviewer"])
+      expect changes_in(lab.cleo.get("/staff/{name}/history")) == [enrolled]
+    }
+
+    expect changes_in(lab.cleo.get("/staff/rex/history")) == [enrolled]
+    expect lab.cleo.get("/samples/{sample}/history").int_at("items.size") == 1
+  })
+}
+
+test "a replacement that races a revocation is on record in the order that it took effect" {
+  with_lab(lab => {
+    (issued, _) = simulate(
+      only: [],
+      () => tasks.all(
+        () => lab.manager.post("/staff/rex/token", ""),
+        () => lab.manager.delete("/staff/rex/token"),
+      ),
+    )
+
+    works = with_token("rex", issued.text_at("token")).get("/staff").status() == 200
+    expect changes_in(lab.cleo.get("/staff/rex/history"))
+      == if works { [enrolled, revoked, replaced] } else { [enrolled, replaced, revoked] }
+  })
+}
+
+test "whatever fails, a token is replaced with its event or not at all, and a retry adds no other" {
+  with_lab(lab => {
+    boss = lab.manager.with_header("idempotency-key", "k")
+    _ = simulate(() => boss.post("/staff/rex/token", ""))
+    saved = changes_in(lab.cleo.get("/staff/rex/history"))
+    expect (lab.rex.get("/staff").status(), saved.size) is (200, 1) | (401, 2)
+
+    expect boss.post("/staff/rex/token", "").status() == if saved.size == 1 { 201 } else { 409 }
+    expect changes_in(lab.cleo.get("/staff/rex/history")) == [enrolled, replaced]
   })
 }

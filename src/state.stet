@@ -115,6 +115,7 @@ pub State is saved_state.Stored {
 
     set_up_by_manager = tx.user_id == manager
       or (people.all_changes(before.people, (_, _, _) => false)
+        and staff_history.all_changes(before.staff_history, (_, _, _) => false)
         and lab_tests.all_changes(before.lab_tests, (_, _, _) => false))
     tx.guard_rule("only the manager sets up people and tests", set_up_by_manager)
 
@@ -127,9 +128,8 @@ pub State is saved_state.Stored {
       is_staff_change_recorded(before, after, name, was, now else return true)
     })
 
-    if not tx.skips_proof {
-      proved require staff_are_recorded
-    }
+    kept_staff = tx.keeps_rule("each change of roles or token is on record", staff_are_recorded)
+    proved require kept_staff
 
     is_recorded = samples.all_changes(before.samples, (id, _, now) => {
       now is not none and history.count_under(id) > before.history.count_under(id)
@@ -307,6 +307,9 @@ pub State is saved_state.Stored {
     events_are_true = history.all_changes(before.history, ((id, _), _, now) => {
       is_true_event(before, after, tx, id, now else return true)
     })
+      and staff_history.all_changes(before.staff_history, ((name, _), _, now) => {
+        is_true_staff_event(before, after, tx, name, now else return true)
+      })
 
     kept_events = tx.keeps_rule("an event says truly what happened", events_are_true)
     proved require kept_events

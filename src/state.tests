@@ -13,6 +13,7 @@ fn busy_lab() -> State {
   state.people.put("rita", person(:reviewer))
   state.people.put("di", Person { ..person(:analyst), roles: [:analyst, :reviewer] })
   for name in ["ann", "bo"] { state.people.put(name, person(:analyst)) }
+  note_staff(edit state, "ann", :enrolled(Given { roles: [:analyst] }))
   state.samples.put("s", river())
   note(edit state, "s")
   change_sample(edit state, sample => sample.contents.draw(10))
@@ -121,6 +122,16 @@ fn note(edit state: State, container_id: Str, what: Happening = :logged(river_lo
   state.history.put(key, Event { at: Moment.epoch(), by: "", what })
 }
 
+fn note_staff(
+  edit state: State,
+  name: Str,
+  what: StaffChange,
+  by: Str = manager,
+  at: Moment = Moment.epoch(),
+) {
+  state.staff_history.put((name, "{state.staff_history.size()}"), StaffEvent { at, by, what })
+}
+
 fn person(role: records.Role) -> Person {
   Person { roles: [role], token_hash: Random.below(1 << 50).hex(16) }
 }
@@ -170,7 +181,13 @@ test "a name always means the same person" {
 
 test "only the manager sets up people and tests" {
   rule = "only the manager sets up people and tests"
-  expect rule_broken(manager, state => state.people.put("ann", person(:reviewer))) == ""
+  expect rule_broken(manager, state => {
+    state.people.put("ann", person(:reviewer))
+    note_staff(edit state, "ann", :roles_changed(as_reviewer))
+    note_staff(edit state, "ann", :token_replaced)
+  }) == ""
+
+  expect rule_broken("ann", state => note_staff(edit state, "bo", :token_replaced, "ann")) == rule
   expect rule_broken("ann", state => state.people.put("ann", person(:reviewer))) == rule
   expect rule_broken("ann", state => state.lab_tests.put("nitrate-2", nitrate)) == rule
 }
@@ -178,6 +195,49 @@ test "only the manager sets up people and tests" {
 test "history is never rewritten" {
   expect rule_broken(manager, state => state.history.remove(("s", "0")))
     == "history is never rewritten"
+  expect rule_broken(manager, state => state.staff_history.remove(("ann", "0")))
+    == "history is never rewritten"
+  expect rule_broken(manager, state => {
+    expect state.staff_history.update(("ann", "0"), event => event.what = :token_replaced)
+  }) == "history is never rewritten"
+}
+
+const as_reviewer = Given { roles: [:reviewer] }
+
+// A change to a person, and the one event that describes it.
+const staff_changes: List<(Text, StaffChange)> = [
+  ("uma", :enrolled(as_reviewer)),
+  ("ann", :roles_changed(as_reviewer)),
+  ("ann", :token_replaced),
+  ("ann", :token_revoked),
+]
+
+fn change_staff(edit state: State, name: Str, what: StaffChange) {
+  match what {
+    :enrolled(_) => state.people.put(name, person(:reviewer))
+    :roles_changed(given) => {
+      expect state.people.update(name, row => row.roles = given.roles)
+    }
+    :token_replaced => {
+      expect state.people.update(name, row => row.token_hash = "new")
+    }
+    :token_revoked => {
+      expect state.people.update(name, row => row.token_hash = none)
+    }
+  }
+}
+
+test "each change of roles or token is on record" {
+  rule = "each change of roles or token is on record"
+  (name, truth) = each(staff_changes)
+  expect rule_broken(manager, state => change_staff(edit state, name, truth)) == rule
+
+  (whose, what) = (each(name, "bo"), each(staff_changes).1)
+  expect (if whose == name and what == truth { "" } else { rule })
+    == rule_broken(manager, state => {
+      change_staff(edit state, name, truth)
+      note_staff(edit state, whose, what)
+    })
 }
 
 test "a container stays on record, with each change to it" {
@@ -614,5 +674,27 @@ test "an event says truly what was tested or discarded" {
 
   expect_only("cleo", "s", discarded(90), [discarded(100)], state => {
     change_sample(edit state, sample => { _ = sample.contents.empty_out() })
+  })
+}
+
+test "an event says truly what happened to a person, who did it and when" {
+  (name, truth) = each(staff_changes)
+  epoch = Moment.epoch()
+  lies: List<(Text, StaffChange, Text, Moment)> = [
+    (name, truth, "bo", epoch),
+    (name, truth, manager, epoch - 1h),
+    (name, :enrolled(Given { roles: [:clerk] }), manager, epoch),
+    (name, :roles_changed(Given { roles: [:clerk] }), manager, epoch),
+    (name, if truth == :token_revoked { :token_replaced } else { :token_revoked }, manager, epoch),
+    ("rita", :enrolled(as_reviewer), manager, epoch),
+    ("uma", :roles_changed(as_reviewer), manager, epoch),
+    ("uma", :token_replaced, manager, epoch),
+  ]
+
+  (whose, lie, by, at) = each(lies)
+  expect "an event says truly what happened" == rule_broken(manager, state => {
+    change_staff(edit state, name, truth)
+    note_staff(edit state, name, truth)
+    note_staff(edit state, whose, lie, by, at)
   })
 }

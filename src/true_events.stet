@@ -43,6 +43,18 @@ fn adds_result(before: State, after: State, aliquot_id: Str, run_id: Str) -> Boo
   })
 }
 
+fn is_true_staff_event(before: State, after: State, tx: Tx, name: Str, event: StaffEvent) -> Bool {
+  if event.by != tx.user_id or event.at != tx.now { return false }
+  person = after.people.get(name) else return false
+  is_new = not before.people.has(name)
+  match event.what {
+    :enrolled(given) => is_new and given.roles == person.roles
+    :roles_changed(given) => not is_new and given.roles == person.roles
+    :token_replaced => not is_new and person.token_hash is not none
+    :token_revoked => not is_new and person.token_hash is none
+  }
+}
+
 // Whether there's a new event for each way in which the person's row has changed.
 fn is_staff_change_recorded(
   before: State,
