@@ -85,6 +85,7 @@ one or `{}`, and anything else gets 400. A person may have several roles.
 - Volumes have up to 3 decimal places, and go up to 1,000,000 mL. Readings have up to 6, and go up
   to 1,000,000,000 either side of zero. Nothing is rounded. Times are RFC 3339.
 - A list is `{"items": […], "next": …}`. Pass `next` back as `?from=`, and `?limit=` for up to 200.
+  A page of large items may end sooner, so go on until `next` is null.
 - A refusal is `{"error": "not_enough", "message": "…"}`, with a 4xx status.
 - Send an `Idempotency-Key` header with a write, and it's safe to retry for a day.
 

@@ -2,7 +2,7 @@
 """Drives the built server, for what a simulation can't show: real cores, sockets and files.
 
 It runs in an empty folder, with the program's path in PROGRAM and a free port in PORT. To try a
-larger lab by hand, set RESULTS.
+larger lab by hand, set RESULTS, CORRECTIONS and REJECTIONS.
 """
 import http.client
 import json
@@ -15,6 +15,8 @@ from concurrent.futures import ThreadPoolExecutor
 from datetime import datetime, timezone
 
 RESULTS = int(os.environ.get("RESULTS", 1000))
+CORRECTIONS = int(os.environ.get("CORRECTIONS", 1000))
+REJECTIONS = int(os.environ.get("REJECTIONS", 50))
 MANAGER = secrets.token_hex(16)
 LONGEST_LINE = "\U0001F9EA" * 500
 local = threading.local()
@@ -58,6 +60,14 @@ def first_page(token, path):
     items = get(token, path + ("&" if "?" in path else "?") + "limit=200")["items"]
     print(f"{time.monotonic() - began:.3f}s {path}")
     return items
+
+
+def every_item(token, path):
+    page = get(token, f"{path}?limit=200")
+    yield from page["items"]
+    while page["next"]:
+        page = get(token, f"{path}?limit=200&from={page['next']}")
+        yield from page["items"]
 
 
 def at_once(work, items):
@@ -122,6 +132,37 @@ try:
 
     post(reviewers[0], f"/runs/{run}/void", {"reason": LONGEST_LINE})
     assert first_page(clerk, f"/samples/{large}/report") == []
+
+    # One long chain, whose first results are each rejected at the greatest length.
+    chained = log_sample(1)
+    aliquot = post(ann, f"/samples/{chained}/aliquots", {"volume_ml": 1, "test": test})["id"]
+    chain_run = post(ann, "/runs", {"test": test})["id"]
+    latest = post(ann, f"/runs/{chain_run}/results", {"aliquot": aliquot, "value": 0})["id"]
+    post(ann, f"/runs/{chain_run}/close", {"blank": 0})
+    for value in range(1, CORRECTIONS + 1):
+        if value <= REJECTIONS:
+            post(reviewers[0], f"/results/{latest}/reject", {"reason": LONGEST_LINE})
+        correction = {"value": value, "reason": LONGEST_LINE}
+        latest = post(ann, f"/results/{latest}/correct", correction)["id"]
+
+    # The largest body that a request may have, where none is wanted.
+    assert send(reviewers[0], "POST", f"/results/{latest}/approve", "x" * 65_534)[0] == 400
+    for reviewer in reviewers:
+        post(reviewer, f"/results/{latest}/approve", {})
+
+    shown = first_page(ann, "/results")[0]["earlier_rejections"]
+    assert [rejection["value"] for rejection in shown] == list(range(REJECTIONS))
+    assert [item["id"] for item in first_page(clerk, f"/samples/{chained}/report")] == [latest]
+    status, reply = send(ann, "POST", f"/results/{latest}/correct", {"value": 0, "reason": "Back."})
+    assert (status, reply["error"]) == (409, "was_rejected"), (status, reply)
+
+    # The store ends a page early if its items are large, but the pages still have every row.
+    chain = every_item(ann, f"/runs/{chain_run}/results")
+    expected = [min(value, REJECTIONS) for value in range(CORRECTIONS + 1)]
+    assert [len(item["earlier_rejections"]) for item in chain] == expected
+
+    at_once(lambda _: post(MANAGER, "/staff/bo/token"), range(RESULTS))
+    assert len(list(every_item(clerk, "/staff/bo/history"))) == RESULTS + 1
 
     server.terminate()
     assert server.wait(30) == 0, "the server didn't stop cleanly"
