@@ -1,26 +1,10 @@
 # Notes
 
 ## Open questions for the owner
-- **What if the server's clock is behind?** A result is only refused if the clock is before its
-  sample's collection. If it's a day behind, a test that's an hour overdue counts as in time. We
-  could refuse any time that's earlier than one already saved, but a clock that had once run fast
-  would then stop the lab until real time caught up.
-- **May a clerk's clock be fast?** Today a collection time that's a second ahead of the server is
-  refused. Allowing some minutes would stretch holding times by as much.
-- **When was a result tested?** SPEC.md doesn't say. We use the server's time when the result is
-  recorded, so that nobody can backdate one. A result that was read in time but typed in after the
-  deadline is therefore marked late, and so may be one from a test that takes days to finish.
-- **Who "performed the test"?** We take it to be the analyst whose run it is. Someone who only drew
-  or carried the aliquot may review its result.
-- **May a late result be released?** SPEC.md only asks for the mark, so it may, with the mark.
-- **Who sets up people and tests?** SPEC.md names nobody, so we added a manager, who does no lab
-  work. The manager is trusted to give each person one account, and to hand over its token. One who
-  issued new tokens for two reviewers could release a result alone, in their names. Changes of token
-  and role are in the server's log, but in no history. We could save them, or have a second person
-  confirm them.
-- **May one person be both clerk and analyst?** Today they may, so they can move an overdue sample's
-  collection time later, up to when it was logged, before they test it. Its history shows that, but
-  its result doesn't. We could refuse a later time once an aliquot has been drawn.
+- **May a report show a correction's reason?** A released correction's `correction` has its reason
+  and the id of the result that it replaced, and clerks read reports. An analyst who writes "4.2 was
+  rejected" there tells them what rule 8 keeps from them. We could leave both out of a report, but
+  its readers would lose the explanation of a corrected value.
 
 ## Rules that must always hold
 1. Nobody draws more than remains in a container, even when two people try at once.
@@ -34,12 +18,25 @@
 6. History is never lost or rewritten: a correction adds to the record.
 7. Only clerks keep samples. Only a run's analyst enters its blank, only they or a reviewer void it,
    and only a reviewer who didn't perform the test rejects a result. Each acts in their own name.
-8. A result is shown as it was recorded, and only to analysts and reviewers unless it's released.
+8. A result is shown as it was recorded. Only analysts and reviewers learn anything of one that
+   isn't released, though a container's history shows anyone that a test was done.
 9. No correction restores a value that was rejected in its chain, and reviewers are shown every such
    rejection. A chain is a first result and each correction that follows from it.
 10. Every change to someone's roles or token is in their history, for good.
 
 ## Other rules
+- The server's clock is trusted, and dates a result when it's recorded. So one that was read in time
+  but typed in after the deadline is late, and a clock that's behind can put an overdue one in time.
+- A collection time that's ahead of the server's clock is refused, even by a second.
+- The run's analyst is who performed the test. Someone who only drew or carried the aliquot may
+  review its result.
+- A late result may be released, with its mark.
+- The manager sets up people and tests, does no lab work, and is trusted to give each person one
+  account and to hand over its token. One who uses reviewers' new tokens can release a result alone,
+  and those reviewers' histories then show the replacements. The manager isn't on the staff, so has
+  no history, and their own token is a setting.
+- One person may be both clerk and analyst. They can then move an untested sample's collection time
+  later before they test it, which its history shows.
 - A sample is in shared storage and has no custodian, so any analyst may draw from it. Whoever draws
   an aliquot is its first custodian.
 - A handover takes effect at once, and the receiver doesn't confirm it. An empty aliquot stays with
