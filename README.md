@@ -155,8 +155,9 @@ saves the number that it was sent, answers about the row that was asked for, or 
   histories are complete. The model has several samples and tests, long chains of corrections,
   discards, changes of role and token, the manager's moves, restarts and passing days.
 - Tested in two worlds that differ in one secret: no reply tells a clerk, the manager or a stranger
-  an unreleased result's value, its run's blank, or how its review is going. A container's history
-  does show them that a test was done, and in which run.
+  an unreleased result's value, its run's blank, or how its review is going, even once a correction
+  of it is released. A container's history does show them that a test was done, and in which run,
+  and a report shows the reason that was given for a correction (NOTES.md).
 - Also tested: sign-in, who may read what, paging, the JSON that's sent, bodies that are refused,
   requests that race, data from an earlier build, and crashes, power failures and disk faults.
 - The server trusts what people type in, and its machine's clock. One that's behind can make a late

@@ -3,8 +3,8 @@ import tasks
 import server/scenarios { Reply, anonymous, kill, move_clock, start }
 import server/two_worlds
 import ./lab {
-  Lab, because, close_run, draw, enter, hand, hire, open_run, refusal, set_up_lab, sign, with_lab,
-  with_server, with_token,
+  Lab, because, close_run, draw, enter, hand, hire, open_run, refusal, retype, set_up_lab, sign,
+  with_lab, with_server, with_token,
 }
 
 with scenarios
@@ -133,7 +133,7 @@ test "a run that's voided while reviewers approve ends with nothing reported" {
   })
 }
 
-type Secret = value | blank | review | correction
+type Secret = value | blank | review | earlier_review | correction
 
 // Does one of two things, as `choice` is 0 or 1. A blank of 1 voids the run.
 fn act_in_secret(lab: Lab, secret: Secret, run: Str, aliquot: Str, id: Str, choice: Int) -> Reply {
@@ -141,7 +141,7 @@ fn act_in_secret(lab: Lab, secret: Secret, run: Str, aliquot: Str, id: Str, choi
   match secret {
     :value => lab.ann.post("/runs/{run}/results", body.put("aliquot", aliquot).finish())
     :blank => close_run(lab.ann, run, "{choice}")
-    :review => if choice == 0 {
+    :review | :earlier_review => if choice == 0 {
       sign(lab.rita, id)
     } else {
       lab.rita.post("/results/{id}/reject", because)
@@ -160,7 +160,7 @@ test "a clerk or the manager can't tell what an unreleased result says, or how i
     lab.release(made.id)
     (run, aliquot) = (open_run(lab.ann), draw(lab.ann, made.sample, "1").text_at("id"))
     id = if secret == :value { "" } else { enter(lab.ann, run, aliquot).text_at("id") }
-    if secret == :review { expect close_run(lab.ann, run, "0").status() == 200 }
+    if secret is :review | :earlier_review { expect close_run(lab.ann, run, "0").status() == 200 }
 
     _ = worlds.secretly_either(
       owner: lab.rita,
@@ -168,6 +168,9 @@ test "a clerk or the manager can't tell what an unreleased result says, or how i
       () => act_in_secret(lab, secret, run, aliquot, id, 0),
       () => act_in_secret(lab, secret, run, aliquot, id, 1),
     )
+
+    // A correction that's released mustn't give away how the result that it replaced had fared.
+    if secret == :earlier_review { lab.release(retype(lab.ann, id, "4.3").text_at("id")) }
 
     // The test can't make up a handover or an empty body by itself.
     for client in [lab.cleo, lab.manager, anonymous()] {
