@@ -1,10 +1,7 @@
 # Notes
 
 ## Open questions for the owner
-- **May a report show a correction's reason?** A released correction's `correction` has its reason
-  and the id of the result that it replaced, and clerks read reports. An analyst who writes "4.2 was
-  rejected" there tells them what rule 8 keeps from them. We could leave both out of a report, but
-  its readers would lose the explanation of a corrected value.
+None.
 
 ## Rules that must always hold
 1. Nobody draws more than remains in a container, even when two people try at once.
@@ -16,13 +13,18 @@
 5. A result is released only from a valid run, after approval by two different reviewers who didn't
    perform the test.
 6. History is never lost or rewritten: a correction adds to the record.
-7. Only clerks keep samples. Only a run's analyst enters its blank, only they or a reviewer void it,
-   and only a reviewer who didn't perform the test rejects a result. Each acts in their own name.
+7. Only clerks keep samples, and place or cancel orders. Only a run's analyst enters its blank, only
+   they or a reviewer void it, and only a reviewer who didn't perform the test rejects a result.
+   Each acts in their own name.
 8. A result is shown as it was recorded. Only analysts and reviewers learn anything of one that
-   isn't released, though a container's history shows anyone that a test was done.
+   isn't released, though a container's history shows anyone that a test was done. So nobody else
+   sees an order's `stage` or `overdue`, and a report says of a correction only when it was made.
 9. No correction restores a value that was rejected in its chain, and reviewers are shown every such
    rejection. A chain is a first result and each correction that follows from it.
 10. Every change to someone's roles or token is in their history, for good.
+11. An ordered test is on the worklist exactly while it's neither cancelled nor answered by a
+    released result.
+12. No sample is discarded while it has an open order, even when two people act at once.
 
 ## Other rules
 - The server's clock is trusted, and dates a result when it's recorded. So one that was read in time
@@ -68,3 +70,11 @@
   which may mark results late or corrected after their deadline, even released ones.
 - A sample's volume can't be corrected to less than has been drawn, or after it's discarded. Its
   label can be replaced but not removed, since a null counts as left out.
+- A done order can't be cancelled, but one that has reopened can. An order may be placed or reopen
+  after its sample was discarded, and stays on the worklist until it's answered or cancelled.
+- Correcting a sample's volume down to what has been drawn isn't a discard, so an open order doesn't
+  stop it.
+- On the worklist, an empty `?test=` or `?stage=` narrows nothing. A stage that doesn't exist gets
+  400, even from someone who may not use `?stage=`.
+- A corrected collection time moves its sample's orders in the worklist, so someone who's partway
+  through its pages may miss them or see them twice.
