@@ -74,6 +74,7 @@ one or `{}`, and anything else gets 400. A person may have several roles.
 - Except in a report, a result has `earlier_rejections`, with `{result, value, by, at, reason}` for
   each rejected result before it in its chain, oldest first. The server can't tell whether 4.200001
   is an honest correction of a rejected 4.2. It accepts it, and its reviewers have to judge.
+- A result's `correction` is null or `{of, at, reason}`. In a report it's null or `{at}`.
 - A correction keeps its result's time, and so its `late`. Every result also has
   `corrected_after_deadline`, which is true if it's a correction that was made after its deadline.
   Both follow a corrected collection time. A correction is for a value that was written down wrong.
@@ -135,7 +136,8 @@ each change is saved, as a second line of defense.
 - `earlier_rejections` has every rejected result of the same aliquot that has a lower id, as it's
   stored and in the order of those ids, and nothing else. An aliquot's results are a single chain.
   That their ids rise along it rests on the library's `tx.new_id`, and is only tested.
-- A report has only released results, of its own sample. Its type has no `earlier_rejections`.
+- A report has only released results, of its own sample. Its type has no `earlier_rejections`, and
+  no place for a correction's reason or the result that it replaced.
 - The functions that work out a run's status and an aliquot's deadline agree with the stored rows.
 - The indexes leave no result out of its run or its sample, and no aliquot out of its sample, nor
   out of its custodian's list or the deadlines while it belongs there. That a list's pages then have
@@ -156,8 +158,7 @@ saves the number that it was sent, answers about the row that was asked for, or 
   discards, changes of role and token, the manager's moves, restarts and passing days.
 - Tested in two worlds that differ in one secret: no reply tells a clerk, the manager or a stranger
   an unreleased result's value, its run's blank, or how its review is going, even once a correction
-  of it is released. A container's history does show them that a test was done, and in which run,
-  and a report shows the reason that was given for a correction (NOTES.md).
+  of it is released. A container's history does show them that a test was done, and in which run.
 - Also tested: sign-in, who may read what, paging, the JSON that's sent, bodies that are refused,
   requests that race, data from an earlier build, and crashes, power failures and disk faults.
 - The server trusts what people type in, and its machine's clock. One that's behind can make a late

@@ -231,7 +231,6 @@ test "a correction is sent with the test's own time, and the correction's beside
       ("analyst", "ann"),
       ("tested_at", "2027-03-01T09:00"),
       ("correction.at", "2027-03-02T09:00"),
-      ("correction.reason", "Two digits"),
       ("approvals.0.by", "rita"),
       ("approvals.0.at", "2027-03-03T09:00"),
       ("approvals.1.by", "rex"),
@@ -241,6 +240,7 @@ test "a correction is sent with the test's own time, and the correction's beside
     }
 
     expect shown.json_at("items.0.value") == "2.400000" and shown.json_at("items.0.late") == "false"
+    expect lab.rita.get("/results/{id}").text_at("correction.reason").starts_with("Two digits")
   })
 }
 

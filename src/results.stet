@@ -23,10 +23,22 @@ pub fn add_routes(edit router: http.Router<Text>) {
 
 // A result as analysts and reviewers see it. Other modules can't set its fields, so short of
 // decoding JSON, they have to get one from `view`.
-pub type ResultView { summary: Flat<Summary>, earlier_rejections: List<Rejection> }
-pub ResultView is Json
+pub type ResultView {
+  summary: Flat<Summary>,
+  correction: Correction?,
+  earlier_rejections: List<Rejection>,
+}
 
-// The part of it that's on a report. Clerks read those, so it mustn't show other results' values.
+pub ResultView is Json { writes_null = true }
+
+// A result on a report. Clerks read those, so it mustn't tell of other results, as a correction's
+// reason might.
+pub type Reported { pub readonly summary: Flat<Summary>, correction: CorrectionTime? }
+pub Reported is Json { writes_null = true }
+
+data CorrectionTime { at: Moment }
+
+// What those two have in common.
 pub type Summary {
   pub readonly id: Text,
   pub readonly sample: Text,
@@ -44,7 +56,6 @@ pub type Summary {
   pub readonly approvals: List<Approval>,
   pub readonly released_at: Moment?,
   pub readonly rejection: Remark?,
-  pub readonly correction: Correction?,
   pub readonly superseded_by: Text?,
 }
 
@@ -53,13 +64,18 @@ pub Summary is Json { writes_null = true }
 // Every reply that has a result gets it from here, except for a report.
 pub fn view(state: State, id: Str) -> ResultView {
   claim result.summary.value.id == id and is_true_to_record(state, result.summary.value)
+  claim state.results.row(id) is some(row) and result.correction == row.correction
   claim rejections.are_all_before(
     state, result.summary.value.aliquot, id, result.earlier_rejections,
   )
 
   shown = summary(state, id)
   earlier_rejections = rejections.before(state, shown.aliquot, id)
-  ResultView { summary: Flat(shown), earlier_rejections }
+  ResultView {
+    summary: Flat(shown),
+    correction: state.lab_result(id).correction,
+    earlier_rejections,
+  }
 }
 
 // It reads the row itself, so that no caller can pass a stale or altered one.
@@ -85,7 +101,7 @@ fn summary(state: State, id: Str) -> Summary {
       and second.by != result.analyst
   }
 
-  row = state.results.get(id) else panic("the caller has found or saved the result")
+  row = state.lab_result(id)
   run = state.run(row.run)
   lab_test = state.lab_test(run.lab_test)
   deadline = quality.deadline(state.sample(row.sample), lab_test)
@@ -106,7 +122,6 @@ fn summary(state: State, id: Str) -> Summary {
     approvals: row.approvals,
     released_at: row.released_at(),
     rejection: row.rejection,
-    correction: row.correction,
     superseded_by: row.superseded_by,
   }
 }
@@ -136,16 +151,27 @@ pub spec fn is_true_to_record(state: State, shown: Summary) -> Bool {
       shown.released_at is none
     })
     and shown.rejection == row.rejection
-    and shown.correction == row.correction
     and shown.superseded_by == row.superseded_by
 }
 
-pub fn summary_if(state: State, id: Str, row: LabResult, wanted: ResultStatus) -> Summary? {
-  claim (result is not none) == definitions.has_status(state, row, wanted)
-  claim if result is some(shown) { shown.id == id and is_true_to_record(state, shown) }
-  claim if result is some(shown) and state.results.row(id) == some(row) { shown.status == wanted }
+pub spec fn is_truly_reported(state: State, shown: Reported) -> Bool {
+  is_true_to_record(state, shown.summary.value)
+    and shown.correction?.at == state.results.row(shown.summary.value.id)?.correction?.at
+}
 
-  if status(state, row) == wanted { summary(state, id) } else { none }
+pub fn report_if_released(state: State, id: Str, row: LabResult) -> Reported? {
+  claim (result is not none) == definitions.has_status(state, row, :released)
+  claim if result is some(shown) {
+    shown.summary.value.id == id and is_truly_reported(state, shown)
+  }
+
+  claim if result is some(shown) and state.results.row(id) == some(row) {
+    shown.summary.value.status == :released
+  }
+
+  if status(state, row) != :released { return none }
+  correction = state.lab_result(id).correction.map(made => CorrectionTime { at: made.at })
+  Reported { summary: Flat(summary(state, id)), correction }
 }
 
 pub fn status(state: State, row: LabResult) -> ResultStatus {

@@ -6,7 +6,7 @@ import ./access
 import ./no_body
 import ./paging { Listing, Wanted }
 import ./records { Approval, Remark, Why }
-import ./results { Summary }
+import ./results { Reported }
 import ./state { State, database }
 
 pub fn add_routes(edit router: http.Router<Text>) {
@@ -44,7 +44,7 @@ fn reject(caller: SignedIn<Text>, request: Request, id: Str, why: Why) -> Respon
   })
 }
 
-fn show_report(_: SignedIn<Text>, request: Request, id: Str, wanted: Wanted) -> Listing<Summary> {
+fn show_report(_: SignedIn<Text>, request: Request, id: Str, wanted: Wanted) -> Listing<Reported> {
   database.read(request, state => {
     if not state.samples.has(id) { fail error.not_found() }
     report(state, id, wanted)
@@ -52,13 +52,16 @@ fn show_report(_: SignedIn<Text>, request: Request, id: Str, wanted: Wanted) -> 
 }
 
 // This is all that a clerk sees of results. `results.summary` says what it takes to be released.
-fn report(state: State, sample_id: Str, wanted: Wanted) -> Listing<Summary> {
-  claim every item in result.items { item.status == :released and item.sample == sample_id }
-  claim every item in result.items { results.is_true_to_record(state, item) }
+fn report(state: State, sample_id: Str, wanted: Wanted) -> Listing<Reported> {
+  claim every item in result.items {
+    item.summary.value.status == :released and item.summary.value.sample == sample_id
+  }
+
+  claim every item in result.items { results.is_truly_reported(state, item) }
 
   rows = state.results.all_with_key(it => it.sample, sample_id)
 
-  // The walk's rows are the stored ones, which is what `summary_if`'s claims ask.
+  // The walk's rows are the stored ones, which is what `report_if_released`'s claims ask.
   prove every id: Text {
     if rows.rows_left().get(id) is some(row) {
       state.results.row(id) == some(row) and row.sample == sample_id
@@ -66,6 +69,6 @@ fn report(state: State, sample_id: Str, wanted: Wanted) -> Listing<Summary> {
   }
 
   paging.listing(
-    rows.page(wanted.from, wanted.limit, (id, row) => results.summary_if(state, id, row, :released))
+    rows.page(wanted.from, wanted.limit, (id, row) => results.report_if_released(state, id, row))
   )
 }

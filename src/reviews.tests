@@ -110,6 +110,26 @@ test "a late result is released with its mark" {
   })
 }
 
+test "a report says when a correction was made, and nothing else of it, whoever asks" {
+  with_lab(lab => {
+    made = lab.result_by(lab.ann)
+    lab.release(made.id)
+    path = "/samples/{made.sample}/report"
+    expect lab.cleo.get(path).json_at("items.0.correction") == "null"
+
+    id = retype(lab.ann, made.id, "4.3").text_at("id")
+    lab.release(id)
+    whole = lab.rita.get("/results/{id}")
+    expect whole.text_at("correction.of") == made.id
+    expect whole.text_at("correction.reason") == "Mistyped."
+    for client in [lab.cleo, lab.manager, lab.ann, lab.rita] {
+      shown = client.get(path)
+      expect shown.json_at("items.0.correction") == "\{\"at\":{whole.json_at("correction.at")}}"
+      expect not shown.contains(made.id) and not shown.contains("Mistyped.")
+    }
+  })
+}
+
 test "one reviewer who approves twice at once counts once" {
   with_lab(lab => {
     made = lab.result_by(lab.ann)

@@ -90,6 +90,10 @@ pub fn State.run(self, id: Str) -> Run {
   @runs.get(id) else panic("a row names a run that doesn't exist")
 }
 
+pub fn State.lab_result(self, id: Str) -> LabResult {
+  @results.get(id) else panic("the caller has found or saved the result")
+}
+
 pub State is saved_state.Stored {
   // A token may be revoked while a request that used it is waiting for its turn.
   fn check_caller(self, user: saved_state.AppUser, _now: Moment) {
