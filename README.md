@@ -45,6 +45,7 @@ one or `{}`, and anything else gets 400. A person may have several roles.
 | Clerk | `POST /samples` | `volume_ml`, `collected_at`, `label?` |
 | Clerk | `POST /samples/:id/correct` | `reason`, `volume_ml?`, `collected_at?`, `label?` |
 | Clerk | `POST /samples/:id/discard` | `reason` |
+| Clerk | `POST /samples/:id/orders` | `test` |
 | Analyst | `POST /samples/:id/aliquots` | `volume_ml`, `test?` |
 | Custodian | `POST /aliquots/:id/aliquots` | `volume_ml`, `test?` |
 | Custodian or manager | `POST /aliquots/:id/handover` | `to`, `note?` |
@@ -59,12 +60,16 @@ one or `{}`, and anything else gets 400. A person may have several roles.
 | Analyst or reviewer | `GET /runs`, `/runs/:id`, `/runs/:id/results` | |
 | Analyst or reviewer | `GET /results`, `/results?status=in_review`, `/results/:id` | |
 | Anyone signed in | `GET /samples/:id/report`, the sample's released results | |
+| Anyone signed in | `GET /samples/:id/orders`, all the sample's orders, by test name | |
 | Anyone signed in | `GET /deadlines`, the untested aliquots, most urgent first | |
 | Anyone signed in | `GET /samples`, `/samples/:id`, `/samples/:id/aliquots`, `/samples/:id/history` | |
 | Anyone signed in | `GET /aliquots/:id`, `/aliquots/:id/history` | |
 | Anyone signed in | `GET /tests`, `/staff`, `/staff/:name/aliquots`, `/staff/:name/history` | |
 | Anyone | `GET /healthz` | |
 
+- An order asks for one test on one sample, and shows `{sample, label, test, deadline, status}`.
+  Unless it's `cancelled`, it's `done` while the sample has a released result for that test, and
+  otherwise `open`. So withdrawing that result reopens it. Work needs no order.
 - A run is `open`, `valid` or `void`. A result is `awaiting_blank`, `in_review`, `released`,
   `rejected`, `superseded` or `void`, and always says whether it's `late`.
 - A result's chain is the first result and each correction that follows from it. A correction gets

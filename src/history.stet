@@ -12,6 +12,7 @@ pub data Drawn { from: Text, into: Text, volume_ml: Volume }
 pub data HandedOver { from: Text, to: Text, note: Line? }
 pub data Tested { run: Text, volume_ml: Milliliters }
 pub data Discarded { volume_ml: Milliliters, reason: Line }
+pub data OrderPlaced { test: Text }
 
 pub type Happening =
   | logged(Logged)
@@ -20,6 +21,7 @@ pub type Happening =
   | handed_over(HandedOver)
   | tested(Tested)
   | discarded(Discarded)
+  | ordered(OrderPlaced)
 
 pub Happening is Json { tag = :member("event") }
 

@@ -123,3 +123,33 @@ pub fn Lab.reported(self, made: Made) -> List<Text> {
 pub fn ids_in(page: Reply) -> List<Text> {
   List.filled_by(page.int_at("items.size"), i => page.text_at("items.{i}.id"))
 }
+
+// One field of each item on a page.
+pub fn column(page: Reply, field: Str) -> List<Text> {
+  List.filled_by(page.int_at("items.size"), i => page.text_at("items.{i}.{field}"))
+}
+
+// Runs a scene in a lab that also has tests for nitrite, and for pH within 15 minutes.
+pub fn with_three_tests(scene: fn(Lab)) {
+  with_lab(lab => {
+    ph = `{"name":"ph","unit":"pH","blank_limit":0.05,"holding_minutes":15}`
+    for body in [ph, nitrate.replace("nitrate", "nitrite")] {
+      expect lab.manager.post("/tests", body).status() == 201
+    }
+
+    scene(lab)
+  })
+}
+
+pub fn ask_for(client: TestClient, sample: Str, test: Str) -> Reply {
+  client.post("/samples/{sample}/orders", json.object().put("test", test).finish())
+}
+
+pub fn Lab.events(self, sample: Str) -> List<Text> {
+  column(@cleo.get("/samples/{sample}/history"), "what.event")
+}
+
+// The statuses of the sample's orders, as a clerk sees them.
+pub fn Lab.order_statuses(self, sample: Str) -> List<Text> {
+  column(@cleo.get("/samples/{sample}/orders"), "status")
+}

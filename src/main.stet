@@ -22,6 +22,7 @@ import ./results
 import ./reviews
 import ./corrections
 import ./deadlines
+import ./orders
 import ./state { database, manager }
 
 // The library calls whoever has this rank `Staff`, so a route that takes one is the manager's.
@@ -39,6 +40,7 @@ fn add_routes(edit router: http.Router<Text>) {
   reviews.add_routes(edit router)
   corrections.add_routes(edit router)
   deadlines.add_routes(edit router)
+  orders.add_routes(edit router)
   router.health("/healthz", () => true)
 }
 

@@ -4,8 +4,8 @@ import server/access_test { Customer }
 import server/request_search
 import server/scenarios { fill_in_path, served_routes, stored_rows }
 import ./lab {
-  because, close_run, divide, draw, enter, hand, hire, nitrate, open_run, sign, the_manager,
-  with_server, with_token,
+  ask_for, because, close_run, divide, draw, enter, hand, hire, nitrate, open_run, sign,
+  the_manager, with_server, with_token,
 }
 
 with scenarios
@@ -33,6 +33,7 @@ fn set_up_team(name: Str) -> Customer {
   sample = clerk.post("/samples", details.finish()).text_at("id")
   expect clerk.post("/samples/{sample}/correct", `{"volume_ml":10,"reason":"Misread."}`).status()
     == 200
+  expect ask_for(clerk, sample, "nitrate").status() == 201
   held = draw(analyst, sample, "5").text_at("id")
   expect hand(analyst, divide(analyst, held, "1").text_at("id"), "{name}-both").status() == 200
 
@@ -54,7 +55,10 @@ fn set_up_team(name: Str) -> Customer {
       (leaver, "/* except /healthz"),
       (clerk, "/runs/*"),
       (clerk, "/results/*"),
-      (clerk, "POST /* except /samples /samples/:id/correct /samples/:id/discard"),
+      (
+        clerk,
+        "POST /* except /samples /samples/:id/correct /samples/:id/discard /samples/:id/orders/*",
+      ),
       (analyst, "POST /samples/* except /samples/:id/aliquots"),
       (analyst, "POST /results/* except /results/:id/correct"),
       (reviewer, "POST /* except /results/:id/approve /results/:id/reject /runs/:id/void"),

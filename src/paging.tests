@@ -1,5 +1,5 @@
 import server/scenarios { Reply }
-import ./lab { close_run, divide, draw, enter, nitrate, open_run, with_lab }
+import ./lab { ask_for, close_run, divide, draw, enter, nitrate, open_run, with_lab }
 
 with scenarios
 
@@ -13,6 +13,7 @@ test "every list has the same rows in small pages as in one" {
     expect lab.manager.delete("/staff/bo/token").status() == 204
     sample = lab.result_by(lab.ann).sample
     _ = lab.log_sample("1")
+    for test in ["nitrate", "nitrite"] { expect ask_for(lab.cleo, sample, test).status() == 201 }
     (parent, run) = (draw(lab.ann, sample, "10").text_at("id"), open_run(lab.ann))
     _ = divide(lab.ann, parent, "1")
     ids = List.filled_by(5, _ => {
@@ -30,7 +31,8 @@ test "every list has the same rows in small pages as in one" {
       ("/staff/bo/history?", 2),
       ("/samples?", 2),
       ("/samples/{sample}/aliquots?", 8),
-      ("/samples/{sample}/history?", 3),
+      ("/samples/{sample}/history?", 5),
+      ("/samples/{sample}/orders?", 2),
       ("/samples/{sample}/report?", 3),
       ("/aliquots/{parent}/history?", 7),
       ("/deadlines?", 2),

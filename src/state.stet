@@ -7,7 +7,9 @@ import server/store
 import ./contents { Milliliters, Volume }
 import ./definitions
 import ./history { Event }
-import ./records { Aliquot, Approval, LabResult, LabTest, Line, Person, Remark, Role, Run, Sample }
+import ./records {
+  Aliquot, Approval, LabResult, LabTest, Line, Order, Person, Remark, Role, Run, Sample,
+}
 import ./staff_history { Given, StaffChange, StaffEvent }
 
 // The id of whoever signs in with MANAGER_TOKEN.
@@ -21,9 +23,10 @@ pub PersonIndexes is store.Indexes<Text, Person> {
   }
 }
 
-// `holder` and `waiting` leave out the empty ones.
+// `drawn_for` is by sample and test. `holder` and `waiting` leave out the empty ones.
 pub data AliquotIndexes {
   sample: store.Index<Text>,
+  drawn_for: store.Index<(Text, Text)>,
   holder: store.Index<Text>,
   waiting: store.Index<Bool>,
 }
@@ -36,17 +39,19 @@ pub AliquotIndexes is store.Indexes<Text, Aliquot> {
     }
 
     @sample.add(aliquot.sample)
+    if aliquot.lab_test is some(name) { @drawn_for.add((aliquot.sample, name)) }
     if aliquot.contents.remaining() == 0 { return }
     @holder.add(aliquot.custodian)
     if aliquot.lab_test is not none { @waiting.add(true) }
   }
 }
 
-// `rejected` has the rejected ones, by their aliquot.
+// `rejected` has the rejected ones, and `latest` the last of each chain. Both are by aliquot.
 pub data ResultIndexes {
   run: store.Index<Text>,
   sample: store.Index<Text>,
   rejected: store.Index<Text>,
+  latest: store.Index<Text>,
 }
 
 pub ResultIndexes is store.Indexes<Text, LabResult> {
@@ -57,11 +62,13 @@ pub ResultIndexes is store.Indexes<Text, LabResult> {
     @run.add(row.run)
     @sample.add(row.sample)
     if row.rejection is not none { @rejected.add(row.aliquot) }
+    if row.superseded_by is none { @latest.add(row.aliquot) }
   }
 }
 
-// Tests and people are keyed by name, an event by its container's id or its person's name and then
-// its own id, and the rest by id. A name may look like an id, so the histories are kept apart.
+// Tests and people are keyed by name, an order by its sample's id and its test's name, an event by
+// its container's id or its person's name and then its own id, and the rest by id. A name may look
+// like an id, so the histories are kept apart.
 pub type State {
   pub lab_tests: store.Table<Text, LabTest> = store.Table(),
   pub people: store.Table<Text, Person, store.InMemory, PersonIndexes> = store.Table(),
@@ -71,6 +78,7 @@ pub type State {
   pub aliquots: store.Table<Text, Aliquot, store.InMemory, AliquotIndexes> = store.Table(),
   pub runs: store.Table<Text, Run> = store.Table(),
   pub results: store.Table<Text, LabResult, store.InMemory, ResultIndexes> = store.Table(),
+  pub orders: store.Table<(Text, Text), Order> = store.Table(),
 }
 
 pub State is store.Tables
@@ -104,7 +112,8 @@ pub State is saved_state.Stored {
   // These run after every change, and a change that breaks one isn't saved.
   fn rules(before: State, after: State, edit tx: Tx) {
     // A new table won't compile until it's listed here.
-    State { lab_tests, people, staff_history, samples, history, aliquots, runs, results } = after
+    State { lab_tests, people, staff_history, samples, history, aliquots, runs, results, orders } =
+      after
 
     limits_are_fixed = lab_tests.all_old_rows(before.lab_tests, _ => false)
     kept_limits = tx.keeps_rule("a test's limits never change", limits_are_fixed)
@@ -307,6 +316,21 @@ pub State is saved_state.Stored {
 
     kept_late = tx.keeps_rule("a tested sample never gets younger", late_stays_late)
     proved require kept_late
+
+    orders_are_kept_by_clerks = orders.all_changes(before.orders, (_, was, now) => {
+      now?.is_cancelled == was?.is_cancelled or before.has_role(tx.user_id, :clerk)
+    })
+
+    kept_orders = tx.keeps_rule("only clerks place or cancel orders", orders_are_kept_by_clerks)
+    proved require kept_orders
+
+    orders_are_recorded = orders.all_changes(before.orders, ((id, test), was, now) => {
+      is_order_change_recorded(before, after, id, test, was, now else return false)
+    })
+
+    kept_order_record =
+      tx.keeps_rule("an order stays on record, with each change to it", orders_are_recorded)
+    proved require kept_order_record
 
     events_are_true = history.all_changes(before.history, ((id, _), _, now) => {
       is_true_event(before, after, tx, id, now else return true)

@@ -1,7 +1,7 @@
 // These tests break each rule in `State.rules` on purpose. The routes never do, so nothing else
 // would notice if a rule were weakened or removed.
 import ./contents { Contents, Volume }
-import ./history { Corrected, Discarded, Drawn, HandedOver, Happening, Logged, Tested }
+import ./history { Corrected, Discarded, Drawn, HandedOver, Happening, Logged, OrderPlaced, Tested }
 import ./records { Blank, Correction, Reading, Remark }
 
 const nitrate = LabTest { unit: "mg/L", blank_limit: 0.05, holding_minutes: 2880 }
@@ -697,4 +697,42 @@ test "an event says truly what happened to a person, who did it and when" {
     note_staff(edit state, name, truth)
     note_staff(edit state, whose, lie, by, at)
   })
+}
+
+fn ordered(test: Str) -> Happening { :ordered(OrderPlaced { test }) }
+
+fn order_nitrate(edit state: State) {
+  state.orders.put(("s", "nitrate"), Order {})
+  note(edit state, "s", ordered("nitrate"))
+}
+
+fn lab_with_order() -> State {
+  var state = busy_lab()
+  order_nitrate(edit state)
+  state
+}
+
+test "only clerks place or cancel orders" {
+  rule = "only clerks place or cancel orders"
+  other = each("ann", "rita", "manager")
+  expect rule_broken("cleo", order_nitrate) == ""
+  expect rule_broken(other, order_nitrate) == rule
+}
+
+test "an order stays on record, with each change to it" {
+  rule = "an order stays on record, with each change to it"
+  expect rule == rule_broken("cleo", state => state.orders.put(("s", "nitrate"), Order {}))
+  expect rule == rule_broken("cleo", state => {
+    order_nitrate(edit state)
+    state.orders.put(each(("s", "ph"), ("spent", "nitrate")), Order {})
+  })
+
+  expect rule
+    == rule_broken_in(lab_with_order(), "cleo", state => state.orders.remove(("s", "nitrate")))
+}
+
+test "an event says truly what was ordered" {
+  expect_only("cleo", "s", ordered("nitrate"), [ordered("ph")], order_nitrate)
+  expect rule_broken_in(lab_with_order(), "cleo", order_nitrate)
+    == "an event says truly what happened"
 }

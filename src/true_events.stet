@@ -19,6 +19,8 @@ fn is_true_event(before: State, after: State, tx: Tx, id: Str, event: Event) -> 
       and adds_result(before, after, id, tested.run)
     :discarded(discarded) => is_aliquot_emptied(before, after, id, discarded.volume_ml)
       or is_sample_emptied(before, after, id, discarded.volume_ml)
+    :ordered(placed) => before.orders.get((id, placed.test))?.is_cancelled != false
+      and after.orders.get((id, placed.test))?.is_cancelled == false
   }
 }
 
@@ -41,6 +43,27 @@ fn adds_result(before: State, after: State, aliquot_id: Str, run_id: Str) -> Boo
   not after.results.all_changes(before.results, (_, was, now) => {
     not (was is none and now?.aliquot == aliquot_id and now?.run == run_id)
   })
+}
+
+fn is_order_change_recorded(
+  before: State,
+  after: State,
+  id: Str,
+  test: Str,
+  was: Order?,
+  order: Order,
+) -> Bool {
+  was?.is_cancelled == order.is_cancelled
+    or not after.history.all_changes(before.history, ((whose, _), earlier, now) => {
+      not (earlier is none and whose == id and now is some(event) and tells_of_order(event, test))
+    })
+}
+
+fn tells_of_order(event: Event, test: Str) -> Bool {
+  match event.what {
+    :ordered(placed) => placed.test == test
+    else => false
+  }
 }
 
 fn is_true_staff_event(before: State, after: State, tx: Tx, name: Str, event: StaffEvent) -> Bool {

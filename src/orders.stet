@@ -1,0 +1,70 @@
+// Orders: the tests that clerks ask for on a sample.
+import error
+import json { Json }
+import server/http { Created, Reply, Request, Response, SignedIn }
+import server/saved_state { Tx }
+import server/verbs { Verbs }
+import ./access
+import ./history { OrderPlaced }
+import ./lab_tests
+import ./paging { Listing, Wanted }
+import ./progress { OrderStatus }
+import ./quality
+import ./records { Order }
+import ./state { State, database }
+
+pub fn add_routes(edit router: http.Router<Text>) {
+  router.write("POST /samples/:id/orders", order_later)
+  router.read("GET /samples/:id/orders", list_of_sample)
+}
+
+// Other modules can't set its fields, so they have to get one from `view`.
+pub type OrderView { sample: Text, label: Text?, test: Text, deadline: Moment, status: OrderStatus }
+
+pub OrderView is Json { writes_null = true }
+
+pub fn view(state: State, sample_id: Str, test: Str) -> OrderView {
+  sample = state.sample(sample_id)
+  order = state.orders.get((sample_id, test)) else panic("the caller has found or saved the order")
+  OrderView {
+    sample: sample_id,
+    label: sample.label,
+    test,
+    deadline: quality.deadline(sample, state.lab_test(test)),
+    status: progress.status(state, sample_id, test, order),
+  }
+}
+
+pub fn place(edit state: State, edit tx: Tx, sample_id: Str, test: Str) {
+  lab_tests.check_known(state, test)
+  if state.orders.has((sample_id, test)) {
+    fail error.conflict("the sample already has an order for that test", code: "already_ordered")
+  }
+
+  state.orders.put((sample_id, test), Order {})
+  history.record(edit state, edit tx, sample_id, :ordered(OrderPlaced { test }))
+}
+
+data NewOrder is Json { test: Text }
+
+fn order_later(caller: SignedIn<Text>, request: Request, id: Str, new: NewOrder) -> Response {
+  database.write(request, caller, (state, tx) => {
+    access.permit(state, tx.user_id, :keep_samples)
+    if not state.samples.has(id) { fail error.not_found() }
+    place(edit state, edit tx, id, new.test)
+    Created(view(state, id, new.test)).respond()
+  })
+}
+
+fn list_of_sample(
+  _: SignedIn<Text>,
+  request: Request,
+  id: Str,
+  wanted: Wanted,
+) -> Listing<OrderView> {
+  database.read(request, state => {
+    if not state.samples.has(id) { fail error.not_found() }
+    rows = state.orders.all().under(id)
+    paging.listing(rows.page(wanted.from, wanted.limit, ((_, test), _) => view(state, id, test)))
+  })
+}

@@ -1,0 +1,73 @@
+import tasks
+import server/scenarios { move_clock }
+import ./lab { ask_for, because, column, hire, refusal, retype, with_lab, with_three_tests }
+
+with scenarios
+
+test "a clerk orders each test once, and the sample lists its orders by name" {
+  with_three_tests(lab => {
+    sample = lab.log_sample("100")
+    placed = ask_for(lab.cleo, sample, "ph")
+    expect placed.status() == 201
+    expect placed.body.replace(sample, "S")
+      == `{"sample":"S","label":null,"test":"ph","deadline":"2027-03-01T08:15:00.000Z","status":"open"}`
+    expect refusal(ask_for(lab.cleo, sample, "ph")) == "409 already_ordered"
+    expect ask_for(lab.cleo, sample, "nitrate").status() == 201
+    expect lab.events(sample) == ["logged", "ordered", "ordered"]
+    expect lab.ann.get("/samples/{sample}/history").json_at("items.1.what")
+      == `{"event":"ordered","test":"ph"}`
+
+    details = `{"label":"W-9","collected_at":"2027-03-01T07:00:00Z","reason":"Misread."}`
+    expect lab.cleo.post("/samples/{sample}/correct", details).status() == 200
+    shown = lab.manager.get("/samples/{sample}/orders")
+    expect column(shown, "test") == ["nitrate", "ph"] and column(shown, "label") == ["W-9", "W-9"]
+    expect column(shown, "deadline") == ["2027-03-03T07:00:00.000Z", "2027-03-01T07:15:00.000Z"]
+  })
+}
+
+test "an order needs a clerk, a sample and a test that the lab has" {
+  with_three_tests(lab => {
+    sample = lab.log_sample("100")
+    for client in [lab.ann, lab.rita, lab.manager] {
+      expect refusal(ask_for(client, sample, "ph")) == "403 wrong_role"
+    }
+
+    for name in ["lead", "pH", "", "x".repeat(60_000)] {
+      expect refusal(ask_for(lab.cleo, sample, name)) == "400 unknown_test"
+    }
+
+    expect ask_for(lab.cleo, "nowhere", "ph").status() == 404
+    expect lab.cleo.get("/samples/nowhere/orders").status() == 404
+    expect lab.order_statuses(sample) == []
+  })
+}
+
+test "an earlier result answers an order, even a late one, until it's withdrawn" {
+  way = each("void", "reject", "correct")
+  with_three_tests(lab => {
+    move_clock(48h)
+    made = lab.result_by(lab.ann)
+    lab.release(made.id)
+    expect ask_for(lab.cleo, made.sample, "nitrate").text_at("status") == "done"
+    expect ask_for(lab.cleo, made.sample, "nitrite").text_at("status") == "open"
+    expect ask_for(lab.cleo, lab.log_sample("100"), "nitrate").text_at("status") == "open"
+
+    _ = match way {
+      "void" => lab.rita.post("/runs/{made.run}/void", because)
+      "reject" => lab.rita.post("/results/{made.id}/reject", because)
+      else => retype(lab.ann, made.id, "4.3")
+    }
+
+    expect lab.order_statuses(made.sample) == ["open", "open"]
+  })
+}
+
+test "of two clerks who order the same test at once, one gets it" {
+  with_three_tests(lab => {
+    (sample, clerks) = (lab.log_sample("100"), [lab.cleo, hire("cal", ["clerk"])])
+    replies = simulate(only: [], () => tasks.map_index(2, i => ask_for(clerks[i], sample, "ph")))
+    by_status = replies.sorted_by(reply => reply.status())
+    expect by_status[0].status() == 201 and refusal(by_status[1]) == "409 already_ordered"
+    expect lab.events(sample) == ["logged", "ordered"]
+  })
+}

@@ -1,0 +1,27 @@
+// How far each order has got. That's worked out from the stored facts each time, so it can't be
+// stale.
+import ./quality { ResultStatus }
+import ./records { Order }
+import ./results
+import ./state { State }
+
+pub type OrderStatus = open | done | cancelled
+
+pub fn status(state: State, sample_id: Str, test: Str, order: Order) -> OrderStatus {
+  if order.is_cancelled { return :cancelled }
+  if find_result(state, sample_id, test, :released) is none { :open } else { :done }
+}
+
+// The id of one of the sample's results for the test that has that status. It goes by way of the
+// aliquots, so as to read neither other tests' results nor superseded ones.
+fn find_result(state: State, sample_id: Str, test: Str, wanted: ResultStatus) -> Text? {
+  require wanted is :awaiting_blank | :in_review | :released
+
+  for aliquot in state.aliquots.all_with_key(it => it.drawn_for, (sample_id, test)) {
+    for row in state.results.all_with_key(it => it.latest, aliquot.key()) {
+      if results.status(state, row.value()) == wanted { return row.key() }
+    }
+  }
+
+  none
+}
