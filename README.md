@@ -42,7 +42,7 @@ one or `{}`, and anything else gets 400. A person may have several roles.
 | Manager | `POST /staff`, which shows the new token once | `name`, `roles` |
 | Manager | `PUT /staff/:name/roles` | `roles` |
 | Manager | `POST /staff/:name/token` replaces a token, and `DELETE` revokes it | |
-| Clerk | `POST /samples` | `volume_ml`, `collected_at`, `label?` |
+| Clerk | `POST /samples` | `volume_ml`, `collected_at`, `label?`, `tests?` (names to order) |
 | Clerk | `POST /samples/:id/correct` | `reason`, `volume_ml?`, `collected_at?`, `label?` |
 | Clerk | `POST /samples/:id/discard` | `reason` |
 | Clerk | `POST /samples/:id/orders` | `test` |

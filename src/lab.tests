@@ -141,6 +141,12 @@ pub fn with_three_tests(scene: fn(Lab)) {
   })
 }
 
+// Logs a sample as `log_sample` does. `tests` is JSON.
+pub fn Lab.log_for(self, tests: Str, volume: Str = "100") -> Reply {
+  details = "\"volume_ml\":{volume},\"collected_at\":\"2027-03-01T08:00:00Z\""
+  @cleo.post("/samples", "\{{details},\"tests\":{tests}}")
+}
+
 pub fn ask_for(client: TestClient, sample: Str, test: Str) -> Reply {
   client.post("/samples/{sample}/orders", json.object().put("test", test).finish())
 }

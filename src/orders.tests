@@ -1,5 +1,5 @@
 import tasks
-import server/scenarios { move_clock }
+import server/scenarios { move_clock, stored_rows }
 import ./lab { ask_for, because, column, hire, refusal, retype, with_lab, with_three_tests }
 
 with scenarios
@@ -69,5 +69,33 @@ test "of two clerks who order the same test at once, one gets it" {
     by_status = replies.sorted_by(reply => reply.status())
     expect by_status[0].status() == 201 and refusal(by_status[1]) == "409 already_ordered"
     expect lab.events(sample) == ["logged", "ordered"]
+  })
+}
+
+test "orders that are placed at logging follow it in the history, in the order sent" {
+  with_three_tests(lab => {
+    sample = lab.log_for(`["ph","nitrate","nitrite"]`).text_at("id")
+    expect lab.events(sample) == ["logged", "ordered", "ordered", "ordered"]
+    events = lab.cleo.get("/samples/{sample}/history")
+    expect [1, 2, 3].map(i => events.text_at("items.{i}.what.test")) == ["ph", "nitrate", "nitrite"]
+    expect lab.order_statuses(sample) == ["open", "open", "open"]
+  })
+}
+
+test "logging saves nothing if a test is repeated or unknown, and needs no tests" {
+  with_three_tests(lab => {
+    saved = stored_rows()
+    expect refusal(lab.log_for(`["ph","ph"]`)) == "400 bad_request"
+    expect refusal(lab.log_for(`["ph","nitrate","ph"]`)) == "400 bad_request"
+    expect refusal(lab.log_for(`["ph","lead"]`)) == "400 unknown_test"
+    expect stored_rows() == saved
+
+    for sample in [
+      lab.log_for("[]").text_at("id"),
+      lab.log_for("null").text_at("id"),
+      lab.log_sample("100"),
+    ] {
+      expect lab.order_statuses(sample) == [] and lab.events(sample) == ["logged"]
+    }
   })
 }

@@ -6,6 +6,7 @@ import server/verbs { Verbs }
 import ./access
 import ./contents { Contents, Milliliters, Volume }
 import ./history { EventView, Logged }
+import ./orders
 import ./paging { Listing, Wanted }
 import ./records { Line, Sample }
 import ./state { database }
@@ -61,17 +62,26 @@ pub fn collection_time(sent: SentTime, logged_at: Moment) -> Moment {
   min(sent, logged_at)
 }
 
-data NewSample is Json { label: Line?, volume_ml: Volume, collected_at: SentTime }
+data NewSample is Json {
+  label: Line?,
+  volume_ml: Volume,
+  collected_at: SentTime,
+  tests: List<Text>?,
+}
 
 fn log(caller: SignedIn<Text>, request: Request, new: NewSample) -> Response {
   NewSample { label, volume_ml, .. } = new
   database.write(request, caller, (state, tx) => {
     access.permit(state, tx.user_id, :keep_samples)
     collected_at = collection_time(new.collected_at, tx.now)
+    tests = new.tests else []
+    if Set.of(tests).size < tests.size { fail error.bad_request("a test is named twice") }
+
     id = tx.new_id()
     sample = Sample { label, collected_at, logged_at: tx.now, contents: Contents(volume_ml) }
     state.samples.insert(id, sample)
     history.record(edit state, edit tx, id, :logged(Logged { label, volume_ml, collected_at }))
+    for test in tests { orders.place(edit state, edit tx, id, test) }
     Created(view(id, sample)).respond()
   })
 }
