@@ -45,7 +45,8 @@ one or `{}`, and anything else gets 400. A person may have several roles.
 | Clerk | `POST /samples` | `volume_ml`, `collected_at`, `label?`, `tests?` (names to order) |
 | Clerk | `POST /samples/:id/correct` | `reason`, `volume_ml?`, `collected_at?`, `label?` |
 | Clerk | `POST /samples/:id/discard` | `reason` |
-| Clerk | `POST /samples/:id/orders` | `test` |
+| Clerk | `POST /samples/:id/orders`, which also reopens a cancelled order | `test` |
+| Clerk | `POST /samples/:id/orders/:test/cancel`, while it's open | `reason` |
 | Analyst | `POST /samples/:id/aliquots` | `volume_ml`, `test?` |
 | Custodian | `POST /aliquots/:id/aliquots` | `volume_ml`, `test?` |
 | Custodian or manager | `POST /aliquots/:id/handover` | `to`, `note?` |

@@ -13,6 +13,7 @@ pub data HandedOver { from: Text, to: Text, note: Line? }
 pub data Tested { run: Text, volume_ml: Milliliters }
 pub data Discarded { volume_ml: Milliliters, reason: Line }
 pub data OrderPlaced { test: Text }
+pub data OrderCancelled { test: Text, reason: Line }
 
 pub type Happening =
   | logged(Logged)
@@ -22,6 +23,7 @@ pub type Happening =
   | tested(Tested)
   | discarded(Discarded)
   | ordered(OrderPlaced)
+  | order_cancelled(OrderCancelled)
 
 pub Happening is Json { tag = :member("event") }
 

@@ -102,8 +102,13 @@ pub data Made { id: Text, run: Text, sample: Text }
 
 // Takes a new sample as far as a result that's ready for review.
 pub fn Lab.result_by(self, analyst: TestClient) -> Made {
+  result_of(analyst, @aliquot_for(analyst))
+}
+
+// Tests an aliquot in a valid run of its own.
+pub fn result_of(analyst: TestClient, aliquot: Str) -> Made {
   run = open_run(analyst)
-  reply = enter(analyst, run, @aliquot_for(analyst))
+  reply = enter(analyst, run, aliquot)
   expect close_run(analyst, run, "0.01").text_at("status") == "valid"
   Made { id: reply.text_at("id"), run, sample: reply.text_at("sample") }
 }
@@ -149,6 +154,10 @@ pub fn Lab.log_for(self, tests: Str, volume: Str = "100") -> Reply {
 
 pub fn ask_for(client: TestClient, sample: Str, test: Str) -> Reply {
   client.post("/samples/{sample}/orders", json.object().put("test", test).finish())
+}
+
+pub fn call_off(client: TestClient, sample: Str, test: Str) -> Reply {
+  client.post("/samples/{sample}/orders/{test}/cancel", `{"reason":"client withdrew it"}`)
 }
 
 pub fn Lab.events(self, sample: Str) -> List<Text> {

@@ -5,16 +5,17 @@ import server/http { Created, Reply, Request, Response, SignedIn }
 import server/saved_state { Tx }
 import server/verbs { Verbs }
 import ./access
-import ./history { OrderPlaced }
+import ./history { OrderCancelled, OrderPlaced }
 import ./lab_tests
 import ./paging { Listing, Wanted }
 import ./progress { OrderStatus }
 import ./quality
-import ./records { Order }
+import ./records { Order, Why }
 import ./state { State, database }
 
 pub fn add_routes(edit router: http.Router<Text>) {
   router.write("POST /samples/:id/orders", order_later)
+  router.write("POST /samples/:id/orders/:test/cancel", cancel)
   router.read("GET /samples/:id/orders", list_of_sample)
 }
 
@@ -35,9 +36,10 @@ pub fn view(state: State, sample_id: Str, test: Str) -> OrderView {
   }
 }
 
+// Places an order, or reopens a cancelled one.
 pub fn place(edit state: State, edit tx: Tx, sample_id: Str, test: Str) {
   lab_tests.check_known(state, test)
-  if state.orders.has((sample_id, test)) {
+  if state.orders.get((sample_id, test)) is some(order) and not order.is_cancelled {
     fail error.conflict("the sample already has an order for that test", code: "already_ordered")
   }
 
@@ -53,6 +55,22 @@ fn order_later(caller: SignedIn<Text>, request: Request, id: Str, new: NewOrder)
     if not state.samples.has(id) { fail error.not_found() }
     place(edit state, edit tx, id, new.test)
     Created(view(state, id, new.test)).respond()
+  })
+}
+
+fn cancel(caller: SignedIn<Text>, request: Request, id: Str, test: Str, why: Why) -> Response {
+  database.write(request, caller, (state, tx) => {
+    access.permit(state, tx.user_id, :keep_samples)
+    var order = error.found(state.orders.get((id, test)))
+    if progress.status(state, id, test, order) != :open {
+      fail error.conflict("the order is done or cancelled", code: "not_open")
+    }
+
+    order.is_cancelled = true
+    state.orders.put((id, test), order)
+    cancelled = OrderCancelled { test, reason: why.reason }
+    history.record(edit state, edit tx, id, :order_cancelled(cancelled))
+    http.json_of(200, view(state, id, test))
   })
 }
 

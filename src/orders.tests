@@ -1,6 +1,9 @@
 import tasks
 import server/scenarios { move_clock, stored_rows }
-import ./lab { ask_for, because, column, hire, refusal, retype, with_lab, with_three_tests }
+import ./lab {
+  ask_for, because, call_off, column, draw, hire, refusal, result_of, retype, with_lab,
+  with_three_tests,
+}
 
 with scenarios
 
@@ -97,5 +100,44 @@ test "logging saves nothing if a test is repeated or unknown, and needs no tests
     ] {
       expect lab.order_statuses(sample) == [] and lab.events(sample) == ["logged"]
     }
+  })
+}
+
+test "a cancelled order stops no work, and stays cancelled until it's placed again" {
+  with_three_tests(lab => {
+    sample = lab.log_for(`["nitrate"]`).text_at("id")
+    aliquot = draw(lab.ann, sample, "10").text_at("id")
+    cancelled = call_off(lab.cleo, sample, "nitrate")
+    expect cancelled.status() == 200 and cancelled.text_at("status") == "cancelled"
+    expect lab.order_statuses(sample) == ["cancelled"]
+    expect column(lab.cleo.get("/deadlines"), "aliquot.id") == [aliquot]
+    expect refusal(call_off(lab.cleo, sample, "nitrate")) == "409 not_open"
+
+    made = result_of(lab.ann, aliquot)
+    lab.release(made.id)
+    expect lab.reported(made) == [made.id] and lab.order_statuses(sample) == ["cancelled"]
+
+    again = ask_for(lab.cleo, sample, "nitrate")
+    expect again.status() == 201 and again.text_at("status") == "done"
+    expect refusal(ask_for(lab.cleo, sample, "nitrate")) == "409 already_ordered"
+    expect refusal(call_off(lab.cleo, sample, "nitrate")) == "409 not_open"
+    expect lab.order_statuses(sample) == ["done"]
+    expect lab.events(sample) == ["logged", "ordered", "drawn", "order_cancelled", "ordered"]
+    expect lab.cleo.get("/samples/{sample}/history").json_at("items.3.what")
+      == `{"event":"order_cancelled","test":"nitrate","reason":"client withdrew it"}`
+  })
+}
+
+test "cancelling needs a clerk, a reason and an order" {
+  with_three_tests(lab => {
+    sample = lab.log_for(`["nitrate"]`).text_at("id")
+    for client in [lab.ann, lab.rita, lab.manager] {
+      expect refusal(call_off(client, sample, "nitrate")) == "403 wrong_role"
+    }
+
+    expect lab.cleo.post("/samples/{sample}/orders/nitrate/cancel", `{}`).status() == 400
+    for name in ["ph", "lead"] { expect call_off(lab.cleo, sample, name).status() == 404 }
+    expect call_off(lab.cleo, "nowhere", "nitrate").status() == 404
+    expect lab.order_statuses(sample) == ["open"]
   })
 }

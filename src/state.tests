@@ -1,7 +1,9 @@
 // These tests break each rule in `State.rules` on purpose. The routes never do, so nothing else
 // would notice if a rule were weakened or removed.
 import ./contents { Contents, Volume }
-import ./history { Corrected, Discarded, Drawn, HandedOver, Happening, Logged, OrderPlaced, Tested }
+import ./history {
+  Corrected, Discarded, Drawn, HandedOver, Happening, Logged, OrderCancelled, OrderPlaced, Tested,
+}
 import ./records { Blank, Correction, Reading, Remark }
 
 const nitrate = LabTest { unit: "mg/L", blank_limit: 0.05, holding_minutes: 2880 }
@@ -706,6 +708,15 @@ fn order_nitrate(edit state: State) {
   note(edit state, "s", ordered("nitrate"))
 }
 
+fn cancelled(test: Str) -> Happening {
+  :order_cancelled(OrderCancelled { test, reason: "Withdrawn" })
+}
+
+fn cancel_nitrate(edit state: State) {
+  state.orders.put(("s", "nitrate"), Order { is_cancelled: true })
+  note(edit state, "s", cancelled("nitrate"))
+}
+
 fn lab_with_order() -> State {
   var state = busy_lab()
   order_nitrate(edit state)
@@ -717,6 +728,8 @@ test "only clerks place or cancel orders" {
   other = each("ann", "rita", "manager")
   expect rule_broken("cleo", order_nitrate) == ""
   expect rule_broken(other, order_nitrate) == rule
+  expect rule_broken_in(lab_with_order(), "cleo", cancel_nitrate) == ""
+  expect rule_broken_in(lab_with_order(), other, cancel_nitrate) == rule
 }
 
 test "an order stays on record, with each change to it" {
@@ -735,4 +748,12 @@ test "an event says truly what was ordered" {
   expect_only("cleo", "s", ordered("nitrate"), [ordered("ph")], order_nitrate)
   expect rule_broken_in(lab_with_order(), "cleo", order_nitrate)
     == "an event says truly what happened"
+}
+
+test "an event says truly what was cancelled" {
+  rule = "an event says truly what happened"
+  expect rule_broken("cleo", cancel_nitrate) == rule
+  expect rule == rule_broken_in(lab_with_order(), "cleo", state => {
+    note(edit state, "s", cancelled("nitrate"))
+  })
 }

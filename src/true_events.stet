@@ -21,6 +21,8 @@ fn is_true_event(before: State, after: State, tx: Tx, id: Str, event: Event) -> 
       or is_sample_emptied(before, after, id, discarded.volume_ml)
     :ordered(placed) => before.orders.get((id, placed.test))?.is_cancelled != false
       and after.orders.get((id, placed.test))?.is_cancelled == false
+    :order_cancelled(cancelled) => before.orders.get((id, cancelled.test))?.is_cancelled == false
+      and after.orders.get((id, cancelled.test))?.is_cancelled == true
   }
 }
 
@@ -62,6 +64,7 @@ fn is_order_change_recorded(
 fn tells_of_order(event: Event, test: Str) -> Bool {
   match event.what {
     :ordered(placed) => placed.test == test
+    :order_cancelled(cancelled) => cancelled.test == test
     else => false
   }
 }
