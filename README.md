@@ -71,6 +71,11 @@ one or `{}`, and anything else gets 400. A person may have several roles.
 - An order asks for one test on one sample, and shows `{sample, label, test, deadline, status}`.
   Unless it's `cancelled`, it's `done` while the sample has a released result for that test, and
   otherwise `open`. So withdrawing that result reopens it. Work needs no order.
+- Only for analysts and reviewers, an order also has `stage` and `overdue`. An open order's stage is
+  the first that applies: `in_review` or `awaiting_blank` if a result for it has that status,
+  `drawn` if something remains in an aliquot for its test, `to_draw` if something remains in the
+  sample or any of its aliquots, and otherwise `exhausted`. It's `overdue` at the last three, once
+  its deadline has passed. An order that isn't open has null and false.
 - A run is `open`, `valid` or `void`. A result is `awaiting_blank`, `in_review`, `released`,
   `rejected`, `superseded` or `void`, and always says whether it's `late`.
 - A result's chain is the first result and each correction that follows from it. A correction gets

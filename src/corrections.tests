@@ -1,8 +1,9 @@
 import tasks
 import time
-import server/scenarios { TestClient, checkpoint, move_clock }
+import server/scenarios { TestClient, move_clock }
 import ./lab {
-  Lab, because, close_run, draw, enter, ids_in, nitrate, open_run, refusal, retype, sign, with_lab,
+  Lab, because, close_run, draw, enter, ids_in, nitrate, open_run, refusal, retype, set_clock, sign,
+  ten_o_clock, with_lab,
 }
 
 with scenarios
@@ -44,11 +45,6 @@ test "a correction is no earlier or later than the test itself" {
     expect lab.ann.post("/results/{late.id}/correct", retyped).json_at("late") == "true"
   })
 }
-
-// Has the next request arrive at that time. One takes a millisecond to reach the server.
-fn set_clock(to: Moment) { move_clock(to - 1ms - Moment.from_ms(checkpoint().at)) }
-
-const ten_o_clock = Moment.from_seconds(1_803_895_200)
 
 // Records 4.2 in a valid run, this long after a sample that keeps for 15 minutes was collected.
 fn Lab.quick_test(self, after: Duration) -> scenarios.Reply {

@@ -1,6 +1,6 @@
 // Helpers for the tests that run the real server on a simulated network, disk and clock.
 import json
-import server/scenarios { Reply, TestClient, as_user }
+import server/scenarios { Reply, TestClient, as_user, checkpoint, move_clock }
 import ./main
 
 const manager_token = "the-token-of-the-lab-manager"
@@ -21,6 +21,11 @@ pub fn hire(name: Str, roles: List<Text>) -> TestClient {
   body = json.object().put("name", name).put("roles", roles).finish()
   with_token(name, the_manager().post("/staff", body).text_at("token"))
 }
+
+// Has the next request arrive at that time. One takes a millisecond to reach the server.
+pub fn set_clock(to: Moment) { move_clock(to - 1ms - Moment.from_ms(checkpoint().at)) }
+
+pub const ten_o_clock = Moment.from_seconds(1_803_895_200)
 
 // A reply's status and error code, as in "409 name_taken".
 pub fn refusal(reply: Reply) -> Text { "{reply.status()} {reply.text_at("error")}" }

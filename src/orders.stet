@@ -8,7 +8,7 @@ import ./access
 import ./history { OrderCancelled, OrderPlaced }
 import ./lab_tests
 import ./paging { Listing, Wanted }
-import ./progress { OrderStatus }
+import ./progress { OrderStatus, Stage }
 import ./quality
 import ./records { Order, Why }
 import ./state { State, database }
@@ -19,21 +19,31 @@ pub fn add_routes(edit router: http.Router<Text>) {
   router.read("GET /samples/:id/orders", list_of_sample)
 }
 
-// Other modules can't set its fields, so they have to get one from `view`.
-pub type OrderView { sample: Text, label: Text?, test: Text, deadline: Moment, status: OrderStatus }
+// Other modules can't set its fields, so they have to get one from `view`. `stage` and `overdue`
+// tell of results that aren't released, so they're left out for anyone who mayn't see those.
+pub type OrderView {
+  sample: Text,
+  label: Text?,
+  test: Text,
+  deadline: Moment,
+  status: OrderStatus,
+  stage: Stage?? = none,
+  overdue: Bool?? = none,
+}
 
 pub OrderView is Json { writes_null = true }
 
-pub fn view(state: State, sample_id: Str, test: Str) -> OrderView {
+pub fn view(state: State, viewer: Str, now: Moment, sample_id: Str, test: Str) -> OrderView {
   sample = state.sample(sample_id)
   order = state.orders.get((sample_id, test)) else panic("the caller has found or saved the order")
-  OrderView {
-    sample: sample_id,
-    label: sample.label,
-    test,
-    deadline: quality.deadline(sample, state.lab_test(test)),
-    status: progress.status(state, sample_id, test, order),
-  }
+  deadline = quality.deadline(sample, state.lab_test(test))
+  status = progress.status(state, sample_id, test, order)
+  shown = OrderView { sample: sample_id, label: sample.label, test, deadline, status }
+  if not access.is_allowed(state, viewer, :see_unreleased) { return shown }
+
+  stage = if status == :open { some(progress.stage(state, sample_id, test)) } else { none }
+  overdue = stage is some(:drawn | :to_draw | :exhausted) and now > deadline
+  OrderView { ..shown, stage: some(stage), overdue: some(some(overdue)) }
 }
 
 // Places an order, or reopens a cancelled one.
@@ -54,7 +64,7 @@ fn order_later(caller: SignedIn<Text>, request: Request, id: Str, new: NewOrder)
     access.permit(state, tx.user_id, :keep_samples)
     if not state.samples.has(id) { fail error.not_found() }
     place(edit state, edit tx, id, new.test)
-    Created(view(state, id, new.test)).respond()
+    Created(view(state, tx.user_id, tx.now, id, new.test)).respond()
   })
 }
 
@@ -70,19 +80,22 @@ fn cancel(caller: SignedIn<Text>, request: Request, id: Str, test: Str, why: Why
     state.orders.put((id, test), order)
     cancelled = OrderCancelled { test, reason: why.reason }
     history.record(edit state, edit tx, id, :order_cancelled(cancelled))
-    http.json_of(200, view(state, id, test))
+    http.json_of(200, view(state, tx.user_id, tx.now, id, test))
   })
 }
 
 fn list_of_sample(
-  _: SignedIn<Text>,
+  caller: SignedIn<Text>,
   request: Request,
   id: Str,
   wanted: Wanted,
 ) -> Listing<OrderView> {
+  now = Clock.now()
   database.read(request, state => {
     if not state.samples.has(id) { fail error.not_found() }
     rows = state.orders.all().under(id)
-    paging.listing(rows.page(wanted.from, wanted.limit, ((_, test), _) => view(state, id, test)))
+    paging.listing(rows.page(wanted.from, wanted.limit, ((_, test), _) => {
+      view(state, caller.id, now, id, test)
+    }))
   })
 }

@@ -12,6 +12,19 @@ pub fn status(state: State, sample_id: Str, test: Str, order: Order) -> OrderSta
   if find_result(state, sample_id, test, :released) is none { :open } else { :done }
 }
 
+pub type Stage = in_review | awaiting_blank | drawn | to_draw | exhausted
+
+// The stage of an order that's open.
+pub fn stage(state: State, sample_id: Str, test: Str) -> Stage {
+  if find_result(state, sample_id, test, :in_review) is not none { return :in_review }
+  if find_result(state, sample_id, test, :awaiting_blank) is not none { return :awaiting_blank }
+
+  drawn = state.aliquots.all_with_key(it => it.drawn_for, (sample_id, test)).values()
+  if drawn.any(aliquot => aliquot.contents.remaining() > 0) { return :drawn }
+  if state.sample(sample_id).contents.remaining() > 0 { return :to_draw }
+  if state.aliquots.count_by(it => it.stocked, sample_id) > 0 { :to_draw } else { :exhausted }
+}
+
 // The id of one of the sample's results for the test that has that status. It goes by way of the
 // aliquots, so as to read neither other tests' results nor superseded ones.
 fn find_result(state: State, sample_id: Str, test: Str, wanted: ResultStatus) -> Text? {

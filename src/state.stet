@@ -23,10 +23,11 @@ pub PersonIndexes is store.Indexes<Text, Person> {
   }
 }
 
-// `drawn_for` is by sample and test. `holder` and `waiting` leave out the empty ones.
+// `drawn_for` is by sample and test. `stocked`, `holder` and `waiting` leave out the empty ones.
 pub data AliquotIndexes {
   sample: store.Index<Text>,
   drawn_for: store.Index<(Text, Text)>,
+  stocked: store.Index<Text>,
   holder: store.Index<Text>,
   waiting: store.Index<Bool>,
 }
@@ -41,6 +42,7 @@ pub AliquotIndexes is store.Indexes<Text, Aliquot> {
     @sample.add(aliquot.sample)
     if aliquot.lab_test is some(name) { @drawn_for.add((aliquot.sample, name)) }
     if aliquot.contents.remaining() == 0 { return }
+    @stocked.add(aliquot.sample)
     @holder.add(aliquot.custodian)
     if aliquot.lab_test is not none { @waiting.add(true) }
   }
