@@ -44,7 +44,7 @@ one or `{}`, and anything else gets 400. A person may have several roles.
 | Manager | `POST /staff/:name/token` replaces a token, and `DELETE` revokes it | |
 | Clerk | `POST /samples` | `volume_ml`, `collected_at`, `label?`, `tests?` (names to order) |
 | Clerk | `POST /samples/:id/correct` | `reason`, `volume_ml?`, `collected_at?`, `label?` |
-| Clerk | `POST /samples/:id/discard` | `reason` |
+| Clerk | `POST /samples/:id/discard`, once it has no open order | `reason` |
 | Clerk | `POST /samples/:id/orders`, which also reopens a cancelled order | `test` |
 | Clerk | `POST /samples/:id/orders/:test/cancel`, while it's open | `reason` |
 | Analyst | `POST /samples/:id/aliquots` | `volume_ml`, `test?` |
@@ -60,7 +60,7 @@ one or `{}`, and anything else gets 400. A person may have several roles.
 | Reviewer | `POST /results/:id/reject` | `reason` |
 | Analyst or reviewer | `GET /runs`, `/runs/:id`, `/runs/:id/results` | |
 | Analyst or reviewer | `GET /results`, `/results?status=in_review`, `/results/:id` | |
-| Anyone signed in | `GET /samples/:id/report`, the sample's released results | |
+| Anyone signed in | `GET /samples/:id/report`, the sample's released results. Each page also has `outstanding`, the tests of its open orders | |
 | Anyone signed in | `GET /samples/:id/orders`, all the sample's orders, by test name | |
 | Anyone signed in | `GET /deadlines`, the untested aliquots, most urgent first | |
 | Anyone signed in | `GET /samples`, `/samples/:id`, `/samples/:id/aliquots`, `/samples/:id/history` | |

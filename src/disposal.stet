@@ -4,6 +4,7 @@ import server/http { Request, Response, SignedIn }
 import server/verbs { Verbs }
 import ./access
 import ./history { Discarded }
+import ./progress
 import ./records { Why }
 import ./state { database }
 
@@ -16,6 +17,11 @@ fn discard_sample(caller: SignedIn<Text>, request: Request, id: Str, why: Why) -
   database.write(request, caller, (state, tx) => {
     access.permit(state, tx.user_id, :keep_samples)
     var sample = error.found(state.samples.get(id))
+    sample.contents.check_not_empty()
+    if not progress.outstanding(state, id).is_empty() {
+      fail error.conflict("the sample has an open order", code: "tests_owed")
+    }
+
     discarded = Discarded { volume_ml: sample.contents.empty_out(), reason: why.reason }
     state.samples.put(id, sample)
     history.record(edit state, edit tx, id, :discarded(discarded))

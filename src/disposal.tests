@@ -1,5 +1,6 @@
+import tasks
 import server/scenarios
-import ./lab { because, divide, draw, refusal, with_lab }
+import ./lab { ask_for, because, call_off, divide, draw, hire, refusal, with_lab, with_three_tests }
 
 with scenarios
 
@@ -25,5 +26,34 @@ test "only its custodian discards an aliquot, and only once" {
     expect refusal(lab.ann.post("/aliquots/{id}/discard", because)) == "409 empty"
     expect refusal(divide(lab.ann, id, "1")) == "409 not_enough"
     expect lab.bo.get("/aliquots/{id}").text_at("custodian") == "ann"
+  })
+}
+
+test "a broken bottle is discarded once all of its orders are cancelled" {
+  with_three_tests(lab => {
+    sample = lab.log_for(`["nitrate","ph"]`).text_at("id")
+    for test in ["nitrate", "ph"] {
+      expect refusal(lab.cleo.post("/samples/{sample}/discard", because)) == "409 tests_owed"
+      expect call_off(lab.cleo, sample, test).status() == 200
+    }
+
+    expect lab.cleo.post("/samples/{sample}/discard", because).status() == 204
+  })
+}
+
+test "a discard that races an order is refused, or comes first" {
+  with_three_tests(lab => {
+    (sample, cal) = (lab.log_sample("100"), hire("cal", ["clerk"]))
+    replies = simulate(only: [], () => tasks.map_index(2, i => match i {
+      0 => ask_for(lab.cleo, sample, "ph")
+      else => cal.post("/samples/{sample}/discard", because)
+    }))
+
+    expect replies[0].status() == 201
+    if replies[1].status() == 204 {
+      expect lab.events(sample) == ["logged", "discarded", "ordered"]
+    } else {
+      expect refusal(replies[1]) == "409 tests_owed" and lab.events(sample) == ["logged", "ordered"]
+    }
   })
 }

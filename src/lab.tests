@@ -173,3 +173,8 @@ pub fn Lab.events(self, sample: Str) -> List<Text> {
 pub fn Lab.order_statuses(self, sample: Str) -> List<Text> {
   column(@cleo.get("/samples/{sample}/orders"), "status")
 }
+
+// The report's `outstanding`, as JSON.
+pub fn Lab.owed(self, sample: Str) -> Text {
+  @cleo.get("/samples/{sample}/report").json_at("outstanding")
+}

@@ -4,15 +4,18 @@ import server/access_test { Customer }
 import server/request_search
 import server/scenarios { fill_in_path, served_routes, stored_rows }
 import ./lab {
-  ask_for, because, close_run, divide, draw, enter, hand, hire, nitrate, open_run, sign,
+  because, call_off, close_run, divide, draw, enter, hand, hire, nitrate, open_run, sign,
   the_manager, with_server, with_token,
 }
 
 with scenarios
 
-fn with_nitrate(scene: fn()) {
+fn with_tests(scene: fn()) {
   with_server(() => {
-    expect the_manager().post("/tests", nitrate).status() == 201
+    for name in ["nitrate", "nitrite", "lead"] {
+      expect the_manager().post("/tests", nitrate.replace("nitrate", name)).status() == 201
+    }
+
     scene()
   })
 }
@@ -30,10 +33,11 @@ fn set_up_team(name: Str) -> Customer {
 
   details =
     json.object().put("label", name).put("volume_ml", 9).put("collected_at", "2027-03-01T08:00:00Z")
-  sample = clerk.post("/samples", details.finish()).text_at("id")
+  tests: List<Text> = ["nitrate", "nitrite", "lead"]
+  sample = clerk.post("/samples", details.put("tests", tests).finish()).text_at("id")
   expect clerk.post("/samples/{sample}/correct", `{"volume_ml":10,"reason":"Misread."}`).status()
     == 200
-  expect ask_for(clerk, sample, "nitrate").status() == 201
+  expect call_off(clerk, sample, "lead").status() == 200
   held = draw(analyst, sample, "5").text_at("id")
   expect hand(analyst, divide(analyst, held, "1").text_at("id"), "{name}-both").status() == 200
 
@@ -70,12 +74,12 @@ fn set_up_team(name: Str) -> Customer {
 // issued.
 test "each route refuses those who may not use it" {
   set_time_limit(5m)
-  access_test.run(with_nitrate, set_up_team, [:shared("/*")])
+  access_test.run(with_tests, set_up_team, [:shared("/*")])
 }
 
 test "no sequence of requests breaks a rule, or gets a 500" (seed: request_search.Seed) {
   set_time_limit(5m)
-  request_search.run(with_nitrate, seed, set_up_team)
+  request_search.run(with_tests, seed, set_up_team)
 }
 
 // A body is read before its row is looked up, so the paths needn't name real ones.

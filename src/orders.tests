@@ -109,7 +109,7 @@ test "a cancelled order stops no work, and stays cancelled until it's placed aga
     aliquot = draw(lab.ann, sample, "10").text_at("id")
     cancelled = call_off(lab.cleo, sample, "nitrate")
     expect cancelled.status() == 200 and cancelled.text_at("status") == "cancelled"
-    expect lab.order_statuses(sample) == ["cancelled"]
+    expect lab.order_statuses(sample) == ["cancelled"] and lab.owed(sample) == "[]"
     expect column(lab.cleo.get("/deadlines"), "aliquot.id") == [aliquot]
     expect refusal(call_off(lab.cleo, sample, "nitrate")) == "409 not_open"
 
@@ -139,5 +139,22 @@ test "cancelling needs a clerk, a reason and an order" {
     for name in ["ph", "lead"] { expect call_off(lab.cleo, sample, name).status() == 404 }
     expect call_off(lab.cleo, "nowhere", "nitrate").status() == 404
     expect lab.order_statuses(sample) == ["open"]
+  })
+}
+
+test "every page of a report names the tests that its sample is still owed" {
+  with_three_tests(lab => {
+    sample = lab.log_for(`["ph","nitrite","nitrate"]`).text_at("id")
+    expect lab.cleo.get("/samples/{sample}/report").body
+      == `{"items":[],"next":null,"outstanding":["nitrate","nitrite","ph"]}`
+    expect lab.owed(lab.log_sample("100")) == "[]"
+
+    for _ in 0..2 {
+      lab.release(result_of(lab.ann, draw(lab.ann, sample, "1").text_at("id")).id)
+    }
+
+    first = lab.cleo.get("/samples/{sample}/report?limit=1")
+    second = lab.cleo.get("/samples/{sample}/report?limit=1&from={first.text_at("next")}")
+    for page in [first, second] { expect page.json_at("outstanding") == `["nitrite","ph"]` }
   })
 }

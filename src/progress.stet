@@ -12,6 +12,13 @@ pub fn status(state: State, sample_id: Str, test: Str, order: Order) -> OrderSta
   if find_result(state, sample_id, test, :released) is none { :open } else { :done }
 }
 
+// The tests of the sample's open orders, sorted.
+pub fn outstanding(state: State, sample_id: Str) -> List<Text> {
+  state.orders.all().under(sample_id).to_list().filter_map((((_, test), order)) => {
+    if status(state, sample_id, test, order) == :open { some(copy test) } else { none }
+  })
+}
+
 pub type Stage = in_review | awaiting_blank | drawn | to_draw | exhausted
 
 // The stage of an order that's open.

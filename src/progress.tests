@@ -35,6 +35,7 @@ test "an order follows its work through a bad blank, a retest and a voiding" {
     lab.expect_open(sample, "awaiting_blank", at_first)
     expect close_run(lab.ann, run, "0.06").status() == 200
     lab.expect_open(sample, "to_draw", at_first)
+    expect refusal(lab.cleo.post("/samples/{sample}/discard", because)) == "409 tests_owed"
 
     retest = result_of(lab.ann, draw(lab.ann, sample, "10").text_at("id"))
     lab.expect_open(sample, "in_review", at_first)
@@ -42,7 +43,7 @@ test "an order follows its work through a bad blank, a retest and a voiding" {
     lab.expect_open(sample, "in_review", at_first)
 
     lab.release(retest.id)
-    expect lab.standing(sample) == ["done null false"]
+    expect lab.standing(sample) == ["done null false"] and lab.owed(sample) == "[]"
     expect refusal(call_off(lab.cleo, sample, "nitrate")) == "409 not_open"
     expect lab.cleo.post("/samples/{sample}/discard", because).status() == 204
 

@@ -1,10 +1,12 @@
 // Reviewing results, and reporting the ones that have been released.
 import error
+import json { Json }
 import server/http { Request, Response, SignedIn }
 import server/verbs { Verbs }
 import ./access
 import ./no_body
 import ./paging { Listing, Wanted }
+import ./progress
 import ./records { Approval, Remark, Why }
 import ./results { Reported }
 import ./state { State, database }
@@ -44,10 +46,14 @@ fn reject(caller: SignedIn<Text>, request: Request, id: Str, why: Why) -> Respon
   })
 }
 
-fn show_report(_: SignedIn<Text>, request: Request, id: Str, wanted: Wanted) -> Listing<Reported> {
+data ReportPage { items: List<Reported>, next: Text?, outstanding: List<Text> }
+ReportPage is Json { writes_null = true }
+
+fn show_report(_: SignedIn<Text>, request: Request, id: Str, wanted: Wanted) -> ReportPage {
   database.read(request, state => {
     if not state.samples.has(id) { fail error.not_found() }
-    report(state, id, wanted)
+    Listing { items, next } = report(state, id, wanted)
+    ReportPage { items, next, outstanding: progress.outstanding(state, id) }
   })
 }
 

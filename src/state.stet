@@ -7,6 +7,7 @@ import server/store
 import ./contents { Milliliters, Volume }
 import ./definitions
 import ./history { Event }
+import ./progress
 import ./records {
   Aliquot, Approval, LabResult, LabTest, Line, Order, Person, Remark, Role, Run, Sample,
 }
@@ -333,6 +334,15 @@ pub State is saved_state.Stored {
     kept_order_record =
       tx.keeps_rule("an order stays on record, with each change to it", orders_are_recorded)
     proved require kept_order_record
+
+    owed_samples_stay = samples.all_changes(before.samples, (id, was, now) => {
+      was?.contents.is_emptied == true
+        or now?.contents.is_emptied != true
+        or progress.outstanding(after, id).is_empty()
+    })
+
+    kept_owed = tx.keeps_rule("no sample is discarded with an open order", owed_samples_stay)
+    proved require kept_owed
 
     events_are_true = history.all_changes(before.history, ((id, _), _, now) => {
       is_true_event(before, after, tx, id, now else return true)

@@ -757,3 +757,21 @@ test "an event says truly what was cancelled" {
     note(edit state, "s", cancelled("nitrate"))
   })
 }
+
+fn discard_river(edit state: State) {
+  change_sample(edit state, sample => { _ = sample.contents.empty_out() })
+}
+
+test "no sample is discarded with an open order" {
+  rule = "no sample is discarded with an open order"
+  expect rule_broken_in(lab_with_order(), "cleo", discard_river) == rule
+  expect rule == rule_broken("cleo", state => {
+    order_nitrate(edit state)
+    discard_river(edit state)
+  })
+
+  expect "" == rule_broken_in(lab_with_order(), "cleo", state => {
+    cancel_nitrate(edit state)
+    discard_river(edit state)
+  })
+}
