@@ -62,6 +62,8 @@ one or `{}`, and anything else gets 400. A person may have several roles.
 | Analyst or reviewer | `GET /results`, `/results?status=in_review`, `/results/:id` | |
 | Anyone signed in | `GET /samples/:id/report`, the sample's released results. Each page also has `outstanding`, the tests of its open orders | |
 | Anyone signed in | `GET /samples/:id/orders`, all the sample's orders, by test name | |
+| Anyone signed in | `GET /orders`, `/orders?test=ph`: the worklist of open orders, by deadline, sample id and test | |
+| Analyst or reviewer | `GET /orders?stage=to_draw`, with or without `test` | |
 | Anyone signed in | `GET /deadlines`, the untested aliquots, most urgent first | |
 | Anyone signed in | `GET /samples`, `/samples/:id`, `/samples/:id/aliquots`, `/samples/:id/history` | |
 | Anyone signed in | `GET /aliquots/:id`, `/aliquots/:id/history` | |

@@ -6,6 +6,7 @@ import server/verbs { Verbs }
 import ./access
 import ./contents { Volume }
 import ./history { Corrected }
+import ./orders
 import ./records { Correction, LabResult, Line, Reading }
 import ./results
 import ./samples { SentTime }
@@ -83,6 +84,7 @@ fn correct_result(caller: SignedIn<Text>, request: Request, id: Str, new: NewVal
 
     state.results.put(id, LabResult { ..original, superseded_by: new_id })
     state.results.insert(new_id, replacement)
+    orders.follow_result(edit state, id)
     Created(results.view(state, new_id)).respond()
   })
 }

@@ -178,3 +178,6 @@ pub fn Lab.order_statuses(self, sample: Str) -> List<Text> {
 pub fn Lab.owed(self, sample: Str) -> Text {
   @cleo.get("/samples/{sample}/report").json_at("outstanding")
 }
+
+// The samples of the orders on the worklist.
+pub fn Lab.samples_due(self) -> List<Text> { column(@cleo.get("/orders"), "sample") }

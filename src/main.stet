@@ -23,6 +23,7 @@ import ./reviews
 import ./corrections
 import ./deadlines
 import ./orders
+import ./worklist
 import ./state { database, manager }
 
 // The library calls whoever has this rank `Staff`, so a route that takes one is the manager's.
@@ -41,6 +42,7 @@ fn add_routes(edit router: http.Router<Text>) {
   corrections.add_routes(edit router)
   deadlines.add_routes(edit router)
   orders.add_routes(edit router)
+  worklist.add_routes(edit router)
   router.health("/healthz", () => true)
 }
 

@@ -10,7 +10,8 @@ import ./lab_tests
 import ./paging { Listing, Wanted }
 import ./progress { OrderStatus, Stage }
 import ./quality
-import ./records { Order, Why }
+import ./records { Answer, Order, Why }
+import ./results
 import ./state { State, database }
 
 pub fn add_routes(edit router: http.Router<Text>) {
@@ -46,6 +47,10 @@ pub fn view(state: State, viewer: Str, now: Moment, sample_id: Str, test: Str) -
   OrderView { ..shown, stage: some(stage), overdue: some(some(overdue)) }
 }
 
+// A result is dated in whole milliseconds. So is a list, or it could call an order overdue while a
+// result would still be in time.
+pub fn time_now() -> Moment { Moment.from_ms(Clock.now().ms()) }
+
 // Places an order, or reopens a cancelled one.
 pub fn place(edit state: State, edit tx: Tx, sample_id: Str, test: Str) {
   lab_tests.check_known(state, test)
@@ -53,8 +58,27 @@ pub fn place(edit state: State, edit tx: Tx, sample_id: Str, test: Str) {
     fail error.conflict("the sample already has an order for that test", code: "already_ordered")
   }
 
-  state.orders.put((sample_id, test), Order {})
+  state.orders.put((sample_id, test), Order {
+    answer: progress.find_answer(state, sample_id, test),
+  })
+
   history.record(edit state, edit tx, sample_id, :ordered(OrderPlaced { test }))
+}
+
+// Brings an order's answer up to date, after a change that may have released or withdrawn a result.
+pub fn follow_result(edit state: State, id: Str) {
+  row = state.lab_result(id)
+  test = state.run(row.run).lab_test
+  var order = state.orders.get((row.sample, test)) else return
+  if results.status(state, row) == :released {
+    order.answer = Answer { result: id, run: row.run }
+  } else if order.answer?.result == id {
+    order.answer = progress.find_answer(state, row.sample, test)
+  } else {
+    return
+  }
+
+  state.orders.put((row.sample, test), order)
 }
 
 data NewOrder is Json { test: Text }
@@ -90,7 +114,7 @@ fn list_of_sample(
   id: Str,
   wanted: Wanted,
 ) -> Listing<OrderView> {
-  now = Clock.now()
+  now = time_now()
   database.read(request, state => {
     if not state.samples.has(id) { fail error.not_found() }
     rows = state.orders.all().under(id)

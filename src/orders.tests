@@ -62,6 +62,7 @@ test "an earlier result answers an order, even a late one, until it's withdrawn"
     }
 
     expect lab.order_statuses(made.sample) == ["open", "open"]
+    expect lab.samples_due().count(id => id == made.sample) == 2
   })
 }
 
@@ -110,6 +111,7 @@ test "a cancelled order stops no work, and stays cancelled until it's placed aga
     cancelled = call_off(lab.cleo, sample, "nitrate")
     expect cancelled.status() == 200 and cancelled.text_at("status") == "cancelled"
     expect lab.order_statuses(sample) == ["cancelled"] and lab.owed(sample) == "[]"
+    expect lab.samples_due() == []
     expect column(lab.cleo.get("/deadlines"), "aliquot.id") == [aliquot]
     expect refusal(call_off(lab.cleo, sample, "nitrate")) == "409 not_open"
 

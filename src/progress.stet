@@ -1,7 +1,7 @@
 // How far each order has got. That's worked out from the stored facts each time, so it can't be
 // stale.
 import ./quality { ResultStatus }
-import ./records { Order }
+import ./records { Answer, Order }
 import ./results
 import ./state { State }
 
@@ -30,6 +30,11 @@ pub fn stage(state: State, sample_id: Str, test: Str) -> Stage {
   if drawn.any(aliquot => aliquot.contents.remaining() > 0) { return :drawn }
   if state.sample(sample_id).contents.remaining() > 0 { return :to_draw }
   if state.aliquots.count_by(it => it.stocked, sample_id) > 0 { :to_draw } else { :exhausted }
+}
+
+pub fn find_answer(state: State, sample_id: Str, test: Str) -> Answer? {
+  id = try find_result(state, sample_id, test, :released)
+  Answer { result: id, run: state.lab_result(id).run }
 }
 
 // The id of one of the sample's results for the test that has that status. It goes by way of the

@@ -20,6 +20,7 @@ fn Lab.expect_open(self, sample: Str, stage: Str, at_first: Str) {
   expect @standing(sample) == ["open {stage} false"]
   for client in [@cleo, @manager] {
     expect client.get("/samples/{sample}/orders").body == at_first
+    expect client.get("/orders").body == at_first
   }
 }
 
@@ -44,11 +45,12 @@ test "an order follows its work through a bad blank, a retest and a voiding" {
 
     lab.release(retest.id)
     expect lab.standing(sample) == ["done null false"] and lab.owed(sample) == "[]"
+    expect lab.samples_due() == []
     expect refusal(call_off(lab.cleo, sample, "nitrate")) == "409 not_open"
     expect lab.cleo.post("/samples/{sample}/discard", because).status() == 204
 
     expect lab.rita.post("/runs/{retest.run}/void", because).status() == 200
-    expect lab.standing(sample) == ["open exhausted true"]
+    expect lab.standing(sample) == ["open exhausted true"] and lab.samples_due() == [sample]
   })
 }
 

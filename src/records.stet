@@ -37,8 +37,12 @@ pub data Person { roles: Roles, token_hash: Text? }
 pub data Sample { label: Line?, collected_at: Moment, logged_at: Moment, contents: Contents }
   where collected_at <= logged_at
 
+// A result that's released, unless someone has voided its run since.
+pub data Answer { result: Text, run: Text }
+
 // A request for one test on one sample. Whether it's open or done is worked out from the results.
-pub data Order { is_cancelled: Bool = false }
+// `answer` only spares the worklist from reading the orders that are done.
+pub data Order { is_cancelled: Bool = false, answer: Answer? = none }
 
 // `parent` is the aliquot that this one was drawn from, or none if it came straight from the
 // sample. One with no `lab_test` is only there to be divided.

@@ -5,6 +5,7 @@ import server/http { Request, Response, SignedIn }
 import server/verbs { Verbs }
 import ./access
 import ./no_body
+import ./orders
 import ./paging { Listing, Wanted }
 import ./progress
 import ./records { Approval, Remark, Why }
@@ -30,6 +31,7 @@ fn approve(caller: SignedIn<Text>, request: Request, id: Str, body: http.TextBod
 
     row.approvals.push(Approval { by: tx.user_id, at: tx.now })
     state.results.put(id, row)
+    orders.follow_result(edit state, id)
     http.json_of(200, results.view(state, id))
   })
 }
@@ -42,6 +44,7 @@ fn reject(caller: SignedIn<Text>, request: Request, id: Str, why: Why) -> Respon
     if status is :void | :superseded | :rejected { fail results.conflict_with(status) }
     row.rejection = Remark { by: tx.user_id, at: tx.now, reason: why.reason }
     state.results.put(id, row)
+    orders.follow_result(edit state, id)
     http.json_of(200, results.view(state, id))
   })
 }

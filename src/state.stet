@@ -69,6 +69,25 @@ pub ResultIndexes is store.Indexes<Text, LabResult> {
   }
 }
 
+// `voided` has the ones that were voided by hand.
+pub data RunIndexes { voided: store.Index<Bool> }
+
+pub RunIndexes is store.Indexes<Text, Run> {
+  fn add_keys(edit self, _id: Text, run: Run) {
+    if run.voiding is not none { @voided.add(true) }
+  }
+}
+
+// `answered_in` is by the answer's run. Both leave out the cancelled ones.
+pub data OrderIndexes { unanswered: store.Index<Bool>, answered_in: store.Index<Text> }
+
+pub OrderIndexes is store.Indexes<(Text, Text), Order> {
+  fn add_keys(edit self, _key: (Text, Text), order: Order) {
+    if order.is_cancelled { return }
+    if order.answer is some(answer) { @answered_in.add(answer.run) } else { @unanswered.add(true) }
+  }
+}
+
 // Tests and people are keyed by name, an order by its sample's id and its test's name, an event by
 // its container's id or its person's name and then its own id, and the rest by id. A name may look
 // like an id, so the histories are kept apart.
@@ -79,9 +98,9 @@ pub type State {
   pub samples: store.Table<Text, Sample> = store.Table(),
   pub history: store.Table<(Text, Text), Event> = store.Table(),
   pub aliquots: store.Table<Text, Aliquot, store.InMemory, AliquotIndexes> = store.Table(),
-  pub runs: store.Table<Text, Run> = store.Table(),
+  pub runs: store.Table<Text, Run, store.InMemory, RunIndexes> = store.Table(),
   pub results: store.Table<Text, LabResult, store.InMemory, ResultIndexes> = store.Table(),
-  pub orders: store.Table<(Text, Text), Order> = store.Table(),
+  pub orders: store.Table<(Text, Text), Order, store.InMemory, OrderIndexes> = store.Table(),
 }
 
 pub State is store.Tables
