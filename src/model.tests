@@ -2,7 +2,9 @@
 // proofs show that nothing wrong is accepted, and this also shows that nothing right is refused.
 import json
 import server/scenarios { Reply, TestClient, kill, move_clock, start }
-import ./lab { Lab, because, close_run, hand, hire, ids_in, sign, with_lab, with_token }
+import ./lab {
+  Lab, ask_for, because, call_off, close_run, hand, hire, ids_in, sign, with_lab, with_token,
+}
 
 type Who = cleo | ann | di | rita | rex | manager
 type Job = clerk | analyst | reviewer
@@ -22,9 +24,12 @@ type BlankValue = Int where 50_000 <= it <= 50_002  // in millionths
 
 type Step =
   | log(Shift)
+  | log_for(Shift, Assay, Assay?)
   | redate(Pick, Shift)
   | resize(Pick, Shift)
   | discard_sample(Pick)
+  | order(Pick, Assay)
+  | cancel(Pick, Assay)
   | draw(Pick, Amount, Assay?)
   | divide(Pick, Amount, Assay?)
   | hand(Pick, Who)
@@ -62,6 +67,8 @@ data Jar {
   volume: Int = 20,
   drawn: Int = 0,
   is_discarded: Bool = false,
+  ordered: List<Assay> = [],
+  cancelled: List<Assay> = [],
 }
 
 data Tube { id: Text, jar: Int, assay: Assay?, holder: Who, left: Int }
@@ -138,10 +145,14 @@ fn Model.works(
 
 fn Model.take_step(edit self, who: Who?, step: Step) {
   match step {
-    :log(shift) => @log(who else :cleo, @today + shift)
+    :log(shift) => @log(who else :cleo, @today + shift, [])
+    :log_for(shift, first, none) => @log(who else :cleo, @today + shift, [first])
+    :log_for(shift, first, some(second)) => @log(who else :cleo, @today + shift, [first, second])
     :redate(pick, shift) => @redate(who else :cleo, index(pick, @jars.size), shift)
     :resize(pick, shift) => @resize(who else :cleo, index(pick, @jars.size), shift)
     :discard_sample(pick) => @discard_sample(who else :cleo, index(pick, @jars.size))
+    :order(pick, assay) => @order(who else :cleo, index(pick, @jars.size), assay)
+    :cancel(pick, assay) => @cancel(who else :cleo, index(pick, @jars.size), assay)
     :draw(pick, amount, assay) => @draw(who else :ann, index(pick, @jars.size), amount, assay)
     :divide(pick, amount, assay) => @divide(who, index(pick, @tubes.size), amount, assay)
     :hand(pick, to) => @hand(who, index(pick, @tubes.size), to)
@@ -204,11 +215,13 @@ fn Jar.left(self) -> Int {
   if @is_discarded { 0 } else { @volume - @drawn }
 }
 
-fn Model.log(edit self, who: Who, collected: Int) {
+fn Model.log(edit self, who: Who, collected: Int, ordered: List<Assay>) {
   body = json.object().put("volume_ml", 20).put("collected_at", morning_of(collected))
-  reply = @client(who).post("/samples", body.finish())
-  if @works(who, reply, @is_a(who, :clerk), collected <= @today, refusal: 400) {
-    @jars.push(Jar { id: reply.text_at("id"), collected, logged: @today })
+  reply =
+    @client(who).post("/samples", body.put("tests", ordered.map(assay => copy assay.name)).finish())
+  is_possible = collected <= @today and not (ordered is [first, second] and first == second)
+  if @works(who, reply, @is_a(who, :clerk), is_possible, refusal: 400) {
+    @jars.push(Jar { id: reply.text_at("id"), collected, logged: @today, ordered })
   }
 }
 
@@ -236,7 +249,24 @@ fn Model.resize(edit self, who: Who, at: Int, shift: Int) {
 
 fn Model.discard_sample(edit self, who: Who, at: Int) {
   reply = @client(who).post("/samples/{@jars[at].id}/discard", because)
-  if @works(who, reply, @is_a(who, :clerk), @jars[at].left() > 0) { @jars[at].is_discarded = true }
+  is_possible = @jars[at].left() > 0 and @owed(at).is_empty()
+  if @works(who, reply, @is_a(who, :clerk), is_possible) { @jars[at].is_discarded = true }
+}
+
+fn Model.order(edit self, who: Who, at: Int, assay: Assay) {
+  reply = ask_for(@client(who), @jars[at].id, assay.name)
+  is_possible = not @jars[at].ordered.has(assay) or @jars[at].cancelled.has(assay)
+  if not @works(who, reply, @is_a(who, :clerk), is_possible) { return }
+  @jars[at].ordered.push_unique(assay)
+  @jars[at].cancelled.retain(other => other != assay)
+}
+
+fn Model.cancel(edit self, who: Who, at: Int, assay: Assay) {
+  reply = call_off(@client(who), @jars[at].id, assay.name)
+  refusal = if @jars[at].ordered.has(assay) { 409 } else { 404 }
+  if @works(who, reply, @is_a(who, :clerk), @owed(at).has(assay), refusal) {
+    @jars[at].cancelled.push(assay)
+  }
 }
 
 fn portion(amount: Int, assay: Assay?) -> Text {
@@ -446,6 +476,63 @@ fn Model.compare_containers(self) {
   }
 }
 
+fn Model.has_finding(self, at: Int, assay: Assay, status: Str) -> Bool {
+  @findings.any(found => {
+    @tubes[found.tube].jar == at
+      and @batches[found.batch].assay == assay
+      and @status(found) == status
+  })
+}
+
+fn Model.order_status(self, at: Int, assay: Assay) -> Text {
+  if @jars[at].cancelled.has(assay) { return "cancelled" }
+  if @has_finding(at, assay, "released") { "done" } else { "open" }
+}
+
+fn Model.owed(self, at: Int) -> List<Assay> {
+  @jars[at].ordered.filter(assay => @order_status(at, assay) == "open")
+}
+
+fn Model.stage(self, at: Int, assay: Assay) -> Text {
+  if @has_finding(at, assay, "in_review") { return "in_review" }
+  if @has_finding(at, assay, "awaiting_blank") { return "awaiting_blank" }
+  filled = @tubes.filter(tube => tube.jar == at and tube.left > 0)
+  if filled.any(tube => tube.assay == assay) { return "drawn" }
+  if @jars[at].left() > 0 or not filled.is_empty() { "to_draw" } else { "exhausted" }
+}
+
+fn Model.compare_orders(self) {
+  for at, jar in @jars {
+    shown = @auditor.get("/samples/{jar.id}/orders")
+    expect shown.int_at("items.size") == jar.ordered.size
+    for i, assay in jar.ordered.sorted_by(one => one.name) {
+      expect shown.text_at("items.{i}.test") == assay.name
+      expect shown.text_at("items.{i}.status") == @order_status(at, assay)
+    }
+
+    expect @auditor.get("/samples/{jar.id}/report").json_at("outstanding")
+      == json.encode(@owed(at).map(assay => copy assay.name).sorted())
+  }
+}
+
+fn Model.compare_worklist(self) {
+  var owed = List<(Int, Text, Text, Text)>()
+  for at, jar in @jars {
+    for assay in @owed(at) {
+      owed.push((jar.collected + assay.holding_days, jar.id, assay.name, @stage(at, assay)))
+    }
+  }
+
+  shown = @auditor.get("/orders?limit=200")
+  expect shown.int_at("items.size") == owed.size
+  for i, (due, id, test, stage) in owed.sorted() {
+    expect ["deadline", "sample", "test", "stage"].map(field => shown.text_at("items.{i}.{field}"))
+      == [morning_of(due), id, test, stage]
+    is_untested = stage != "in_review" and stage != "awaiting_blank"
+    expect shown.json_at("items.{i}.overdue") == "{is_untested and @today >= due}"
+  }
+}
+
 fn Model.compare_staff(self) {
   for who in Who.all.filter(who => who != :manager) {
     shown = @auditor.get("/staff/{who.name}/history?limit=200")
@@ -457,7 +544,7 @@ fn Model.compare_staff(self) {
 
 const late_release: List<Move> = [
   (none, :wait_a_day),
-  (none, :log(-1)),
+  (none, :log_for(-1, :lead, none)),
   (none, :draw(0, 2, :lead)),
   (none, :open(:lead)),
   (none, :enter(0, 0, 1)),
@@ -468,7 +555,7 @@ const late_release: List<Move> = [
 
 // Leaves work at every stage, so that a few generated steps can reach any rule.
 const more_work: List<Move> = [
-  (none, :log(-1)),
+  (none, :log_for(-1, :nitrate, :lead)),
   (:di, :draw(0, 2, :nitrate)),
   (:di, :open(:nitrate)),
   (none, :enter(0, 0, 0)),  // in time, with one approval
@@ -489,6 +576,8 @@ fn agrees_on(moves: [Move]) {
     for (who, step) in moves { model.take_step(who, step) }
     model.compare_results()
     model.compare_containers()
+    model.compare_orders()
+    model.compare_worklist()
     model.compare_staff()
   })
 }
@@ -533,4 +622,38 @@ test "the model agrees on a long chain of corrections" (turns: [Turn; 12]) with 
   })
 
   agrees_on(late_release + more_work + moves)
+}
+
+type Twist =
+  | retest
+  | release(Pick)
+  | reject(Pick)
+  | correct(Pick, Value)
+  | void(Pick)
+  | cancel
+  | order
+
+// Every twist is about one order, so that it gets several results that come and go.
+test "the model agrees on an order that's answered and reopened" (twists: [Twist; 14])
+    with scenarios {
+  set_time_limit(5m)
+  with_lab(lab => {
+    var model = Model(lab)
+    for (who, step) in late_release { model.take_step(who, step) }
+    for twist in twists {
+      steps: List<Step> = match twist {
+        :retest => [:draw(0, 1, :lead), :open(:lead), :enter(0, 0, 1), :close(0, 50_000)]
+        :release(pick) => [:approve(pick), :approve(pick)]
+        :reject(pick) => [:reject(pick)]
+        :correct(pick, value) => [:correct(pick, value)]
+        :void(pick) => [:void(pick)]
+        :cancel => [:cancel(0, :lead)]
+        :order => [:order(0, :lead)]
+      }
+
+      for step in steps { model.take_step(none, step) }
+      model.compare_orders()
+      model.compare_worklist()
+    }
+  })
 }

@@ -1,7 +1,7 @@
 // Opens a data folder that the server wrote at commit 45f68e0. In it, Rita rejected Ann's 4.2, Ann
 // corrected that to 4.3 and then back, and Rex and Roy released it. Cleo is the clerk.
 import server/scenarios
-import ./lab { hire, ids_in, refusal, retype, the_manager, with_files, with_token }
+import ./lab { ask_for, column, hire, ids_in, refusal, retype, the_manager, with_files, with_token }
 
 with scenarios
 
@@ -34,5 +34,20 @@ test "someone who was enrolled earlier has an empty history until their next cha
       expect events.int_at("items.size") == 1
       expect events.text_at("items.0.what.event") == "token_revoked"
     }
+  })
+}
+
+// The server wrote this one at commit 55f384d. Its only sample has one result, for nitrate.
+const files_before_orders: [(Str, [u8])] = embed "../test/lab_before_orders/"
+
+test "a sample that was saved earlier has no orders, and its released result answers a new one" {
+  with_files(files_before_orders, () => {
+    cleo = with_token("cleo", the_manager().post("/staff/cleo/token", "").text_at("token"))
+    sample = cleo.get("/samples").text_at("items.0.id")
+    expect cleo.get("/orders").body == `{"items":[],"next":null}`
+    expect cleo.get("/samples/{sample}/report").json_at("outstanding") == "[]"
+    expect ask_for(cleo, sample, "nitrate").text_at("status") == "done"
+    expect ask_for(cleo, sample, "ph").text_at("status") == "open"
+    expect column(cleo.get("/orders"), "test") == ["ph"]
   })
 }

@@ -3,8 +3,8 @@ import tasks
 import server/scenarios { Reply, anonymous, kill, move_clock, start }
 import server/two_worlds
 import ./lab {
-  Lab, because, close_run, draw, enter, hand, hire, open_run, refusal, retype, set_up_lab, sign,
-  with_lab, with_server, with_token,
+  Lab, ask_for, because, call_off, close_run, draw, enter, hand, hire, open_run, refusal, retype,
+  set_up_lab, sign, with_lab, with_server, with_token,
 }
 
 with scenarios
@@ -153,14 +153,14 @@ test "a run that's voided while reviewers approve ends with nothing reported" {
   })
 }
 
-type Secret = value | blank | review | earlier_review | correction
+type Secret = value | blank | review | earlier_review | correction | stage
 
 // Does one of two things, as `choice` is 0 or 1. A blank of 1 voids the run.
 fn act_in_secret(lab: Lab, secret: Secret, run: Str, aliquot: Str, id: Str, choice: Int) -> Reply {
   body = json.object().put("value", choice)
   match secret {
     :value => lab.ann.post("/runs/{run}/results", body.put("aliquot", aliquot).finish())
-    :blank => close_run(lab.ann, run, "{choice}")
+    :blank | :stage => close_run(lab.ann, run, "{choice}")
     :review | :earlier_review => if choice == 0 {
       sign(lab.rita, id)
     } else {
@@ -182,6 +182,13 @@ test "a clerk or the manager can't tell what an unreleased result says, or how i
     id = if secret == :value { "" } else { enter(lab.ann, run, aliquot).text_at("id") }
     if secret is :review | :earlier_review { expect close_run(lab.ann, run, "0").status() == 200 }
 
+    // With its order open again and past its deadline, the blank settles `stage` and `overdue`.
+    expect ask_for(lab.cleo, made.sample, "nitrate").status() == 201
+    if secret == :stage {
+      expect lab.rita.post("/runs/{made.run}/void", because).status() == 200
+      move_clock(48h)
+    }
+
     _ = worlds.secretly_either(
       owner: lab.rita,
       outsiders: [lab.cleo, lab.manager, anonymous()],
@@ -192,13 +199,16 @@ test "a clerk or the manager can't tell what an unreleased result says, or how i
     // A correction that's released mustn't give away how the result that it replaced had fared.
     if secret == :earlier_review { lab.release(retype(lab.ann, id, "4.3").text_at("id")) }
 
-    // The test can't make up a handover or an empty body by itself.
+    // The test can't make up these requests by itself.
     for client in [lab.cleo, lab.manager, anonymous()] {
       _ = hand(client, aliquot, "bo")
+      _ = call_off(client, made.sample, "nitrate")
+      _ = ask_for(client, made.sample, "nitrate")
+      _ = client.post("/samples/{made.sample}/correct", `{"label":"W-1","reason":"Misread."}`)
       _ = client.post("/staff/rex/token", "")
       _ = client.delete("/staff/rex/token")
     }
 
-    worlds.also_get(["/samples/{made.sample}/report?limit=1"])
+    worlds.also_get(["/samples/{made.sample}/report?limit=1", "/orders?stage=in_review"])
   })
 }

@@ -1,0 +1,2 @@
+
+2239182225 5927 17 2 2869
