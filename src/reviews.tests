@@ -202,6 +202,8 @@ test "a clerk or the manager can't tell what an unreleased result says, or how i
     // The test can't make up these requests by itself.
     for client in [lab.cleo, lab.manager, anonymous()] {
       _ = hand(client, aliquot, "bo")
+      _ = client.post("/results/{made.id}/reject", because)
+      _ = client.post("/samples/{made.sample}/discard", because)
       _ = call_off(client, made.sample, "nitrate")
       _ = ask_for(client, made.sample, "nitrate")
       _ = client.post("/samples/{made.sample}/correct", `{"label":"W-1","reason":"Misread."}`)

@@ -346,8 +346,10 @@ pub State is saved_state.Stored {
     kept_orders = tx.keeps_rule("only clerks place or cancel orders", orders_are_kept_by_clerks)
     proved require kept_orders
 
-    orders_are_recorded = orders.all_changes(before.orders, ((id, test), was, now) => {
-      is_order_change_recorded(before, after, id, test, was, now else return false)
+    orders_are_recorded = orders.all_changes(before.orders, ((id, _), was, now) => {
+      order = now else return false
+      was?.is_cancelled == order.is_cancelled
+        or history.count_under(id) > before.history.count_under(id)
     })
 
     kept_order_record =

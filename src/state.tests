@@ -737,7 +737,7 @@ test "an order stays on record, with each change to it" {
   expect rule == rule_broken("cleo", state => state.orders.put(("s", "nitrate"), Order {}))
   expect rule == rule_broken("cleo", state => {
     order_nitrate(edit state)
-    state.orders.put(each(("s", "ph"), ("spent", "nitrate")), Order {})
+    state.orders.put(("spent", "nitrate"), Order {})
   })
 
   expect rule

@@ -47,28 +47,6 @@ fn adds_result(before: State, after: State, aliquot_id: Str, run_id: Str) -> Boo
   })
 }
 
-fn is_order_change_recorded(
-  before: State,
-  after: State,
-  id: Str,
-  test: Str,
-  was: Order?,
-  order: Order,
-) -> Bool {
-  was?.is_cancelled == order.is_cancelled
-    or not after.history.all_changes(before.history, ((whose, _), earlier, now) => {
-      not (earlier is none and whose == id and now is some(event) and tells_of_order(event, test))
-    })
-}
-
-fn tells_of_order(event: Event, test: Str) -> Bool {
-  match event.what {
-    :ordered(placed) => placed.test == test
-    :order_cancelled(cancelled) => cancelled.test == test
-    else => false
-  }
-}
-
 fn is_true_staff_event(before: State, after: State, tx: Tx, name: Str, event: StaffEvent) -> Bool {
   if event.by != tx.user_id or event.at != tx.now { return false }
   person = after.people.get(name) else return false

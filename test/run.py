@@ -2,7 +2,7 @@
 """Drives the built server, for what a simulation can't show: real cores, sockets and files.
 
 It runs in an empty folder, with the program's path in PROGRAM and a free port in PORT. To try a
-larger lab by hand, set RESULTS, CORRECTIONS and REJECTIONS.
+larger lab by hand, set RESULTS, CORRECTIONS, REJECTIONS, OPEN_ORDERS and TESTS.
 """
 import http.client
 import json
@@ -17,6 +17,9 @@ from datetime import datetime, timezone
 RESULTS = int(os.environ.get("RESULTS", 1000))
 CORRECTIONS = int(os.environ.get("CORRECTIONS", 1000))
 REJECTIONS = int(os.environ.get("REJECTIONS", 50))
+OPEN_ORDERS = int(os.environ.get("OPEN_ORDERS", 20))  # Each has 50 beside it that are done.
+TESTS = int(os.environ.get("TESTS", 300))
+WORKLIST_SECONDS = float(os.environ.get("WORKLIST_SECONDS", "inf"))
 MANAGER = secrets.token_hex(16)
 LONGEST_LINE = "\U0001F9EA" * 500
 local = threading.local()
@@ -38,7 +41,8 @@ def send(token, method, path, body=None):
     if not getattr(local, "connection", None):
         local.connection = http.client.HTTPConnection("127.0.0.1", os.environ["PORT"], timeout=60)
     headers = {"authorization": f"Bearer {token}", "content-type": "application/json"}
-    local.connection.request(method, path, None if body is None else json.dumps(body), headers)
+    text = None if body is None else json.dumps(body, separators=(",", ":"))
+    local.connection.request(method, path, text, headers)
     reply = local.connection.getresponse()
     return reply.status, json.loads(reply.read())
 
@@ -79,15 +83,35 @@ def hire(name, role):
     return post(MANAGER, "/staff", {"name": name, "roles": [role]})["token"]
 
 
-def log_sample(volume):
+def log_sample(volume, tests=None):
     details = {"label": LONGEST_LINE, "volume_ml": volume, "collected_at": "2020-01-01T00:00:00Z"}
-    return post(clerk, "/samples", details)["id"]
+    return post(clerk, "/samples", {**details, "tests": tests})["id"]
 
 
 def record_one(_):
     aliquot = post(ann, f"/samples/{large}/aliquots", {"volume_ml": 2, "test": test})["id"]
     part = post(ann, f"/aliquots/{aliquot}/aliquots", {"volume_ml": 1, "test": test})["id"]
     return post(ann, f"/runs/{run}/results", {"aliquot": part, "value": -1_000_000_000})["id"]
+
+
+def worklist_page(token, query=""):
+    began = time.monotonic()
+    items = first_page(token, f"/orders{query}")
+    assert time.monotonic() - began < WORKLIST_SECONDS, query
+    return [(item["sample"], item["test"]) for item in items]
+
+
+def release_in_one_run(name, samples):
+    run = post(ann, "/runs", {"test": name})["id"]
+
+    def record(sample):
+        aliquot = post(ann, f"/samples/{sample}/aliquots", {"volume_ml": 1, "test": name})["id"]
+        return post(ann, f"/runs/{run}/results", {"aliquot": aliquot, "value": 1})["id"]
+
+    ids = at_once(record, samples)
+    post(ann, f"/runs/{run}/close", {"blank": 0})
+    at_once(lambda id: [post(reviewer, f"/results/{id}/approve") for reviewer in reviewers], ids)
+    return run
 
 
 server = start()
@@ -163,6 +187,35 @@ try:
 
     at_once(lambda _: post(MANAGER, "/staff/bo/token"), range(RESULTS))
     assert len(list(every_item(clerk, "/staff/bo/history"))) == RESULTS + 1
+
+    # Each sample's last order stays open.
+    names = [f"{n:x}" for n in range(TESTS)]
+    at_once(lambda name: post(MANAGER, "/tests", {"name": name, "unit": "g", **limits}), names)
+    ordered = sorted(at_once(lambda _: log_sample(100, names[:51]), range(OPEN_ORDERS)))
+    runs = [release_in_one_run(name, ordered) for name in names[:50]]
+    owed = [(sample, names[50]) for sample in ordered]
+    for token, query in [(clerk, ""), (ann, ""), (ann, f"?test={names[50]}&stage=to_draw")]:
+        assert worklist_page(token, query) == owed[:200]
+    for query in ["?stage=exhausted", f"?test={names[0]}"]:
+        assert worklist_page(ann, query) == []
+
+    post(ann, f"/runs/{runs[0]}/void", {"reason": LONGEST_LINE})
+    owed += [(sample, names[0]) for sample in ordered]
+    assert [(item["sample"], item["test"]) for item in every_item(ann, "/orders")] == sorted(owed)
+
+    # One sample with an order for every test.
+    wide = log_sample(1, names)
+    events = list(every_item(clerk, f"/samples/{wide}/history"))
+    assert [event["what"]["test"] for event in events[1:]] == names
+    assert [item["test"] for item in every_item(ann, f"/samples/{wide}/orders")] == sorted(names)
+    assert get(clerk, f"/samples/{wide}/report")["outstanding"] == sorted(names)
+    status, reply = send(clerk, "POST", f"/samples/{wide}/discard", {"reason": "Broken."})
+    assert (status, reply["error"]) == (409, "tests_owed"), (status, reply)
+
+    # An order on the largest sample, all of whose results are void.
+    assert post(clerk, f"/samples/{large}/orders", {"test": test})["status"] == "open"
+    assert worklist_page(ann, "?stage=drawn") == [(large, test)]
+    post(clerk, f"/samples/{large}/orders/{test}/cancel", {"reason": LONGEST_LINE})
 
     server.terminate()
     assert server.wait(30) == 0, "the server didn't stop cleanly"
