@@ -105,8 +105,8 @@ one or `{}`, and anything else gets 400. A person may have several roles.
 
 ## What's proved
 
-**About what's saved.** These hold for every change that any route can make. A rule also runs before
-each change is saved, as a second line of defense.
+**About what's saved.** These hold for every change that any route can make. Most also have a rule
+that runs before each change is saved, as a second line of defense.
 
 - The aliquots drawn from a container never add up to more than its volume, and nothing is drawn
   once it has been tested or discarded. A draw's test of the volume refuses only an amount that's
@@ -127,6 +127,10 @@ each change is saved, as a second line of defense.
 - No change clears a late mark, whether the result stands or not, and a late result's correction is
   late too. A void run stays void, and a rejected or superseded result is never released again.
 - No correction has a value that had been rejected in its chain.
+- Only a current clerk places or cancels an order, and none is ever removed. Such a change adds to
+  its sample's history, and an event about an order is true of its change. That each order gets its
+  own event, and that only an open one is cancelled, is only tested.
+- No change discards a sample that has an open order.
 - Each change to a sample or an aliquot adds an event to its history, and no event is ever changed
   or removed. An event's person and time are the change's, and its volumes, details, custodians and
   run are what the change saved. That a change adds every event that it should, with the reason or
@@ -151,6 +155,15 @@ each change is saved, as a second line of defense.
   That their ids rise along it rests on the library's `tx.new_id`, and is only tested.
 - A report has only released results, of its own sample. Its type has no `earlier_rejections`, and
   no place for a correction's reason or the result that it replaced.
+- An order has its sample's present label and deadline. Unless it's cancelled, it's `done` exactly
+  if its sample has a released result for its test. A stage that's shown is the first that applies,
+  and only an analyst or a reviewer is shown `stage` or `overdue`. This is proved of `orders.view`.
+  That they do get both, and the value of `overdue`, are only tested.
+- The function that works out `outstanding` names just the tests of the sample's open orders. That
+  they're sorted is only tested.
+- The worklist's search finds only open orders, and finds all of them unless a filter, a cursor or
+  the page's size stops it. Its order, its filters, its pages and that no order comes twice are only
+  tested.
 - The functions that work out a run's status and an aliquot's deadline agree with the stored rows.
 - The indexes leave no result out of its run or its sample, and no aliquot out of its sample, nor
   out of its custodian's list or the deadlines while it belongs there. That a list's pages then have
@@ -166,9 +179,14 @@ saves the number that it was sent, answers about the row that was asked for, or 
 - Checked on every change: only the manager sets up people and tests, and a revoked token saves
   nothing.
 - Tested against a plain model: that a legitimate request is accepted and saves what it says, that
-  any other gets the right status, and that reports, deadlines, custody lists and people's
-  histories are complete. The model has several samples and tests, long chains of corrections,
-  discards, changes of role and token, the manager's moves, restarts and passing days.
+  any other gets the right status, and that reports, the worklist, deadlines, custody lists and
+  people's histories are complete. The model has several samples and tests, orders that are answered
+  and reopened, long chains of corrections, discards, changes of role and token, the manager's
+  moves, restarts and passing days.
+- Tested by slow/worklist.sh, which the gate doesn't run: with 100,000 done orders and 2,000 open, a
+  page of the worklist takes under a quarter of a second. We measured about 10 ms. The time grows
+  with the open orders and the aliquots drawn for them. A done order costs as much as an open one if
+  the run that last answered it was voided, and another result keeps it done.
 - Tested in two worlds that differ in one secret: no reply tells a clerk, the manager or a stranger
   an unreleased result's value, its run's blank, or how its review is going, even once a correction
   of it is released. A container's history does show them that a test was done, and in which run.

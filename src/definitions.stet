@@ -1,5 +1,6 @@
 // What the words of SPEC.md mean, in terms of the stored rows. Only claims use these. They call no
 // index and none of the code that they judge, so that one slip can't change both.
+import ./progress { Stage }
 import ./quality { ResultStatus }
 import ./records { LabResult }
 import ./state { State }
@@ -158,4 +159,74 @@ pub spec fn withdrawals_stay(before: State, after: State) -> Bool {
 spec fn is_withdrawn(state: State, id: Str) -> Bool {
   state.results.row(id) is some(row)
     and (is_void(state, row.run) or row.rejection is not none or row.superseded_by is not none)
+}
+
+// Whether `id` is a result for that sample and test, and has that status.
+pub spec fn is_result(
+  state: State,
+  id: Str,
+  sample_id: Str,
+  test: Str,
+  status: ResultStatus,
+) -> Bool {
+  state.results.row(id) is some(row)
+    and row.sample == sample_id
+    and state.runs.row(row.run) is some(run)
+    and run.lab_test == test
+    and has_status(state, row, status)
+}
+
+pub spec fn has_result(state: State, sample_id: Str, test: Str, status: ResultStatus) -> Bool {
+  any id: Text { is_result(state, id, sample_id, test, status) }
+}
+
+pub spec fn is_open(state: State, sample_id: Str, test: Str) -> Bool {
+  state.orders.row((sample_id, test)) is some(order)
+    and not order.is_cancelled
+    and not has_result(state, sample_id, test, :released)
+}
+
+// Whether `id` is one of the sample's aliquots, and something remains in it.
+pub spec fn is_stocked(state: State, id: Str, sample_id: Str) -> Bool {
+  state.aliquots.row(id) is some(aliquot)
+    and aliquot.sample == sample_id
+    and not aliquot.contents.is_emptied
+    and aliquot.contents.drawn < aliquot.contents.volume
+}
+
+pub spec fn stage(state: State, sample_id: Str, test: Str) -> Stage {
+  if has_result(state, sample_id, test, :in_review) { return :in_review }
+  if has_result(state, sample_id, test, :awaiting_blank) { return :awaiting_blank }
+  is_drawn = any id: Text {
+    is_stocked(state, id, sample_id) and state.aliquots.row(id)?.lab_test == test
+  }
+
+  is_left = (state.samples.row(sample_id) is some(sample)
+      and not sample.contents.is_emptied
+      and sample.contents.drawn < sample.contents.volume)
+    or any id: Text { is_stocked(state, id, sample_id) }
+
+  if is_drawn { :drawn } else if is_left { :to_draw } else { :exhausted }
+}
+
+// An order's answer is a released result for it, unless someone has voided the answer's run.
+pub spec fn answers_are_true(state: State) -> Bool {
+  every sample_id: Text, test: Text {
+    if state.orders.row((sample_id, test)) is some(order) and order.answer is some(answer) {
+      state.results.row(answer.result)?.run == answer.run
+        and (state.runs.row(answer.run)?.voiding is not none
+          or is_result(state, answer.result, sample_id, test, :released))
+    }
+  }
+}
+
+pub proof fn new_lab_has_no_false_answer() { claim answers_are_true(State {}) }
+
+// No change discards a sample that has an open order.
+pub spec fn owed_samples_stay(before: State, after: State) -> Bool {
+  every id: Text, test: Text {
+    if is_open(before, id, test) and before.samples.row(id)?.contents.is_emptied == false {
+      after.samples.row(id)?.contents.is_emptied == false
+    }
+  }
 }

@@ -5,6 +5,7 @@ import server/http { Created, Reply, Request, Response, SignedIn }
 import server/saved_state { Tx }
 import server/verbs { Verbs }
 import ./access
+import ./definitions { is_open, is_traceable }
 import ./history { OrderCancelled, OrderPlaced }
 import ./lab_tests
 import ./paging { Listing, Wanted }
@@ -35,6 +36,20 @@ pub type OrderView {
 pub OrderView is Json { writes_null = true }
 
 pub fn view(state: State, viewer: Str, now: Moment, sample_id: Str, test: Str) -> OrderView {
+  claim result.sample == sample_id and result.test == test
+  claim state.samples.row(sample_id) is some(row) and result.label == row.label
+  claim definitions.is_deadline(state, sample_id, test, result.deadline.micros())
+  claim state.orders.row((sample_id, test))?.is_cancelled == (result.status == :cancelled)
+  claim if is_traceable(state) { (result.status == :open) == is_open(state, sample_id, test) }
+  claim if is_traceable(state) and result.stage is some(some(named)) {
+    named == definitions.stage(state, sample_id, test)
+  }
+
+  claim if result.stage is not none or result.overdue is not none {
+    state.people.row(viewer) is some(person)
+      and (person.roles.has(:analyst) or person.roles.has(:reviewer))
+  }
+
   sample = state.sample(sample_id)
   order = state.orders.get((sample_id, test)) else panic("the caller has found or saved the order")
   deadline = quality.deadline(sample, state.lab_test(test))
@@ -52,7 +67,7 @@ pub fn view(state: State, viewer: Str, now: Moment, sample_id: Str, test: Str) -
 pub fn time_now() -> Moment { Moment.from_ms(Clock.now().ms()) }
 
 // Places an order, or reopens a cancelled one.
-pub fn place(edit state: State, edit tx: Tx, sample_id: Str, test: Str) {
+fn place(edit state: State, edit tx: Tx, sample_id: Str, test: Str) {
   lab_tests.check_known(state, test)
   if state.orders.get((sample_id, test)) is some(order) and not order.is_cancelled {
     fail error.conflict("the sample already has an order for that test", code: "already_ordered")
@@ -63,6 +78,32 @@ pub fn place(edit state: State, edit tx: Tx, sample_id: Str, test: Str) {
   })
 
   history.record(edit state, edit tx, sample_id, :ordered(OrderPlaced { test }))
+}
+
+pub fn place_all(edit state: State, edit tx: Tx, sample_id: Str, tests: [Text]) {
+  spec before = state
+  for test in tests {
+    invariant state.history.count_in(:under(sample_id))
+      >= before.history.count_in(:under(sample_id))
+    invariant every key: (Text, Text) {
+      state.orders.row(key) == before.orders.row(key)
+        or (key.0 == sample_id and state.orders.row(key)?.is_cancelled == false)
+    }
+
+    // Each event so far tells of an order that this loop has placed.
+    invariant every key: (Text, Text) {
+      if state.history.row(key) != before.history.row(key) {
+        key.0 == sample_id
+          and state.history.row(key) is some(event)
+          and (event.by, event.at) == (tx.user_id, tx.now)
+          and event.what is :ordered(placed)
+          and before.orders.row((sample_id, placed.test))?.is_cancelled != false
+          and state.orders.row((sample_id, placed.test))?.is_cancelled == false
+      }
+    }
+
+    place(edit state, edit tx, sample_id, test)
+  }
 }
 
 // Brings an order's answer up to date, after a change that may have released or withdrawn a result.

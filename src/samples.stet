@@ -81,7 +81,7 @@ fn log(caller: SignedIn<Text>, request: Request, new: NewSample) -> Response {
     sample = Sample { label, collected_at, logged_at: tx.now, contents: Contents(volume_ml) }
     state.samples.insert(id, sample)
     history.record(edit state, edit tx, id, :logged(Logged { label, volume_ml, collected_at }))
-    for test in tests { orders.place(edit state, edit tx, id, test) }
+    orders.place_all(edit state, edit tx, id, tests)
     Created(view(id, sample)).respond()
   })
 }

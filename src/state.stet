@@ -362,8 +362,7 @@ pub State is saved_state.Stored {
         or progress.outstanding(after, id).is_empty()
     })
 
-    kept_owed = tx.keeps_rule("no sample is discarded with an open order", owed_samples_stay)
-    proved require kept_owed
+    tx.guard_rule("no sample is discarded with an open order", owed_samples_stay)
 
     events_are_true = history.all_changes(before.history, ((id, _), _, now) => {
       is_true_event(before, after, tx, id, now else return true)
@@ -389,6 +388,14 @@ pub State is saved_state.Stored {
 
       proved require if definitions.has_one_chain_per_aliquot(before) {
         definitions.rejected_values_stay_out(before, after)
+      }
+
+      proved require if definitions.is_traceable(before) and definitions.answers_are_true(before) {
+        definitions.answers_are_true(after)
+      }
+
+      proved require if definitions.is_traceable(before) {
+        definitions.owed_samples_stay(before, after)
       }
 
       proved require definitions.late_marks_stay(before, after)

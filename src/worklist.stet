@@ -2,6 +2,7 @@
 import server/http { Request, SignedIn }
 import server/verbs { Verbs }
 import ./access
+import ./definitions { answers_are_true, is_open, is_traceable }
 import ./lab_tests
 import ./orders { OrderView }
 import ./paging { Listing, Wanted }
@@ -14,9 +15,24 @@ pub fn add_routes(edit router: http.Router<Text>) { router.read("GET /orders", l
 // The keys of the orders that may be open. Voiding a run edits none of its orders, so that no run
 // is ever too large to void. They're found from the run instead.
 fn candidates(state: State) -> List<(Text, Text)> {
-  voided = state.runs.all_with_key(it => it.voided, true).keys()
-  state.orders.all_with_key(it => it.unanswered, true).keys()
-    + voided.flat_map(run => state.orders.all_with_key(it => it.answered_in, run).keys())
+  claim if answers_are_true(state) {
+    every id: Text, test: Text {
+      if is_open(state, id, test) { result.has((id, test)) }
+    }
+  }
+
+  var keys = state.orders.all_with_key(it => it.unanswered, true).keys()
+  for run in state.runs.all_with_key(it => it.voided, true) {
+    invariant every id: Text, test: Text {
+      if answers_are_true(state) and is_open(state, id, test) and not keys.has((id, test)) {
+        state.orders.row((id, test))?.answer is some(answer) and _rest.rows_left().has(answer.run)
+      }
+    }
+
+    keys.append(state.orders.all_with_key(it => it.answered_in, run.key()).keys())
+  }
+
+  keys
 }
 
 // A place in the list: a deadline, and then a sample's id and a test's name to settle ties.
@@ -24,6 +40,14 @@ type Place = (Moment, Text, Text)
 
 // A deadline moves when a collection time is corrected, so it's sorted here and not in an index.
 fn queue(state: State) -> List<Place> {
+  claim if answers_are_true(state) {
+    every id: Text, test: Text {
+      if is_open(state, id, test) {
+        any place in result { place.1 == id and place.2 == test }
+      }
+    }
+  }
+
   var places: List<Place> = candidates(state).map(((id, test)) => {
     (quality.deadline(state.sample(id), state.lab_test(test)), copy id, copy test)
   })
@@ -45,8 +69,34 @@ fn is_listed(state: State, filter: Filter, start: Place?, place: Place) -> Bool 
 
 // Up to `count` of the open orders that pass the filter and come after `start`.
 fn first_listed(state: State, filter: Filter, start: Place?, count: Int) -> List<Place> {
+  claim if is_traceable(state) {
+    every place in result { is_open(state, place.1, place.2) }
+  }
+
+  // A list that nothing narrows or cuts short has every open order.
+  claim if is_traceable(state) and answers_are_true(state) and result.size < count {
+    every id: Text, test: Text {
+      if is_open(state, id, test)
+          and filter.test is none
+          and filter.stage is none
+          and start is none {
+        any place in result { place.1 == id and place.2 == test }
+      }
+    }
+  }
+
   var found = List<Place>()
-  for place in queue(state) {
+  places = queue(state)
+  for done, place in places {
+    invariant if is_traceable(state)
+        and filter.test is none
+        and filter.stage is none
+        and start is none {
+      every i in 0..done {
+        if is_open(state, places[i].1, places[i].2) { found.has(places[i]) }
+      }
+    }
+
     if found.size == count { break }
     if is_listed(state, filter, start, place) { found.push(place) }
   }
