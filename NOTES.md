@@ -1,7 +1,13 @@
 # Notes
 
 ## Open questions for the owner
-None.
+- Who "performed the test" in a run that changed hands? The server can't see who did the bench work,
+  so we count everyone who has ever been the run's analyst, for all of its results, even if they
+  recorded nothing. None of them may approve or reject one (403 `own_work`). If few reviewers are
+  left after that, the run's samples need a retest. Should it be fewer people?
+- Whose name goes on a correction of a result that an earlier analyst recorded? We make the
+  corrector its `analyst`, also on the report, so that nobody is named for a value that they didn't
+  enter. The original keeps its own. Should a report name the first analyst instead?
 
 ## Rules that must always hold
 1. Nobody draws more than remains in a container, even when two people try at once.
@@ -11,7 +17,7 @@ None.
    that its aliquot came from, however often it was divided, and the mark is never cleared.
    A result is refused if the server's clock would date it before its sample was collected.
 5. A result is released only from a valid run, after approval by two different reviewers who didn't
-   perform the test.
+   perform the test. So neither has ever been its run's analyst.
 6. History is never lost or rewritten: a correction adds to the record.
 7. Only clerks keep samples, and place or cancel orders. Only a run's analyst enters its blank, only
    they or a reviewer void it, and only a reviewer who didn't perform the test rejects a result.
@@ -25,13 +31,20 @@ None.
 11. An ordered test is on the worklist exactly while it's neither cancelled nor answered by a
     released result.
 12. No sample is discarded while it has an open order, even when two people act at once.
+13. A run has exactly one analyst at a time, even when two people hand it over at once. Only that
+    analyst or a reviewer hands it over, only while it's open, and only to another current analyst.
+14. Every handover of a run stays on its record, for good.
 
 ## Other rules
 - The server's clock is trusted, and dates a result when it's recorded. So one that was read in time
   but typed in after the deadline is late, and a clock that's behind can put an overdue one in time.
 - A collection time that's ahead of the server's clock is refused, even by a second.
-- The run's analyst is who performed the test. Someone who only drew or carried the aliquot may
-  review its result.
+- Everyone who has been the run's analyst performed the test. Someone who only drew or carried the
+  aliquot may review its result, and so may a reviewer who only moved the run between other people.
+- A reviewer who's also an analyst may hand a run to themselves. A rejection that they made before
+  they got the run stands.
+- A result's `analyst` is whoever recorded it, or made it as a correction. Handing over its run
+  doesn't change that.
 - A late result may be released, with its mark.
 - The manager sets up people and tests, does no lab work, and is trusted to give each person one
   account and to hand over its token. One who uses reviewers' new tokens can release a result alone,
@@ -44,7 +57,7 @@ None.
 - A handover takes effect at once, and the receiver doesn't confirm it. An empty aliquot stays with
   its last custodian, and is left out of the list of what they hold.
 - Revoking someone's token or role leaves their aliquots with them until the manager moves those,
-  and their approvals stand. Nobody else can finish their open run, so a reviewer voids it.
+  and their approvals stand. Their open run stays theirs until a reviewer hands it over.
 - Once someone's roles have changed, a repeat of an earlier request of theirs gets 409, and not its
   first reply.
 - A name is never reused, and "manager" is reserved. Names have only a-z, 0-9, `.`, `_` and `-`, and
@@ -54,7 +67,7 @@ None.
   parent's test. Only an aliquot with a test has a deadline.
 - The holding time runs from collection. A result at exactly its deadline is in time, and a blank at
   exactly its limit is valid.
-- A run has one test and one analyst. Its blank closes it, and it takes no new aliquots after that.
+- A run has one test. Its blank closes it, and it takes no new aliquots after that.
 - Recording a result uses up the aliquot. A retest needs a new aliquot, and is judged by its own
   time and run. A report lists every released result, even several for one test.
 - A blank can't be corrected. If it was mistyped, void the run and retest.
