@@ -45,6 +45,12 @@ pub fn own_run(state: State, name: Str, id: Str) -> Run {
   run
 }
 
+// Returns a run for its analyst, or any reviewer, to void or hand over.
+pub fn run_to_oversee(state: State, name: Str, id: Str) -> Run {
+  if is_allowed(state, name, :review) { return error.found(state.runs.get(id)) }
+  own_run(state, name, id)
+}
+
 pub fn own_result(state: State, name: Str, id: Str) -> LabResult {
   permit(state, name, :bench_work)
   row = error.found(state.results.get(id))

@@ -43,6 +43,21 @@ fn is_voiding_allowed(before: State, tx: Tx, was: Run?, run: Run) -> Bool {
     and (is_analyst_of(before, tx, run) or before.has_role(tx.user_id, :reviewer))
 }
 
+fn is_handover_allowed(
+  before: State,
+  after: State,
+  tx: Tx,
+  id: Str,
+  handover: RunHandover,
+) -> Bool {
+  (some(earlier), some(later)) = (before.runs.get(id), after.runs.get(id)) else return false
+  (is_analyst_of(before, tx, earlier) or before.has_role(tx.user_id, :reviewer))
+    and later.blank is none
+    and later.voiding is none
+    and handover.to != earlier.analyst
+    and before.has_role(handover.to, :analyst)
+}
+
 fn is_rejection_allowed(before: State, tx: Tx, was: LabResult?, row: LabResult) -> Bool {
   (none, some(rejection)) = (was?.rejection, row.rejection) else return true
   is_signed(rejection, tx) and before.has_role(tx.user_id, :reviewer) and tx.user_id != row.analyst

@@ -1,21 +1,18 @@
 // Who has each aliquot, and handing it on.
 import error
-import json { Json }
 import server/http { Request, Response, SignedIn }
 import server/verbs { Verbs }
 import ./access
 import ./aliquots { AliquotView }
 import ./history { HandedOver }
 import ./paging { Listing, Wanted }
-import ./records { Line, Name }
+import ./records { Handover }
 import ./state { database, manager }
 
 pub fn add_routes(edit router: http.Router<Text>) {
   router.write("POST /aliquots/:id/handover", hand_over)
   router.read("GET /staff/:name/aliquots", list_held)
 }
-
-data Handover is Json { to: Name, note: Line? }
 
 fn hand_over(caller: SignedIn<Text>, request: Request, id: Str, handover: Handover) -> Response {
   Handover { to, note } = handover

@@ -93,6 +93,10 @@ pub fn close_run(client: TestClient, run: Str, blank: Str) -> Reply {
   client.post("/runs/{run}/close", "\{\"blank\":{blank}}")
 }
 
+pub fn hand_run(client: TestClient, run: Str, to: Str) -> Reply {
+  client.post("/runs/{run}/handover", json.object().put("to", to).finish())
+}
+
 // Records a result of 4.2.
 pub fn enter(client: TestClient, run: Str, aliquot: Str) -> Reply {
   client.post("/runs/{run}/results", "\{\"aliquot\":\"{aliquot}\",\"value\":4.2}")

@@ -4,7 +4,7 @@ import server/access_test { Customer }
 import server/request_search
 import server/scenarios { fill_in_path, served_routes, stored_rows }
 import ./lab {
-  because, call_off, close_run, divide, draw, enter, hand, hire, nitrate, open_run, sign,
+  because, call_off, close_run, divide, draw, enter, hand, hand_run, hire, nitrate, open_run, sign,
   the_manager, with_server, with_token,
 }
 
@@ -50,6 +50,7 @@ fn set_up_team(name: Str) -> Customer {
   for client in [reviewer, both] { expect sign(client, ids[0]).status() == 200 }
   expect sign(reviewer, ids[1]).status() == 200
   _ = open_run(analyst)
+  expect hand_run(analyst, open_run(analyst), "{name}-both").status() == 200
 
   Customer {
     people: [both, analyst, reviewer, clerk],
@@ -65,7 +66,10 @@ fn set_up_team(name: Str) -> Customer {
       ),
       (analyst, "POST /samples/* except /samples/:id/aliquots"),
       (analyst, "POST /results/* except /results/:id/correct"),
-      (reviewer, "POST /* except /results/:id/approve /results/:id/reject /runs/:id/void"),
+      (
+        reviewer,
+        "POST /* except /results/:id/approve /results/:id/reject /runs/:id/void /runs/:id/handover",
+      ),
     ],
   }
 }

@@ -21,6 +21,10 @@ pub type Line = Text
 pub data Why { reason: Line }
 pub Why is Json
 
+// The body of a request to hand over an aliquot or a run.
+pub data Handover { to: Name, note: Line? }
+pub Handover is Json
+
 // What an instrument reports, in its test's unit. Near zero, noise can make it negative.
 pub type Reading = Decimal(6) where -1_000_000_000 <= it <= 1_000_000_000
 
@@ -57,7 +61,8 @@ pub data Aliquot {
 pub data Blank { value: Reading, at: Moment }
 pub data Remark { by: Text, at: Moment, reason: Line }
 
-// A run is open until it has its blank. `voiding` is set if someone voided it by hand.
+// A run is open until it has its blank. `analyst` is who has it now, and `voiding` is set if
+// someone voided it by hand.
 pub data Run {
   lab_test: Text,
   analyst: Text,
@@ -65,6 +70,9 @@ pub data Run {
   blank: Blank? = none,
   voiding: Remark? = none,
 }
+
+pub data RunHandover { from: Text, to: Text, by: Text, at: Moment, note: Line? }
+pub RunHandover is Json { writes_null = true }
 
 pub data Approval { by: Text, at: Moment }
 pub Approval is Json

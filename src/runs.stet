@@ -1,4 +1,5 @@
-// Runs: an analyst opens one, records results in it, and closes it with its blank.
+// Runs: an analyst opens one, records results in it, and closes it with its blank. Until then, it
+// may be handed to another analyst.
 import error
 import json { Json }
 import server/http { Created, Reply, Request, Response, SignedIn }
@@ -8,13 +9,14 @@ import ./definitions { has_clean_blank, is_void }
 import ./lab_tests
 import ./paging { Listing, Wanted }
 import ./quality { RunStatus }
-import ./records { Blank, Name, Reading, Remark, Run, Why }
+import ./records { Blank, Handover, Name, Reading, Remark, Run, RunHandover, Why }
 import ./state { State, database }
 
 pub fn add_routes(edit router: http.Router<Text>) {
   router.write("POST /runs", open)
   router.write("POST /runs/:id/close", close)
   router.write("POST /runs/:id/void", void)
+  router.write("POST /runs/:id/handover", hand_over)
   router.read("GET /runs", list)
   router.read("GET /runs/:id", show)
 }
@@ -29,6 +31,7 @@ data RunView {
   blank: Reading?,
   blank_limit: Reading,
   voided: Remark?,
+  handovers: List<RunHandover>,
 }
 
 RunView is Json { writes_null = true }
@@ -50,6 +53,7 @@ fn view(state: State, id: Str, run: Run) -> RunView {
     blank: run.blank?.value,
     blank_limit: lab_test.blank_limit,
     voided: run.voiding,
+    handovers: state.run_handovers.all().under(id).values(),
   }
 }
 
@@ -88,17 +92,33 @@ fn close(caller: SignedIn<Text>, request: Request, id: Str, closing: Closing) ->
 // This is for what the blank didn't show, such as a faulty instrument or a mistyped blank.
 fn void(caller: SignedIn<Text>, request: Request, id: Str, why: Why) -> Response {
   database.write(request, caller, (state, tx) => {
-    var run = if access.is_allowed(state, tx.user_id, :review) {
-      error.found(state.runs.get(id))
-    } else {
-      access.own_run(state, tx.user_id, id)
-    }
-
+    var run = access.run_to_oversee(state, tx.user_id, id)
     if quality.run_status(run, state.lab_test(run.lab_test)) == :void {
       fail error.conflict("the run is already void", code: "run_void")
     }
 
     run.voiding = Remark { by: tx.user_id, at: tx.now, reason: why.reason }
+    state.runs.put(id, run)
+    http.json_of(200, view(state, id, run))
+  })
+}
+
+fn hand_over(caller: SignedIn<Text>, request: Request, id: Str, handover: Handover) -> Response {
+  Handover { to, note } = handover
+  database.write(request, caller, (state, tx) => {
+    var run = access.run_to_oversee(state, tx.user_id, id)
+    check_open(run)
+    if not access.is_allowed(state, to, :bench_work) {
+      fail error.conflict("a run can only go to a current analyst", code: "not_an_analyst")
+    }
+
+    if to == run.analyst {
+      fail error.conflict("they already have the run", code: "already_analyst")
+    }
+
+    record = RunHandover { from: run.analyst, to, by: tx.user_id, at: tx.now, note }
+    state.run_handovers.insert((id, tx.new_id()), record)
+    run.analyst = to
     state.runs.put(id, run)
     http.json_of(200, view(state, id, run))
   })

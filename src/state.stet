@@ -9,7 +9,8 @@ import ./definitions
 import ./history { Event }
 import ./progress
 import ./records {
-  Aliquot, Approval, LabResult, LabTest, Line, Order, Person, Remark, Role, Run, Sample,
+  Aliquot, Approval, LabResult, LabTest, Line, Order, Person, Remark, Role, Run, RunHandover,
+  Sample,
 }
 import ./staff_history { Given, StaffChange, StaffEvent }
 
@@ -89,8 +90,8 @@ pub OrderIndexes is store.Indexes<(Text, Text), Order> {
 }
 
 // Tests and people are keyed by name, an order by its sample's id and its test's name, an event by
-// its container's id or its person's name and then its own id, and the rest by id. A name may look
-// like an id, so the histories are kept apart.
+// its container's id or its person's name and then its own id, a run's handover likewise, and the
+// rest by id. A name may look like an id, so the histories are kept apart.
 pub type State {
   pub lab_tests: store.Table<Text, LabTest> = store.Table(),
   pub people: store.Table<Text, Person, store.InMemory, PersonIndexes> = store.Table(),
@@ -99,6 +100,7 @@ pub type State {
   pub history: store.Table<(Text, Text), Event> = store.Table(),
   pub aliquots: store.Table<Text, Aliquot, store.InMemory, AliquotIndexes> = store.Table(),
   pub runs: store.Table<Text, Run, store.InMemory, RunIndexes> = store.Table(),
+  pub run_handovers: store.Table<(Text, Text), RunHandover> = store.Table(),
   pub results: store.Table<Text, LabResult, store.InMemory, ResultIndexes> = store.Table(),
   pub orders: store.Table<(Text, Text), Order, store.InMemory, OrderIndexes> = store.Table(),
 }
@@ -134,8 +136,18 @@ pub State is saved_state.Stored {
   // These run after every change, and a change that breaks one isn't saved.
   fn rules(before: State, after: State, edit tx: Tx) {
     // A new table won't compile until it's listed here.
-    State { lab_tests, people, staff_history, samples, history, aliquots, runs, results, orders } =
-      after
+    State {
+      lab_tests,
+      people,
+      staff_history,
+      samples,
+      history,
+      aliquots,
+      runs,
+      run_handovers,
+      results,
+      orders,
+    } = after
 
     limits_are_fixed = lab_tests.all_old_rows(before.lab_tests, _ => false)
     kept_limits = tx.keeps_rule("a test's limits never change", limits_are_fixed)
@@ -156,6 +168,7 @@ pub State is saved_state.Stored {
 
     history_is_fixed = history.all_old_rows(before.history, _ => false)
       and staff_history.all_old_rows(before.staff_history, _ => false)
+      and run_handovers.all_old_rows(before.run_handovers, _ => false)
     kept_history = tx.keeps_rule("history is never rewritten", history_is_fixed)
     proved require kept_history
 
@@ -238,12 +251,32 @@ pub State is saved_state.Stored {
 
     runs_only_advance = runs.all_changes(before.runs, (_, was, now) => {
       later = now else return false
-      earlier = was else return later.analyst == tx.user_id
+      earlier = was else return true
       only_adds_to_run(earlier, later)
     })
 
-    kept_runs = tx.keeps_rule("a run's analyst, blank and voiding are final", runs_only_advance)
+    kept_runs = tx.keeps_rule("a run's test, blank and voiding are final", runs_only_advance)
     proved require kept_runs
+
+    analysts_are_recorded = runs.all_changes(before.runs, (id, was, now) => {
+      earlier = was else return now?.analyst == tx.user_id
+      now?.analyst == earlier.analyst
+        or run_handovers.count_under(id) > before.run_handovers.count_under(id)
+    })
+
+    kept_analysts =
+      tx.keeps_rule("a run is its opener's until a handover is on record", analysts_are_recorded)
+    proved require kept_analysts
+
+    handovers_are_allowed = run_handovers.all_changes(before.run_handovers, ((id, _), _, now) => {
+      is_handover_allowed(before, after, tx, id, now else return true)
+    })
+
+    kept_handovers = tx.keeps_rule(
+      "only its analyst or a reviewer hands over a run, while it's open, to another analyst",
+      handovers_are_allowed,
+    )
+    proved require kept_handovers
 
     blanks_are_genuine = runs.all_changes(before.runs, (_, was, now) => {
       is_run_by_analyst(before, tx, was, now else return true)
@@ -370,6 +403,9 @@ pub State is saved_state.Stored {
       and staff_history.all_changes(before.staff_history, ((name, _), _, now) => {
         is_true_staff_event(before, after, tx, name, now else return true)
       })
+      and run_handovers.all_changes(before.run_handovers, ((id, _), _, now) => {
+        is_true_handover(before, after, tx, id, now else return true)
+      })
 
     kept_events = tx.keeps_rule("an event says truly what happened", events_are_true)
     proved require kept_events
@@ -437,9 +473,11 @@ fn volumes_add_up(before: State, after: State) -> Bool {
   from_samples and from_aliquots
 }
 
+// Its analyst has a rule of its own.
 fn only_adds_to_run(earlier: Run, later: Run) -> Bool {
   later == Run {
     ..earlier,
+    analyst: later.analyst,
     blank: earlier.blank else later.blank,
     voiding: earlier.voiding else later.voiding,
   }

@@ -366,15 +366,87 @@ test "an emptied container stays empty" {
   })
 }
 
-test "a run's analyst, blank and voiding are final" {
-  rule = "a run's analyst, blank and voiding are final"
+test "a run's test, blank and voiding are final" {
+  rule = "a run's test, blank and voiding are final"
   expect rule_broken("ann", state => state.runs.put("open", anns_run(0))) == ""
   expect rule_broken("ann", state => state.runs.put("dirty", anns_run(0))) == rule
   expect rule_broken("ann", state => state.runs.put("voided", anns_run(0))) == rule
   expect rule_broken("ann", state => state.runs.remove("dirty")) == rule
+  for_lead = Run { ..anns_run(none), lab_test: "lead" }
+  expect rule_broken("ann", state => state.runs.put("open", for_lead)) == rule
+}
+
+const ann_to_bo = RunHandover { from: "ann", to: "bo", by: "ann", at: Moment.epoch(), note: none }
+
+fn pass_run(edit state: State, id: Str, handover: RunHandover) {
+  expect state.runs.update(id, run => run.analyst = handover.to)
+  state.run_handovers.put((id, "{state.run_handovers.size()}"), handover)
+}
+
+// The lab once one of Ann's runs has gone to each of these people in turn.
+fn lab_after_handovers(id: Str, receivers: [Str]) -> State {
+  var state = busy_lab()
+  for to in receivers {
+    from = state.run(id).analyst
+    pass_run(edit state, id, RunHandover { ..ann_to_bo, from, to, by: from })
+  }
+
+  state
+}
+
+test "a run is its opener's until a handover is on record" {
+  rule = "a run is its opener's until a handover is on record"
+  expect rule_broken("ann", state => pass_run(edit state, "open", ann_to_bo)) == ""
   expect rule_broken("bo", state => state.runs.put("new", anns_run(none))) == rule
   expect rule_broken("bo", state => state.runs.put("open", Run { ..anns_run(none), analyst: "bo" }))
     == rule
+}
+
+test "only its analyst or a reviewer hands over a run, while it's open, to another analyst" {
+  rule = "only its analyst or a reviewer hands over a run, while it's open, to another analyst"
+  for by in ["ann", "rita"] {
+    handover = RunHandover { ..ann_to_bo, by }
+    expect rule_broken(by, state => pass_run(edit state, "open", handover)) == ""
+    expect rule
+      == rule_broken_in(each_lab_without(by), by, state => pass_run(edit state, "open", handover))
+  }
+
+  for by in ["bo", "cleo", manager, ""] {
+    handover = RunHandover { ..ann_to_bo, by }
+    expect rule_broken(by, state => pass_run(edit state, "open", handover)) == rule
+  }
+
+  for to in ["ann", "rita", "cleo", "nobody"] {
+    handover = RunHandover { ..ann_to_bo, to }
+    expect rule_broken("ann", state => pass_run(edit state, "open", handover)) == rule
+  }
+
+  for id in ["clean", "dirty", "abandoned"] {
+    expect rule_broken("ann", state => pass_run(edit state, id, ann_to_bo)) == rule
+  }
+}
+
+test "a run's handover says truly who gave it to whom, and when" {
+  lie = each(
+    RunHandover { ..ann_to_bo, from: "di" },
+    RunHandover { ..ann_to_bo, to: "di" },
+    RunHandover { ..ann_to_bo, by: "rita" },
+    RunHandover { ..ann_to_bo, at: Moment.epoch() - 1h },
+  )
+
+  expect "an event says truly what happened" == rule_broken("ann", state => {
+    pass_run(edit state, "open", ann_to_bo)
+    state.run_handovers.put(("open", "0"), lie)
+  })
+}
+
+test "a run's handover is never rewritten" {
+  rule = "history is never rewritten"
+  before = lab_after_handovers("open", ["bo"])
+  noted = RunHandover { ..ann_to_bo, note: "An afterthought" }
+  expect rule == rule_broken_in(before, "ann", state => state.run_handovers.remove(("open", "0")))
+  expect rule
+    == rule_broken_in(before, "ann", state => state.run_handovers.put(("open", "0"), noted))
 }
 
 test "only its analyst opens a run and enters its blank" {

@@ -47,6 +47,13 @@ fn adds_result(before: State, after: State, aliquot_id: Str, run_id: Str) -> Boo
   })
 }
 
+fn is_true_handover(before: State, after: State, tx: Tx, id: Str, handover: RunHandover) -> Bool {
+  handover.by == tx.user_id
+    and handover.at == tx.now
+    and before.runs.get(id)?.analyst == handover.from
+    and after.runs.get(id)?.analyst == handover.to
+}
+
 fn is_true_staff_event(before: State, after: State, tx: Tx, name: Str, event: StaffEvent) -> Bool {
   if event.by != tx.user_id or event.at != tx.now { return false }
   person = after.people.get(name) else return false
