@@ -51,10 +51,11 @@ pub fn run_to_oversee(state: State, name: Str, id: Str) -> Run {
   own_run(state, name, id)
 }
 
+// Returns a result for its run's analyst to correct, whoever recorded it.
 pub fn own_result(state: State, name: Str, id: Str) -> LabResult {
   permit(state, name, :bench_work)
   row = error.found(state.results.get(id))
-  if row.analyst != name {
+  if state.run(row.run).analyst != name {
     fail error.forbidden("the result is from another analyst's run", code: "not_your_run")
   }
 

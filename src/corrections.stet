@@ -76,7 +76,7 @@ fn correct_result(caller: SignedIn<Text>, request: Request, id: Str, new: NewVal
       sample: original.sample,
       aliquot: original.aliquot,
       run: original.run,
-      analyst: original.analyst,
+      analyst: tx.user_id,
       value: new.value,
       tested_at: original.tested_at,
       correction: Correction { of: id, at: tx.now, reason: new.reason },

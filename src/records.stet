@@ -80,7 +80,8 @@ pub Approval is Json
 pub data Correction { of: Text, at: Moment, reason: Line }
 pub Correction is Json
 
-// A value never changes. A correction is a new result, and the two name each other.
+// A value never changes. A correction is a new result, and the two name each other. `analyst` is
+// who entered the value, and had the run at the time.
 pub data LabResult {
   sample: Text,
   aliquot: Text,

@@ -2,7 +2,7 @@ import tasks
 import server/scenarios { TestClient, anonymous, kill, move_clock, start }
 import ./lab {
   Lab, Made, because, close_run, column, draw, enter, hand, hand_run, hire, open_run, refusal,
-  set_clock, ten_o_clock, with_lab,
+  retype, set_clock, ten_o_clock, with_lab,
 }
 
 with scenarios
@@ -114,6 +114,21 @@ test "a run's giver keeps their aliquots, and can no longer act as its analyst" 
     expect enter(lab.bo, made.run, aliquot).status() == 201
     expect lab.bo.post("/runs/{made.run}/void", because).text_at("voided.by") == "bo"
     expect refusal(hand_run(lab.bo, made.run, "cy")) == "409 run_not_open"
+  })
+}
+
+test "a run's receiver corrects the giver's result in their own name, and the giver can't" {
+  is_closed = each(false, true)
+  with_open_run((lab, _, made) => {
+    expect hand_run(lab.ann, made.run, "bo").status() == 200
+    if is_closed { expect close_run(lab.bo, made.run, "0.01").status() == 200 }
+    expect refusal(retype(lab.ann, made.id, "4.3")) == "403 not_your_run"
+
+    fixed = retype(lab.bo, made.id, "4.3")
+    expect fixed.status() == 201 and fixed.text_at("analyst") == "bo"
+    original = lab.bo.get("/results/{made.id}")
+    expect original.text_at("status") == "superseded" and original.text_at("analyst") == "ann"
+    expect fixed.text_at("tested_at") == original.text_at("tested_at")
   })
 }
 

@@ -308,6 +308,7 @@ pub State is saved_state.Stored {
       correction = row.correction else return is_fresh_result(before, after, tx, row)
       original = before.results.get(correction.of) else return false
       row.analyst == tx.user_id
+        and before.runs.get(row.run)?.analyst == tx.user_id
         and correction.at == tx.now
         and row.value != original.value
         and has_same_testing(original, row)
@@ -486,6 +487,7 @@ fn only_adds_to_run(earlier: Run, later: Run) -> Bool {
 // Approvals have a rule of their own.
 fn only_adds_to_result(earlier: LabResult, later: LabResult) -> Bool {
   has_same_testing(earlier, later)
+    and later.analyst == earlier.analyst
     and later.value == earlier.value
     and later.correction == earlier.correction
     and (earlier.rejection is none or later.rejection == earlier.rejection)
@@ -493,8 +495,7 @@ fn only_adds_to_result(earlier: LabResult, later: LabResult) -> Bool {
 }
 
 fn has_same_testing(a: LabResult, b: LabResult) -> Bool {
-  (a.sample, a.aliquot, a.run, a.analyst, a.tested_at)
-    == (b.sample, b.aliquot, b.run, b.analyst, b.tested_at)
+  (a.sample, a.aliquot, a.run, a.tested_at) == (b.sample, b.aliquot, b.run, b.tested_at)
 }
 
 // Whether this change's analyst has just used up the aliquot, in their own open run for its test.

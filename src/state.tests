@@ -496,6 +496,8 @@ test "a result is never rewritten" {
   rule = "a result is never rewritten"
   altered = LabResult { ..anns_result("clean"), value: 0 }
   expect rule_broken("ann", state => state.results.put("clean", altered)) == rule
+  renamed = LabResult { ..anns_result("clean"), analyst: "bo" }
+  expect rule_broken("ann", state => state.results.put("clean", renamed)) == rule
   for id in ["dirty", "rejected", "superseded"] {
     expect rule_broken("ann", state => state.results.put(id, anns_result("clean"))) == rule
   }
@@ -544,7 +546,7 @@ fn correct(edit state: State, id: Str, row: LabResult) {
   state.results.put("new", LabResult { ..row, value: 1, correction })
 }
 
-test "a correction keeps its result's analyst, run and time" {
+test "a correction is its run's analyst's, and keeps its result's run and time" {
   rule = "a result says truly who tested what, and when"
   genuine = anns_result("clean")
   backdated = LabResult { ..genuine, tested_at: Moment.epoch() - 1h }
@@ -557,6 +559,15 @@ test "a correction keeps its result's analyst, run and time" {
     "ann",
     state => correct(edit state, "clean", genuine),
   ) == rule
+}
+
+test "once a run is handed over, only its receiver corrects a result, in their own name" {
+  (caller, analyst) = (each("ann", "bo", "di"), each("ann", "bo", "di"))
+  row = LabResult { ..anns_result("open"), analyst }
+  before = lab_after_handovers("open", ["bo"])
+  rule = "a result says truly who tested what, and when"
+  expect rule_broken_in(before, caller, state => correct(edit state, "open", row))
+    == if caller == "bo" and analyst == "bo" { "" } else { rule }
 }
 
 test "a correction has a new value, and says truly when it was made" {
