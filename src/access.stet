@@ -62,10 +62,12 @@ pub fn own_result(state: State, name: Str, id: Str) -> LabResult {
   row
 }
 
+// Whoever has held a run had a hand in all its results, since they share its blank, and one analyst
+// may correct what another tested.
 pub fn result_to_review(state: State, name: Str, id: Str) -> LabResult {
   permit(state, name, :review)
   row = error.found(state.results.get(id))
-  if row.analyst == name {
+  if state.has_held_run(name, row.run) {
     fail error.forbidden("nobody reviews a test that they performed", code: "own_work")
   }
 

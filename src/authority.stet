@@ -60,5 +60,8 @@ fn is_handover_allowed(
 
 fn is_rejection_allowed(before: State, tx: Tx, was: LabResult?, row: LabResult) -> Bool {
   (none, some(rejection)) = (was?.rejection, row.rejection) else return true
-  is_signed(rejection, tx) and before.has_role(tx.user_id, :reviewer) and tx.user_id != row.analyst
+  is_signed(rejection, tx)
+    and before.has_role(tx.user_id, :reviewer)
+    and tx.user_id != row.analyst
+    and not before.has_held_run(tx.user_id, row.run)
 }

@@ -3,8 +3,8 @@ import tasks
 import server/scenarios { Reply, anonymous, kill, move_clock, start }
 import server/two_worlds
 import ./lab {
-  Lab, ask_for, because, call_off, close_run, draw, enter, hand, hire, open_run, refusal, retype,
-  set_up_lab, sign, with_lab, with_server, with_token,
+  Lab, ask_for, because, call_off, close_run, draw, enter, hand, hand_run, hire, open_run, refusal,
+  retype, set_up_lab, sign, with_lab, with_server, with_token,
 }
 
 with scenarios
@@ -50,6 +50,48 @@ test "only reviewers approve, and never their own work" {
     }
 
     expect sign(both, lab.result_by(lab.ann).id).status() == 200
+  })
+}
+
+test "nobody who has held a run reviews any of its results, whoever entered them" {
+  with_lab(lab => {
+    [di, ed, flo] = ["di", "ed", "flo"].map(name => hire(name, ["analyst", "reviewer"]))
+      else panic("three were hired")
+    run = open_run(di)
+    (kept, mistyped) = (enter(di, run, lab.aliquot_for(di)), enter(di, run, lab.aliquot_for(di)))
+    expect hand_run(di, run, "ed").status() == 200
+    expect hand_run(ed, run, "bo").status() == 200
+    added = enter(lab.bo, run, lab.aliquot_for(lab.bo))
+    corrected = retype(lab.bo, mistyped.text_at("id"), "4.3")
+    expect hand_run(lab.bo, run, "flo").status() == 200
+    expect close_run(flo, run, "0").status() == 200
+
+    for id in [kept, added, corrected].map(reply => reply.text_at("id")) {
+      for client in [di, ed, flo] {
+        expect refusal(sign(client, id)) == "403 own_work"
+        expect refusal(client.post("/results/{id}/reject", because)) == "403 own_work"
+      }
+
+      lab.release(id)
+    }
+
+    expect sign(ed, lab.result_by(lab.ann).id).status() == 200
+  })
+}
+
+test "a reviewer who only moved a run may review it, and one who took it no longer may" {
+  with_lab(lab => {
+    (di, run) = (hire("di", ["analyst", "reviewer"]), open_run(lab.ann))
+    first = enter(lab.ann, run, lab.aliquot_for(lab.ann)).text_at("id")
+    expect di.post("/results/{first}/reject", because).status() == 200
+    expect hand_run(di, run, "di").text_at("analyst") == "di"
+    expect di.get("/results/{first}").text_at("status") == "rejected"
+
+    expect hand_run(lab.rita, run, "ann").status() == 200
+    second = retype(lab.ann, first, "4.3").text_at("id")
+    expect close_run(lab.ann, run, "0").status() == 200
+    expect refusal(sign(di, second)) == "403 own_work"
+    lab.release(second)
   })
 }
 
@@ -202,6 +244,7 @@ test "a clerk or the manager can't tell what an unreleased result says, or how i
     // The test can't make up these requests by itself.
     for client in [lab.cleo, lab.manager, anonymous()] {
       _ = hand(client, aliquot, "bo")
+      _ = hand_run(client, run, "bo")
       _ = client.post("/results/{made.id}/reject", because)
       _ = client.post("/samples/{made.sample}/discard", because)
       _ = call_off(client, made.sample, "nitrate")

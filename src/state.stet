@@ -79,6 +79,15 @@ pub RunIndexes is store.Indexes<Text, Run> {
   }
 }
 
+// `giver` is by run, and then by who had it.
+pub data RunHandoverIndexes { giver: store.Index<(Text, Text)> }
+
+pub RunHandoverIndexes is store.Indexes<(Text, Text), RunHandover> {
+  fn add_keys(edit self, key: (Text, Text), handover: RunHandover) {
+    @giver.add((key.0, handover.from))
+  }
+}
+
 // `answered_in` is by the answer's run. Both leave out the cancelled ones.
 pub data OrderIndexes { unanswered: store.Index<Bool>, answered_in: store.Index<Text> }
 
@@ -100,7 +109,8 @@ pub type State {
   pub history: store.Table<(Text, Text), Event> = store.Table(),
   pub aliquots: store.Table<Text, Aliquot, store.InMemory, AliquotIndexes> = store.Table(),
   pub runs: store.Table<Text, Run, store.InMemory, RunIndexes> = store.Table(),
-  pub run_handovers: store.Table<(Text, Text), RunHandover> = store.Table(),
+  pub run_handovers: store.Table<(Text, Text), RunHandover, store.InMemory, RunHandoverIndexes> =
+    store.Table(),
   pub results: store.Table<Text, LabResult, store.InMemory, ResultIndexes> = store.Table(),
   pub orders: store.Table<(Text, Text), Order, store.InMemory, OrderIndexes> = store.Table(),
 }
@@ -124,6 +134,11 @@ pub fn State.run(self, id: Str) -> Run {
 
 pub fn State.lab_result(self, id: Str) -> LabResult {
   @results.get(id) else panic("the caller has found or saved the result")
+}
+
+// Whether they're the run's analyst, or ever were.
+pub fn State.has_held_run(self, name: Str, id: Str) -> Bool {
+  @runs.get(id)?.analyst == name or @run_handovers.count_by(it => it.giver, (id, name)) > 0
 }
 
 pub State is saved_state.Stored {
@@ -339,6 +354,7 @@ pub State is saved_state.Stored {
       later.approvals == earlier.approvals
         or (later.approvals == earlier.approvals + [Approval { by: tx.user_id, at: tx.now }]
           and before.has_role(tx.user_id, :reviewer)
+          and not after.has_held_run(tx.user_id, later.run)
           and after.is_valid_run(later.run))
     })
 

@@ -636,6 +636,17 @@ test "only a reviewer who didn't test it rejects a result" {
   expect rule_broken("ann", state => add_result(edit state, born_rejected)) == rule
 }
 
+test "nobody who has held a run approves or rejects a result in it" {
+  holders: List<List<Str>> = [["di"], ["di", "bo"], ["bo", "di", "ann"]]
+  before = lab_after_handovers("clean", each(holders))
+  expect rule_broken_in(before, "rita", state => approve_as(edit state, "clean", "rita")) == ""
+  expect rule_broken_in(before, "di", state => approve_as(edit state, "clean", "di"))
+    == "an approval is a reviewer's own, in a valid run"
+  expect rule_broken_in(before, "di", state => reject_as(edit state, "open", "di")) == ""
+  expect rule_broken_in(before, "di", state => reject_as(edit state, "clean", "di"))
+    == "only a reviewer who didn't test it rejects a result"
+}
+
 fn supersede(edit state: State, id: Str, next: Str) {
   expect state.results.update(id, row => row.superseded_by = next)
 }
