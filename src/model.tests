@@ -3,7 +3,8 @@
 import json
 import server/scenarios { Reply, TestClient, kill, move_clock, start }
 import ./lab {
-  Lab, ask_for, because, call_off, close_run, hand, hire, ids_in, sign, with_lab, with_token,
+  Lab, ask_for, because, call_off, close_run, hand, hand_run, hire, ids_in, sign, with_lab,
+  with_token,
 }
 
 type Who = cleo | ann | di | rita | rex | manager
@@ -36,6 +37,7 @@ type Step =
   | discard(Pick)
   | open(Assay)
   | enter(Pick, Pick, Value)
+  | hand_run(Pick, Who)
   | close(Pick, BlankValue)
   | void(Pick)
   | approve(Pick)
@@ -72,12 +74,23 @@ data Jar {
 }
 
 data Tube { id: Text, jar: Int, assay: Assay?, holder: Who, left: Int }
-data Batch { id: Text, assay: Assay, analyst: Who, is_open: Bool = true, is_void: Bool = false }
+
+data Batch {
+  id: Text,
+  assay: Assay,
+  analyst: Who,
+  handovers: List<Passing> = [],
+  is_open: Bool = true,
+  is_void: Bool = false,
+}
+
+data Passing { from: Who, to: Who, by: Who }
 
 data Finding {
   id: Text,
   tube: Int,
   batch: Int,
+  analyst: Who,
   value: Value,
   tested: Int,
   corrected: Int? = none,
@@ -160,6 +173,7 @@ fn Model.take_step(edit self, who: Who?, step: Step) {
     :open(assay) => @open(who else :ann, assay)
     :enter(run, pick, value) =>
       @enter(who, index(run, @batches.size), index(pick, @tubes.size), value)
+    :hand_run(pick, to) => @hand_run(who, index(pick, @batches.size), to)
     :close(pick, blank) => @close(who, index(pick, @batches.size), blank)
     :void(pick) => @void(who, index(pick, @batches.size))
     :approve(pick) => @approve(who, index(pick, @findings.size))
@@ -334,7 +348,24 @@ fn Model.enter(edit self, named: Who?, batch: Int, tube: Int, value: Value) {
   is_suitable = @tubes[tube].left > 0 and @tubes[tube].assay == @batches[batch].assay
   if not @works(who, reply, may, is_open and is_suitable) { return }
   @tubes[tube].left = 0
-  @findings.push(Finding { id: reply.text_at("id"), tube, batch, value, tested: @today })
+  @findings.push(Finding {
+    id: reply.text_at("id"),
+    tube,
+    batch,
+    analyst: who,
+    value,
+    tested: @today,
+  })
+}
+
+fn Model.hand_run(edit self, named: Who?, at: Int, to: Who) {
+  from = @batches[at].analyst
+  who = named else from
+  reply = hand_run(@client(who), @batches[at].id, to.name)
+  is_possible = @batches[at].is_open and @is_a(to, :analyst) and to != from
+  if not @works(who, reply, @is_a(who, :reviewer) or @runs(who, at), is_possible) { return }
+  @batches[at].analyst = to
+  @batches[at].handovers.push(Passing { from, to, by: who })
 }
 
 fn Model.close(edit self, named: Who?, at: Int, blank: Int) {
@@ -357,7 +388,8 @@ fn Model.void(edit self, named: Who?, at: Int) {
 }
 
 fn Model.may_review(self, who: Who, found: Finding) -> Bool {
-  @is_a(who, :reviewer) and who != @batches[found.batch].analyst
+  batch = @batches[found.batch]
+  @is_a(who, :reviewer) and who != batch.analyst and batch.handovers.all(one => one.from != who)
 }
 
 fn Model.approve(edit self, named: Who?, at: Int) {
@@ -392,6 +424,7 @@ fn Model.correct(edit self, named: Who?, at: Int, value: Value) {
     id: reply.text_at("id"),
     tube,
     batch,
+    analyst: who,
     value,
     tested,
     corrected: @today,
@@ -423,7 +456,7 @@ fn Model.compare_results(self) {
     expect shown.text_at("tested_at").starts_with(morning_of(found.tested).first_bytes(11) + "09:")
     expect shown.json_at("value") == "{found.value}.000000"
     expect ["sample", "aliquot", "run", "test", "analyst"].map(field => shown.text_at(field))
-      == [@jars[tube.jar].id, tube.id, batch.id, batch.assay.name, batch.analyst.name]
+      == [@jars[tube.jar].id, tube.id, batch.id, batch.assay.name, found.analyst.name]
     expect List.filled_by(shown.int_at("approvals.size"), i => shown.text_at("approvals.{i}.by"))
       == found.approvers.map(who => copy who.name)
     expect shown.int_at("earlier_rejections.size") == found.rejected_before.size
@@ -442,7 +475,14 @@ fn Model.compare_results(self) {
 
   for batch_at, batch in @batches {
     status = if batch.is_void { "void" } else if batch.is_open { "open" } else { "valid" }
-    expect @auditor.get("/runs/{batch.id}").text_at("status") == status
+    shown = @auditor.get("/runs/{batch.id}")
+    expect shown.text_at("status") == status and shown.text_at("analyst") == batch.analyst.name
+    expect shown.int_at("handovers.size") == batch.handovers.size
+    for i, one in batch.handovers {
+      expect ["from", "to", "by"].map(field => shown.text_at("handovers.{i}.{field}"))
+        == [one.from.name, one.to.name, one.by.name]
+    }
+
     expect ids_in(@auditor.get("/runs/{batch.id}/results?limit=200"))
       == @findings.filter(found => found.batch == batch_at).map(found => found.id)
   }
@@ -656,4 +696,39 @@ test "the model agrees on an order that's answered and reopened" (twists: [Twist
       model.compare_worklist()
     }
   })
+}
+
+// What can happen to an open run. Rex is an analyst too, so three people can take it.
+const shift_work: List<List<Move>> = [
+  [(none, :hand_run(0, :ann))],
+  [(none, :hand_run(0, :di))],
+  [(:ann, :hand_run(0, :rex))],
+  [(:di, :hand_run(0, :di))],
+  [(:rita, :hand_run(0, :ann))],
+  [(:ann, :draw(0, 1, :lead)), (none, :enter(0, 0, 1))],
+  [(:di, :draw(0, 1, :lead)), (:di, :enter(0, 0, 1))],
+  [(none, :correct(0, 0))],
+  [(:ann, :correct(1, 2))],
+  [(:di, :reject(0))],
+]
+
+test "the model agrees on who finishes and reviews a run that changes hands" (picks: [u8; 8])
+    with scenarios {
+  set_time_limit(5m)
+  var moves: List<Move> = [
+    (none, :set_jobs(:rex, :analyst, :reviewer)),
+    (none, :log_for(0, :lead, none)),
+    (none, :draw(0, 1, :lead)),
+    (none, :open(:lead)),
+    (none, :enter(0, 0, 1)),
+  ]
+
+  for pick in picks { moves += shift_work[Int(pick) % shift_work.size] }
+  moves.push((none, :close(0, 50_000)))
+  moves.push((none, :set_jobs(:ann, :analyst, :reviewer)))
+  for who in Who.all {
+    for pick in 0..2 { moves.push((who, :approve(pick))) }
+  }
+
+  agrees_on(moves)
 }
