@@ -1,7 +1,10 @@
 // Opens a data folder that the server wrote at commit 45f68e0. In it, Rita rejected Ann's 4.2, Ann
 // corrected that to 4.3 and then back, and Rex and Roy released it. Cleo is the clerk.
-import server/scenarios
-import ./lab { ask_for, column, hire, ids_in, refusal, retype, the_manager, with_files, with_token }
+import server/scenarios { kill, start }
+import ./lab {
+  ask_for, close_run, column, draw, enter, hire, ids_in, refusal, retype, sign, the_manager,
+  with_files, with_token,
+}
 
 with scenarios
 
@@ -49,5 +52,39 @@ test "a sample that was saved earlier has no orders, and its released result ans
     expect ask_for(cleo, sample, "nitrate").text_at("status") == "done"
     expect ask_for(cleo, sample, "ph").text_at("status") == "open"
     expect column(cleo.get("/orders"), "test") == ["ph"]
+  })
+}
+
+// The server wrote this one at commit 5639f3d. Its only sample has an order for nitrate, and Ann
+// has recorded a result for it in a run that's still open.
+const files_before_handovers: [(Str, [u8])] = embed "../test/lab_before_handovers/"
+
+test "a run that was saved earlier has no handovers, and can be handed over and finished" {
+  with_files(files_before_handovers, () => {
+    [ann, bo, rita, rex] = ["ann", "bo", "rita", "rex"].map(name => {
+      with_token(name, the_manager().post("/staff/{name}/token", "").text_at("token"))
+    }) else panic("four were signed in")
+
+    (runs, sample) = (ann.get("/runs"), ann.get("/samples").text_at("items.0.id"))
+    expect runs.json_at("items.0.handovers") == "[]"
+    run = runs.text_at("items.0.id")
+    handed = ann.post("/runs/{run}/handover", `{"to":"bo","note":"end of shift"}`)
+    expect ["status", "analyst", "opened_at"].map(field => handed.text_at(field))
+      == ["open", "bo", runs.text_at("items.0.opened_at")]
+    expect handed.int_at("handovers.size") == 1
+    expect ["from", "to", "by", "note"].map(field => handed.text_at("handovers.0.{field}"))
+      == ["ann", "bo", "ann", "end of shift"]
+
+    kill()
+    start([])
+    expect bo.get("/runs/{run}").body == handed.body
+    expect enter(bo, run, draw(bo, sample, "10").text_at("id")).status() == 201
+    expect close_run(bo, run, "0.01").status() == 200
+    for id in ids_in(bo.get("/runs/{run}/results")) {
+      for reviewer in [rita, rex] { expect sign(reviewer, id).status() == 200 }
+    }
+
+    expect column(bo.get("/samples/{sample}/report"), "analyst") == ["ann", "bo"]
+    expect column(bo.get("/samples/{sample}/orders"), "status") == ["done"]
   })
 }
