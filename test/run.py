@@ -2,7 +2,7 @@
 """Drives the built server, for what a simulation can't show: real cores, sockets and files.
 
 It runs in an empty folder, with the program's path in PROGRAM and a free port in PORT. To try a
-larger lab by hand, set RESULTS, CORRECTIONS, REJECTIONS, OPEN_ORDERS and TESTS.
+larger lab by hand, set RESULTS, CORRECTIONS, REJECTIONS, HANDOVERS, OPEN_ORDERS and TESTS.
 """
 import http.client
 import json
@@ -17,6 +17,7 @@ from datetime import datetime, timezone
 RESULTS = int(os.environ.get("RESULTS", 1000))
 CORRECTIONS = int(os.environ.get("CORRECTIONS", 1000))
 REJECTIONS = int(os.environ.get("REJECTIONS", 50))
+HANDOVERS = int(os.environ.get("HANDOVERS", 300))
 OPEN_ORDERS = int(os.environ.get("OPEN_ORDERS", 20))  # Each has 50 beside it that are done.
 TESTS = int(os.environ.get("TESTS", 300))
 WORKLIST_SECONDS = float(os.environ.get("WORKLIST_SECONDS", "inf"))
@@ -216,6 +217,23 @@ try:
     assert post(clerk, f"/samples/{large}/orders", {"test": test})["status"] == "open"
     assert worklist_page(ann, "?stage=drawn") == [(large, test)]
     post(clerk, f"/samples/{large}/orders/{test}/cancel", {"reason": LONGEST_LINE})
+
+    # Two reviewers race to hand one run back and forth, with the longest notes.
+    passed = post(ann, "/runs", {"test": test})["id"]
+
+    def hand_over(n):
+        body = {"to": ["ann", "bo"][n % 2], "note": LONGEST_LINE}
+        status, reply = send(reviewers[n % 2], "POST", f"/runs/{passed}/handover", body)
+        assert status == 200 or (status, reply["error"]) == (409, "already_analyst"), (status, reply)
+        return status
+
+    accepted = at_once(hand_over, range(HANDOVERS)).count(200)
+    local.connection = None  # It may have been idle for long enough to be closed.
+    shown = first_page(ann, "/runs")[0]
+    holders = ["ann"] + [item["to"] for item in shown["handovers"]]
+    assert [item["from"] for item in shown["handovers"]] + [shown["analyst"]] == holders
+    assert len(shown["handovers"]) == accepted > 0
+    assert len(list(every_item(ann, "/runs"))) == len(runs) + 3
 
     server.terminate()
     assert server.wait(30) == 0, "the server didn't stop cleanly"
