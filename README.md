@@ -55,6 +55,7 @@ one or `{}`, and anything else gets 400. A person may have several roles.
 | The run's analyst | `POST /runs/:id/results` | `aliquot`, `value` |
 | The run's analyst | `POST /runs/:id/close` | `blank` |
 | The run's analyst, or a reviewer | `POST /runs/:id/void` | `reason` |
+| The run's analyst, or a reviewer | `POST /runs/:id/handover`, while it's open | `to`, `note?` |
 | The run's analyst | `POST /results/:id/correct` | `value`, `reason` |
 | Reviewer | `POST /results/:id/approve`. The second approval releases the result | |
 | Reviewer | `POST /results/:id/reject` | `reason` |
@@ -80,6 +81,11 @@ one or `{}`, and anything else gets 400. A person may have several roles.
   its deadline has passed. An order that isn't open has null and false.
 - A run is `open`, `valid` or `void`. A result is `awaiting_blank`, `in_review`, `released`,
   `rejected`, `superseded` or `void`, and always says whether it's `late`.
+- A run has `handovers`, oldest first, each as `{from, to, by, at, note}`. The receiver is its
+  `analyst` at once, and may correct any of its results. No aliquot changes hands. A handover gets
+  the first 409 that applies: `run_not_open`, `not_an_analyst` or `already_analyst`.
+- A result's `analyst` is whoever entered its value. **Nobody who has ever been a run's analyst
+  reviews any of its results:** they get 403 `own_work`.
 - A result's chain is the first result and each correction that follows from it. A correction gets
   409 `unchanged` if it repeats the value that it corrects, and otherwise 409 `was_rejected` if its
   value was rejected anywhere in the chain. A value that was only superseded may come back, and a
@@ -116,11 +122,17 @@ that runs before each change is saved, as a second line of defense.
 - Every aliquot has one custodian, who was a current analyst when they got it. Only they can use it
   or hand it on, and only while they're an analyst, except that the manager may move it.
 - A divided aliquot belongs to its parent's sample. A result has its aliquot's sample and test, and
-  its run's analyst.
-- Only a run's analyst enters its blank, and records or corrects its results. Only that analyst or a
-  reviewer voids it. Only a reviewer who isn't its analyst approves or rejects a result, and an
-  approval needs a valid run. Each of those is done by someone who has the role at that moment, and
-  is saved with the server's time, in no name but their own.
+  its analyst is or was its run's.
+- Only a run's present analyst enters its blank, and records or corrects its results. Only that
+  analyst or a reviewer voids it or hands it over. Only a reviewer who has never been its analyst
+  approves or rejects a result, and an approval needs a valid run. Each of those is done by someone
+  who has the role at that moment, and is saved with the server's time, in no name but their own.
+- A run has one analyst, who changes only while it's open, and only to another current analyst. Each
+  such change adds a handover that says truly who had the run and who got it, and none is ever
+  changed or removed. That it adds just one, with the note that was given, and that a run is shown
+  with all of them in order, is only tested.
+- Nobody who approved a result has been its run's analyst, before or since, or has entered any value
+  in that run.
 - A test's limits, a run's blank, and a result's value, analyst, run and time never change. That
   time is the server's when the result was first recorded, and is never before its sample was
   collected. Only a correction supersedes a result.
@@ -181,8 +193,8 @@ saves the number that it was sent, answers about the row that was asked for, or 
 - Tested against a plain model: that a legitimate request is accepted and saves what it says, that
   any other gets the right status, and that reports, the worklist, deadlines, custody lists and
   people's histories are complete. The model has several samples and tests, orders that are answered
-  and reopened, long chains of corrections, discards, changes of role and token, the manager's
-  moves, restarts and passing days.
+  and reopened, runs that change hands, long chains of corrections, discards, changes of role and
+  token, the manager's moves, restarts and passing days.
 - Tested by slow/worklist.sh, which the gate doesn't run: with 100,000 done orders and 2,000 open, a
   page of the worklist takes under a quarter of a second. We measured about 10 ms. The time grows
   with the open orders and the aliquots drawn for them. A done order costs as much as an open one if

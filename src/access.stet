@@ -67,7 +67,7 @@ pub fn own_result(state: State, name: Str, id: Str) -> LabResult {
 pub fn result_to_review(state: State, name: Str, id: Str) -> LabResult {
   permit(state, name, :review)
   row = error.found(state.results.get(id))
-  if state.has_held_run(name, row.run) {
+  if row.analyst == name or state.has_held_run(name, row.run) {
     fail error.forbidden("nobody reviews a test that they performed", code: "own_work")
   }
 

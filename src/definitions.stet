@@ -63,9 +63,15 @@ pub spec fn has_status(state: State, row: LabResult, status: ResultStatus) -> Bo
   }
 }
 
+// Whether they're the run's analyst, or it has ever been handed on from them.
+pub spec fn has_held(state: State, name: Str, run_id: Str) -> Bool {
+  state.runs.row(run_id)?.analyst == name
+    or any id: Text { state.run_handovers.row((run_id, id))?.from == name }
+}
+
 // Every result leads back through its aliquot and that one's parents to a single sample, and has
-// its run's analyst and test. So it's judged by the right collection time and holding time, and its
-// reviewers are kept apart from the right person.
+// its run's test and one of its analysts. So it's judged by the right collection time and holding
+// time, and its reviewers are kept apart from the right people.
 pub spec fn is_traceable(state: State) -> Bool {
   (every id: Text {
     if state.aliquots.row(id) is some(aliquot) {
@@ -81,12 +87,36 @@ pub spec fn is_traceable(state: State) -> Bool {
           and state.runs.row(row.run) is some(run)
           and aliquot.sample == row.sample
           and aliquot.lab_test == run.lab_test
-          and run.analyst == row.analyst
+          and has_held(state, row.analyst, row.run)
       }
     }
 }
 
 pub proof fn new_lab_is_traceable() { claim is_traceable(State {}) }
+
+// Nobody who approved a result has held its run, before or since. So they entered neither its
+// blank, nor any value in its chain.
+pub spec fn approvers_are_outsiders(state: State) -> Bool {
+  every id: Text {
+    if state.results.row(id) is some(row) {
+      every approval in row.approvals {
+        state.runs.row(row.run)?.blank is not none and not has_held(state, approval.by, row.run)
+      }
+    }
+  }
+}
+
+pub proof fn new_lab_has_no_inside_approver() { claim approvers_are_outsiders(State {}) }
+
+// The harm that a handover could do: someone approves what rests on a value that they entered.
+pub proof fn nobody_approves_own_run(state: State, approved_id: Str, entered_id: Str) {
+  require is_traceable(state) and approvers_are_outsiders(state)
+  claim if state.results.row(approved_id) is some(approved)
+      and state.results.row(entered_id) is some(entered)
+      and entered.run == approved.run {
+    every approval in approved.approvals { approval.by != entered.analyst }
+  }
+}
 
 // No result is dated before its sample was collected. Such a one would always count as in time.
 pub spec fn tests_follow_collection(state: State) -> Bool {

@@ -431,6 +431,10 @@ pub State is saved_state.Stored {
     // break a rule on purpose skip them.
     if not tx.skips_proof {
       proved require if definitions.is_traceable(before) { definitions.is_traceable(after) }
+      proved require if definitions.approvers_are_outsiders(before) {
+        definitions.approvers_are_outsiders(after)
+      }
+
       proved require if definitions.tests_follow_collection(before) {
         definitions.tests_follow_collection(after)
       }
