@@ -115,9 +115,9 @@ one or `{}`, and anything else gets 400. A person may have several roles.
 that runs before each change is saved, as a second line of defense.
 
 - The aliquots drawn from a container never add up to more than its volume, and nothing is drawn
-  once it has been tested or discarded. A draw's test of the volume refuses only an amount that's
+  once it has been tested or discarded. The check of a draw's volume refuses only an amount that's
   more than remains.
-- The test that a collection time isn't in the future accepts every time that has passed.
+- The check that a collection time isn't after the sample was logged accepts every earlier time.
 - Only a current clerk logs, corrects or discards a sample, and only a current analyst draws.
 - Every aliquot has one custodian, who was a current analyst when they got it. Only they can use it
   or hand it on, and only while they're an analyst, except that the manager may move it.
@@ -128,9 +128,7 @@ that runs before each change is saved, as a second line of defense.
   approves or rejects a result, and an approval needs a valid run. Each of those is done by someone
   who has the role at that moment, and is saved with the server's time, in no name but their own.
 - A run has one analyst, who changes only while it's open, and only to another current analyst. Each
-  such change adds a handover that says truly who had the run and who got it, and none is ever
-  changed or removed. That it adds just one, with the note that was given, and that a run is shown
-  with all of them in order, is only tested.
+  such change adds a handover that says truly who had the run and who got it.
 - Nobody who approved a result has been its run's analyst, before or since, or has entered any value
   in that run.
 - A test's limits, a run's blank, and a result's value, analyst, run and time never change. That
@@ -138,53 +136,61 @@ that runs before each change is saved, as a second line of defense.
   collected. Only a correction supersedes a result.
 - No change clears a late mark, whether the result stands or not, and a late result's correction is
   late too. A void run stays void, and a rejected or superseded result is never released again.
-- No correction has a value that had been rejected in its chain.
-- Only a current clerk places or cancels an order, and none is ever removed. Such a change adds to
-  its sample's history, and an event about an order is true of its change. That each order gets its
-  own event, and that only an open one is cancelled, is only tested.
-- No change discards a sample that has an open order.
-- Each change to a sample or an aliquot adds an event to its history, and no event is ever changed
-  or removed. An event's person and time are the change's, and its volumes, details, custodians and
-  run are what the change saved. That a change adds every event that it should, with the reason or
-  note that was given, is only tested.
+- No new correction has a value that was rejected in its chain. One that an earlier build saved may
+  have such a value, and can still be released.
+- Only a current clerk places or cancels an order, and no order is ever removed. That only an open
+  one can be cancelled is only tested.
+- No sample is discarded while it has an open order. It can still be emptied by draws, or by
+  correcting its volume, and its aliquots can be discarded.
+- Changing a sample or an aliquot, or placing or cancelling an order, adds to that container's
+  history. Each event has the right person, time, volumes, details, custodians, test and run. That
+  the history gets every event that it should, such as one for each order, is only tested.
 - Enrolling someone, or changing their roles or token, adds an event of that kind to their history,
-  with the change's person, time and new roles. None is ever changed or removed, and its type has no
-  place for a token. That each accepted request adds just one, even if it changes nothing, is only
-  tested.
+  with who did it, when, and any new roles. An event has no place for a token.
+- No event in a history, and no handover of a run, is ever changed or removed.
 
-**About what's sent.**
+For all histories and handovers, it's only tested that nothing is recorded twice, that a reason or a
+note is the one that was given, and that they're shown in full and in order.
 
-- Every field of a result is the stored one, or is worked out from the stored rows. That includes
-  its value, time, analyst and approvals. It's late exactly if it was tested more than its holding
-  time after collection, and void exactly if its run's blank is over the limit or someone voided the
-  run. It's released exactly if the blank is within the limit, nobody has voided, rejected or
-  corrected it, and two different people other than its analyst have approved it. This is proved of
-  `results.view` and of a report's items. That each route sends those is only tested.
+**About what's sent.** These are proved of the functions that work out the replies, such as
+`results.view` and `orders.view`. That each route uses them, for the right caller, is only tested.
+
+- Every field of a result agrees with what's saved, including its value, time, analyst and
+  approvals.
+- A result is late exactly if it was first recorded more than its holding time after its sample's
+  collection time. Until the sample has a result, a clerk can still move that time later.
 - A result is marked `corrected_after_deadline` exactly if it's a correction that was made more than
   its holding time after collection. So a value that was entered that late has one of the two marks.
-- `earlier_rejections` has every rejected result of the same aliquot that has a lower id, as it's
-  stored and in the order of those ids, and nothing else. An aliquot's results are a single chain.
-  That their ids rise along it rests on the library's `tx.new_id`, and is only tested.
-- A report has only released results, of its own sample. Its type has no `earlier_rejections`, and
-  no place for a correction's reason or the result that it replaced.
+- A result is void exactly if its run's blank is over the limit, or someone voided the run.
+- A result is released exactly if its run's blank is within the limit, nobody has voided, rejected
+  or corrected it, and two different people other than its analyst have approved it.
+- `earlier_rejections` has just the rejected results that come before it in its chain, in order. The
+  proof goes by their ids. That a later result gets a higher id is only tested.
+- A report has only released results, of its own sample. It has no place for `earlier_rejections`,
+  a correction's reason or the result that a correction replaced. Its `outstanding` names just the
+  tests of the sample's open orders.
 - An order has its sample's present label and deadline. Unless it's cancelled, it's `done` exactly
-  if its sample has a released result for its test. A stage that's shown is the first that applies,
-  and only an analyst or a reviewer is shown `stage` or `overdue`. This is proved of `orders.view`.
-  That they do get both, and the value of `overdue`, are only tested.
-- The function that works out `outstanding` names just the tests of the sample's open orders. That
-  they're sorted is only tested.
-- The worklist's search finds only open orders, and finds all of them unless a filter, a cursor or
-  the page's size stops it. Its order, its filters, its pages and that no order comes twice are only
-  tested.
-- The functions that work out a run's status and an aliquot's deadline agree with the stored rows.
-- The indexes leave no result out of its run or its sample, and no aliquot out of its sample, nor
-  out of its custodian's list or the deadlines while it belongs there. That a list's pages then have
-  every such row is only tested.
+  if its sample has a released result for its test.
+- An order's `stage` is the first that applies, and only an analyst or a reviewer is shown `stage`
+  or `overdue`. That they do get both, and the value of `overdue`, are only tested.
+- The worklist has only open orders. If they all fit on its first page, and there's no filter, it
+  has every one. That a longer or a filtered worklist leaves none out is only tested.
+- A run's status and an aliquot's deadline agree with what's saved. The rest of what's shown of a
+  run, a sample or an aliquot is only tested, including its analyst, custodian or remaining volume.
 
-**Where the proofs stop.** They trust the library's store, which makes one change at a time, and
-they start from an empty lab. They take the caller's name from sign-in, and the time from the
-machine's clock. They don't see a request or the bytes of a reply, so they don't show that a route
-saves the number that it was sent, answers about the row that was asked for, or accepts anything.
+It's only tested that `outstanding` and the paged lists are sorted and have no repeats, that a
+report has every released result, and that the other paged lists, such as `/deadlines` and what
+someone holds, have just the rows that they should.
+
+**Where the proofs stop.**
+
+- They trust the library's store, which makes one change at a time. They take the caller's name from
+  sign-in, and the time from the machine's clock.
+- They start from an empty lab, so they don't vouch for what an earlier build saved.
+- They don't see a request or the bytes of a reply. So they don't show that a route saves the number
+  that it was sent, answers about the row that was asked for, or accepts any request at all.
+- They don't cover who may call a route that only reads. That clerks and the manager are kept out of
+  `/runs` and `/results` is only tested.
 
 ## What's only tested, or checked at run time
 
