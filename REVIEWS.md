@@ -60,3 +60,58 @@ I saw each of these. They follow README.md and NOTES.md, but could hurt a user. 
     those reviewers' names, and only their histories show the replacements.
 12. **A clerk can empty a sample that has an open order.** With 1 of its 100 mL drawn for another
     test, correcting the volume to 1 mL got 200 and left nothing, where a discard is refused.
+
+## 2027-01-06, a second review, at commit fcc3689
+
+**One small bug found.** It needs a server clock that was fast and has been put right.
+
+### Bug: a correction accepts a collection time that's ahead of the server's clock
+I saw this in a simulated scene, where the real time is 2027-03-01 09:00 UTC.
+- **Input:** With the server's clock a day fast, Cleo logs a sample collected at
+  `2027-03-01T08:00:00Z`. The clock is put right. She then sends `POST /samples/:id/correct` with
+  `{"collected_at":"2027-03-02T08:00:00Z","reason":"typo"}`, which is 23 hours ahead of the clock.
+- **Right answer:** 400 `not_yet_collected`, which `POST /samples` gave for that time just before.
+  NOTES.md says, "A collection time that's ahead of the server's clock is refused, even by a second."
+- **What it did:** It answered 200, and saved the time. A nitrate result (48 hours) then got 409
+  `clock_is_behind`, though the clock was right. One recorded 61 hours after the real collection was
+  released with `late: false`.
+
+### What I tried
+All on the built server, except for the clock and passing days, which were simulated.
+- Mixed races: 192,000 random writes from 16 callers with overlapping roles, of which 19,000 were
+  accepted. Volumes, custody, verdicts, reports and the worklist matched my own recount, before and
+  after a kill. I also took away a token or a role while its request's body was still arriving.
+- Input: names like `null` or an id, repeated JSON keys, huge exponents, leap seconds, times before
+  1970, invisible text, chunked and zipped bodies, encoded paths, and one list's cursor on another.
+- Leaks: a report's cursor named no unreleased result, and neither the log nor the data had a token.
+- Storage: full memory and a limit on file size each gave 507, and lost nothing. Two earlier builds
+  refused data that they couldn't keep, and left it intact.
+- Retries: one key from several people, across an upgrade, and either side of its day.
+- Size: 300,000 released results took 380 MB, and 5 s to open. `/results?status=in_review` then took
+  0.2 s, or up to 11 s with 100 callers asking without a pause. No request failed.
+
+### For the owner to decide
+I saw each of these too. They break no written rule, and are numbered on from the list above.
+
+13. **A test with a mistyped limit can't be withdrawn.** `lead` was defined with a blank limit of 5
+    for 0.05. After `lead2` was defined to replace it, `lead` could still be ordered, and a result
+    with a blank of 0.6 was released. Should the manager be able to retire a test?
+14. **An approval made with a stolen token still counts.** After its token was revoked, one more
+    approval released the result. Should there be a way to withdraw an approval?
+15. **A mistaken draw or discard can't be undone.** Ann drew 100 mL for 10, and tested it. The
+    sample's other order became `exhausted`, and getting the 90 mL back took a false correction of
+    its volume to 190. A sample that was discarded by mistake refuses even that. Should either be
+    correctable?
+16. **A blank may come months after its results.** One entered 90 days later made its run valid, and
+    the result was released with no mark. Just before that blank, its order still wasn't `overdue`.
+    Should an open run have a time limit?
+17. **Any negative blank is valid.** With a limit of 0.05, a blank of -600 let a result be released.
+    Should a blank have a lower limit?
+18. **A fast clock marks a good result late for good.** Recorded with the clock three days ahead, it
+    was released as late once the clock was right, with a `tested_at` after its `released_at`.
+    Should an approval that's dated before the test be refused?
+19. **Dividing an aliquot can take it off `/deadlines`.** Ann split a nitrate aliquot in two without
+    repeating `test`, and neither half was listed. With no order, nothing then shows its deadline.
+    Should a part inherit its parent's test?
+20. **Someone who logged a sample and drew its aliquot may approve its result,** if they have all
+    three roles. Is preparing it part of performing the test?
