@@ -1,9 +1,9 @@
 import tasks
 import time
-import server/scenarios { TestClient, move_clock }
+import server/scenarios { TestClient, kill, move_clock, start }
 import ./lab {
-  Lab, because, close_run, draw, enter, ids_in, nitrate, open_run, refusal, retype, set_clock, sign,
-  ten_o_clock, with_lab,
+  Lab, because, close_run, draw, enter, ids_in, nitrate, open_run, refusal, result_of, retype,
+  set_clock, sign, ten_o_clock, with_lab,
 }
 
 with scenarios
@@ -181,6 +181,65 @@ test "a corrected collection time can mark a released result late, but never cle
     back = amend(lab.cleo, made.sample, `"collected_at":"2027-03-01T08:00:00Z"`)
     expect refusal(back) == "409 already_tested"
     expect lab.cleo.get("/samples/{made.sample}/report").json_at("items.0.late") == "true"
+  })
+}
+
+fn Lab.redate(self, sample: Str, collected_at: Str) -> scenarios.Reply {
+  amend(@cleo, sample, "\"collected_at\":\"{collected_at}\"")
+}
+
+// A result's `late` and `late_by_earlier_time`.
+fn late_marks(reply: scenarios.Reply, path: Str = "") -> Text {
+  "{reply.json_at("{path}late")} {reply.json_at("{path}late_by_earlier_time")}"
+}
+
+test "an overdue sample whose collection time was moved later is released with a mark" {
+  with_lab(lab => {
+    sample = lab.log_sample("100", "2027-02-26T09:00:00Z")
+    for at in ["2027-03-01T08:00:00Z", "2027-03-01T08:30:00Z"] {
+      expect lab.redate(sample, at).status() == 200
+    }
+
+    first = result_of(lab.ann, draw(lab.ann, sample, "10").text_at("id")).id
+    lab.release(first)
+    for _ in 0..2 {
+      expect late_marks(lab.rita.get("/results/{first}")) == "false true"
+      expect late_marks(lab.cleo.get("/samples/{sample}/report"), "items.0.") == "false true"
+      kill()
+      start([])
+    }
+
+    second = retype(lab.ann, first, "4.3")
+    expect late_marks(second) == "false true"
+    expect lab.redate(sample, "2027-02-25T09:00:00Z").status() == 200
+    for id in [first, second.text_at("id")] {
+      expect late_marks(lab.rita.get("/results/{id}")) == "true false"
+    }
+  })
+}
+
+test "the earliest collection time counts, whenever it was given, from just after its deadline" {
+  (times, after, expected) = each(
+    (["2027-02-27T10:00:00Z", "2027-03-01T08:00:00Z"][..], 0ms, "false false"),
+    (["2027-02-27T10:00:00Z", "2027-03-01T08:00:00Z"][..], 1ms, "false true"),
+    (
+      ["2027-03-01T08:00:00Z", "2027-02-26T09:00:00Z", "2027-03-01T08:00:00Z"][..],
+      0ms,
+      "false true",
+    ),
+    (["0000-01-01T00:00:00Z", "2027-03-01T08:00:00Z"][..], 0ms, "false true"),
+    (["2027-02-26T09:00:00Z"][..], 0ms, "true false"),
+  )
+
+  with_lab(lab => {
+    sample = lab.log_sample("100", times[0])
+    for at in times[1..] { expect lab.redate(sample, at).status() == 200 }
+    (aliquot, run) = (draw(lab.ann, sample, "10").text_at("id"), open_run(lab.ann))
+    set_clock(ten_o_clock + after)
+    recorded = enter(lab.ann, run, aliquot)
+    expect recorded.text_at("tested_at") == "{ten_o_clock + after}"
+    expect late_marks(recorded) == expected
+    expect late_marks(enter(lab.ann, run, lab.aliquot_for(lab.ann))) == "false false"
   })
 }
 

@@ -59,9 +59,9 @@ pub fn set_up_lab() -> Lab {
   }
 }
 
-// Logs a sample that was collected an hour before the scene began, and returns its id.
-pub fn Lab.log_sample(self, volume: Str) -> Text {
-  body = "\{\"volume_ml\":{volume},\"collected_at\":\"2027-03-01T08:00:00Z\"}"
+// Logs a sample, and returns its id. By default, it was collected an hour before the scene began.
+pub fn Lab.log_sample(self, volume: Str, collected_at: Str = "2027-03-01T08:00:00Z") -> Text {
+  body = "\{\"volume_ml\":{volume},\"collected_at\":\"{collected_at}\"}"
   @cleo.post("/samples", body).text_at("id")
 }
 

@@ -1,6 +1,6 @@
 // Opens a data folder that the server wrote at commit 45f68e0. In it, Rita rejected Ann's 4.2, Ann
 // corrected that to 4.3 and then back, and Rex and Roy released it. Cleo is the clerk.
-import server/scenarios { kill, start }
+import server/scenarios { TestClient, kill, start }
 import ./lab {
   ask_for, close_run, column, draw, enter, hire, ids_in, refusal, retype, sign, the_manager,
   with_files, with_token,
@@ -86,5 +86,31 @@ test "a run that was saved earlier has no handovers, and can be handed over and 
 
     expect column(bo.get("/samples/{sample}/report"), "analyst") == ["ann", "bo"]
     expect column(bo.get("/samples/{sample}/orders"), "status") == ["done"]
+  })
+}
+
+// The server wrote this one at commit 526a8b6. It has three samples, each labeled with what became
+// of it:
+// - "redated" was logged as three days old and corrected twice, and then its result was released.
+// - "voided" had a result released, whose run was then voided.
+// - "retested" had a result rejected by Roy, and then another recorded.
+const files_before_warnings: [(Str, [u8])] = embed "../test/lab_before_warnings/"
+
+// Runs a scene in that lab, with Rita, who's a reviewer, and the id of the sample with that label.
+fn with_saved_sample(label: Str, scene: fn(TestClient, Str)) {
+  with_files(files_before_warnings, () => {
+    rita = with_token("rita", the_manager().post("/staff/rita/token", "").text_at("token"))
+    samples = rita.get("/samples")
+    at = column(samples, "label").find(label) else panic("no sample has that label")
+    scene(rita, ids_in(samples)[at])
+  })
+}
+
+test "a result that was saved earlier is marked if it's late by an earlier collection time" {
+  with_saved_sample("redated", (rita, sample) => {
+    report = rita.get("/samples/{sample}/report")
+    expect report.json_at("items.0.late") == "false"
+    expect report.json_at("items.0.late_by_earlier_time") == "true"
+    expect rita.get("/results").json_at("items.0.late_by_earlier_time") == "false"
   })
 }

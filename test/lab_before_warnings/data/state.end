@@ -1,0 +1,2 @@
+
+1080081113 12364 37 2 3253
