@@ -65,6 +65,7 @@ data Member {
 data Jar {
   id: Text,
   collected: Int,
+  once_collected: List<Int> = [],  // what `collected` was before each correction of it
   logged: Int,
   volume: Int = 20,
   drawn: Int = 0,
@@ -247,6 +248,7 @@ fn Model.redate(edit self, who: Who, at: Int, shift: Int) {
   is_after_logging = collected > @jars[at].logged
   is_possible = shift < 0 or (shift > 0 and not is_tested and not is_after_logging)
   if @works(who, reply, @is_a(who, :clerk), is_possible, if is_after_logging { 400 } else { 409 }) {
+    @jars[at].once_collected.push(@jars[at].collected)
     @jars[at].collected = collected
   }
 }
@@ -450,6 +452,9 @@ fn Model.compare_results(self) {
     shown = @auditor.get("/results/{found.id}")
     expect shown.text_at("status") == @status(found)
     expect shown.json_at("late") == "{found.tested >= due}"
+    was_overdue =
+      @jars[tube.jar].once_collected.any(day => found.tested >= day + batch.assay.holding_days)
+    expect shown.json_at("late_by_earlier_time") == "{was_overdue and found.tested < due}"
     expect shown.json_at("corrected_after_deadline")
       == "{found.corrected is some(day) and day >= due}"
     expect shown.text_at("deadline") == morning_of(due)
@@ -662,6 +667,26 @@ test "the model agrees on a long chain of corrections" (turns: [Turn; 12]) with 
   })
 
   agrees_on(late_release + more_work + moves)
+}
+
+type Tick = log(Shift) | redate(Shift) | test | correct(Value) | wait_a_day | restart
+
+// Every tick is about the newest sample, so that its time changes both before and after its tests.
+test "the model agrees on which tests were overdue" (ticks: [Tick; 12]) with scenarios {
+  set_time_limit(5m)
+  var steps: List<Step> = [:open(:nitrate), :log(-2)]
+  for tick in ticks {
+    steps += match tick {
+      :log(shift) => [:log(shift)]
+      :redate(shift) => [:redate(0, shift)]
+      :test => [:draw(0, 1, :nitrate), :enter(0, 0, 1)]
+      :correct(value) => [:correct(0, value)]
+      :wait_a_day => [:wait_a_day]
+      :restart => [:restart]
+    }
+  }
+
+  agrees_on(late_release + steps.map(step => (none, step)))
 }
 
 type Twist =
