@@ -34,6 +34,7 @@
 13. A run has exactly one analyst at a time, even when two people hand it over at once. Only that
     analyst or a reviewer hands it over, only while it's open, and only to another current analyst.
 14. Every handover of a run stays on its record, for good.
+15. No correction of a collection time lets an overdue test look like any other.
 
 ## Other rules
 - The server's clock is trusted, and dates a result when it's recorded. So one that was read in time
@@ -51,7 +52,7 @@
   and those reviewers' histories then show the replacements. The manager isn't on the staff, so has
   no history, and their own token is a setting.
 - One person may be both clerk and analyst. They can then move an untested sample's collection time
-  later before they test it, which its history shows.
+  later before they test it, which its history and `late_by_earlier_time` show.
 - A sample is in shared storage and has no custodian, so any analyst may draw from it. Whoever draws
   an aliquot is its first custodian.
 - A handover takes effect at once, and the receiver doesn't confirm it. An empty aliquot stays with

@@ -98,6 +98,10 @@ one or `{}`, and anything else gets 400. A person may have several roles.
   `corrected_after_deadline`, which is true if it's a correction that was made after its deadline.
   Both follow a corrected collection time. A correction is for a value that was written down wrong.
   **Testing again calls for a new aliquot, and not a correction,** though the server can't tell.
+- Every result, also on a report, has `late_by_earlier_time`. It's true exactly if the result isn't
+  `late`, but would be by the earliest collection time that its sample has ever had. It doesn't stop
+  a release. **The server can't tell whether the change of time was honest,** so the mark is there
+  for a typo too, and the sample's history has the reason.
 - A history lists `{at, by, what}`, oldest first. In a person's, `what.event` is `enrolled` or
   `roles_changed`, each with the new `roles`, or `token_replaced` or `token_revoked`. Each accepted
   request adds one, even if it changes nothing. Changes from before the server kept these histories
@@ -159,6 +163,9 @@ note is the one that was given, and that they're shown in full and in order.
   approvals.
 - A result is late exactly if it was first recorded more than its holding time after its sample's
   collection time. Until the sample has a result, a clerk can still move that time later.
+- A result is marked `late_by_earlier_time` exactly if it isn't late, but would be by a collection
+  time in its sample's history, which has every one that the sample has had. So a test that was
+  overdue by any of them has one of the two marks.
 - A result is marked `corrected_after_deadline` exactly if it's a correction that was made more than
   its holding time after collection. So a value that was entered that late has one of the two marks.
 - A result is void exactly if its run's blank is over the limit, or someone voided the run.

@@ -41,7 +41,7 @@ pub fn deadline(state: State, aliquot: Aliquot) -> Moment? {
     definitions.is_deadline(state, aliquot.sample, name, moment.micros())
   }
 
-  quality.deadline(state.sample(aliquot.sample), state.lab_test(try aliquot.lab_test))
+  quality.deadline(state.sample(aliquot.sample).collected_at, state.lab_test(try aliquot.lab_test))
 }
 
 pub fn view(state: State, id: Str, aliquot: Aliquot) -> AliquotView {

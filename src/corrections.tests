@@ -235,7 +235,7 @@ test "the earliest collection time counts, whenever it was given, from just afte
     sample = lab.log_sample("100", times[0])
     for at in times[1..] { expect lab.redate(sample, at).status() == 200 }
     (aliquot, run) = (draw(lab.ann, sample, "10").text_at("id"), open_run(lab.ann))
-    set_clock(ten_o_clock + after)
+    lab.stop_clock_at(ten_o_clock + after)
     recorded = enter(lab.ann, run, aliquot)
     expect recorded.text_at("tested_at") == "{ten_o_clock + after}"
     expect late_marks(recorded) == expected

@@ -23,6 +23,26 @@ pub spec fn was_tested_late(state: State, row: LabResult) -> Bool {
       > lab_test.holding_minutes * 60_000_000
 }
 
+// Whether the sample's history says that it was logged with that collection time, or corrected to
+// it.
+pub spec fn has_had_time(state: State, sample_id: Str, at: Moment) -> Bool {
+  any id: Text {
+    state.history.row((sample_id, id)) is some(event)
+      and ((event.what is :logged(logged) and logged.collected_at == at)
+        or (event.what is :corrected(corrected) and corrected.collected_at == at))
+  }
+}
+
+// Whether it was tested late by any collection time that its sample has had.
+pub spec fn was_ever_overdue(state: State, row: LabResult) -> Bool {
+  state.runs.row(row.run) is some(run)
+    and state.lab_tests.row(run.lab_test) is some(lab_test)
+    and any at: Moment {
+      has_had_time(state, row.sample, at)
+        and row.tested_at.micros() - at.micros() > lab_test.holding_minutes * 60_000_000
+    }
+}
+
 // Whether the value reached the record more than its holding time after collection, by any route.
 pub spec fn was_entered_late(state: State, row: LabResult) -> Bool {
   state.samples.row(row.sample) is some(sample)
@@ -128,6 +148,16 @@ pub spec fn tests_follow_collection(state: State) -> Bool {
 }
 
 pub proof fn new_lab_has_no_early_test() { claim tests_follow_collection(State {}) }
+
+// Each sample's collection time is in its history. That's never rewritten, so no correction can
+// hide a time by which a test was overdue.
+pub spec fn collection_times_are_recorded(state: State) -> Bool {
+  every id: Text {
+    if state.samples.row(id) is some(sample) { has_had_time(state, id, sample.collected_at) }
+  }
+}
+
+pub proof fn new_lab_has_no_unrecorded_time() { claim collection_times_are_recorded(State {}) }
 
 // A chain is a first result and each correction that follows from it. This says that it's also all
 // the results of one aliquot: a correction stays with its aliquot, and no aliquot has two first

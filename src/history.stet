@@ -2,6 +2,7 @@
 import json { Json }
 import server/saved_state { Tx }
 import ./contents { Milliliters, Volume }
+import ./definitions { has_had_time }
 import ./paging { Listing, Wanted }
 import ./records { Line }
 import ./state { State }
@@ -28,6 +29,26 @@ pub type Happening =
 pub Happening is Json { tag = :member("event") }
 
 pub data Event { at: Moment, by: Text, what: Happening }
+
+// The collection time that the event gave its sample, if it's that kind of event.
+pub fn Event.collected_at(self) -> Moment? {
+  match @what {
+    :logged(logged) => logged.collected_at
+    :corrected(corrected) => corrected.collected_at
+    else => none
+  }
+}
+
+// The earliest collection time that the sample has ever had.
+pub fn earliest_collection(state: State, sample_id: Str) -> Moment {
+  claim has_had_time(state, sample_id, result)
+  claim every at: Moment {
+    if has_had_time(state, sample_id, at) { result <= at }
+  }
+
+  events = state.history.all_by(it => it.collected).under(sample_id).limit(1).values()
+  events.first()?.collected_at() else panic("a sample's history begins with its logging")
+}
 
 pub fn record(edit state: State, edit tx: Tx, container_id: Str, what: Happening) {
   state.history.insert((container_id, tx.new_id()), Event { at: tx.now, by: tx.user_id, what })

@@ -59,6 +59,20 @@ pub fn set_up_lab() -> Lab {
   }
 }
 
+// Gives every change in the next half minute exactly that time. `set_clock` may be a millisecond
+// early, so this opens runs until one has the time. The store's clock then stands still, as it does
+// through any small step back.
+pub fn Lab.stop_clock_at(self, at: Moment) {
+  for _ in 0..100 {
+    set_clock(at)
+    if @bo.post("/runs", `{"test":"nitrate"}`).text_at("opened_at") == "{at}" {
+      return move_clock(-30s)
+    }
+  }
+
+  panic("no run was opened at that time")
+}
+
 // Logs a sample, and returns its id. By default, it was collected an hour before the scene began.
 pub fn Lab.log_sample(self, volume: Str, collected_at: Str = "2027-03-01T08:00:00Z") -> Text {
   body = "\{\"volume_ml\":{volume},\"collected_at\":\"{collected_at}\"}"

@@ -52,7 +52,7 @@ pub fn view(state: State, viewer: Str, now: Moment, sample_id: Str, test: Str) -
 
   sample = state.sample(sample_id)
   order = state.orders.get((sample_id, test)) else panic("the caller has found or saved the order")
-  deadline = quality.deadline(sample, state.lab_test(test))
+  deadline = quality.deadline(sample.collected_at, state.lab_test(test))
   status = progress.status(state, sample_id, test, order)
   shown = OrderView { sample: sample_id, label: sample.label, test, deadline, status }
   if not access.is_allowed(state, viewer, :see_unreleased) { return shown }
@@ -88,6 +88,10 @@ pub fn place_all(edit state: State, edit tx: Tx, sample_id: Str, tests: [Text]) 
     invariant every key: (Text, Text) {
       state.orders.row(key) == before.orders.row(key)
         or (key.0 == sample_id and state.orders.row(key)?.is_cancelled == false)
+    }
+
+    invariant every key: (Text, Text) {
+      if before.history.row(key) is some(event) { state.history.row(key) == some(event) }
     }
 
     // Each event so far tells of an order that this loop has placed.

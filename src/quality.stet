@@ -1,5 +1,5 @@
 // The lab's verdicts. They're worked out from the stored facts each time, so none can be stale.
-import ./records { LabResult, LabTest, Run, Sample }
+import ./records { LabResult, LabTest, Run }
 
 pub type RunStatus = open | valid | void
 
@@ -23,7 +23,7 @@ pub fn result_status(row: LabResult, run: RunStatus) -> ResultStatus {
   if row.released_at() is none { :in_review } else { :released }
 }
 
-// The last moment at which the sample may be tested in time.
-pub fn deadline(sample: Sample, lab_test: LabTest) -> Moment {
-  sample.collected_at + 1m * lab_test.holding_minutes
+// The last moment at which a sample that was collected then may be tested in time.
+pub fn deadline(collected_at: Moment, lab_test: LabTest) -> Moment {
+  collected_at + 1m * lab_test.holding_minutes
 }

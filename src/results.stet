@@ -5,7 +5,9 @@ import json { Json }
 import server/http { Created, Reply, Request, Response, SignedIn }
 import server/verbs { Verbs }
 import ./access
-import ./definitions { has_clean_blank, has_dirty_blank, was_entered_late, was_tested_late }
+import ./definitions {
+  has_clean_blank, has_dirty_blank, was_entered_late, was_ever_overdue, was_tested_late,
+}
 import ./history { Tested }
 import ./paging { Listing, Wanted }
 import ./quality { ResultStatus }
@@ -51,6 +53,7 @@ pub type Summary {
   pub readonly tested_at: Moment,
   pub readonly deadline: Moment,
   pub readonly late: Bool,
+  pub readonly late_by_earlier_time: Bool,
   pub readonly corrected_after_deadline: Bool,
   pub readonly status: ResultStatus,
   pub readonly approvals: List<Approval>,
@@ -87,6 +90,11 @@ fn summary(state: State, id: Str) -> Summary {
     result.late or result.corrected_after_deadline
   }
 
+  // Nor does an overdue test, however its sample's collection time has been corrected.
+  claim if state.results.row(id) is some(row) and was_ever_overdue(state, row) {
+    result.late or result.late_by_earlier_time
+  }
+
   // These would still show a slip in the definitions of the statuses.
   claim if has_dirty_blank(state, result.run) { result.status == :void }
   claim if result.status == :released {
@@ -104,7 +112,8 @@ fn summary(state: State, id: Str) -> Summary {
   row = state.lab_result(id)
   run = state.run(row.run)
   lab_test = state.lab_test(run.lab_test)
-  deadline = quality.deadline(state.sample(row.sample), lab_test)
+  deadline = quality.deadline(state.sample(row.sample).collected_at, lab_test)
+  earliest_deadline = quality.deadline(history.earliest_collection(state, row.sample), lab_test)
   Summary {
     id,
     sample: row.sample,
@@ -117,6 +126,7 @@ fn summary(state: State, id: Str) -> Summary {
     tested_at: row.tested_at,
     deadline,
     late: row.tested_at > deadline,
+    late_by_earlier_time: earliest_deadline < row.tested_at <= deadline,
     corrected_after_deadline: row.correction is some(correction) and correction.at > deadline,
     status: status(state, row),
     approvals: row.approvals,
@@ -141,6 +151,7 @@ pub spec fn is_true_to_record(state: State, shown: Summary) -> Bool {
     and shown.tested_at == row.tested_at
     and definitions.is_deadline(state, row.sample, run.lab_test, shown.deadline.micros())
     and shown.late == was_tested_late(state, row)
+    and shown.late_by_earlier_time == (was_ever_overdue(state, row) and not shown.late)
     and shown.corrected_after_deadline
       == (row.correction is not none and was_entered_late(state, row))
     and definitions.has_status(state, row, shown.status)

@@ -25,6 +25,15 @@ pub PersonIndexes is store.Indexes<Text, Person> {
   }
 }
 
+// `collected` is by sample, and then by the collection time that the event gave it.
+pub data EventIndexes { collected: store.Index<(Text, Moment)> }
+
+pub EventIndexes is store.Indexes<(Text, Text), Event> {
+  fn add_keys(edit self, key: (Text, Text), event: Event) {
+    if event.collected_at() is some(at) { @collected.add((key.0, at)) }
+  }
+}
+
 // `drawn_for` is by sample and test. `stocked`, `holder` and `waiting` leave out the empty ones.
 pub data AliquotIndexes {
   sample: store.Index<Text>,
@@ -106,7 +115,7 @@ pub type State {
   pub people: store.Table<Text, Person, store.InMemory, PersonIndexes> = store.Table(),
   pub staff_history: store.Table<(Text, Text), StaffEvent> = store.Table(),
   pub samples: store.Table<Text, Sample> = store.Table(),
-  pub history: store.Table<(Text, Text), Event> = store.Table(),
+  pub history: store.Table<(Text, Text), Event, store.InMemory, EventIndexes> = store.Table(),
   pub aliquots: store.Table<Text, Aliquot, store.InMemory, AliquotIndexes> = store.Table(),
   pub runs: store.Table<Text, Run, store.InMemory, RunIndexes> = store.Table(),
   pub run_handovers: store.Table<(Text, Text), RunHandover, store.InMemory, RunHandoverIndexes> =
@@ -437,6 +446,10 @@ pub State is saved_state.Stored {
 
       proved require if definitions.tests_follow_collection(before) {
         definitions.tests_follow_collection(after)
+      }
+
+      proved require if definitions.collection_times_are_recorded(before) {
+        definitions.collection_times_are_recorded(after)
       }
 
       proved require if definitions.has_one_chain_per_aliquot(before) {

@@ -49,7 +49,7 @@ fn queue(state: State) -> List<Place> {
   }
 
   var places: List<Place> = candidates(state).map(((id, test)) => {
-    (quality.deadline(state.sample(id), state.lab_test(test)), copy id, copy test)
+    (quality.deadline(state.sample(id).collected_at, state.lab_test(test)), copy id, copy test)
   })
 
   places.sort()
