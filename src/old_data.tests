@@ -114,3 +114,12 @@ test "a result that was saved earlier is marked if it's late by an earlier colle
     expect rita.get("/results").json_at("items.0.late_by_earlier_time") == "false"
   })
 }
+
+test "a released result whose run was voided earlier is listed as withdrawn" {
+  with_saved_sample("voided", (rita, sample) => {
+    report = rita.get("/samples/{sample}/report")
+    expect ids_in(report) == [] and report.int_at("withdrawn.size") == 1
+    expect ["id", "test", "released_at"].map(field => report.text_at("withdrawn.0.{field}"))
+      == [ids_in(rita.get("/results?status=void"))[0], "nitrate", "2027-01-07T03:55:10.553Z"]
+  })
+}

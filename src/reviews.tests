@@ -3,8 +3,8 @@ import tasks
 import server/scenarios { Reply, anonymous, kill, move_clock, start }
 import server/two_worlds
 import ./lab {
-  Lab, ask_for, because, call_off, close_run, draw, enter, hand, hand_run, hire, open_run, refusal,
-  retype, set_up_lab, sign, with_lab, with_server, with_token,
+  Lab, ask_for, because, call_off, close_run, draw, enter, hand, hand_run, hire, ids_in, open_run,
+  refusal, result_of, retype, set_up_lab, sign, with_lab, with_server, with_token,
 }
 
 with scenarios
@@ -125,6 +125,46 @@ test "voiding a run takes its released results off the report" {
     expect lab.reported(made) == []
     shown = lab.ann.get("/results/{made.id}")
     expect shown.text_at("status") == "void" and shown.json_at("released_at") != "null"
+  })
+}
+
+// What a report's `withdrawn` should be, given how those results were shown while they stood.
+fn notices_of(released: [Reply]) -> Text {
+  items = released.map(reply => {
+    fields = ["id", "test", "released_at"].map(field => "\"{field}\":{reply.json_at(field)}")
+    "\{{fields.join(",")}}"
+  })
+
+  "[{items.join(",")}]"
+}
+
+test "every page of a report lists the results that were released, and have been withdrawn" {
+  with_lab(lab => {
+    (roy, sample) = (hire("roy", ["reviewer"]), lab.log_sample("100"))
+    path = "/samples/{sample}/report"
+    [a, b, c, d, e] = List.filled_by(5, _ => {
+      result_of(lab.ann, draw(lab.ann, sample, "10").text_at("id"))
+    }) else panic("five were made")
+
+    for made in [e, c, b, a] { lab.release(made.id) }
+    expect sign(lab.rita, d.id).status() == 200
+    expect lab.cleo.get(path).json_at("withdrawn") == "[]"
+    notices = notices_of([a, b, c].map(made => lab.rita.get("/results/{made.id}")))
+
+    corrected = retype(lab.ann, c.id, "4.3").text_at("id")
+    for made in [d, b] {
+      expect roy.post("/results/{made.id}/reject", because).status() == 200
+    }
+
+    expect lab.rita.post("/runs/{a.run}/void", because).status() == 200
+    expect lab.reported(e) == [e.id] and lab.cleo.get(path).json_at("withdrawn") == notices
+
+    lab.release(corrected)
+    first = lab.cleo.get("{path}?limit=1")
+    second = lab.cleo.get("{path}?limit=1&from={first.text_at("next")}")
+    expect ids_in(first) == [e.id] and ids_in(second) == [corrected]
+    for page in [first, second] { expect page.json_at("withdrawn") == notices }
+    expect lab.cleo.get("/samples/{lab.log_sample("100")}/report").json_at("withdrawn") == "[]"
   })
 }
 
