@@ -97,6 +97,7 @@ data Finding {
   corrected: Int? = none,
   rejected_before: List<Int> = [],  // the positions of the rejected ones earlier in its chain
   approvers: List<Who> = [],
+  released_at: Text? = none,
   is_rejected: Bool = false,
   is_superseded: Bool = false,
 }
@@ -398,8 +399,11 @@ fn Model.approve(edit self, named: Who?, at: Int) {
   found = copy @findings[at]
   who = named else (if found.approvers.has(:rita) { Who.rex } else { Who.rita })
   is_wanted = @status(found) == "in_review" and not found.approvers.has(who)
-  if @works(who, sign(@client(who), found.id), @may_review(who, found), is_wanted) {
-    @findings[at].approvers.push(who)
+  reply = sign(@client(who), found.id)
+  if not @works(who, reply, @may_review(who, found), is_wanted) { return }
+  @findings[at].approvers.push(who)
+  if @status(@findings[at]) == "released" {
+    @findings[at].released_at = reply.text_at("released_at")
   }
 }
 
@@ -471,13 +475,6 @@ fn Model.compare_results(self) {
     }
   }
 
-  for at, jar in @jars {
-    released =
-      @findings.filter(found => @tubes[found.tube].jar == at and @status(found) == "released")
-    expect ids_in(@auditor.get("/samples/{jar.id}/report?limit=200"))
-      == released.map(found => found.id)
-  }
-
   for batch_at, batch in @batches {
     status = if batch.is_void { "void" } else if batch.is_open { "open" } else { "valid" }
     shown = @auditor.get("/runs/{batch.id}")
@@ -490,6 +487,25 @@ fn Model.compare_results(self) {
 
     expect ids_in(@auditor.get("/runs/{batch.id}/results?limit=200"))
       == @findings.filter(found => found.batch == batch_at).map(found => found.id)
+  }
+}
+
+// Whatever was ever released is on its sample's report, in one list or the other.
+fn Model.compare_reports(self) {
+  for at, jar in @jars {
+    var items = List<Text>(), withdrawn = List<Text>()
+    for found in @findings.filter(found => @tubes[found.tube].jar == at) {
+      released_at = found.released_at else continue
+      if @status(found) == "released" {
+        items.push(found.id)
+      } else {
+        notice = json.object().put("id", found.id).put("test", @batches[found.batch].assay.name)
+        withdrawn.push(notice.put("released_at", released_at).finish())
+      }
+    }
+
+    shown = @auditor.get("/samples/{jar.id}/report?limit=200")
+    expect ids_in(shown) == items and shown.json_at("withdrawn") == "[{withdrawn.join(",")}]"
   }
 }
 
@@ -620,6 +636,7 @@ fn agrees_on(moves: [Move]) {
     var model = Model(lab)
     for (who, step) in moves { model.take_step(who, step) }
     model.compare_results()
+    model.compare_reports()
     model.compare_containers()
     model.compare_orders()
     model.compare_worklist()
@@ -717,6 +734,7 @@ test "the model agrees on an order that's answered and reopened" (twists: [Twist
       }
 
       for step in steps { model.take_step(none, step) }
+      model.compare_reports()
       model.compare_orders()
       model.compare_worklist()
     }
