@@ -25,6 +25,7 @@
 8. A result is shown as it was recorded. Only analysts and reviewers learn anything of one that
    isn't released, though a container's history shows anyone that a test was done. So nobody else
    sees an order's `stage` or `overdue`, and a report says of a correction only when it was made.
+   Of a result that was released and has been withdrawn, it gives just the id, test and release time.
 9. No correction restores a value that was rejected in its chain, and reviewers are shown every such
    rejection. A chain is a first result and each correction that follows from it.
 10. Every change to someone's roles or token is in their history, for good.
@@ -35,6 +36,8 @@
     analyst or a reviewer hands it over, only while it's open, and only to another current analyst.
 14. Every handover of a run stays on its record, for good.
 15. No correction of a collection time lets an overdue test look like any other.
+16. A result that was ever released is always on its sample's report, as an item or as withdrawn,
+    and never both.
 
 ## Other rules
 - The server's clock is trusted, and dates a result when it's recorded. So one that was read in time
@@ -72,8 +75,8 @@
 - Recording a result uses up the aliquot. A retest needs a new aliquot, and is judged by its own
   time and run. A report lists every released result, even several for one test.
 - A blank can't be corrected. If it was mistyped, void the run and retest.
-- Voiding a run, rejecting a result or correcting it takes a released result off the report at once.
-  It keeps its `released_at`, but nobody is notified.
+- Voiding a run, rejecting a result or correcting it moves a released result to its report's
+  `withdrawn` at once. Nobody is notified, so whoever sent the report out has to read it again.
 - One reviewer's rejection is final. The analyst may answer it with a correction to another value.
   A result that's already saved with a value that was rejected earlier in its chain keeps its
   status, so one that's in review can still be approved.

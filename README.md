@@ -61,7 +61,7 @@ one or `{}`, and anything else gets 400. A person may have several roles.
 | Reviewer | `POST /results/:id/reject` | `reason` |
 | Analyst or reviewer | `GET /runs`, `/runs/:id`, `/runs/:id/results` | |
 | Analyst or reviewer | `GET /results`, `/results?status=in_review`, `/results/:id` | |
-| Anyone signed in | `GET /samples/:id/report`, the sample's released results. Each page also has `outstanding`, the tests of its open orders | |
+| Anyone signed in | `GET /samples/:id/report`, the sample's released results. Each page also has `outstanding`, the tests of its open orders, and `withdrawn` | |
 | Anyone signed in | `GET /samples/:id/orders`, all the sample's orders, by test name | |
 | Anyone signed in | `GET /orders`, `/orders?test=ph`: the worklist of open orders, by deadline, sample id and test | |
 | Analyst or reviewer | `GET /orders?stage=to_draw`, with or without `test` | |
@@ -93,6 +93,9 @@ one or `{}`, and anything else gets 400. A person may have several roles.
 - Except in a report, a result has `earlier_rejections`, with `{result, value, by, at, reason}` for
   each rejected result before it in its chain, oldest first. The server can't tell whether 4.200001
   is an honest correction of a rejected 4.2. It accepts it, and its reviewers have to judge.
+- Every page of a report has `withdrawn`, with `{id, test, released_at}` for each of the sample's
+  results that was released and has since been voided, rejected or corrected. They're in the order
+  in which the results were made, and stay listed for good. Nothing says why.
 - A result's `correction` is null or `{of, at, reason}`. In a report it's null or `{at}`.
 - A correction keeps its result's time, and so its `late`. Every result also has
   `corrected_after_deadline`, which is true if it's a correction that was made after its deadline.
@@ -173,9 +176,11 @@ note is the one that was given, and that they're shown in full and in order.
   or corrected it, and two different people other than its analyst have approved it.
 - `earlier_rejections` has just the rejected results that come before it in its chain, in order. The
   proof goes by their ids. That a later result gets a higher id is only tested.
-- A report has only released results, of its own sample. It has no place for `earlier_rejections`,
-  a correction's reason or the result that a correction replaced. Its `outstanding` names just the
-  tests of the sample's open orders.
+- A report's items are only released results, of its own sample. They have no place for
+  `earlier_rejections`, a correction's reason or the result that a correction replaced. Its
+  `outstanding` names just the tests of the sample's open orders.
+- A report's `withdrawn` has just the sample's results that were once released and no longer are,
+  each with its test and the time of its release. So none is also one of that page's items.
 - An order has its sample's present label and deadline. Unless it's cancelled, it's `done` exactly
   if its sample has a released result for its test.
 - An order's `stage` is the first that applies, and only an analyst or a reviewer is shown `stage`
@@ -185,8 +190,8 @@ note is the one that was given, and that they're shown in full and in order.
 - A run's status and an aliquot's deadline agree with what's saved. The rest of what's shown of a
   run, a sample or an aliquot is only tested, including its analyst, custodian or remaining volume.
 
-It's only tested that `outstanding` and the paged lists are sorted and have no repeats, that a
-report has every released result, and that the other paged lists, such as `/deadlines` and what
+It's only tested that `outstanding`, `withdrawn` and the paged lists are sorted and have no repeats, that a
+report's items have every released result, and that the other paged lists, such as `/deadlines` and what
 someone holds, have just the rows that they should.
 
 **Where the proofs stop.**
@@ -214,7 +219,7 @@ someone holds, have just the rows that they should.
   the run that last answered it was voided, and another result keeps it done.
 - Tested in two worlds that differ in one secret: no reply tells a clerk, the manager or a stranger
   an unreleased result's value, its run's blank, or how its review is going, even once a correction
-  of it is released. A container's history does show them that a test was done, and in which run.
+  of it is released. Nor does one tell whether a withdrawn result was voided or rejected. A container's history does show them that a test was done, and in which run.
 - Also tested: sign-in, who may read what, paging, the JSON that's sent, bodies that are refused,
   requests that race, data from an earlier build, and crashes, power failures and disk faults.
 - The server trusts what people type in, and its machine's clock. One that's behind can make a late

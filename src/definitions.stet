@@ -206,6 +206,29 @@ pub spec fn late_marks_stay(before: State, after: State) -> Bool {
   }
 }
 
+// A result has two approvals exactly if it has ever been released: it gets the second only by being
+// released, and no change takes them away.
+pub spec fn releases_stay(before: State, after: State) -> Bool {
+  every id: Text {
+    if before.results.row(id) is some(earlier) and earlier.approvals.size == 2 {
+      after.results.row(id) is some(later)
+        and (later.sample, later.approvals) == (earlier.sample, earlier.approvals)
+    } else if after.results.row(id) is some(later) and later.approvals.size == 2 {
+      has_status(after, later, :released)
+    } else {
+      true
+    }
+  }
+}
+
+// Whether `id` is one of the sample's results that was released, and no longer is.
+pub spec fn was_taken_back(state: State, sample_id: Str, id: Str) -> Bool {
+  state.results.row(id) is some(row)
+    and row.sample == sample_id
+    and row.approvals.size == 2
+    and not has_status(state, row, :released)
+}
+
 // No change revives a void run, or a result that has been voided, rejected or corrected.
 pub spec fn withdrawals_stay(before: State, after: State) -> Bool {
   (every id: Text {

@@ -148,7 +148,7 @@ test "every page of a report names the tests that its sample is still owed" {
   with_three_tests(lab => {
     sample = lab.log_for(`["ph","nitrite","nitrate"]`).text_at("id")
     expect lab.cleo.get("/samples/{sample}/report").body
-      == `{"items":[],"next":null,"outstanding":["nitrate","nitrite","ph"]}`
+      == `{"items":[],"next":null,"outstanding":["nitrate","nitrite","ph"],"withdrawn":[]}`
     expect lab.owed(lab.log_sample("100")) == "[]"
 
     for _ in 0..2 {

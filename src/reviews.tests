@@ -199,6 +199,7 @@ test "a report says when a correction was made, and nothing else of it, whoever 
     path = "/samples/{made.sample}/report"
     expect lab.cleo.get(path).json_at("items.0.correction") == "null"
 
+    notices = notices_of([lab.rita.get("/results/{made.id}")])
     id = retype(lab.ann, made.id, "4.3").text_at("id")
     lab.release(id)
     whole = lab.rita.get("/results/{id}")
@@ -207,7 +208,9 @@ test "a report says when a correction was made, and nothing else of it, whoever 
     for client in [lab.cleo, lab.manager, lab.ann, lab.rita] {
       shown = client.get(path)
       expect shown.json_at("items.0.correction") == "\{\"at\":{whole.json_at("correction.at")}}"
-      expect not shown.contains(made.id) and not shown.contains("Mistyped.")
+      expect shown.json_at("withdrawn") == notices
+      expect not shown.body.replace(notices, "").contains(made.id)
+      expect not shown.contains("Mistyped.")
     }
   })
 }
@@ -235,7 +238,7 @@ test "a run that's voided while reviewers approve ends with nothing reported" {
   })
 }
 
-type Secret = value | blank | review | earlier_review | correction | stage
+type Secret = value | blank | review | earlier_review | correction | stage | withdrawal
 
 // Does one of two things, as `choice` is 0 or 1. A blank of 1 voids the run.
 fn act_in_secret(lab: Lab, secret: Secret, run: Str, aliquot: Str, id: Str, choice: Int) -> Reply {
@@ -249,6 +252,11 @@ fn act_in_secret(lab: Lab, secret: Secret, run: Str, aliquot: Str, id: Str, choi
       lab.rita.post("/results/{id}/reject", because)
     }
     :correction => lab.ann.post("/results/{id}/correct", body.put("reason", "Mistyped.").finish())
+    :withdrawal => if choice == 0 {
+      lab.rita.post("/runs/{run}/void", because)
+    } else {
+      lab.rita.post("/results/{id}/reject", because)
+    }
   }
 }
 
@@ -262,7 +270,11 @@ test "a clerk or the manager can't tell what an unreleased result says, or how i
     lab.release(made.id)
     (run, aliquot) = (open_run(lab.ann), draw(lab.ann, made.sample, "1").text_at("id"))
     id = if secret == :value { "" } else { enter(lab.ann, run, aliquot).text_at("id") }
-    if secret is :review | :earlier_review { expect close_run(lab.ann, run, "0").status() == 200 }
+    if secret is :review | :earlier_review | :withdrawal {
+      expect close_run(lab.ann, run, "0").status() == 200
+    }
+
+    if secret == :withdrawal { lab.release(id) }
 
     // With its order open again and past its deadline, the blank settles `stage` and `overdue`.
     expect ask_for(lab.cleo, made.sample, "nitrate").status() == 201

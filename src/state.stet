@@ -469,6 +469,7 @@ pub State is saved_state.Stored {
       }
 
       proved require definitions.late_marks_stay(before, after)
+      proved require definitions.releases_stay(before, after)
       proved require definitions.withdrawals_stay(before, after)
     }
   }
