@@ -1,6 +1,10 @@
 import tasks
+import time
 import server/scenarios { kill, move_clock, start }
-import ./lab { close_run, divide, enter, hand, open_run, refusal, with_lab }
+import ./lab {
+  close_run, column, divide, draw, enter, hand, ids_in, open_run, refusal, retype, set_clock,
+  ten_o_clock, with_lab, with_three_tests,
+}
 
 with scenarios
 
@@ -87,6 +91,56 @@ test "a clock that has been reset doesn't put an overdue test in time" {
 
     move_clock(ten_years)
     expect enter(lab.ann, run, aliquot).json_at("late") == "true"
+  })
+}
+
+test "a result isn't dated before its run was opened, though it may be in the same millisecond" {
+  with_lab(lab => {
+    sample = lab.log_sample("100")
+    move_clock(71h)
+    aliquots = List.filled_by(2, _ => draw(lab.ann, sample, "10").text_at("id"))
+    opened = lab.ann.post("/runs", `{"test":"nitrate"}`)
+    (run, opened_at) = (opened.text_at("id"), opened.text_at("opened_at"))
+    kill()
+    move_clock(-48h)
+    start([])
+    expect refusal(enter(lab.ann, run, aliquots[0])) == "409 clock_is_behind"
+    expect ids_in(lab.ann.get("/runs/{run}/results")) == []
+    expect lab.ann.get("/aliquots/{aliquots[0]}").json_at("remaining_ml") == "10.000"
+    expect column(lab.ann.get("/aliquots/{aliquots[0]}/history"), "what.event") == ["drawn"]
+
+    opening = time.parse(opened_at) else panic("the server sends RFC 3339")
+    lab.stop_clock_at(opening - 1ms)
+    expect refusal(enter(lab.ann, run, aliquots[0])) == "409 clock_is_behind"
+    lab.stop_clock_at(opening)
+    for aliquot in aliquots {
+      recorded = enter(lab.ann, run, aliquot)
+      expect recorded.status() == 201 and recorded.json_at("late") == "true"
+      expect recorded.text_at("tested_at") == opened_at
+    }
+  })
+}
+
+test "once a fast clock is put right, its run takes no more results, and all other work goes on" {
+  with_three_tests(lab => {
+    run = open_run(lab.ann)
+    (used, waiting) = (lab.aliquot_for(lab.ann), lab.aliquot_for(lab.ann))
+    for_nitrite = lab.ann.post("/aliquots/{waiting}/aliquots", `{"volume_ml":1,"test":"nitrite"}`)
+    early = enter(lab.ann, run, lab.aliquot_for(lab.ann)).text_at("id")
+    move_clock(72h)
+    ahead = enter(lab.ann, run, used).text_at("id")
+    set_clock(ten_o_clock)
+
+    // The run's newest result is now one with an early time.
+    expect retype(lab.ann, early, "4.3").status() == 201
+    expect refusal(enter(lab.ann, run, waiting)) == "409 clock_is_behind"
+    expect refusal(enter(lab.ann, run, for_nitrite.text_at("id"))) == "409 wrong_test"
+    expect refusal(enter(lab.ann, run, used)) == "409 empty"
+
+    recorded = enter(lab.ann, open_run(lab.ann), waiting)
+    expect recorded.status() == 201 and recorded.json_at("late") == "false"
+    expect close_run(lab.ann, run, "0.01").status() == 200
+    lab.release(retype(lab.ann, ahead, "4.3").text_at("id"))
   })
 }
 
