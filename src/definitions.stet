@@ -149,6 +149,26 @@ pub spec fn tests_follow_collection(state: State) -> Bool {
 
 pub proof fn new_lab_has_no_early_test() { claim tests_follow_collection(State {}) }
 
+// No change records a test as done before its run was opened, or before one that the run already
+// has. A correction isn't a test, and keeps its result's time.
+pub spec fn tests_follow_their_run(before: State, after: State) -> Bool {
+  every id: Text {
+    if before.results.row(id) is none
+        and after.results.row(id) is some(row)
+        and row.correction is none {
+      after.runs.row(row.run) is some(run)
+        and run.opened_at <= row.tested_at
+        and not has_test_after(before, row.run, row.tested_at)
+    }
+  }
+}
+
+pub spec fn has_test_after(state: State, run_id: Str, at: Moment) -> Bool {
+  any id: Text {
+    state.results.row(id) is some(row) and row.run == run_id and row.tested_at > at
+  }
+}
+
 // Each sample's collection time is in its history. That's never rewritten, so no correction can
 // hide a time by which a test was overdue.
 pub spec fn collection_times_are_recorded(state: State) -> Bool {

@@ -49,6 +49,7 @@ type Step =
   | reissue(Who)
   | restart
   | wait_a_day
+  | set_back_a_day
 
 // A step with nobody named is taken by whoever it's most likely to work for. Without those, nearly
 // every drawn step would be refused.
@@ -80,6 +81,7 @@ data Batch {
   id: Text,
   assay: Assay,
   analyst: Who,
+  opened: Int,
   handovers: List<Passing> = [],
   is_open: Bool = true,
   is_void: Bool = false,
@@ -192,6 +194,10 @@ fn Model.take_step(edit self, who: Who?, step: Step) {
     :wait_a_day => {
       move_clock(24h)
       @today += 1
+    }
+    :set_back_a_day => {
+      move_clock(-24h)
+      @today -= 1
     }
   }
 }
@@ -332,7 +338,7 @@ fn Model.discard(edit self, named: Who?, at: Int) {
 fn Model.open(edit self, who: Who, assay: Assay) {
   reply = @client(who).post("/runs", json.object().put("test", assay.name).finish())
   if @works(who, reply, @is_a(who, :analyst), true) {
-    @batches.push(Batch { id: reply.text_at("id"), assay, analyst: who })
+    @batches.push(Batch { id: reply.text_at("id"), assay, analyst: who, opened: @today })
   }
 }
 
@@ -349,7 +355,10 @@ fn Model.enter(edit self, named: Who?, batch: Int, tube: Int, value: Value) {
   is_open = @batches[batch].is_open
   may = @runs(who, batch) and (@holds(who, tube) or not is_open)
   is_suitable = @tubes[tube].left > 0 and @tubes[tube].assay == @batches[batch].assay
-  if not @works(who, reply, may, is_open and is_suitable) { return }
+  is_clock_behind = @today < @jars[@tubes[tube].jar].collected
+    or @today < @batches[batch].opened
+    or @findings.any(found => found.batch == batch and @today < found.tested)
+  if not @works(who, reply, may, is_open and is_suitable and not is_clock_behind) { return }
   @tubes[tube].left = 0
   @findings.push(Finding {
     id: reply.text_at("id"),
@@ -686,9 +695,18 @@ test "the model agrees on a long chain of corrections" (turns: [Turn; 12]) with 
   agrees_on(late_release + more_work + moves)
 }
 
-type Tick = log(Shift) | redate(Shift) | test | correct(Value) | wait_a_day | restart
+type Tick =
+  | log(Shift)
+  | redate(Shift)
+  | open
+  | test
+  | correct(Value)
+  | wait_a_day
+  | set_back_a_day
+  | restart
 
-// Every tick is about the newest sample, so that its time changes both before and after its tests.
+// Every tick is about the newest sample and run, so that the sample's time and the clock both
+// change before and after its tests.
 test "the model agrees on which tests were overdue" (ticks: [Tick; 12]) with scenarios {
   set_time_limit(5m)
   var steps: List<Step> = [:open(:nitrate), :log(-2)]
@@ -696,9 +714,11 @@ test "the model agrees on which tests were overdue" (ticks: [Tick; 12]) with sce
     steps += match tick {
       :log(shift) => [:log(shift)]
       :redate(shift) => [:redate(0, shift)]
+      :open => [:open(:nitrate)]
       :test => [:draw(0, 1, :nitrate), :enter(0, 0, 1)]
       :correct(value) => [:correct(0, value)]
       :wait_a_day => [:wait_a_day]
+      :set_back_a_day => [:set_back_a_day]
       :restart => [:restart]
     }
   }
