@@ -15,7 +15,8 @@
 3. A blank over its limit voids every result in its run, for good.
 4. A result that was tested past its holding time is always marked late. That goes by the sample
    that its aliquot came from, however often it was divided, and the mark is never cleared.
-   A result is refused if the server's clock would date it before its sample was collected.
+   A result is refused if the server's clock would date it before its sample was collected, before
+   its run was opened, or before another test in that run.
 5. A result is released only from a valid run, after approval by two different reviewers who didn't
    perform the test. So neither has ever been its run's analyst.
 6. History is never lost or rewritten: a correction adds to the record.
@@ -40,8 +41,10 @@
     and never both.
 
 ## Other rules
-- The server's clock is trusted, and dates a result when it's recorded. So one that was read in time
-  but typed in after the deadline is late, and a clock that's behind can put an overdue one in time.
+- The server's clock dates a result when it's recorded. So one that was read in time but typed in
+  after the deadline is late.
+- If the clock steps back by up to a minute while the server runs, its time stands still until the
+  clock catches up, and no result is refused for that.
 - A collection time that's ahead of the server's clock is refused, even by a second.
 - Everyone who has been the run's analyst performed the test. Someone who only drew or carried the
   aliquot may review its result, and so may a reviewer who only moved the run between other people.

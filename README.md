@@ -84,6 +84,10 @@ one or `{}`, and anything else gets 400. A person may have several roles.
 - A run has `handovers`, oldest first, each as `{from, to, by, at, note}`. The receiver is its
   `analyst` at once, and may correct any of its results. No aliquot changes hands. A handover gets
   the first 409 that applies: `run_not_open`, `not_an_analyst` or `already_analyst`.
+- Recording a result gets 409 `clock_is_behind` if the server's clock is earlier than its sample's
+  collection time, its run's `opened_at` or any `tested_at` in that run. Other runs don't count, so
+  once a fast clock is put right, go on in a new run. **A wrong clock can still go unnoticed** in a
+  new run, and in corrections, blanks and approvals.
 - A result's `analyst` is whoever entered its value. **Nobody who has ever been a run's analyst
   reviews any of its results:** they get 403 `own_work`.
 - A result's chain is the first result and each correction that follows from it. A correction gets
@@ -141,6 +145,8 @@ that runs before each change is saved, as a second line of defense.
 - A test's limits, a run's blank, and a result's value, analyst, run and time never change. That
   time is the server's when the result was first recorded, and is never before its sample was
   collected. Only a correction supersedes a result.
+- No test is recorded with a time before its run was opened, or before one that the run already has.
+  The check of that refuses no other time.
 - No change clears a late mark, whether the result stands or not, and a late result's correction is
   late too. A void run stays void, and a rejected or superseded result is never released again.
 - No new correction has a value that was rejected in its chain. One that an earlier build saved may
@@ -212,7 +218,7 @@ someone holds, have just the rows that they should.
   any other gets the right status, and that reports, the worklist, deadlines, custody lists and
   people's histories are complete. The model has several samples and tests, orders that are answered
   and reopened, runs that change hands, long chains of corrections, discards, changes of role and
-  token, the manager's moves, restarts and passing days.
+  token, the manager's moves, restarts, passing days and a clock that's set back.
 - Tested by slow/worklist.sh, which the gate doesn't run: with 100,000 done orders and 2,000 open, a
   page of the worklist takes under a quarter of a second. We measured about 10 ms. The time grows
   with the open orders and the aliquots drawn for them. A done order costs as much as an open one if
@@ -222,5 +228,5 @@ someone holds, have just the rows that they should.
   of it is released. Nor does one tell whether a withdrawn result was voided or rejected. A container's history does show them that a test was done, and in which run.
 - Also tested: sign-in, who may read what, paging, the JSON that's sent, bodies that are refused,
   requests that race, data from an earlier build, and crashes, power failures and disk faults.
-- The server trusts what people type in, and its machine's clock. One that's behind can make a late
-  result count as in time (NOTES.md).
+- The server trusts what people type in, and its machine's clock. One that's behind can still make a
+  late result count as in time, if no time in its run is later than the clock.

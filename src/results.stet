@@ -6,7 +6,8 @@ import server/http { Created, Reply, Request, Response, SignedIn }
 import server/verbs { Verbs }
 import ./access
 import ./definitions {
-  has_clean_blank, has_dirty_blank, was_entered_late, was_ever_overdue, was_tested_late,
+  has_clean_blank, has_dirty_blank, has_test_after, was_entered_late, was_ever_overdue,
+  was_tested_late,
 }
 import ./history { Tested }
 import ./paging { Listing, Wanted }
@@ -206,6 +207,21 @@ pub fn conflict_with(status: ResultStatus) -> error.Error {
   }
 }
 
+// A clock that has gone back could put an overdue test in time. Only this run's times count, so
+// that work can go on in a new one once a fast clock is put right.
+fn check_clock(state: State, run_id: Str, now: Moment) {
+  claim state.runs.row(run_id) is some(run)
+    and fails == (now < run.opened_at or has_test_after(state, run_id, now))
+
+  latest = state.results.all_by(it => it.tested).under(run_id).reversed().limit(1).values()
+  if now < state.run(run_id).opened_at or (latest.first() is some(row) and now < row.tested_at) {
+    fail error.conflict(
+      "the server's clock is earlier than a time that the run already has",
+      code: "clock_is_behind",
+    )
+  }
+}
+
 data NewResult is Json { aliquot: Text, value: Reading }
 
 fn record(caller: SignedIn<Text>, request: Request, id: Str, new: NewResult) -> Response {
@@ -230,6 +246,7 @@ fn record(caller: SignedIn<Text>, request: Request, id: Str, new: NewResult) -> 
     }
 
     tested = Tested { run: id, volume_ml: aliquot.contents.empty_out() }
+    check_clock(state, id, tx.now)  // Every other refusal comes first, even `empty`.
     state.aliquots.put(new.aliquot, aliquot)
     history.record(edit state, edit tx, new.aliquot, :tested(tested))
 

@@ -60,8 +60,10 @@ pub AliquotIndexes is store.Indexes<Text, Aliquot> {
 }
 
 // `rejected` has the rejected ones, and `latest` the last of each chain. Both are by aliquot.
+// `tested` is by run, and then by time.
 pub data ResultIndexes {
   run: store.Index<Text>,
+  tested: store.Index<(Text, Moment)>,
   sample: store.Index<Text>,
   rejected: store.Index<Text>,
   latest: store.Index<Text>,
@@ -73,6 +75,7 @@ pub ResultIndexes is store.Indexes<Text, LabResult> {
     claim @run.has(row.run) and @sample.has(row.sample)
 
     @run.add(row.run)
+    @tested.add((row.run, row.tested_at))
     @sample.add(row.sample)
     if row.rejection is not none { @rejected.add(row.aliquot) }
     if row.superseded_by is none { @latest.add(row.aliquot) }
