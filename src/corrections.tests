@@ -243,6 +243,32 @@ test "the earliest collection time counts, whenever it was given, from just afte
   })
 }
 
+test "a corrected collection time can't be ahead of the clock, even if its sample's logging is" {
+  with_lab(lab => {
+    move_clock(24h)
+    (s, t) = (lab.log_sample("100"), lab.log_sample("100", "2027-03-02T08:00:00Z"))
+    lab.stop_clock_at(ten_o_clock - 1h)
+
+    paths = ["/samples/{s}", "/samples/{s}/history"]
+    shown = paths.map(path => lab.cleo.get(path).body)
+    for at in ["2027-03-02T08:00:00Z", "2027-03-01T09:00:01Z", "2027-03-01T09:00:00.001Z"] {
+      expect refusal(lab.redate(s, at)) == "400 not_yet_collected"
+    }
+
+    expect paths.map(path => lab.cleo.get(path).body) == shown
+    expect lab.redate(s, "2027-03-01T08:30:00Z").status() == 200
+    expect lab.redate(s, "2027-03-01T09:00:00.000999Z").text_at("collected_at")
+      == "2027-03-01T09:00:00.000Z"
+
+    expect amend(lab.cleo, t, `"label":"Well 2"`).status() == 200
+    for at in ["2027-03-02T08:00:00Z", "2027-03-02T07:00:00Z"] {
+      expect refusal(lab.redate(t, at)) == "400 not_yet_collected"
+    }
+
+    expect lab.redate(t, "2027-03-01T08:00:00Z").status() == 200
+  })
+}
+
 test "a late mark stays, whatever has become of the result" {
   fate = each("rejected", "superseded", "void")
   with_lab(lab => {
