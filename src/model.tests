@@ -252,9 +252,9 @@ fn Model.redate(edit self, who: Who, at: Int, shift: Int) {
   body = json.object().put("collected_at", morning_of(collected)).put("reason", "Misread.")
   reply = @client(who).post("/samples/{@jars[at].id}/correct", body.finish())
   is_tested = @findings.any(found => @tubes[found.tube].jar == at)
-  is_after_logging = collected > @jars[at].logged
-  is_possible = shift < 0 or (shift > 0 and not is_tested and not is_after_logging)
-  if @works(who, reply, @is_a(who, :clerk), is_possible, if is_after_logging { 400 } else { 409 }) {
+  is_too_late = collected > @jars[at].logged or collected > @today
+  is_possible = not is_too_late and (shift < 0 or (shift > 0 and not is_tested))
+  if @works(who, reply, @is_a(who, :clerk), is_possible, if is_too_late { 400 } else { 409 }) {
     @jars[at].once_collected.push(@jars[at].collected)
     @jars[at].collected = collected
   }

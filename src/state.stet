@@ -401,6 +401,15 @@ pub State is saved_state.Stored {
     kept_late = tx.keeps_rule("a tested sample never gets younger", late_stays_late)
     proved require kept_late
 
+    times_have_passed = samples.all_changes(before.samples, (_, was, now) => {
+      sample = now else return true
+      was?.collected_at == sample.collected_at or sample.collected_at <= tx.now
+    })
+
+    kept_times =
+      tx.keeps_rule("no sample is given a collection time in the future", times_have_passed)
+    proved require kept_times
+
     orders_are_kept_by_clerks = orders.all_changes(before.orders, (_, was, now) => {
       now?.is_cancelled == was?.is_cancelled or before.has_role(tx.user_id, :clerk)
     })

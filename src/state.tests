@@ -672,6 +672,25 @@ test "a tested sample never gets younger" {
   }
 }
 
+test "no sample is given a collection time in the future" {
+  rule = "no sample is given a collection time in the future"
+  var before = busy_lab()
+  expect before.samples.update("s", sample => {
+    sample.logged_at += 2h
+    sample.collected_at = sample.logged_at
+  })
+
+  for (ahead, verdict) in [(0ms, ""), (1ms, rule)] {
+    expect verdict == rule_broken_in(before, "cleo", state => {
+      change_sample(edit state, sample => sample.collected_at = Moment.epoch() + ahead)
+    })
+  }
+
+  expect "" == rule_broken_in(before, "cleo", state => {
+    change_sample(edit state, sample => sample.label = "Lake")
+  })
+}
+
 // Checks that `truth` may be recorded for an edit, and that none of the `lies` may be added to it.
 fn expect_only(
   user_id: Str,
