@@ -45,7 +45,8 @@
   after the deadline is late.
 - If the clock steps back by up to a minute while the server runs, its time stands still until the
   clock catches up, and no result is refused for that.
-- A collection time that's ahead of the server's clock is refused, even by a second.
+- A collection time that's ahead of the server's clock is refused, even by a second. That goes for
+  a correction too, even one that repeats the sample's present time or moves it earlier.
 - Everyone who has been the run's analyst performed the test. Someone who only drew or carried the
   aliquot may review its result, and so may a reviewer who only moved the run between other people.
 - A reviewer who's also an analyst may hand a run to themselves. A rejection that they made before
@@ -85,8 +86,8 @@
   status, so one that's in review can still be approved.
 - A correction is a new result with the original's run and time, and needs two approvals of its own.
   There's no time limit on making one.
-- A sample's collection time can't be after it was logged, though one that's later in the same
-  millisecond is saved as that time. Once it has a result, a correction can only move it earlier,
+- A sample's collection time can't be after it was logged, or after the clock, though one that's
+  later in the same millisecond is saved as that time. Once it has a result, a correction can only move it earlier,
   which may mark results late or corrected after their deadline, even released ones.
 - A sample's volume can't be corrected to less than has been drawn, or after it's discarded. Its
   label can be replaced but not removed, since a null counts as left out.

@@ -128,7 +128,8 @@ that runs before each change is saved, as a second line of defense.
 - The aliquots drawn from a container never add up to more than its volume, and nothing is drawn
   once it has been tested or discarded. The check of a draw's volume refuses only an amount that's
   more than remains.
-- The check that a collection time isn't after the sample was logged accepts every earlier time.
+- No sample is given a collection time that's ahead of the server's clock, or after it was logged.
+  The check that compares a time with its limit accepts every earlier time.
 - Only a current clerk logs, corrects or discards a sample, and only a current analyst draws.
 - Every aliquot has one custodian, who was a current analyst when they got it. Only they can use it
   or hand it on, and only while they're an analyst, except that the manager may move it.

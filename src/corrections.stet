@@ -28,7 +28,7 @@ fn correct_sample(caller: SignedIn<Text>, request: Request, id: Str, new: NewDet
     sample.label = new.label else original.label
     if new.volume_ml is some(volume) { sample.contents.correct_volume(volume) }
     if new.collected_at is some(sent) {
-      collected_at = samples.collection_time(sent, sample.logged_at)
+      collected_at = samples.collection_time(sent, min(sample.logged_at, tx.now))
       if collected_at > sample.collected_at and state.results.count_by(it => it.sample, id) > 0 {
         fail error.conflict("a later time could clear a result's late mark", code: "already_tested")
       }

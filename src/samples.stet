@@ -46,20 +46,24 @@ const start_of_year_0 = Moment.from_seconds(-62_167_219_200)
 pub type SentTime = Moment where it >= start_of_year_0, "can't be before the year 0000 in UTC"
 
 // The collection time to save. One in the future would stretch the sample's holding times.
-pub fn collection_time(sent: SentTime, logged_at: Moment) -> Moment {
-  // `logged_at` only has the clock's whole milliseconds. Whatever the clock really read, a time
+// `latest` is the clock's time, or when the sample was logged if that's earlier.
+pub fn collection_time(sent: SentTime, latest: Moment) -> Moment {
+  // `latest` only has the clock's whole milliseconds. Whatever the clock really read, a time
   // that had passed is accepted.
   claim every clock: Moment {
-    if clock.ms() == logged_at.ms() and sent <= clock { succeeds }
+    if clock.ms() == latest.ms() and sent <= clock { succeeds }
   }
 
-  claim if succeeds { sent - logged_at < 1ms }
+  claim if succeeds { sent - latest < 1ms }
 
-  if sent.ms() > logged_at.ms() {
-    fail error.bad_request("a sample is collected before it's logged", code: "not_yet_collected")
+  if sent.ms() > latest.ms() {
+    fail error.bad_request(
+      "a sample is collected before it's logged, and not in the future",
+      code: "not_yet_collected",
+    )
   }
 
-  min(sent, logged_at)
+  min(sent, latest)
 }
 
 data NewSample is Json {
