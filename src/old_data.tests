@@ -123,3 +123,13 @@ test "a released result whose run was voided earlier is listed as withdrawn" {
       == [ids_in(rita.get("/results?status=void"))[0], "nitrate", "2027-01-07T03:55:10.553Z"]
   })
 }
+
+test "a retest that was saved earlier shows the rejection that came before it" {
+  with_saved_sample("retested", (rita, sample) => {
+    retest = rita.get("/results?status=in_review")
+    expect column(retest, "sample") == [sample]
+    expect retest.int_at("items.0.earlier_rejections.size") == 1
+    expect ["result", "by"].map(field => retest.text_at("items.0.earlier_rejections.0.{field}"))
+      == [ids_in(rita.get("/results?status=rejected"))[0], "roy"]
+  })
+}

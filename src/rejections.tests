@@ -1,7 +1,10 @@
 import json
 import tasks
 import server/scenarios { Reply, TestClient, kill, move_clock, start }
-import ./lab { draw, enter, hire, ids_in, open_run, refusal, retype, sign, with_lab }
+import ./lab {
+  because, close_run, draw, enter, hire, ids_in, open_run, refusal, retype, sign, with_lab,
+  with_three_tests,
+}
 
 with scenarios
 
@@ -77,12 +80,51 @@ test "reviewers see each earlier rejection, oldest first, and a report shows non
 test "a retest may have a value that was rejected" {
   with_lab(lab => {
     made = lab.result_by(lab.ann)
-    expect reject(lab.rita, made.id, "printout says 4.3").status() == 200
+    rejections = listing_of([reject(lab.rita, made.id, "printout says 4.3")])
     retest = enter(lab.ann, open_run(lab.ann), draw(lab.ann, made.sample, "10").text_at("id"))
-    expect retest.status() == 201 and retest.json_at("earlier_rejections") == "[]"
+    expect retest.status() == 201 and retest.json_at("earlier_rejections") == rejections
 
     other = retype(lab.ann, retest.text_at("id"), "4.3").text_at("id")
-    expect retype(lab.ann, other, "4.2").json_at("earlier_rejections") == "[]"
+    expect retype(lab.ann, other, "4.2").json_at("earlier_rejections") == rejections
+  })
+}
+
+test "reviewers see each earlier rejection for the sample and test, in any aliquot or run" {
+  with_three_tests(lab => {
+    (roy, sample, run) = (hire("roy", ["reviewer"]), lab.log_sample("100"), open_run(lab.ann))
+    [a, b] = List.filled_by(2, _ => {
+      enter(lab.ann, run, draw(lab.ann, sample, "10").text_at("id")).text_at("id")
+    }) else panic("two were recorded")
+
+    of_a = reject(roy, a, "the peak is split")
+    expect roy.get("/results/{b}").json_at("earlier_rejections") == listing_of([of_a])
+    c = retype(lab.ann, a, "4.3").text_at("id")
+    of_c = reject(roy, c, "it's still split")
+    of_b = reject(roy, b, "so is this one")
+    expect lab.rita.post("/runs/{run}/void", because).status() == 200
+
+    new_run = open_run(lab.ann)
+    d = enter(lab.ann, new_run, draw(lab.ann, sample, "0.001").text_at("id"))
+    expect d.status() == 201 and d.json_at("earlier_rejections") == listing_of([of_a, of_b, of_c])
+    expect [a, b, c].map(id => roy.get("/results/{id}").json_at("earlier_rejections"))[..]
+      == ["[]", listing_of([of_a]), listing_of([of_a, of_b])]
+
+    nitrite_run = lab.ann.post("/runs", `{"test":"nitrite"}`).text_at("id")
+    for_nitrite = lab.ann.post("/samples/{sample}/aliquots", `{"volume_ml":1,"test":"nitrite"}`)
+    for unrelated in [
+      enter(lab.ann, nitrite_run, for_nitrite.text_at("id")),
+      enter(lab.ann, new_run, lab.aliquot_for(lab.ann)),
+    ] {
+      expect unrelated.json_at("earlier_rejections") == "[]"
+    }
+
+    // 4.3 was only rejected in another chain.
+    corrected = retype(lab.ann, d.text_at("id"), "4.3")
+    expect corrected.status() == 201 and close_run(lab.ann, new_run, "0.01").status() == 200
+    lab.release(corrected.text_at("id"))
+    report = lab.cleo.get("/samples/{sample}/report")
+    expect ids_in(report) == [corrected.text_at("id")]
+    expect not report.contains("earlier_rejections") and not report.contains("split")
   })
 }
 
