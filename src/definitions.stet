@@ -202,6 +202,15 @@ pub spec fn has_one_chain_per_aliquot(state: State) -> Bool {
 
 pub proof fn new_lab_has_no_stray_chain() { claim has_one_chain_per_aliquot(State {}) }
 
+// Whether `other` is a result for the same sample and test as `id`, and was made before it.
+pub spec fn is_earlier_attempt(state: State, other: Str, id: Str) -> Bool {
+  other < id
+    and state.results.row(other) is some(earlier)
+    and state.results.row(id) is some(later)
+    and earlier.sample == later.sample
+    and state.runs.row(earlier.run)?.lab_test == state.runs.row(later.run)?.lab_test
+}
+
 // No change adds a result with a value that a reviewer has rejected for the same aliquot.
 pub spec fn rejected_values_stay_out(before: State, after: State) -> Bool {
   every old_id: Text, new_id: Text {

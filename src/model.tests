@@ -459,7 +459,7 @@ fn Model.status(self, found: Finding) -> Text {
 fn Model.due(self, tube: Tube) -> Int? { @jars[tube.jar].collected + (try tube.assay).holding_days }
 
 fn Model.compare_results(self) {
-  for found in @findings {
+  for at, found in @findings {
     (tube, batch) = (@tubes[found.tube], @batches[found.batch])
     due = @due(tube) else panic("only an aliquot with a test is tested")
     shown = @auditor.get("/results/{found.id}")
@@ -477,10 +477,16 @@ fn Model.compare_results(self) {
       == [@jars[tube.jar].id, tube.id, batch.id, batch.assay.name, found.analyst.name]
     expect List.filled_by(shown.int_at("approvals.size"), i => shown.text_at("approvals.{i}.by"))
       == found.approvers.map(who => copy who.name)
-    expect shown.int_at("earlier_rejections.size") == found.rejected_before.size
-    for i, at in found.rejected_before {
-      expect shown.text_at("earlier_rejections.{i}.result") == @findings[at].id
-      expect shown.json_at("earlier_rejections.{i}.value") == "{@findings[at].value}.000000"
+    rejected = @findings[..at].filter(other => {
+      other.is_rejected
+        and @tubes[other.tube].jar == tube.jar
+        and @batches[other.batch].assay == batch.assay
+    })
+
+    expect shown.int_at("earlier_rejections.size") == rejected.size
+    for i, other in rejected {
+      expect shown.text_at("earlier_rejections.{i}.result") == other.id
+      expect shown.json_at("earlier_rejections.{i}.value") == "{other.value}.000000"
     }
   }
 
@@ -758,6 +764,8 @@ test "the model agrees on an order that's answered and reopened" (twists: [Twist
       model.compare_orders()
       model.compare_worklist()
     }
+
+    model.compare_results()
   })
 }
 

@@ -2,6 +2,7 @@
 // follows from it. Those are all the results of one aliquot, in the order of their ids. An index
 // has the rejected ones, so a long chain is never walked.
 import json { Json }
+import ./definitions { is_earlier_attempt }
 import ./records { Line, Reading }
 import ./state { State }
 
@@ -10,7 +11,7 @@ pub Rejection is Json
 
 // The rejections of the results that come before `id` in its aliquot's chain.
 pub fn before(state: State, aliquot_id: Str, id: Str) -> List<Rejection> {
-  claim are_all_before(state, aliquot_id, id, result)
+  claim are_all_before(state, id, result)
 
   keys = state.results.all_with_key(it => it.rejected, aliquot_id).keys().filter(key => key < id)
   keys.map(key => {
@@ -20,19 +21,19 @@ pub fn before(state: State, aliquot_id: Str, id: Str) -> List<Rejection> {
   })
 }
 
-// Whether the list has every such rejection as it's stored, oldest first, and nothing else.
-pub spec fn are_all_before(state: State, aliquot_id: Str, id: Str, shown: [Rejection]) -> Bool {
+// Whether the list has the rejection of each earlier result for the same sample and test as it's
+// stored, in order, and nothing else.
+pub spec fn are_all_before(state: State, id: Str, shown: [Rejection]) -> Bool {
   (every item in shown {
-    item.result < id
+    is_earlier_attempt(state, item.result, id)
       and state.results.row(item.result) is some(row)
-      and row.aliquot == aliquot_id
       and row.value == item.value
       and row.rejection is some(remark)
       and (remark.by, remark.at, remark.reason) == (item.by, item.at, item.reason)
   })
     and (every i in 1..shown.size { shown[i - 1].result < shown[i].result })
     and every other: Text {
-      if other < id and state.results.row(other) is some(row) and row.aliquot == aliquot_id {
+      if is_earlier_attempt(state, other, id) and state.results.row(other) is some(row) {
         row.rejection is none or any item in shown { item.result == other }
       }
     }
