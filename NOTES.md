@@ -27,8 +27,8 @@
    isn't released, though a container's history shows anyone that a test was done. So nobody else
    sees an order's `stage` or `overdue`, and a report says of a correction only when it was made.
    Of a result that was released and has been withdrawn, it gives just the id, test and release time.
-9. No correction restores a value that was rejected in its chain, and reviewers are shown every such
-   rejection. A chain is a first result and each correction that follows from it.
+9. No correction restores a value that was rejected in its chain. A chain is a first result and each
+   correction that follows from it.
 10. Every change to someone's roles or token is in their history, for good.
 11. An ordered test is on the worklist exactly while it's neither cancelled nor answered by a
     released result.
@@ -39,6 +39,7 @@
 15. No correction of a collection time lets an overdue test look like any other.
 16. A result that was ever released is always on its sample's report, as an item or as withdrawn,
     and never both.
+17. A result's reviewers see every rejection of an earlier result for its sample and test.
 
 ## Other rules
 - The server's clock dates a result when it's recorded. So one that was read in time but typed in

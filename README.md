@@ -95,8 +95,10 @@ one or `{}`, and anything else gets 400. A person may have several roles.
   value was rejected anywhere in the chain. A value that was only superseded may come back, and a
   retest may have any value.
 - Except in a report, a result has `earlier_rejections`, with `{result, value, by, at, reason}` for
-  each rejected result before it in its chain, oldest first. The server can't tell whether 4.200001
-  is an honest correction of a rejected 4.2. It accepts it, and its reviewers have to judge.
+  each rejected result for the same sample and test that was made before it, whatever its aliquot or
+  run, and even if that has since been corrected or voided. They're in the order in which they were
+  made, and a correction counts from when it was entered. The server can't tell whether 4.200001 is
+  an honest correction of a rejected 4.2, or 4.2 an honest retest. Their reviewers have to judge.
 - Every page of a report has `withdrawn`, with `{id, test, released_at}` for each of the sample's
   results that was released and has since been voided, rejected or corrected. They're in the order
   in which the results were made, and stay listed for good. Nothing says why.
@@ -181,8 +183,8 @@ note is the one that was given, and that they're shown in full and in order.
 - A result is void exactly if its run's blank is over the limit, or someone voided the run.
 - A result is released exactly if its run's blank is within the limit, nobody has voided, rejected
   or corrected it, and two different people other than its analyst have approved it.
-- `earlier_rejections` has just the rejected results that come before it in its chain, in order. The
-  proof goes by their ids. That a later result gets a higher id is only tested.
+- `earlier_rejections` has just the rejected results for its sample and test that come before it, in
+  order. The proof goes by their ids. That a later result gets a higher id is only tested.
 - A report's items are only released results, of its own sample. They have no place for
   `earlier_rejections`, a correction's reason or the result that a correction replaced. Its
   `outstanding` names just the tests of the sample's open orders.

@@ -1,6 +1,5 @@
-// What has been rejected in a result's chain, which is the first result and each correction that
-// follows from it. Those are all the results of one aliquot, in the order of their ids. An index
-// has the rejected ones, so a long chain is never walked.
+// What has been rejected for a result's sample and test, in any aliquot or run. Results are made in
+// the order of their ids. An index has the rejected ones, so the others are never walked.
 import json { Json }
 import ./definitions { is_earlier_attempt }
 import ./records { Line, Reading }
@@ -9,11 +8,25 @@ import ./state { State }
 pub data Rejection { result: Text, value: Reading, by: Text, at: Moment, reason: Line }
 pub Rejection is Json
 
-// The rejections of the results that come before `id` in its aliquot's chain.
-pub fn before(state: State, aliquot_id: Str, id: Str) -> List<Rejection> {
+// The rejections of the results for the same sample and test that were made before `id`.
+pub fn before(state: State, id: Str) -> List<Rejection> {
   claim are_all_before(state, id, result)
 
-  keys = state.results.all_with_key(it => it.rejected, aliquot_id).keys().filter(key => key < id)
+  later = state.lab_result(id)
+  test = state.run(later.run).lab_test
+  rejected = state.results.all_with_key(it => it.rejected_of_sample, later.sample).keys()
+  keys = rejected.filter(key => {
+    key < id and state.results.get(key) is some(row) and state.runs.get(row.run)?.lab_test == test
+  })
+
+  prove every key in keys { is_earlier_attempt(state, key, id) }
+  prove every i in 1..keys.size { keys[i - 1] < keys[i] }
+  prove every other: Text {
+    if is_earlier_attempt(state, other, id) and state.results.row(other)?.rejection is not none {
+      keys.has(other)
+    }
+  }
+
   keys.map(key => {
     row = state.results.get(key) else panic("the index only has stored results")
     remark = row.rejection else panic("the index only has rejected results")

@@ -71,12 +71,10 @@ pub fn view(state: State, id: Str) -> ResultView {
   claim state.results.row(id) is some(row) and result.correction == row.correction
   claim rejections.are_all_before(state, id, result.earlier_rejections)
 
-  shown = summary(state, id)
-  earlier_rejections = rejections.before(state, shown.aliquot, id)
   ResultView {
-    summary: Flat(shown),
+    summary: Flat(summary(state, id)),
     correction: state.lab_result(id).correction,
-    earlier_rejections,
+    earlier_rejections: rejections.before(state, id),
   }
 }
 

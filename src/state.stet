@@ -66,6 +66,7 @@ pub data ResultIndexes {
   tested: store.Index<(Text, Moment)>,
   sample: store.Index<Text>,
   rejected: store.Index<Text>,
+  rejected_of_sample: store.Index<Text>,
   latest: store.Index<Text>,
 }
 
@@ -77,7 +78,11 @@ pub ResultIndexes is store.Indexes<Text, LabResult> {
     @run.add(row.run)
     @tested.add((row.run, row.tested_at))
     @sample.add(row.sample)
-    if row.rejection is not none { @rejected.add(row.aliquot) }
+    if row.rejection is not none {
+      @rejected.add(row.aliquot)
+      @rejected_of_sample.add(row.sample)
+    }
+
     if row.superseded_by is none { @latest.add(row.aliquot) }
   }
 }
