@@ -157,6 +157,8 @@ try:
 
     post(reviewers[0], f"/runs/{run}/void", {"reason": LONGEST_LINE})
     assert first_page(clerk, f"/samples/{large}/report") == []
+    withdrawn = get(clerk, f"/samples/{large}/report")["withdrawn"]
+    assert [item["id"] for item in withdrawn] == sorted(results)
 
     # One long chain, whose first results are each rejected at the greatest length.
     chained = log_sample(1)
@@ -185,6 +187,25 @@ try:
     chain = every_item(ann, f"/runs/{chain_run}/results")
     expected = [min(value, REJECTIONS) for value in range(CORRECTIONS + 1)]
     assert [len(item["earlier_rejections"]) for item in chain] == expected
+
+    # A sample whose time is corrected again and again, and whose every retest is then rejected.
+    redated = log_sample(1_000_000)
+    for n in range(CORRECTIONS):
+        moved = {"collected_at": f"{n % 2020:04}-01-01T00:00:00Z", "reason": LONGEST_LINE}
+        post(clerk, f"/samples/{redated}/correct", moved)
+    moved = {"collected_at": "2020-01-01T00:00:00Z", "reason": LONGEST_LINE}
+    post(clerk, f"/samples/{redated}/correct", moved)
+
+    retest_run, rejected = post(ann, "/runs", {"test": test})["id"], []
+    for _ in range(REJECTIONS):
+        aliquot = post(ann, f"/samples/{redated}/aliquots", {"volume_ml": 1, "test": test})["id"]
+        retest = post(ann, f"/runs/{retest_run}/results", {"aliquot": aliquot, "value": 0})
+        assert (retest["late"], retest["late_by_earlier_time"]) == (False, True)
+        assert [rejection["result"] for rejection in retest["earlier_rejections"]] == rejected
+        post(reviewers[0], f"/results/{retest['id']}/reject", {"reason": LONGEST_LINE})
+        rejected.append(retest["id"])
+
+    assert [item["id"] for item in every_item(ann, f"/runs/{retest_run}/results")] == rejected
 
     at_once(lambda _: post(MANAGER, "/staff/bo/token"), range(RESULTS))
     assert len(list(every_item(clerk, "/staff/bo/history"))) == RESULTS + 1
@@ -233,7 +254,7 @@ try:
     holders = ["ann"] + [item["to"] for item in shown["handovers"]]
     assert [item["from"] for item in shown["handovers"]] + [shown["analyst"]] == holders
     assert len(shown["handovers"]) == accepted > 0
-    assert len(list(every_item(ann, "/runs"))) == len(runs) + 3
+    assert len(list(every_item(ann, "/runs"))) == len(runs) + 4
 
     server.terminate()
     assert server.wait(30) == 0, "the server didn't stop cleanly"
