@@ -1,13 +1,10 @@
 # Notes
 
 ## Open questions for the owner
-- Who "performed the test" in a run that changed hands? The server can't see who did the bench work,
-  so we count everyone who has ever been the run's analyst, for all of its results, even if they
-  recorded nothing. None of them may approve or reject one (403 `own_work`). If few reviewers are
-  left after that, the run's samples need a retest. Should it be fewer people?
-- Whose name goes on a correction of a result that an earlier analyst recorded? We make the
-  corrector its `analyst`, also on the report, so that nobody is named for a value that they didn't
-  enter. The original keeps its own. Should a report name the first analyst instead?
+- Should an earlier collection time count for anything but `late_by_earlier_time`? We go by the
+  present time for `deadline`, `overdue` and `corrected_after_deadline`. So if a sample's time was
+  moved later, and it was tested in time by both, a value that's corrected between the two deadlines
+  has no mark.
 
 ## Rules that must always hold
 1. Nobody draws more than remains in a container, even when two people try at once.
@@ -25,8 +22,8 @@
    Each acts in their own name.
 8. A result is shown as it was recorded. Only analysts and reviewers learn anything of one that
    isn't released, though a container's history shows anyone that a test was done. So nobody else
-   sees an order's `stage` or `overdue`, and a report says of a correction only when it was made.
-   Of a result that was released and has been withdrawn, it gives just the id, test and release time.
+   sees an order's `stage` or `overdue`, and a report says of a correction only when it was made. Of
+   a result that was released and has been withdrawn, it gives just the id, test and release time.
 9. No correction restores a value that was rejected in its chain. A chain is a first result and each
    correction that follows from it.
 10. Every change to someone's roles or token is in their history, for good.
@@ -88,8 +85,9 @@
 - A correction is a new result with the original's run and time, and needs two approvals of its own.
   There's no time limit on making one.
 - A sample's collection time can't be after it was logged, or after the clock, though one that's
-  later in the same millisecond is saved as that time. Once it has a result, a correction can only move it earlier,
-  which may mark results late or corrected after their deadline, even released ones.
+  later in the same millisecond is saved as that time. Once it has a result, a correction can only
+  move it earlier, which may mark results late or corrected after their deadline, even released
+  ones.
 - A sample's volume can't be corrected to less than has been drawn, or after it's discarded. Its
   label can be replaced but not removed, since a null counts as left out.
 - A done order can't be cancelled, but one that has reopened can. An order may be placed or reopen

@@ -199,9 +199,9 @@ note is the one that was given, and that they're shown in full and in order.
 - A run's status and an aliquot's deadline agree with what's saved. The rest of what's shown of a
   run, a sample or an aliquot is only tested, including its analyst, custodian or remaining volume.
 
-It's only tested that `outstanding`, `withdrawn` and the paged lists are sorted and have no repeats, that a
-report's items have every released result, and that the other paged lists, such as `/deadlines` and what
-someone holds, have just the rows that they should.
+It's only tested that `outstanding`, `withdrawn` and the paged lists are sorted and have no repeats,
+that a report's items have every released result, and that the other paged lists, such as
+`/deadlines` and what someone holds, have just the rows that they should.
 
 **Where the proofs stop.**
 
@@ -228,7 +228,8 @@ someone holds, have just the rows that they should.
   the run that last answered it was voided, and another result keeps it done.
 - Tested in two worlds that differ in one secret: no reply tells a clerk, the manager or a stranger
   an unreleased result's value, its run's blank, or how its review is going, even once a correction
-  of it is released. Nor does one tell whether a withdrawn result was voided or rejected. A container's history does show them that a test was done, and in which run.
+  of it is released. Nor does one tell whether a withdrawn result was voided or rejected. A
+  container's history does show them that a test was done, and in which run.
 - Also tested: sign-in, who may read what, paging, the JSON that's sent, bodies that are refused,
   requests that race, data from an earlier build, and crashes, power failures and disk faults.
 - The server trusts what people type in, and its machine's clock. One that's behind can still make a
