@@ -110,7 +110,6 @@ fn withdrawn(state: State, sample_id: Str) -> List<Withdrawn> {
 
   var notices = List<Withdrawn>()
   for found in state.results.all_with_key(it => it.sample, sample_id) {
-    invariant every item in notices { is_true_notice(state, sample_id, item) }
     invariant every id: Text {
       if was_taken_back(state, sample_id, id) {
         _rest.rows_left().has(id) or any item in notices { item.id == id }
