@@ -1,11 +1,5 @@
 # Notes
 
-## Open questions for the owner
-- Should an earlier collection time count for anything but `late_by_earlier_time`? We go by the
-  present time for `deadline`, `overdue` and `corrected_after_deadline`. So if a sample's time was
-  moved later, and it was tested in time by both, a value that's corrected between the two deadlines
-  has no mark.
-
 ## Rules that must always hold
 1. Nobody draws more than remains in a container, even when two people try at once.
 2. Every aliquot has exactly one custodian, and nobody but the manager can take it from them.

@@ -2,7 +2,7 @@
 
 An HTTP service that tracks a lab's samples, the aliquots drawn from them, their custody and their
 deadlines, and releases results only from valid runs, after two reviews. SPEC.md is the brief, and
-NOTES.md has the open questions and the rules that were left to us.
+NOTES.md has the rules that were left to us.
 
 ## Running it
 
@@ -111,6 +111,9 @@ one or `{}`, and anything else gets 400. A person may have several roles.
   `late`, but would be by the earliest collection time that its sample has ever had. It doesn't stop
   a release. **The server can't tell whether the change of time was honest,** so the mark is there
   for a typo too, and the sample's history has the reason.
+- Only that mark goes by an earlier collection time. `deadline`, `overdue` and
+  `corrected_after_deadline` go by the present one. So if a sample's time was moved later, and it
+  was tested in time by both, a value that's corrected between the two deadlines has no mark.
 - A history lists `{at, by, what}`, oldest first. In a person's, `what.event` is `enrolled` or
   `roles_changed`, each with the new `roles`, or `token_replaced` or `token_revoked`. Each accepted
   request adds one, even if it changes nothing. Changes from before the server kept these histories
