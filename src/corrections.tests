@@ -2,8 +2,8 @@ import tasks
 import time
 import server/scenarios { TestClient, kill, move_clock, start }
 import ./lab {
-  Lab, because, close_run, draw, enter, ids_in, nitrate, open_run, refusal, result_of, retype,
-  set_clock, sign, ten_o_clock, with_lab,
+  Lab, because, close_run, draw, enter, ids_in, nitrate, open_run, refusal, reject_result,
+  result_of, retype, set_clock, sign, ten_o_clock, void_run, with_lab,
 }
 
 with scenarios
@@ -119,7 +119,7 @@ test "only its analyst corrects a result, and not to rescue it from a void run" 
 test "a rejected result comes back only with a new value" {
   with_lab(lab => {
     made = lab.result_by(lab.ann)
-    expect lab.rita.post("/results/{made.id}/reject", because).status() == 200
+    expect reject_result(lab.rita, made.id).status() == 200
     same = retyped.replace("2.4", "4.20")
     expect refusal(lab.ann.post("/results/{made.id}/correct", same)) == "409 unchanged"
     expect lab.ann.post("/results/{made.id}/correct", retyped).text_at("status") == "in_review"
@@ -275,9 +275,9 @@ test "a late mark stays, whatever has become of the result" {
     move_clock(47h)
     made = lab.result_by(lab.ann)
     reply = match fate {
-      "rejected" => lab.rita.post("/results/{made.id}/reject", because)
+      "rejected" => reject_result(lab.rita, made.id)
       "superseded" => lab.ann.post("/results/{made.id}/correct", retyped)
-      else => lab.rita.post("/runs/{made.run}/void", because)
+      else => void_run(lab.rita, made.run)
     }
 
     expect reply.status() < 300

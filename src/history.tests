@@ -1,5 +1,5 @@
 import server/scenarios { Reply }
-import ./lab { divide, draw, enter, open_run, with_lab }
+import ./lab { divide, draw, enter, open_run, reject_result, void_run, with_lab }
 
 with scenarios
 
@@ -39,8 +39,8 @@ test "a history has each thing that happened, in order, with the words that were
 test "a rejection and a voiding keep their reasons" {
   with_lab(lab => {
     made = lab.result_by(lab.ann)
-    expect lab.rita.post("/results/{made.id}/reject", `{"reason":"Peak is split."}`).status() == 200
-    expect lab.rex.post("/runs/{made.run}/void", `{"reason":"Lamp failed."}`).status() == 200
+    expect reject_result(lab.rita, made.id, "Peak is split.").status() == 200
+    expect void_run(lab.rex, made.run, "Lamp failed.").status() == 200
     expect lab.ann.get("/results/{made.id}").text_at("rejection.reason") == "Peak is split."
     expect lab.ann.get("/runs/{made.run}").text_at("voided.reason") == "Lamp failed."
   })

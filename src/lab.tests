@@ -22,6 +22,11 @@ pub fn hire(name: Str, roles: List<Text>) -> TestClient {
   with_token(name, the_manager().post("/staff", body).text_at("token"))
 }
 
+// Has the manager replace someone's token, and signs in with the new one.
+pub fn with_new_token(name: Str) -> TestClient {
+  with_token(name, the_manager().post("/staff/{name}/token", "").text_at("token"))
+}
+
 // Has the next request arrive at that time. One takes a millisecond to reach the server.
 pub fn set_clock(to: Moment) { move_clock(to - 1ms - Moment.from_ms(checkpoint().at)) }
 
@@ -111,6 +116,10 @@ pub fn hand_run(client: TestClient, run: Str, to: Str) -> Reply {
   client.post("/runs/{run}/handover", json.object().put("to", to).finish())
 }
 
+pub fn void_run(client: TestClient, run: Str, reason: Str = "See the bench book.") -> Reply {
+  client.post("/runs/{run}/void", json.object().put("reason", reason).finish())
+}
+
 // Records a result of 4.2.
 pub fn enter(client: TestClient, run: Str, aliquot: Str) -> Reply {
   client.post("/runs/{run}/results", "\{\"aliquot\":\"{aliquot}\",\"value\":4.2}")
@@ -137,6 +146,10 @@ pub fn result_of(analyst: TestClient, aliquot: Str) -> Made {
 }
 
 pub fn sign(client: TestClient, id: Str) -> Reply { client.post("/results/{id}/approve", "") }
+
+pub fn reject_result(client: TestClient, id: Str, reason: Str = "See the bench book.") -> Reply {
+  client.post("/results/{id}/reject", json.object().put("reason", reason).finish())
+}
 
 pub fn Lab.release(self, id: Str) {
   expect sign(@rita, id).status() == 200

@@ -4,8 +4,8 @@ import server/access_test { Customer }
 import server/request_search
 import server/scenarios { fill_in_path, served_routes, stored_rows }
 import ./lab {
-  because, call_off, close_run, divide, draw, enter, hand, hand_run, hire, nitrate, open_run, sign,
-  the_manager, with_server, with_token,
+  call_off, close_run, divide, draw, enter, hand, hand_run, hire, nitrate, open_run, sign,
+  the_manager, with_new_token, with_server,
 }
 
 with scenarios
@@ -28,7 +28,7 @@ fn set_up_team(name: Str) -> Customer {
   both = hire("{name}-both", ["analyst", "reviewer"])
   reviewer = hire("{name}-reviewer", ["reviewer"])
   _ = hire("{name}-leaver", ["clerk", "analyst", "reviewer"])
-  leaver = with_token("{name}-leaver", boss.post("/staff/{name}-leaver/token", "").text_at("token"))
+  leaver = with_new_token("{name}-leaver")
   expect boss.delete("/staff/{name}-leaver/token").status() == 204
 
   details =

@@ -3,8 +3,8 @@
 import json
 import server/scenarios { Reply, TestClient, kill, move_clock, start }
 import ./lab {
-  Lab, ask_for, because, call_off, close_run, hand, hand_run, hire, ids_in, sign, with_lab,
-  with_token,
+  Lab, ask_for, because, call_off, close_run, hand, hand_run, hire, ids_in, reject_result, sign,
+  void_run, with_lab, with_token,
 }
 
 type Who = cleo | ann | di | rita | rex | manager
@@ -390,7 +390,7 @@ fn Model.close(edit self, named: Who?, at: Int, blank: Int) {
 
 fn Model.void(edit self, named: Who?, at: Int) {
   who = named else @batches[at].analyst
-  reply = @client(who).post("/runs/{@batches[at].id}/void", because)
+  reply = void_run(@client(who), @batches[at].id)
   if not @works(who, reply, @is_a(who, :reviewer) or @runs(who, at), not @batches[at].is_void) {
     return
   }
@@ -418,7 +418,7 @@ fn Model.approve(edit self, named: Who?, at: Int) {
 
 fn Model.reject(edit self, who: Who, at: Int) {
   found = copy @findings[at]
-  reply = @client(who).post("/results/{found.id}/reject", because)
+  reply = reject_result(@client(who), found.id)
   stands = ["awaiting_blank", "in_review", "released"].has(@status(found))
   if @works(who, reply, @may_review(who, found), stands) { @findings[at].is_rejected = true }
 }

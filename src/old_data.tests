@@ -2,8 +2,8 @@
 // corrected that to 4.3 and then back, and Rex and Roy released it. Cleo is the clerk.
 import server/scenarios { TestClient, kill, start }
 import ./lab {
-  ask_for, close_run, column, draw, enter, hire, ids_in, refusal, retype, sign, the_manager,
-  with_files, with_token,
+  ask_for, close_run, column, draw, enter, ids_in, refusal, retype, sign, the_manager, with_files,
+  with_new_token,
 }
 
 with scenarios
@@ -12,7 +12,7 @@ const old_files: [(Str, [u8])] = embed "../test/old_lab/"
 
 test "a rejected value that was released earlier stays released, and shows its rejection" {
   with_files(old_files, () => {
-    ann = with_token("ann", the_manager().post("/staff/ann/token", "").text_at("token"))
+    ann = with_new_token("ann")
     [released, _, rejected] = ids_in(ann.get("/results")) else panic("the chain has three results")
     shown = ann.get("/results/{released}")
     expect shown.text_at("status") == "released" and shown.json_at("value") == "4.200000"
@@ -45,7 +45,7 @@ const files_before_orders: [(Str, [u8])] = embed "../test/lab_before_orders/"
 
 test "a sample that was saved earlier has no orders, and its released result answers a new one" {
   with_files(files_before_orders, () => {
-    cleo = with_token("cleo", the_manager().post("/staff/cleo/token", "").text_at("token"))
+    cleo = with_new_token("cleo")
     sample = cleo.get("/samples").text_at("items.0.id")
     expect cleo.get("/orders").body == `{"items":[],"next":null}`
     expect cleo.get("/samples/{sample}/report").json_at("outstanding") == "[]"
@@ -61,9 +61,8 @@ const files_before_handovers: [(Str, [u8])] = embed "../test/lab_before_handover
 
 test "a run that was saved earlier has no handovers, and can be handed over and finished" {
   with_files(files_before_handovers, () => {
-    [ann, bo, rita, rex] = ["ann", "bo", "rita", "rex"].map(name => {
-      with_token(name, the_manager().post("/staff/{name}/token", "").text_at("token"))
-    }) else panic("four were signed in")
+    [ann, bo, rita, rex] = ["ann", "bo", "rita", "rex"].map(name => with_new_token(name))
+      else panic("four were signed in")
 
     (runs, sample) = (ann.get("/runs"), ann.get("/samples").text_at("items.0.id"))
     expect runs.json_at("items.0.handovers") == "[]"
@@ -99,7 +98,7 @@ const files_before_warnings: [(Str, [u8])] = embed "../test/lab_before_warnings/
 // Runs a scene in that lab, with Rita, who's a reviewer, and the id of the sample with that label.
 fn with_saved_sample(label: Str, scene: fn(TestClient, Str)) {
   with_files(files_before_warnings, () => {
-    rita = with_token("rita", the_manager().post("/staff/rita/token", "").text_at("token"))
+    rita = with_new_token("rita")
     samples = rita.get("/samples")
     at = column(samples, "label").find(label) else panic("no sample has that label")
     scene(rita, ids_in(samples)[at])

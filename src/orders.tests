@@ -1,7 +1,7 @@
 import tasks
 import server/scenarios { move_clock, stored_rows }
 import ./lab {
-  ask_for, because, call_off, column, draw, hire, refusal, result_of, retype, with_lab,
+  ask_for, call_off, column, draw, hire, refusal, reject_result, result_of, retype, void_run,
   with_three_tests,
 }
 
@@ -56,8 +56,8 @@ test "an earlier result answers an order, even a late one, until it's withdrawn"
     expect ask_for(lab.cleo, lab.log_sample("100"), "nitrate").text_at("status") == "open"
 
     _ = match way {
-      "void" => lab.rita.post("/runs/{made.run}/void", because)
-      "reject" => lab.rita.post("/results/{made.id}/reject", because)
+      "void" => void_run(lab.rita, made.run)
+      "reject" => reject_result(lab.rita, made.id)
       else => retype(lab.ann, made.id, "4.3")
     }
 

@@ -1,6 +1,6 @@
 import tasks
 import server/scenarios { anonymous, checkpoint, count_writes_containing, wait }
-import ./lab { enter, hire, open_run, refusal, the_manager, with_lab, with_server, with_token }
+import ./lab { enter, hire, open_run, refusal, the_manager, with_lab, with_new_token, with_server }
 
 with scenarios
 
@@ -31,7 +31,7 @@ test "a name is never given to a second person" {
 test "a token stops working once it's replaced or revoked" {
   with_server(() => {
     first = hire("ann", ["analyst"])
-    second = with_token("ann", the_manager().post("/staff/ann/token", "").text_at("token"))
+    second = with_new_token("ann")
     expect first.get("/staff").status() == 401
     expect second.get("/staff").status() == 200
 

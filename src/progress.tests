@@ -1,7 +1,7 @@
 import server/scenarios { move_clock }
 import ./lab {
   Lab, ask_for, because, call_off, close_run, divide, draw, enter, hire, open_run, refusal,
-  result_of, retype, set_clock, ten_o_clock, with_three_tests,
+  reject_result, result_of, retype, set_clock, ten_o_clock, void_run, with_three_tests,
 }
 
 with scenarios
@@ -49,7 +49,7 @@ test "an order follows its work through a bad blank, a retest and a voiding" {
     expect refusal(call_off(lab.cleo, sample, "nitrate")) == "409 not_open"
     expect lab.cleo.post("/samples/{sample}/discard", because).status() == 204
 
-    expect lab.rita.post("/runs/{retest.run}/void", because).status() == 200
+    expect void_run(lab.rita, retest.run).status() == 200
     expect lab.standing(sample) == ["open exhausted true"] and lab.samples_due() == [sample]
   })
 }
@@ -60,7 +60,7 @@ test "an order is done while either of two results is released" {
     sample = lab.log_for(`["nitrate"]`).text_at("id")
     ids = List.filled_by(2, _ => result_of(lab.ann, draw(lab.ann, sample, "10").text_at("id")).id)
     for id in ids { lab.release(id) }
-    expect lab.rita.post("/results/{ids[first]}/reject", because).status() == 200
+    expect reject_result(lab.rita, ids[first]).status() == 200
     expect lab.standing(sample) == ["done null false"]
 
     correction = retype(lab.ann, ids[second], "4.3").text_at("id")

@@ -1,16 +1,11 @@
-import json
 import tasks
 import server/scenarios { Reply, TestClient, kill, move_clock, start }
 import ./lab {
-  because, close_run, draw, enter, hire, ids_in, open_run, refusal, retype, sign, with_lab,
-  with_three_tests,
+  close_run, draw, enter, hire, ids_in, open_run, refusal, reject_result, retype, sign, void_run,
+  with_lab, with_three_tests,
 }
 
 with scenarios
-
-fn reject(client: TestClient, id: Str, reason: Str) -> Reply {
-  client.post("/results/{id}/reject", json.object().put("reason", reason).finish())
-}
 
 // What `earlier_rejections` should be, given the replies to those rejections.
 fn listing_of(rejected: [Reply]) -> Text {
@@ -25,7 +20,7 @@ fn listing_of(rejected: [Reply]) -> Text {
 test "a rejected value can't come back by way of another" {
   with_lab(lab => {
     a = lab.result_by(lab.ann).id
-    rejected = reject(lab.rita, a, "printout says 4.3")
+    rejected = reject_result(lab.rita, a, "printout says 4.3")
     expect refusal(retype(lab.ann, a, "4.2")) == "409 unchanged"
     b = retype(lab.ann, a, "4.3").text_at("id")
     expect refusal(retype(lab.ann, b, "4.20")) == "409 was_rejected"
@@ -45,10 +40,10 @@ test "reviewers see each earlier rejection, oldest first, and a report shows non
   with_lab(lab => {
     roy = hire("roy", ["reviewer"])
     made = lab.result_by(lab.ann)
-    first = reject(lab.rita, made.id, "printout says 4.3")
+    first = reject_result(lab.rita, made.id, "printout says 4.3")
     b = retype(lab.ann, made.id, "4.3").text_at("id")
     c = retype(lab.ann, b, "4.4").text_at("id")
-    second = reject(lab.rex, c, "so does the bench book")
+    second = reject_result(lab.rex, c, "so does the bench book")
     expect refusal(retype(lab.ann, c, "4.2")) == "409 was_rejected"
 
     // 4.3 was only superseded.
@@ -73,14 +68,14 @@ test "reviewers see each earlier rejection, oldest first, and a report shows non
       expect not report.contains("earlier_rejections") and not report.contains("printout")
     }
 
-    expect reject(lab.rex, d, "on second thought").json_at("earlier_rejections") == both
+    expect reject_result(lab.rex, d, "on second thought").json_at("earlier_rejections") == both
   })
 }
 
 test "a retest may have a value that was rejected" {
   with_lab(lab => {
     made = lab.result_by(lab.ann)
-    rejections = listing_of([reject(lab.rita, made.id, "printout says 4.3")])
+    rejections = listing_of([reject_result(lab.rita, made.id, "printout says 4.3")])
     retest = enter(lab.ann, open_run(lab.ann), draw(lab.ann, made.sample, "10").text_at("id"))
     expect retest.status() == 201 and retest.json_at("earlier_rejections") == rejections
 
@@ -96,12 +91,12 @@ test "reviewers see each earlier rejection for the sample and test, in any aliqu
       enter(lab.ann, run, draw(lab.ann, sample, "10").text_at("id")).text_at("id")
     }) else panic("two were recorded")
 
-    of_a = reject(roy, a, "the peak is split")
+    of_a = reject_result(roy, a, "the peak is split")
     expect roy.get("/results/{b}").json_at("earlier_rejections") == listing_of([of_a])
     c = retype(lab.ann, a, "4.3").text_at("id")
-    of_c = reject(roy, c, "it's still split")
-    of_b = reject(roy, b, "so is this one")
-    expect lab.rita.post("/runs/{run}/void", because).status() == 200
+    of_c = reject_result(roy, c, "it's still split")
+    of_b = reject_result(roy, b, "so is this one")
+    expect void_run(lab.rita, run).status() == 200
 
     new_run = open_run(lab.ann)
     d = enter(lab.ann, new_run, draw(lab.ann, sample, "0.001").text_at("id"))
@@ -131,12 +126,12 @@ test "reviewers see each earlier rejection for the sample and test, in any aliqu
 test "a chain keeps its order when the clock goes back" {
   with_lab(lab => {
     a = lab.result_by(lab.ann).id
-    first = reject(lab.rita, a, "printout says 4.3")
+    first = reject_result(lab.rita, a, "printout says 4.3")
     kill()
     move_clock(-24h)
     start([])
     b = retype(lab.ann, a, "4.3").text_at("id")
-    second = reject(lab.rex, b, "it says 4.4")
+    second = reject_result(lab.rex, b, "it says 4.4")
     expect retype(lab.ann, b, "4.4").json_at("earlier_rejections") == listing_of([first, second])
     expect lab.rex.get("/results/{a}").json_at("earlier_rejections") == "[]"
   })
@@ -148,7 +143,7 @@ test "a rejection that races a correction is either refused, or final" {
     (rejected, corrected) = simulate(
       only: [],
       () => tasks.all(
-        () => reject(lab.rita, a, "printout says 4.3"),
+        () => reject_result(lab.rita, a, "printout says 4.3"),
         () => retype(lab.ann, a, "4.3"),
       ),
     )

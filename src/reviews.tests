@@ -4,7 +4,8 @@ import server/scenarios { Reply, anonymous, kill, move_clock, start }
 import server/two_worlds
 import ./lab {
   Lab, ask_for, because, call_off, close_run, draw, enter, hand, hand_run, hire, ids_in, open_run,
-  refusal, result_of, retype, set_up_lab, sign, with_lab, with_server, with_token,
+  refusal, reject_result, result_of, retype, set_up_lab, sign, void_run, with_lab, with_new_token,
+  with_server,
 }
 
 with scenarios
@@ -69,7 +70,7 @@ test "nobody who has held a run reviews any of its results, whoever entered them
     for id in [kept, added, corrected].map(reply => reply.text_at("id")) {
       for client in [di, ed, flo] {
         expect refusal(sign(client, id)) == "403 own_work"
-        expect refusal(client.post("/results/{id}/reject", because)) == "403 own_work"
+        expect refusal(reject_result(client, id)) == "403 own_work"
       }
 
       lab.release(id)
@@ -83,7 +84,7 @@ test "a reviewer who only moved a run may review it, and one who took it no long
   with_lab(lab => {
     (di, run) = (hire("di", ["analyst", "reviewer"]), open_run(lab.ann))
     first = enter(lab.ann, run, lab.aliquot_for(lab.ann)).text_at("id")
-    expect di.post("/results/{first}/reject", because).status() == 200
+    expect reject_result(di, first).status() == 200
     expect hand_run(di, run, "di").text_at("analyst") == "di"
     expect di.get("/results/{first}").text_at("status") == "rejected"
 
@@ -102,8 +103,7 @@ test "a new role or a new token doesn't make a different person" {
     expect refusal(sign(lab.ann, made.id)) == "403 own_work"
 
     expect sign(lab.rita, made.id).status() == 200
-    token = lab.manager.post("/staff/rita/token", "").text_at("token")
-    expect refusal(sign(with_token("rita", token), made.id)) == "409 already_approved"
+    expect refusal(sign(with_new_token("rita"), made.id)) == "409 already_approved"
   })
 }
 
@@ -121,7 +121,7 @@ test "voiding a run takes its released results off the report" {
   with_lab(lab => {
     made = lab.result_by(lab.ann)
     lab.release(made.id)
-    expect lab.rex.post("/runs/{made.run}/void", because).status() == 200
+    expect void_run(lab.rex, made.run).status() == 200
     expect lab.reported(made) == []
     shown = lab.ann.get("/results/{made.id}")
     expect shown.text_at("status") == "void" and shown.json_at("released_at") != "null"
@@ -152,11 +152,9 @@ test "every page of a report lists the results that were released, and have been
     notices = notices_of([a, b, c].map(made => lab.rita.get("/results/{made.id}")))
 
     corrected = retype(lab.ann, c.id, "4.3").text_at("id")
-    for made in [d, b] {
-      expect roy.post("/results/{made.id}/reject", because).status() == 200
-    }
+    for made in [d, b] { expect reject_result(roy, made.id).status() == 200 }
 
-    expect lab.rita.post("/runs/{a.run}/void", because).status() == 200
+    expect void_run(lab.rita, a.run).status() == 200
     expect lab.reported(e) == [e.id] and lab.cleo.get(path).json_at("withdrawn") == notices
 
     lab.release(corrected)
@@ -171,14 +169,14 @@ test "every page of a report lists the results that were released, and have been
 test "one rejection stops a result, before its release or after" {
   with_lab(lab => {
     (early, late) = (lab.result_by(lab.ann), lab.result_by(lab.ann))
-    expect refusal(lab.bo.post("/results/{early.id}/reject", because)) == "403 wrong_role"
+    expect refusal(reject_result(lab.bo, early.id)) == "403 wrong_role"
     expect sign(lab.rita, early.id).status() == 200
-    expect lab.rita.post("/results/{early.id}/reject", because).text_at("status") == "rejected"
+    expect reject_result(lab.rita, early.id).text_at("status") == "rejected"
     expect refusal(sign(lab.rex, early.id)) == "409 rejected"
-    expect refusal(lab.rex.post("/results/{early.id}/reject", because)) == "409 rejected"
+    expect refusal(reject_result(lab.rex, early.id)) == "409 rejected"
 
     lab.release(late.id)
-    expect lab.rex.post("/results/{late.id}/reject", because).text_at("rejection.by") == "rex"
+    expect reject_result(lab.rex, late.id).text_at("rejection.by") == "rex"
     expect lab.reported(late) == []
   })
 }
@@ -229,7 +227,7 @@ test "a run that's voided while reviewers approve ends with nothing reported" {
     statuses = simulate(only: [], () => tasks.map_index(3, i => match i {
       0 => sign(lab.rita, made.id).status()
       1 => sign(lab.rex, made.id).status()
-      else => lab.ann.post("/runs/{made.run}/void", because).status()
+      else => void_run(lab.ann, made.run).status()
     }))
 
     approvals = lab.ann.get("/results/{made.id}").int_at("approvals.size")
@@ -249,14 +247,10 @@ fn act_in_secret(lab: Lab, secret: Secret, run: Str, aliquot: Str, id: Str, choi
     :review | :earlier_review => if choice == 0 {
       sign(lab.rita, id)
     } else {
-      lab.rita.post("/results/{id}/reject", because)
+      reject_result(lab.rita, id)
     }
     :correction => lab.ann.post("/results/{id}/correct", body.put("reason", "Mistyped.").finish())
-    :withdrawal => if choice == 0 {
-      lab.rita.post("/runs/{run}/void", because)
-    } else {
-      lab.rita.post("/results/{id}/reject", because)
-    }
+    :withdrawal => if choice == 0 { void_run(lab.rita, run) } else { reject_result(lab.rita, id) }
   }
 }
 
@@ -279,7 +273,7 @@ test "a clerk or the manager can't tell what an unreleased result says, or how i
     // With its order open again and past its deadline, the blank settles `stage` and `overdue`.
     expect ask_for(lab.cleo, made.sample, "nitrate").status() == 201
     if secret == :stage {
-      expect lab.rita.post("/runs/{made.run}/void", because).status() == 200
+      expect void_run(lab.rita, made.run).status() == 200
       move_clock(48h)
     }
 
@@ -297,7 +291,7 @@ test "a clerk or the manager can't tell what an unreleased result says, or how i
     for client in [lab.cleo, lab.manager, anonymous()] {
       _ = hand(client, aliquot, "bo")
       _ = hand_run(client, run, "bo")
-      _ = client.post("/results/{made.id}/reject", because)
+      _ = reject_result(client, made.id)
       _ = client.post("/samples/{made.sample}/discard", because)
       _ = call_off(client, made.sample, "nitrate")
       _ = ask_for(client, made.sample, "nitrate")

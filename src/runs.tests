@@ -1,8 +1,8 @@
 import tasks
 import server/scenarios { TestClient, anonymous, kill, move_clock, start }
 import ./lab {
-  Lab, Made, because, close_run, column, draw, enter, hand, hand_run, hire, open_run, refusal,
-  retype, set_clock, ten_o_clock, with_lab,
+  Lab, Made, close_run, column, draw, enter, hand, hand_run, hire, open_run, refusal, retype,
+  set_clock, ten_o_clock, void_run, with_lab,
 }
 
 with scenarios
@@ -32,7 +32,7 @@ test "a run is its analyst's, and clerks don't see it" {
     expect refusal(lab.ann.post("/runs", `{"test":"lead"}`)) == "400 unknown_test"
     run = open_run(lab.ann)
     expect refusal(close_run(lab.bo, run, "0")) == "403 not_your_run"
-    expect refusal(lab.bo.post("/runs/{run}/void", because)) == "403 not_your_run"
+    expect refusal(void_run(lab.bo, run)) == "403 not_your_run"
     expect refusal(lab.cleo.get("/runs/{run}")) == "403 wrong_role"
     expect refusal(lab.cleo.get("/runs")) == "403 wrong_role"
   })
@@ -41,12 +41,12 @@ test "a run is its analyst's, and clerks don't see it" {
 test "its analyst or a reviewer voids a run, for good" {
   with_lab(lab => {
     (abandoned, closed) = (open_run(lab.ann), open_run(lab.ann))
-    expect lab.ann.post("/runs/{abandoned}/void", because).text_at("status") == "void"
+    expect void_run(lab.ann, abandoned).text_at("status") == "void"
     expect refusal(close_run(lab.ann, abandoned, "0")) == "409 run_not_open"
 
     expect close_run(lab.ann, closed, "0").text_at("status") == "valid"
-    expect lab.rita.post("/runs/{closed}/void", because).text_at("voided.by") == "rita"
-    expect refusal(lab.rex.post("/runs/{closed}/void", because)) == "409 run_void"
+    expect void_run(lab.rita, closed).text_at("voided.by") == "rita"
+    expect refusal(void_run(lab.rex, closed)) == "409 run_void"
   })
 }
 
@@ -104,7 +104,7 @@ test "a run's giver keeps their aliquots, and can no longer act as its analyst" 
     for reply in [
       enter(lab.ann, made.run, aliquot),
       close_run(lab.ann, made.run, "0.01"),
-      lab.ann.post("/runs/{made.run}/void", because),
+      void_run(lab.ann, made.run),
       hand_run(lab.ann, made.run, "cy"),
     ] {
       expect refusal(reply) == "403 not_your_run"
@@ -112,7 +112,7 @@ test "a run's giver keeps their aliquots, and can no longer act as its analyst" 
 
     expect hand(lab.ann, aliquot, "bo").status() == 200
     expect enter(lab.bo, made.run, aliquot).status() == 201
-    expect lab.bo.post("/runs/{made.run}/void", because).text_at("voided.by") == "bo"
+    expect void_run(lab.bo, made.run).text_at("voided.by") == "bo"
     expect refusal(hand_run(lab.bo, made.run, "cy")) == "409 run_not_open"
   })
 }

@@ -1,6 +1,6 @@
 import tasks
 import server/scenarios { Reply, anonymous, kill, start }
-import ./lab { hire, refusal, sign, the_manager, with_lab, with_server, with_token }
+import ./lab { hire, refusal, sign, the_manager, with_lab, with_new_token, with_server, with_token }
 
 with scenarios
 
@@ -20,10 +20,7 @@ const revoked = `{"event":"token_revoked"}`
 test "a manager who releases a result with two reviewers' new tokens leaves a record" {
   with_lab(lab => {
     made = lab.result_by(lab.ann)
-    for name in ["rita", "rex"] {
-      token = lab.manager.post("/staff/{name}/token", "").text_at("token")
-      expect sign(with_token(name, token), made.id).status() == 200
-    }
+    for name in ["rita", "rex"] { expect sign(with_new_token(name), made.id).status() == 200 }
 
     report = lab.cleo.get("/samples/{made.sample}/report")
     for i, name in ["rita", "rex"] {

@@ -1,7 +1,8 @@
 import json
 import server/scenarios { TestClient, anonymous, kill, start }
 import ./lab {
-  Lab, because, column, draw, nitrate, refusal, result_of, set_clock, ten_o_clock, with_three_tests,
+  Lab, column, draw, nitrate, refusal, reject_result, result_of, set_clock, ten_o_clock, void_run,
+  with_three_tests,
 }
 
 with scenarios
@@ -95,8 +96,13 @@ test "an order with two answers comes back once both are withdrawn, in any way a
     for one in made { lab.release(one.id) }
     for i in turns {
       expect lab.samples_due() == []
-      path = if voids[i] { "/runs/{made[i].run}/void" } else { "/results/{made[i].id}/reject" }
-      expect lab.rita.post(path, because).status() == 200
+      reply = if voids[i] {
+        void_run(lab.rita, made[i].run)
+      } else {
+        reject_result(lab.rita, made[i].id)
+      }
+
+      expect reply.status() == 200
     }
 
     expect lab.samples_due() == [sample]
