@@ -2,7 +2,7 @@ import tasks
 import time
 import server/scenarios { TestClient, kill, move_clock, start }
 import ./lab {
-  Lab, because, close_run, draw, enter, ids_in, nitrate, open_run, refusal, reject_result,
+  Lab, because, close_run, column, draw, enter, nitrate, open_run, refusal, reject_result,
   result_of, retype, set_clock, sign, ten_o_clock, void_run, with_lab,
 }
 
@@ -62,9 +62,11 @@ fn Lab.quick_test(self, after: Duration) -> scenarios.Reply {
   reply
 }
 
-// A result's `late` and `corrected_after_deadline`.
-fn marks(reply: scenarios.Reply, path: Str = "") -> Text {
-  "{reply.json_at("{path}late")} {reply.json_at("{path}corrected_after_deadline")}"
+// Those of a result's three marks that are true. Checks that the others are false.
+fn marks(reply: scenarios.Reply, path: Str = "") -> List<Text> {
+  names: List<Text> = ["late", "late_by_earlier_time", "corrected_after_deadline"]
+  for name in names { expect reply.json_at("{path}{name}") is "true" | "false" }
+  names.filter(name => reply.json_at("{path}{name}") == "true")
 }
 
 test "a correction is marked if it's made after the deadline, and not at it" {
@@ -75,13 +77,13 @@ test "a correction is marked if it's made after the deadline, and not at it" {
     expect second.text_at("correction.at") == second.text_at("deadline")
     set_clock(ten_o_clock + 16m)
     third = retype(lab.ann, second.text_at("id"), "4.4")
-    expect marks(second) == "false false" and marks(third) == "false true"
+    expect marks(second) == [] and marks(third) == ["corrected_after_deadline"]
 
     lab.release(third.text_at("id"))
     expect marks(lab.cleo.get("/samples/{first.text_at("sample")}/report"), "items.0.")
-      == "false true"
+      == ["corrected_after_deadline"]
     for earlier in [first, second] {
-      expect marks(lab.rita.get("/results/{earlier.text_at("id")}")) == "false false"
+      expect marks(lab.rita.get("/results/{earlier.text_at("id")}")) == []
     }
   })
 }
@@ -91,18 +93,18 @@ test "a correction's mark follows a corrected collection time" {
     first = lab.quick_test(5m)
     set_clock(ten_o_clock + 12m)
     second = retype(lab.ann, first.text_at("id"), "4.3")
-    expect marks(second) == "false false"
+    expect marks(second) == []
 
     expect amend(lab.cleo, first.text_at("sample"), `"collected_at":"2027-03-01T09:55:00Z"`)
         .status()
       == 200
-    expect marks(lab.rita.get("/results/{first.text_at("id")}")) == "false false"
-    expect marks(lab.rita.get("/results/{second.text_at("id")}")) == "false true"
+    expect marks(lab.rita.get("/results/{first.text_at("id")}")) == []
+    expect marks(lab.rita.get("/results/{second.text_at("id")}")) == ["corrected_after_deadline"]
   })
 }
 
 test "a first result that's late isn't marked as a correction" {
-  with_lab(lab => { expect marks(lab.quick_test(20m)) == "true false" })
+  with_lab(lab => { expect marks(lab.quick_test(20m)) == ["late"] })
 }
 
 test "only its analyst corrects a result, and not to rescue it from a void run" {
@@ -188,11 +190,6 @@ fn Lab.redate(self, sample: Str, collected_at: Str) -> scenarios.Reply {
   amend(@cleo, sample, "\"collected_at\":\"{collected_at}\"")
 }
 
-// A result's `late` and `late_by_earlier_time`.
-fn late_marks(reply: scenarios.Reply, path: Str = "") -> Text {
-  "{reply.json_at("{path}late")} {reply.json_at("{path}late_by_earlier_time")}"
-}
-
 test "an overdue sample whose collection time was moved later is released with a mark" {
   with_lab(lab => {
     sample = lab.log_sample("100", "2027-02-26T09:00:00Z")
@@ -203,32 +200,32 @@ test "an overdue sample whose collection time was moved later is released with a
     first = result_of(lab.ann, draw(lab.ann, sample, "10").text_at("id")).id
     lab.release(first)
     for _ in 0..2 {
-      expect late_marks(lab.rita.get("/results/{first}")) == "false true"
-      expect late_marks(lab.cleo.get("/samples/{sample}/report"), "items.0.") == "false true"
+      expect marks(lab.rita.get("/results/{first}")) == ["late_by_earlier_time"]
+      expect marks(lab.cleo.get("/samples/{sample}/report"), "items.0.") == ["late_by_earlier_time"]
       kill()
       start([])
     }
 
     second = retype(lab.ann, first, "4.3")
-    expect late_marks(second) == "false true"
+    expect marks(second) == ["late_by_earlier_time"]
     expect lab.redate(sample, "2027-02-25T09:00:00Z").status() == 200
-    for id in [first, second.text_at("id")] {
-      expect late_marks(lab.rita.get("/results/{id}")) == "true false"
-    }
+    expect marks(lab.rita.get("/results/{first}")) == ["late"]
+    expect marks(lab.rita.get("/results/{second.text_at("id")}"))
+      == ["late", "corrected_after_deadline"]
   })
 }
 
 test "the earliest collection time counts, whenever it was given, from just after its deadline" {
   (times, after, expected) = each(
-    (["2027-02-27T10:00:00Z", "2027-03-01T08:00:00Z"][..], 0ms, "false false"),
-    (["2027-02-27T10:00:00Z", "2027-03-01T08:00:00Z"][..], 1ms, "false true"),
+    (["2027-02-27T10:00:00Z", "2027-03-01T08:00:00Z"][..], 0ms, ""),
+    (["2027-02-27T10:00:00Z", "2027-03-01T08:00:00Z"][..], 1ms, "late_by_earlier_time"),
     (
       ["2027-03-01T08:00:00Z", "2027-02-26T09:00:00Z", "2027-03-01T08:00:00Z"][..],
       0ms,
-      "false true",
+      "late_by_earlier_time",
     ),
-    (["0000-01-01T00:00:00Z", "2027-03-01T08:00:00Z"][..], 0ms, "false true"),
-    (["2027-02-26T09:00:00Z"][..], 0ms, "true false"),
+    (["0000-01-01T00:00:00Z", "2027-03-01T08:00:00Z"][..], 0ms, "late_by_earlier_time"),
+    (["2027-02-26T09:00:00Z"][..], 0ms, "late"),
   )
 
   with_lab(lab => {
@@ -238,8 +235,8 @@ test "the earliest collection time counts, whenever it was given, from just afte
     lab.stop_clock_at(ten_o_clock + after)
     recorded = enter(lab.ann, run, aliquot)
     expect recorded.text_at("tested_at") == "{ten_o_clock + after}"
-    expect late_marks(recorded) == expected
-    expect late_marks(enter(lab.ann, run, lab.aliquot_for(lab.ann))) == "false false"
+    expect marks(recorded).join(" ") == expected
+    expect marks(enter(lab.ann, run, lab.aliquot_for(lab.ann))) == []
   })
 }
 
@@ -386,11 +383,11 @@ test "whatever fails, a correction is saved whole or not at all, and a retry add
     ann = lab.ann.with_header("idempotency-key", "k")
     reply = simulate(() => ann.post("/results/{made.id}/correct", retyped))
 
-    saved = ids_in(lab.rita.get("/runs/{made.run}/results"))
+    saved = column(lab.rita.get("/runs/{made.run}/results"), "id")
     if reply.end is :status(201) { expect saved == [made.id, reply.text_at("id")] }
     expect lab.reported(made) == if saved.size == 1 { saved } else { [] }
 
     id = ann.post("/results/{made.id}/correct", retyped).text_at("id")
-    expect ids_in(lab.rita.get("/runs/{made.run}/results")) == [made.id, id]
+    expect column(lab.rita.get("/runs/{made.run}/results"), "id") == [made.id, id]
   })
 }

@@ -1,11 +1,7 @@
-import server/scenarios { Reply, move_clock }
-import ./lab { because, divide, draw, enter, open_run, with_lab }
+import server/scenarios { move_clock }
+import ./lab { because, column, divide, draw, enter, open_run, with_lab }
 
 with scenarios
-
-fn waiting_in(page: Reply) -> List<Text> {
-  List.filled_by(page.int_at("items.size"), i => page.text_at("items.{i}.aliquot.id"))
-}
 
 test "the most urgent aliquot comes first, by its test and its sample's collection time" {
   with_lab(lab => {
@@ -21,7 +17,7 @@ test "the most urgent aliquot comes first, by its test and its sample's collecti
     expect lab.cleo.post("/samples/{second}/correct", earlier).status() == 200
     move_clock(1h)
     queue = lab.cleo.get("/deadlines")
-    expect waiting_in(queue) == [quick.text_at("id"), old_one, slow]
+    expect column(queue, "aliquot.id") == [quick.text_at("id"), old_one, slow]
     expect queue.json_at("items.0.overdue") == "true"
       and queue.json_at("items.1.overdue") == "false"
   })
@@ -35,7 +31,7 @@ test "an aliquot has no deadline to meet once it's empty, or if it has no test" 
     poured = divide(lab.ann, lab.aliquot_for(lab.ann), "10").text_at("id")
     spare = lab.ann.post("/aliquots/{poured}/aliquots", `{"volume_ml":1}`)
     expect spare.json_at("deadline") == "null"
-    expect waiting_in(lab.ann.get("/deadlines")) == [poured]
+    expect column(lab.ann.get("/deadlines"), "aliquot.id") == [poured]
   })
 }
 
@@ -45,7 +41,7 @@ test "pages miss none of the aliquots that share a deadline" {
     first = lab.ann.get("/deadlines?limit=2&from=nonsense")
     expect lab.ann.post("/aliquots/{ids[1]}/discard", because).status() == 204
     second = lab.ann.get("/deadlines?limit=2&from={first.text_at("next")}")
-    expect waiting_in(first) + waiting_in(second) == ids
+    expect column(first, "aliquot.id") + column(second, "aliquot.id") == ids
     expect second.json_at("next") == "null"
   })
 }

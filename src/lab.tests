@@ -158,16 +158,40 @@ pub fn Lab.release(self, id: Str) {
 
 // The ids on the sample's report, as a clerk sees it.
 pub fn Lab.reported(self, made: Made) -> List<Text> {
-  ids_in(@cleo.get("/samples/{made.sample}/report"))
-}
-
-pub fn ids_in(page: Reply) -> List<Text> {
-  List.filled_by(page.int_at("items.size"), i => page.text_at("items.{i}.id"))
+  column(@cleo.get("/samples/{made.sample}/report"), "id")
 }
 
 // One field of each item on a page.
 pub fn column(page: Reply, field: Str) -> List<Text> {
   List.filled_by(page.int_at("items.size"), i => page.text_at("items.{i}.{field}"))
+}
+
+// Reads a list that fits on one page, and checks that pages of one item have the same.
+pub fn whole_list(client: TestClient, path: Str) -> Reply {
+  limited = if path.has('?') { "{path}&limit=" } else { "{path}?limit=" }
+  whole = client.get(path)
+  expect client.get("{limited}200").body == whole.body
+
+  size = whole.int_at("items.size")
+  var from = ""
+  for i in 0..size {
+    page = client.get("{limited}1&from={from}")
+    expect page.json_at("items") == "[{whole.json_at("items.{i}")}]"
+    if i == size - 1 { expect page.json_at("next") == "null" } else { from = page.text_at("next") }
+  }
+
+  whole
+}
+
+// What a JSON list should be if it has an object for each reply. Each field is given as its name in
+// the object, and its path in the reply.
+pub fn list_from(replies: [Reply], fields: [(Str, Str)]) -> Text {
+  items = replies.map(reply => {
+    members = fields.map(((name, path)) => "\"{name}\":{reply.json_at(path)}")
+    "\{{members.join(",")}}"
+  })
+
+  "[{items.join(",")}]"
 }
 
 // Runs a scene in a lab that also has tests for nitrite, and for pH within 15 minutes.

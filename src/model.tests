@@ -3,7 +3,7 @@
 import json
 import server/scenarios { Reply, TestClient, kill, move_clock, start }
 import ./lab {
-  Lab, ask_for, because, call_off, close_run, hand, hand_run, hire, ids_in, reject_result, sign,
+  Lab, ask_for, because, call_off, close_run, column, hand, hand_run, hire, reject_result, sign,
   void_run, with_lab, with_token,
 }
 
@@ -500,7 +500,7 @@ fn Model.compare_results(self) {
         == [one.from.name, one.to.name, one.by.name]
     }
 
-    expect ids_in(@auditor.get("/runs/{batch.id}/results?limit=200"))
+    expect column(@auditor.get("/runs/{batch.id}/results?limit=200"), "id")
       == @findings.filter(found => found.batch == batch_at).map(found => found.id)
   }
 }
@@ -520,7 +520,7 @@ fn Model.compare_reports(self) {
     }
 
     shown = @auditor.get("/samples/{jar.id}/report?limit=200")
-    expect ids_in(shown) == items and shown.json_at("withdrawn") == "[{withdrawn.join(",")}]"
+    expect column(shown, "id") == items and shown.json_at("withdrawn") == "[{withdrawn.join(",")}]"
   }
 }
 
@@ -540,7 +540,8 @@ fn Model.compare_containers(self) {
 
   for who in Who.all.filter(who => who != :manager) {
     held = @tubes.filter(tube => tube.holder == who and tube.left > 0)
-    expect ids_in(@auditor.get("/staff/{who.name}/aliquots?limit=200")) == held.map(tube => tube.id)
+    expect column(@auditor.get("/staff/{who.name}/aliquots?limit=200"), "id")
+      == held.map(tube => tube.id)
   }
 
   queue = @auditor.get("/deadlines?limit=200")

@@ -2,7 +2,7 @@
 // corrected that to 4.3 and then back, and Rex and Roy released it. Cleo is the clerk.
 import server/scenarios { TestClient, kill, start }
 import ./lab {
-  ask_for, close_run, column, draw, enter, ids_in, refusal, retype, sign, the_manager, with_files,
+  ask_for, close_run, column, draw, enter, refusal, retype, sign, the_manager, with_files,
   with_new_token,
 }
 
@@ -13,14 +13,15 @@ const old_files: [(Str, [u8])] = embed "../test/old_lab/"
 test "a rejected value that was released earlier stays released, and shows its rejection" {
   with_files(old_files, () => {
     ann = with_new_token("ann")
-    [released, _, rejected] = ids_in(ann.get("/results")) else panic("the chain has three results")
+    [released, _, rejected] =
+      column(ann.get("/results"), "id") else panic("the chain has three results")
     shown = ann.get("/results/{released}")
     expect shown.text_at("status") == "released" and shown.json_at("value") == "4.200000"
     expect shown.int_at("earlier_rejections.size") == 1
     expect ["result", "by", "at", "reason"].map(
       field => shown.text_at("earlier_rejections.0.{field}")
     ) == [rejected, "rita", "2027-01-06T09:30:38.234Z", "printout says 4.3"]
-    expect ids_in(ann.get("/samples/{shown.text_at("sample")}/report")) == [released]
+    expect column(ann.get("/samples/{shown.text_at("sample")}/report"), "id") == [released]
 
     expect refusal(retype(ann, released, "4.2")) == "409 unchanged"
     next = retype(ann, released, "4.3").text_at("id")
@@ -79,7 +80,7 @@ test "a run that was saved earlier has no handovers, and can be handed over and 
     expect bo.get("/runs/{run}").body == handed.body
     expect enter(bo, run, draw(bo, sample, "10").text_at("id")).status() == 201
     expect close_run(bo, run, "0.01").status() == 200
-    for id in ids_in(bo.get("/runs/{run}/results")) {
+    for id in column(bo.get("/runs/{run}/results"), "id") {
       for reviewer in [rita, rex] { expect sign(reviewer, id).status() == 200 }
     }
 
@@ -101,7 +102,7 @@ fn with_saved_sample(label: Str, scene: fn(TestClient, Str)) {
     rita = with_new_token("rita")
     samples = rita.get("/samples")
     at = column(samples, "label").find(label) else panic("no sample has that label")
-    scene(rita, ids_in(samples)[at])
+    scene(rita, column(samples, "id")[at])
   })
 }
 
@@ -117,9 +118,9 @@ test "a result that was saved earlier is marked if it's late by an earlier colle
 test "a released result whose run was voided earlier is listed as withdrawn" {
   with_saved_sample("voided", (rita, sample) => {
     report = rita.get("/samples/{sample}/report")
-    expect ids_in(report) == [] and report.int_at("withdrawn.size") == 1
+    expect column(report, "id") == [] and report.int_at("withdrawn.size") == 1
     expect ["id", "test", "released_at"].map(field => report.text_at("withdrawn.0.{field}"))
-      == [ids_in(rita.get("/results?status=void"))[0], "nitrate", "2027-01-07T03:55:10.553Z"]
+      == [column(rita.get("/results?status=void"), "id")[0], "nitrate", "2027-01-07T03:55:10.553Z"]
   })
 }
 
@@ -129,6 +130,6 @@ test "a retest that was saved earlier shows the rejection that came before it" {
     expect column(retest, "sample") == [sample]
     expect retest.int_at("items.0.earlier_rejections.size") == 1
     expect ["result", "by"].map(field => retest.text_at("items.0.earlier_rejections.0.{field}"))
-      == [ids_in(rita.get("/results?status=rejected"))[0], "roy"]
+      == [column(rita.get("/results?status=rejected"), "id")[0], "roy"]
   })
 }

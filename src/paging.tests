@@ -1,11 +1,7 @@
-import server/scenarios { Reply }
-import ./lab { ask_for, close_run, divide, draw, enter, nitrate, open_run, with_lab }
+import server/scenarios
+import ./lab { ask_for, close_run, divide, draw, enter, nitrate, open_run, whole_list, with_lab }
 
 with scenarios
-
-fn items_in(page: Reply) -> List<Text> {
-  List.filled_by(page.int_at("items.size"), i => page.json_at("items.{i}"))
-}
 
 test "every list has the same rows in small pages as in one" {
   with_lab(lab => {
@@ -25,35 +21,23 @@ test "every list has the same rows in small pages as in one" {
     for i in [0, 2, 3] { lab.release(ids[i]) }
 
     for (list, size) in [
-      ("/tests?", 2),
-      ("/staff?", 5),
-      ("/staff/ann/aliquots?", 2),
-      ("/staff/bo/history?", 2),
-      ("/samples?", 2),
-      ("/samples/{sample}/aliquots?", 8),
-      ("/samples/{sample}/history?", 5),
-      ("/samples/{sample}/orders?", 2),
-      ("/samples/{sample}/report?", 3),
-      ("/aliquots/{parent}/history?", 7),
-      ("/deadlines?", 2),
-      ("/runs?", 2),
-      ("/runs/{run}/results?", 5),
-      ("/results?", 6),
-      ("/results?status=in_review&", 3),
+      ("/tests", 2),
+      ("/staff", 5),
+      ("/staff/ann/aliquots", 2),
+      ("/staff/bo/history", 2),
+      ("/samples", 2),
+      ("/samples/{sample}/aliquots", 8),
+      ("/samples/{sample}/history", 5),
+      ("/samples/{sample}/orders", 2),
+      ("/samples/{sample}/report", 3),
+      ("/aliquots/{parent}/history", 7),
+      ("/deadlines", 2),
+      ("/runs", 2),
+      ("/runs/{run}/results", 5),
+      ("/results", 6),
+      ("/results?status=in_review", 3),
     ] {
-      whole = items_in(lab.rita.get("{list}limit=200"))
-      expect whole.size == size
-
-      var from = ""
-      for i, item in whole {
-        page = lab.rita.get("{list}limit=1&from={from}")
-        expect items_in(page) == [item]
-        if i == size - 1 {
-          expect page.json_at("next") == "null"
-        } else {
-          from = page.text_at("next")
-        }
-      }
+      expect whole_list(lab.rita, list).int_at("items.size") == size
     }
   })
 }

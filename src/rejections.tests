@@ -1,20 +1,21 @@
 import tasks
-import server/scenarios { Reply, TestClient, kill, move_clock, start }
+import server/scenarios { Reply, kill, move_clock, start }
 import ./lab {
-  close_run, draw, enter, hire, ids_in, open_run, refusal, reject_result, retype, sign, void_run,
-  with_lab, with_three_tests,
+  close_run, column, draw, enter, hire, list_from, open_run, refusal, reject_result, retype, sign,
+  void_run, with_lab, with_three_tests,
 }
 
 with scenarios
 
 // What `earlier_rejections` should be, given the replies to those rejections.
 fn listing_of(rejected: [Reply]) -> Text {
-  items = rejected.map(reply => {
-    remark = ["by", "at", "reason"].map(field => "\"{field}\":{reply.json_at("rejection.{field}")}")
-    "\{\"result\":{reply.json_at("id")},\"value\":{reply.json_at("value")},{remark.join(",")}}"
-  })
-
-  "[{items.join(",")}]"
+  list_from(rejected, [
+    ("result", "id"),
+    ("value", "value"),
+    ("by", "rejection.by"),
+    ("at", "rejection.at"),
+    ("reason", "rejection.reason"),
+  ])
 }
 
 test "a rejected value can't come back by way of another" {
@@ -29,7 +30,7 @@ test "a rejected value can't come back by way of another" {
     expect shown.text_at("status") == "in_review"
     expect shown.json_at("earlier_rejections") == listing_of([rejected])
     expect lab.rex.get("/results/{a}").json_at("earlier_rejections") == "[]"
-    expect ids_in(lab.rex.get("/results")) == [b, a]
+    expect column(lab.rex.get("/results"), "id") == [b, a]
 
     // Nothing can tell this from an honest correction, so it's left to the reviewers.
     expect retype(lab.ann, b, "4.200001").json_at("earlier_rejections") == listing_of([rejected])
@@ -64,7 +65,7 @@ test "reviewers see each earlier rejection, oldest first, and a report shows non
 
     for client in [lab.cleo, lab.rita] {
       report = client.get("/samples/{made.sample}/report")
-      expect ids_in(report) == [d]
+      expect column(report, "id") == [d]
       expect not report.contains("earlier_rejections") and not report.contains("printout")
     }
 
@@ -118,7 +119,7 @@ test "reviewers see each earlier rejection for the sample and test, in any aliqu
     expect corrected.status() == 201 and close_run(lab.ann, new_run, "0.01").status() == 200
     lab.release(corrected.text_at("id"))
     report = lab.cleo.get("/samples/{sample}/report")
-    expect ids_in(report) == [corrected.text_at("id")]
+    expect column(report, "id") == [corrected.text_at("id")]
     expect not report.contains("earlier_rejections") and not report.contains("split")
   })
 }

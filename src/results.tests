@@ -2,8 +2,8 @@ import tasks
 import time
 import server/scenarios { kill, move_clock, start }
 import ./lab {
-  close_run, column, divide, draw, enter, hand, ids_in, open_run, refusal, retype, set_clock,
-  ten_o_clock, with_lab, with_three_tests,
+  close_run, column, divide, draw, enter, hand, open_run, refusal, retype, set_clock, ten_o_clock,
+  with_lab, with_three_tests,
 }
 
 with scenarios
@@ -105,7 +105,7 @@ test "a result isn't dated before its run was opened, though it may be in the sa
     move_clock(-48h)
     start([])
     expect refusal(enter(lab.ann, run, aliquots[0])) == "409 clock_is_behind"
-    expect ids_in(lab.ann.get("/runs/{run}/results")) == []
+    expect column(lab.ann.get("/runs/{run}/results"), "id") == []
     expect lab.ann.get("/aliquots/{aliquots[0]}").json_at("remaining_ml") == "10.000"
     expect column(lab.ann.get("/aliquots/{aliquots[0]}/history"), "what.event") == ["drawn"]
 

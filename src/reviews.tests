@@ -3,9 +3,9 @@ import tasks
 import server/scenarios { Reply, anonymous, kill, move_clock, start }
 import server/two_worlds
 import ./lab {
-  Lab, ask_for, because, call_off, close_run, draw, enter, hand, hand_run, hire, ids_in, open_run,
-  refusal, reject_result, result_of, retype, set_up_lab, sign, void_run, with_lab, with_new_token,
-  with_server,
+  Lab, ask_for, because, call_off, close_run, column, draw, enter, hand, hand_run, hire, list_from,
+  open_run, refusal, reject_result, result_of, retype, set_up_lab, sign, void_run, with_lab,
+  with_new_token, with_server,
 }
 
 with scenarios
@@ -130,12 +130,7 @@ test "voiding a run takes its released results off the report" {
 
 // What a report's `withdrawn` should be, given how those results were shown while they stood.
 fn notices_of(released: [Reply]) -> Text {
-  items = released.map(reply => {
-    fields = ["id", "test", "released_at"].map(field => "\"{field}\":{reply.json_at(field)}")
-    "\{{fields.join(",")}}"
-  })
-
-  "[{items.join(",")}]"
+  list_from(released, [("id", "id"), ("test", "test"), ("released_at", "released_at")])
 }
 
 test "every page of a report lists the results that were released, and have been withdrawn" {
@@ -160,7 +155,7 @@ test "every page of a report lists the results that were released, and have been
     lab.release(corrected)
     first = lab.cleo.get("{path}?limit=1")
     second = lab.cleo.get("{path}?limit=1&from={first.text_at("next")}")
-    expect ids_in(first) == [e.id] and ids_in(second) == [corrected]
+    expect column(first, "id") == [e.id] and column(second, "id") == [corrected]
     for page in [first, second] { expect page.json_at("withdrawn") == notices }
     expect lab.cleo.get("/samples/{lab.log_sample("100")}/report").json_at("withdrawn") == "[]"
   })

@@ -2,23 +2,16 @@ import json
 import server/scenarios { TestClient, anonymous, kill, start }
 import ./lab {
   Lab, column, draw, nitrate, refusal, reject_result, result_of, set_clock, ten_o_clock, void_run,
-  with_three_tests,
+  whole_list, with_three_tests,
 }
 
 with scenarios
 
-// The label and test of each order in the list. Checks that pages of one have the same.
+// The label and test of each order in the list.
 fn listed(client: TestClient, query: Str = "") -> List<Text> {
-  whole = client.get("/orders?{query}")
-  size = whole.int_at("items.size")
-  var from = ""
-  for i in 0..size {
-    page = client.get("/orders?limit=1&from={from}&{query}")
-    expect page.json_at("items") == "[{whole.json_at("items.{i}")}]"
-    if i == size - 1 { expect page.json_at("next") == "null" } else { from = page.text_at("next") }
-  }
-
-  List.filled_by(size, i => "{whole.text_at("items.{i}.label")} {whole.text_at("items.{i}.test")}")
+  whole = whole_list(client, "/orders?{query}")
+  (labels, tests) = (column(whole, "label"), column(whole, "test"))
+  List.filled_by(labels.size, i => "{labels[i]} {tests[i]}")
 }
 
 fn Lab.log_as(self, label: Str, collected_at: Str, tests: List<Text>) -> Text {
