@@ -36,8 +36,7 @@ test "an aliquot is divided again, by its custodian alone" {
 
 test "however often it's divided, an aliquot has its own sample's deadline" {
   with_lab(lab => {
-    details = `{"volume_ml":9,"collected_at":"2027-02-01T08:00:00Z"}`
-    sample = lab.cleo.post("/samples", details).text_at("id")
+    sample = lab.log_sample("9", "2027-02-01T08:00:00Z")
     _ = lab.log_sample("100")
     var id = draw(lab.ann, sample, "9").text_at("id")
     for volume in ["8", "7", "6"] {

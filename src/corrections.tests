@@ -2,7 +2,7 @@ import tasks
 import time
 import server/scenarios { TestClient, kill, move_clock, start }
 import ./lab {
-  Lab, because, close_run, column, draw, enter, nitrate, open_run, refusal, reject_result,
+  Lab, because, close_run, column, define_test, draw, enter, open_run, refusal, reject_result,
   result_of, retype, set_clock, sign, ten_o_clock, void_run, with_lab,
 }
 
@@ -48,12 +48,9 @@ test "a correction is no earlier or later than the test itself" {
 
 // Records 4.2 in a valid run, this long after a sample that keeps for 15 minutes was collected.
 fn Lab.quick_test(self, after: Duration) -> scenarios.Reply {
-  expect @manager.post("/tests", nitrate.replace("nitrate", "chlorine").replace("2880", "15"))
-      .status()
-    == 201
+  define_test("chlorine", holding_minutes: 15)
   set_clock(ten_o_clock + after)
-  sample =
-    @cleo.post("/samples", `{"volume_ml":9,"collected_at":"2027-03-01T10:00:00Z"}`).text_at("id")
+  sample = @log_sample("9", "2027-03-01T10:00:00Z")
   aliquot =
     @ann.post("/samples/{sample}/aliquots", `{"volume_ml":1,"test":"chlorine"}`).text_at("id")
   run = @ann.post("/runs", `{"test":"chlorine"}`).text_at("id")
@@ -192,7 +189,7 @@ fn Lab.redate(self, sample: Str, collected_at: Str) -> scenarios.Reply {
 
 test "an overdue sample whose collection time was moved later is released with a mark" {
   with_lab(lab => {
-    sample = lab.log_sample("100", "2027-02-26T09:00:00Z")
+    sample = lab.log_sample(collected_at: "2027-02-26T09:00:00Z")
     for at in ["2027-03-01T08:00:00Z", "2027-03-01T08:30:00Z"] {
       expect lab.redate(sample, at).status() == 200
     }
@@ -229,7 +226,7 @@ test "the earliest collection time counts, whenever it was given, from just afte
   )
 
   with_lab(lab => {
-    sample = lab.log_sample("100", times[0])
+    sample = lab.log_sample(collected_at: times[0])
     for at in times[1..] { expect lab.redate(sample, at).status() == 200 }
     (aliquot, run) = (draw(lab.ann, sample, "10").text_at("id"), open_run(lab.ann))
     lab.stop_clock_at(ten_o_clock + after)
@@ -243,7 +240,7 @@ test "the earliest collection time counts, whenever it was given, from just afte
 test "a corrected collection time can't be ahead of the clock, even if its sample's logging is" {
   with_lab(lab => {
     move_clock(24h)
-    (s, t) = (lab.log_sample("100"), lab.log_sample("100", "2027-03-02T08:00:00Z"))
+    (s, t) = (lab.log_sample("100"), lab.log_sample(collected_at: "2027-03-02T08:00:00Z"))
     lab.stop_clock_at(ten_o_clock - 1h)
 
     paths = ["/samples/{s}", "/samples/{s}/history"]

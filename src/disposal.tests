@@ -31,7 +31,7 @@ test "only its custodian discards an aliquot, and only once" {
 
 test "a broken bottle is discarded once all of its orders are cancelled" {
   with_three_tests(lab => {
-    sample = lab.log_for(`["nitrate","ph"]`).text_at("id")
+    sample = lab.log_sample(tests: ["nitrate", "ph"])
     for test in ["nitrate", "ph"] {
       expect refusal(lab.cleo.post("/samples/{sample}/discard", because)) == "409 tests_owed"
       expect call_off(lab.cleo, sample, test).status() == 200

@@ -39,6 +39,21 @@ pub const because = `{"reason":"See the bench book."}`
 
 pub const nitrate = `{"name":"nitrate","unit":"mg/L","blank_limit":0.05,"holding_minutes":2880}`
 
+// Defines a test that has nitrate's unit and blank limit.
+pub fn define_test(name: Str, holding_minutes: Int = 2880) {
+  body = nitrate.replace("nitrate", name).replace("2880", "{holding_minutes}")
+  expect the_manager().post("/tests", body).status() == 201
+}
+
+// Runs a scene with tests for nitrate, for nitrite, and for pH within 15 minutes, and no staff yet.
+pub fn with_no_staff(scene: fn()) {
+  with_server(() => {
+    for name in ["nitrate", "nitrite"] { define_test(name) }
+    define_test("ph", holding_minutes: 15)
+    scene()
+  })
+}
+
 // Cleo is a clerk, Ann and Bo are analysts, and Rita and Rex are reviewers.
 pub data Lab {
   manager: TestClient,
@@ -52,8 +67,15 @@ pub data Lab {
 // Runs a scene in a lab that has its staff, and a test for nitrate.
 pub fn with_lab(scene: fn(Lab)) { with_server(() => scene(set_up_lab())) }
 
+// Runs a scene in a lab that has its staff, and the three tests of `with_no_staff`.
+pub fn with_three_tests(scene: fn(Lab)) { with_no_staff(() => scene(hire_staff())) }
+
 pub fn set_up_lab() -> Lab {
-  expect the_manager().post("/tests", nitrate).status() == 201
+  define_test("nitrate")
+  hire_staff()
+}
+
+fn hire_staff() -> Lab {
   Lab {
     manager: the_manager(),
     cleo: hire("cleo", ["clerk"]),
@@ -79,9 +101,17 @@ pub fn Lab.stop_clock_at(self, at: Moment) {
 }
 
 // Logs a sample, and returns its id. By default, it was collected an hour before the scene began.
-pub fn Lab.log_sample(self, volume: Str, collected_at: Str = "2027-03-01T08:00:00Z") -> Text {
-  body = "\{\"volume_ml\":{volume},\"collected_at\":\"{collected_at}\"}"
-  @cleo.post("/samples", body).text_at("id")
+pub fn Lab.log_sample(
+  self,
+  volume: Str = "100",
+  collected_at: Str = "2027-03-01T08:00:00Z",
+  label: Str? = none,
+  tests: List<Text> = [],
+) -> Text {
+  var body = json.object().raw("volume_ml", volume).put("collected_at", collected_at)
+  if label is some(text) { body = body.put("label", text) }
+  if not tests.is_empty() { body = body.put("tests", tests) }
+  @cleo.post("/samples", body.finish()).text_at("id")
 }
 
 fn for_nitrate(volume: Str) -> Text { "\{\"volume_ml\":{volume},\"test\":\"nitrate\"}" }
@@ -192,24 +222,6 @@ pub fn list_from(replies: [Reply], fields: [(Str, Str)]) -> Text {
   })
 
   "[{items.join(",")}]"
-}
-
-// Runs a scene in a lab that also has tests for nitrite, and for pH within 15 minutes.
-pub fn with_three_tests(scene: fn(Lab)) {
-  with_lab(lab => {
-    ph = `{"name":"ph","unit":"pH","blank_limit":0.05,"holding_minutes":15}`
-    for body in [ph, nitrate.replace("nitrate", "nitrite")] {
-      expect lab.manager.post("/tests", body).status() == 201
-    }
-
-    scene(lab)
-  })
-}
-
-// Logs a sample as `log_sample` does. `tests` is JSON.
-pub fn Lab.log_for(self, tests: Str, volume: Str = "100") -> Reply {
-  details = "\"volume_ml\":{volume},\"collected_at\":\"2027-03-01T08:00:00Z\""
-  @cleo.post("/samples", "\{{details},\"tests\":{tests}}")
 }
 
 pub fn ask_for(client: TestClient, sample: Str, test: Str) -> Reply {

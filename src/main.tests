@@ -4,21 +4,11 @@ import server/access_test { Customer }
 import server/request_search
 import server/scenarios { fill_in_path, served_routes, stored_rows }
 import ./lab {
-  call_off, close_run, divide, draw, enter, hand, hand_run, hire, nitrate, open_run, sign,
-  the_manager, with_new_token, with_server,
+  call_off, close_run, divide, draw, enter, hand, hand_run, hire, open_run, sign, the_manager,
+  with_new_token, with_no_staff, with_server,
 }
 
 with scenarios
-
-fn with_tests(scene: fn()) {
-  with_server(() => {
-    for name in ["nitrate", "nitrite", "lead"] {
-      expect the_manager().post("/tests", nitrate.replace("nitrate", name)).status() == 201
-    }
-
-    scene()
-  })
-}
 
 // Takes a sample through every stage, and leaves some work unfinished at each.
 fn set_up_team(name: Str) -> Customer {
@@ -33,11 +23,11 @@ fn set_up_team(name: Str) -> Customer {
 
   details =
     json.object().put("label", name).put("volume_ml", 9).put("collected_at", "2027-03-01T08:00:00Z")
-  tests: List<Text> = ["nitrate", "nitrite", "lead"]
+  tests: List<Text> = ["nitrate", "nitrite", "ph"]
   sample = clerk.post("/samples", details.put("tests", tests).finish()).text_at("id")
   expect clerk.post("/samples/{sample}/correct", `{"volume_ml":10,"reason":"Misread."}`).status()
     == 200
-  expect call_off(clerk, sample, "lead").status() == 200
+  expect call_off(clerk, sample, "ph").status() == 200
   held = draw(analyst, sample, "5").text_at("id")
   expect hand(analyst, divide(analyst, held, "1").text_at("id"), "{name}-both").status() == 200
 
@@ -78,12 +68,12 @@ fn set_up_team(name: Str) -> Customer {
 // issued.
 test "each route refuses those who may not use it" {
   set_time_limit(5m)
-  access_test.run(with_tests, set_up_team, [:shared("/*")])
+  access_test.run(with_no_staff, set_up_team, [:shared("/*")])
 }
 
 test "no sequence of requests breaks a rule, or gets a 500" (seed: request_search.Seed) {
   set_time_limit(5m)
-  request_search.run(with_tests, seed, set_up_team)
+  request_search.run(with_no_staff, seed, set_up_team)
 }
 
 // A body is read before its row is looked up, so the paths needn't name real ones.

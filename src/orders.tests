@@ -78,7 +78,7 @@ test "of two clerks who order the same test at once, one gets it" {
 
 test "orders that are placed at logging follow it in the history, in the order sent" {
   with_three_tests(lab => {
-    sample = lab.log_for(`["ph","nitrate","nitrite"]`).text_at("id")
+    sample = lab.log_sample(tests: ["ph", "nitrate", "nitrite"])
     expect lab.events(sample) == ["logged", "ordered", "ordered", "ordered"]
     events = lab.cleo.get("/samples/{sample}/history")
     expect [1, 2, 3].map(i => events.text_at("items.{i}.what.test")) == ["ph", "nitrate", "nitrite"]
@@ -87,16 +87,22 @@ test "orders that are placed at logging follow it in the history, in the order s
 }
 
 test "logging saves nothing if a test is repeated or unknown, and needs no tests" {
+  body = `{"volume_ml":100,"collected_at":"2027-03-01T08:00:00Z","tests":TESTS}`
   with_three_tests(lab => {
     saved = stored_rows()
-    expect refusal(lab.log_for(`["ph","ph"]`)) == "400 bad_request"
-    expect refusal(lab.log_for(`["ph","nitrate","ph"]`)) == "400 bad_request"
-    expect refusal(lab.log_for(`["ph","lead"]`)) == "400 unknown_test"
+    for (tests, expected) in [
+      (`["ph","ph"]`, "400 bad_request"),
+      (`["ph","nitrate","ph"]`, "400 bad_request"),
+      (`["ph","lead"]`, "400 unknown_test"),
+    ] {
+      expect refusal(lab.cleo.post("/samples", body.replace("TESTS", tests))) == expected
+    }
+
     expect stored_rows() == saved
 
     for sample in [
-      lab.log_for("[]").text_at("id"),
-      lab.log_for("null").text_at("id"),
+      lab.cleo.post("/samples", body.replace("TESTS", "[]")).text_at("id"),
+      lab.cleo.post("/samples", body.replace("TESTS", "null")).text_at("id"),
       lab.log_sample("100"),
     ] {
       expect lab.order_statuses(sample) == [] and lab.events(sample) == ["logged"]
@@ -106,7 +112,7 @@ test "logging saves nothing if a test is repeated or unknown, and needs no tests
 
 test "a cancelled order stops no work, and stays cancelled until it's placed again" {
   with_three_tests(lab => {
-    sample = lab.log_for(`["nitrate"]`).text_at("id")
+    sample = lab.log_sample(tests: ["nitrate"])
     aliquot = draw(lab.ann, sample, "10").text_at("id")
     cancelled = call_off(lab.cleo, sample, "nitrate")
     expect cancelled.status() == 200 and cancelled.text_at("status") == "cancelled"
@@ -132,7 +138,7 @@ test "a cancelled order stops no work, and stays cancelled until it's placed aga
 
 test "cancelling needs a clerk, a reason and an order" {
   with_three_tests(lab => {
-    sample = lab.log_for(`["nitrate"]`).text_at("id")
+    sample = lab.log_sample(tests: ["nitrate"])
     for client in [lab.ann, lab.rita, lab.manager] {
       expect refusal(call_off(client, sample, "nitrate")) == "403 wrong_role"
     }
@@ -146,7 +152,7 @@ test "cancelling needs a clerk, a reason and an order" {
 
 test "every page of a report names the tests that its sample is still owed" {
   with_three_tests(lab => {
-    sample = lab.log_for(`["ph","nitrite","nitrate"]`).text_at("id")
+    sample = lab.log_sample(tests: ["ph", "nitrite", "nitrate"])
     expect lab.cleo.get("/samples/{sample}/report").body
       == `{"items":[],"next":null,"outstanding":["nitrate","nitrite","ph"],"withdrawn":[]}`
     expect lab.owed(lab.log_sample("100")) == "[]"

@@ -1,11 +1,13 @@
 import server/scenarios
-import ./lab { ask_for, close_run, divide, draw, enter, nitrate, open_run, whole_list, with_lab }
+import ./lab {
+  ask_for, close_run, define_test, divide, draw, enter, open_run, whole_list, with_lab,
+}
 
 with scenarios
 
 test "every list has the same rows in small pages as in one" {
   with_lab(lab => {
-    expect lab.manager.post("/tests", nitrate.replace("nitrate", "nitrite")).status() == 201
+    define_test("nitrite")
     expect lab.manager.delete("/staff/bo/token").status() == 204
     sample = lab.result_by(lab.ann).sample
     _ = lab.log_sample("1")

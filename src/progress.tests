@@ -26,7 +26,7 @@ fn Lab.expect_open(self, sample: Str, stage: Str, at_first: Str) {
 
 test "an order follows its work through a bad blank, a retest and a voiding" {
   with_three_tests(lab => {
-    sample = lab.log_for(`["nitrate"]`).text_at("id")
+    sample = lab.log_sample(tests: ["nitrate"])
     at_first = lab.cleo.get("/samples/{sample}/orders").body
     expect not at_first.contains("stage") and not at_first.contains("overdue")
 
@@ -57,7 +57,7 @@ test "an order follows its work through a bad blank, a retest and a voiding" {
 test "an order is done while either of two results is released" {
   (first, second) = each((0, 1), (1, 0))
   with_three_tests(lab => {
-    sample = lab.log_for(`["nitrate"]`).text_at("id")
+    sample = lab.log_sample(tests: ["nitrate"])
     ids = List.filled_by(2, _ => result_of(lab.ann, draw(lab.ann, sample, "10").text_at("id")).id)
     for id in ids { lab.release(id) }
     expect reject_result(lab.rita, ids[first]).status() == 200
@@ -72,7 +72,7 @@ test "an order is done while either of two results is released" {
 
 test "an order is exhausted once nothing is left in its sample or any aliquot" {
   with_three_tests(lab => {
-    sample = lab.log_for(`["nitrate","ph"]`, "10").text_at("id")
+    sample = lab.log_sample("10", tests: ["nitrate", "ph"])
     whole = lab.ann.post("/samples/{sample}/aliquots", `{"volume_ml":10}`).text_at("id")
     expect lab.standing(sample) == ["open to_draw false", "open to_draw true"]
     expect refusal(lab.cleo.post("/samples/{sample}/discard", because)) == "409 empty"
@@ -89,8 +89,7 @@ test "an order is exhausted once nothing is left in its sample or any aliquot" {
 test "an order is overdue after its deadline, and not at it" {
   with_three_tests(lab => {
     set_clock(ten_o_clock + 5m)
-    body = `{"volume_ml":100,"collected_at":"2027-03-01T10:00:00Z","tests":["ph"]}`
-    sample = lab.cleo.post("/samples", body).text_at("id")
+    sample = lab.log_sample(collected_at: "2027-03-01T10:00:00Z", tests: ["ph"])
     set_clock(ten_o_clock + 15m)
     expect lab.standing(sample) == ["open to_draw false"]
     set_clock(ten_o_clock + 15m + each(1ms, 1m))

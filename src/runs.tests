@@ -53,7 +53,7 @@ test "its analyst or a reviewer voids a run, for good" {
 // Runs a scene with an order for nitrate, and a result for it in Ann's open run. Cy is an analyst.
 fn with_open_run(scene: fn(Lab, TestClient, Made)) {
   with_lab(lab => {
-    (sample, run) = (lab.log_for(`["nitrate"]`).text_at("id"), open_run(lab.ann))
+    (sample, run) = (lab.log_sample(tests: ["nitrate"]), open_run(lab.ann))
     id = enter(lab.ann, run, draw(lab.ann, sample, "10").text_at("id")).text_at("id")
     scene(lab, hire("cy", ["analyst"]), Made { id, run, sample })
   })

@@ -1,8 +1,7 @@
-import json
 import server/scenarios { TestClient, anonymous, kill, start }
 import ./lab {
-  Lab, column, draw, nitrate, refusal, reject_result, result_of, set_clock, ten_o_clock, void_run,
-  whole_list, with_three_tests,
+  column, define_test, draw, nitrate, refusal, reject_result, result_of, set_clock, ten_o_clock,
+  void_run, whole_list, with_three_tests,
 }
 
 with scenarios
@@ -14,16 +13,13 @@ fn listed(client: TestClient, query: Str = "") -> List<Text> {
   List.filled_by(labels.size, i => "{labels[i]} {tests[i]}")
 }
 
-fn Lab.log_as(self, label: Str, collected_at: Str, tests: List<Text>) -> Text {
-  body = json.object().put("label", label).put("volume_ml", 100).put("collected_at", collected_at)
-  @cleo.post("/samples", body.put("tests", tests).finish()).text_at("id")
-}
-
 test "the earliest deadline comes first, even after a restart or a correction" {
   with_three_tests(lab => {
     set_clock(ten_o_clock + 5m)
-    first = lab.log_as("W-1", "2027-03-01T10:00:00Z", ["ph", "nitrite", "nitrate"])
-    _ = lab.log_as("W-2", "2027-03-01T09:58:00Z", ["nitrate"])
+    first = lab.log_sample(collected_at: "2027-03-01T10:00:00Z", label: "W-1", tests: [
+      "ph", "nitrite", "nitrate",
+    ])
+    _ = lab.log_sample(collected_at: "2027-03-01T09:58:00Z", label: "W-2", tests: ["nitrate"])
     expect listed(lab.cleo) == ["W-1 ph", "W-2 nitrate", "W-1 nitrate", "W-1 nitrite"]
     for (after, overdue) in [(15m, false), (16m, true)] {
       set_clock(ten_o_clock + after)
@@ -48,18 +44,18 @@ test "the earliest deadline comes first, even after a restart or a correction" {
 test "ties go by sample and then by test, whatever the date or the names" {
   collected_at = each("2027-03-01T08:00:00.000001Z", "0000-01-01T00:00:00Z")
   with_three_tests(lab => {
-    for name in ["a", "a_", "a_b"] {
-      expect lab.manager.post("/tests", nitrate.replace("nitrate", name)).status() == 201
+    for name in ["a", "a_", "a_b"] { define_test(name) }
+    for label in ["Z", "Y"] {
+      _ = lab.log_sample(collected_at: collected_at, label: label, tests: ["a_b", "a", "a_"])
     }
 
-    for label in ["Z", "Y"] { _ = lab.log_as(label, collected_at, ["a_b", "a", "a_"]) }
     expect listed(lab.cleo) == ["Z a", "Z a_", "Z a_b", "Y a", "Y a_", "Y a_b"]
   })
 }
 
 test "anyone narrows the worklist by test, and only analysts and reviewers by stage" {
   with_three_tests(lab => {
-    ids = ["A", "B"].map(label => lab.log_as(label, "2027-03-01T08:00:00Z", ["nitrate", "ph"]))
+    ids = ["A", "B"].map(label => lab.log_sample(label: label, tests: ["nitrate", "ph"]))
     expect draw(lab.ann, ids[0], "10").status() == 201
     expect listed(lab.cleo, "test=ph") == ["A ph", "B ph"]
     expect listed(lab.rita, "stage=to_draw") == ["A ph", "B ph", "B nitrate"]
@@ -84,7 +80,7 @@ test "an order with two answers comes back once both are withdrawn, in any way a
   turns = each([0, 1], [1, 0])
   voids = [each(false, true), each(false, true)]
   with_three_tests(lab => {
-    sample = lab.log_for(`["nitrate"]`).text_at("id")
+    sample = lab.log_sample(tests: ["nitrate"])
     made = List.filled_by(2, _ => result_of(lab.ann, draw(lab.ann, sample, "10").text_at("id")))
     for one in made { lab.release(one.id) }
     for i in turns {
