@@ -148,6 +148,18 @@ test "a clerk corrects a volume, though not to less than has been drawn" {
   })
 }
 
+test "a label can be replaced by one of up to 500 characters, and not removed" {
+  with_lab(lab => {
+    sample = lab.log_sample(label: "W-1")
+    expect refusal(amend(lab.cleo, sample, `"label":null`)) == "409 unchanged"
+    resized = amend(lab.cleo, sample, `"label":null,"volume_ml":90`)
+    expect resized.status() == 200 and resized.text_at("label") == "W-1"
+    for (size, status) in [(500, 200), (501, 400)] {
+      expect amend(lab.cleo, sample, "\"label\":\"{"x".repeat(size)}\"").status() == status
+    }
+  })
+}
+
 test "an untested sample's collection time moves either way, up to when it was logged" {
   with_lab(lab => {
     sample = lab.log_sample("100")
@@ -234,6 +246,18 @@ test "the earliest collection time counts, whenever it was given, from just afte
     expect recorded.text_at("tested_at") == "{ten_o_clock + after}"
     expect marks(recorded).join(" ") == expected
     expect marks(enter(lab.ann, run, lab.aliquot_for(lab.ann))) == []
+  })
+}
+
+test "a value that's corrected after an earlier deadline, and before the present one, has no mark" {
+  with_lab(lab => {
+    sample = lab.log_sample(collected_at: "2027-02-27T10:00:00Z")
+    expect lab.redate(sample, "2027-03-01T08:00:00Z").status() == 200
+    made = result_of(lab.ann, draw(lab.ann, sample, "10").text_at("id"))
+    set_clock(ten_o_clock + 2h)
+    corrected = retype(lab.ann, made.id, "4.3")
+    expect corrected.text_at("deadline") == "2027-03-03T08:00:00.000Z"
+    expect marks(corrected) == []
   })
 }
 

@@ -36,6 +36,29 @@ test "a history has each thing that happened, in order, with the words that were
   })
 }
 
+test "an event has just its time, its person and what happened, and no field that wasn't given" {
+  with_lab(lab => {
+    (sample, run) = (lab.log_sample("100"), open_run(lab.ann))
+    a = draw(lab.ann, sample, "10").text_at("id")
+    b = divide(lab.ann, a, "4").text_at("id")
+    expect enter(lab.ann, run, a).status() == 201
+    expect lab.cleo.get("/samples/{sample}/history").json_at("items.0.what")
+      == `{"event":"logged","volume_ml":100.000,"collected_at":"2027-03-01T08:00:00.000Z"}`
+
+    events = lab.cleo.get("/aliquots/{a}/history")
+    expect events.int_at("items.size") == 3
+    for i, what in [
+      "\"drawn\",\"from\":\"{sample}\",\"into\":\"{a}\",\"volume_ml\":10.000",
+      "\"drawn\",\"from\":\"{a}\",\"into\":\"{b}\",\"volume_ml\":4.000",
+      "\"tested\",\"run\":\"{run}\",\"volume_ml\":6.000",
+    ] {
+      at = events.json_at("items.{i}.at")
+      expect events.json_at("items.{i}")
+        == "\{\"at\":{at},\"by\":\"ann\",\"what\":\{\"event\":{what}}}"
+    }
+  })
+}
+
 test "a rejection and a voiding keep their reasons" {
   with_lab(lab => {
     made = lab.result_by(lab.ann)

@@ -1,6 +1,7 @@
-import server/scenarios
+import server/scenarios { kill, start }
 import ./lab {
-  ask_for, close_run, define_test, divide, draw, enter, open_run, whole_list, with_lab,
+  ask_for, close_run, column, define_test, divide, draw, enter, open_run, ten_o_clock, whole_list,
+  with_lab,
 }
 
 with scenarios
@@ -40,6 +41,38 @@ test "every list has the same rows in small pages as in one" {
       ("/results?status=in_review", 3),
     ] {
       expect whole_list(lab.rita, list).int_at("items.size") == size
+    }
+  })
+}
+
+test "the lists by deadline have 50 items on a page, and their cursors outlast a restart" {
+  with_lab(lab => {
+    samples = List.filled_by(51, _ => lab.log_sample(tests: ["nitrate"]))
+    for sample in samples { expect draw(lab.ann, sample, "10").status() == 201 }
+
+    for (list, field) in [("/deadlines", "aliquot.sample"), ("/orders", "sample")] {
+      first = lab.cleo.get(list)
+      kill()
+      start([])
+      last = lab.cleo.get("{list}?from={first.text_at("next")}")
+      expect column(first, field) == samples[..50] and column(last, field) == samples[50..]
+      expect last.json_at("next") == "null"
+      for limit in [0, 201] { expect lab.cleo.get("{list}?limit={limit}").status() == 400 }
+    }
+  })
+}
+
+test "a cursor in a list by deadline names the last item, and part of one asks for the first page" {
+  with_lab(lab => {
+    samples = List.filled_by(2, _ => lab.log_sample(tests: ["nitrate"]))
+    aliquots = samples.map(sample => draw(lab.ann, sample, "10").text_at("id"))
+    deadline = "{(ten_o_clock + 46h).micros()}"
+    for (list, whole, part) in [
+      ("/deadlines", "{deadline}_{aliquots[0]}", "{deadline}"),
+      ("/orders", "{deadline}_{samples[0]}_nitrate", "{deadline}_{samples[1]}"),
+    ] {
+      expect lab.cleo.get("{list}?limit=1").text_at("next") == whole
+      expect lab.cleo.get("{list}?from={part}").body == lab.cleo.get(list).body
     }
   })
 }

@@ -121,6 +121,21 @@ test "a result isn't dated before its run was opened, though it may be in the sa
   })
 }
 
+test "a clock that's behind the sample is refused before `empty`, and one behind the run after" {
+  with_lab(lab => {
+    (aliquot, run) = (lab.aliquot_for(lab.ann), open_run(lab.ann))
+    expect enter(lab.ann, run, aliquot).status() == 201
+
+    // These restart it at 08:30, and then at 07:30. The sample was collected at 08:00.
+    for (step_back, expected) in [(30m, "409 empty"), (1h, "409 clock_is_behind")] {
+      kill()
+      move_clock(-step_back)
+      start([])
+      expect refusal(enter(lab.ann, run, aliquot)) == expected
+    }
+  })
+}
+
 test "once a fast clock is put right, its run takes no more results, and all other work goes on" {
   with_three_tests(lab => {
     run = open_run(lab.ann)

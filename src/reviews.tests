@@ -107,6 +107,17 @@ test "a new role or a new token doesn't make a different person" {
   })
 }
 
+test "an approval still counts once its reviewer's token is revoked" {
+  with_lab(lab => {
+    id = lab.result_by(lab.ann).id
+    expect sign(hire("roy", ["reviewer"]), id).status() == 200
+    expect lab.manager.delete("/staff/roy/token").status() == 204
+    released = sign(lab.rex, id)
+    expect released.text_at("status") == "released"
+    expect [0, 1].map(i => released.text_at("approvals.{i}.by")) == ["roy", "rex"]
+  })
+}
+
 test "nothing is approved before the blank is in, or if it's over its limit" {
   with_lab(lab => {
     run = open_run(lab.ann)
@@ -158,6 +169,48 @@ test "every page of a report lists the results that were released, and have been
     expect column(first, "id") == [e.id] and column(second, "id") == [corrected]
     for page in [first, second] { expect page.json_at("withdrawn") == notices }
     expect lab.cleo.get("/samples/{lab.log_sample("100")}/report").json_at("withdrawn") == "[]"
+  })
+}
+
+test "a result is withdrawn once, whatever becomes of it afterwards" {
+  with_lab(lab => {
+    (roy, made) = (hire("roy", ["reviewer"]), lab.result_by(lab.ann))
+    lab.release(made.id)
+    notices = notices_of([lab.rita.get("/results/{made.id}")])
+    path = "/samples/{made.sample}/report"
+    expected = "\{\"items\":[],\"next\":null,\"outstanding\":[],\"withdrawn\":{notices}}"
+
+    expect reject_result(roy, made.id).status() == 200
+    expect lab.cleo.get(path).body == expected
+    corrected = retype(lab.ann, made.id, "4.3").text_at("id")
+    expect lab.cleo.get(path).body == expected
+    expect sign(lab.rita, corrected).status() == 200
+    expect lab.cleo.get(path).body == expected
+    expect void_run(lab.rita, made.run).status() == 200
+    expect lab.cleo.get(path).body == expected
+  })
+}
+
+const reported_fields: List<Str> = [
+  "id", "sample", "aliquot", "run", "test", "value", "unit", "analyst", "tested_at", "deadline",
+  "late", "late_by_earlier_time", "corrected_after_deadline", "status", "approvals", "released_at",
+  "rejection", "superseded_by", "correction",
+]
+
+test "a report's item has the result's fields in the same order, except for earlier rejections" {
+  with_lab(lab => {
+    made = lab.result_by(lab.ann)
+    lab.release(made.id)
+    shown = lab.rita.get("/results/{made.id}")
+    for field in ["rejection", "superseded_by", "correction"] {
+      expect shown.json_at(field) == "null"
+    }
+
+    var fields = reported_fields.map(name => (name, name))
+    expect lab.cleo.get("/samples/{made.sample}/report").json_at("items")
+      == list_from([shown], fields)
+    fields.push(("earlier_rejections", "earlier_rejections"))
+    expect "[{shown.body}]" == list_from([shown], fields)
   })
 }
 
