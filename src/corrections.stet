@@ -66,7 +66,7 @@ fn correct_result(caller: SignedIn<Text>, request: Request, id: Str, new: NewVal
       fail error.conflict("the result already has that value", code: "unchanged")
     }
 
-    rejected = state.results.all_with_key(it => it.rejected, original.aliquot).values()
+    rejected = state.results.all_with_key(it => it.rejected_of_aliquot, original.aliquot).values()
     if rejected.any(row => row.value == new.value) {
       fail error.conflict("a reviewer has rejected that value", code: "was_rejected")
     }
