@@ -14,21 +14,6 @@ fn is_analyst_of(before: State, tx: Tx, run: Run) -> Bool {
 
 fn is_signed(remark: Remark, tx: Tx) -> Bool { remark.by == tx.user_id and remark.at == tx.now }
 
-// A clerk vouches for a sample's details, and an analyst only draws from it. An analyst who could
-// raise its volume could overdraw it, and one who could change its time could avoid a late mark.
-fn is_sample_change_allowed(before: State, tx: Tx, was: Sample?, sample: Sample) -> Bool {
-  is_clerk = before.has_role(tx.user_id, :clerk)
-  earlier = was else return is_clerk and sample.logged_at == tx.now
-  sample.logged_at == earlier.logged_at
-    and (is_clerk or has_same_details(earlier, sample))
-    and (before.has_role(tx.user_id, :analyst) or sample.contents.drawn == earlier.contents.drawn)
-}
-
-fn has_same_details(a: Sample, b: Sample) -> Bool {
-  (a.label, a.collected_at, a.contents.volume, a.contents.is_emptied)
-    == (b.label, b.collected_at, b.contents.volume, b.contents.is_emptied)
-}
-
 fn is_run_by_analyst(before: State, tx: Tx, was: Run?, run: Run) -> Bool {
   earlier =
     was else return is_analyst_of(before, tx, run) and run.opened_at == tx.now and run.blank is none

@@ -1,5 +1,5 @@
 // The stored data, and the rules that every change to it has to follow.
-part authority, true_events
+part authority, true_events, rules/setup, rules/record_keeping, rules/samples, rules/aliquots
 
 import error
 import server/saved_state { Tx }
@@ -75,117 +75,41 @@ pub State is saved_state.Stored {
   fn rules(before: State, after: State, edit tx: Tx) {
     // A new table won't compile until it's listed here.
     State {
-      lab_tests,
-      people,
+      lab_tests: _,
+      people: _,
       staff_history,
-      samples,
+      samples: _,
       history,
-      aliquots,
+      aliquots: _,
       runs,
       run_handovers,
       results,
       orders,
     } = after
 
-    limits_are_fixed = lab_tests.all_old_rows(before.lab_tests, _ => false)
-    kept_limits = tx.keeps_rule("a test's limits never change", limits_are_fixed)
-    proved require kept_limits
+    // rules/setup.stet
+    limits_never_change(before, after, edit tx)
+    names_keep_their_meaning(before, after, edit tx)
+    only_the_manager_sets_up(before, after, edit tx)
+    staff_changes_are_on_record(before, after, edit tx)
 
-    names_are_kept = people.all_changes(before.people, (name, was, now) => {
-      now is not none and (was is not none or name != manager)
-    })
+    // rules/record_keeping.stet
+    history_is_never_rewritten(before, after, edit tx)
+    containers_stay_on_record(before, after, edit tx)
 
-    kept_names = tx.keeps_rule("a name always means the same person", names_are_kept)
-    proved require kept_names
+    // rules/samples.stet
+    only_clerks_keep_samples(before, after, edit tx)
+    tested_samples_never_get_younger(before, after, edit tx)
+    collection_times_have_passed(before, after, edit tx)
+    owed_samples_are_not_discarded(before, after, edit tx)
 
-    set_up_by_manager = tx.user_id == manager
-      or (people.all_changes(before.people, (_, _, _) => false)
-        and staff_history.all_changes(before.staff_history, (_, _, _) => false)
-        and lab_tests.all_changes(before.lab_tests, (_, _, _) => false))
-    tx.guard_rule("only the manager sets up people and tests", set_up_by_manager)
-
-    history_is_fixed = history.all_old_rows(before.history, _ => false)
-      and staff_history.all_old_rows(before.staff_history, _ => false)
-      and run_handovers.all_old_rows(before.run_handovers, _ => false)
-    kept_history = tx.keeps_rule("history is never rewritten", history_is_fixed)
-    proved require kept_history
-
-    staff_are_recorded = people.all_changes(before.people, (name, was, now) => {
-      is_staff_change_recorded(before, after, name, was, now else return true)
-    })
-
-    kept_staff = tx.keeps_rule("each change of roles or token is on record", staff_are_recorded)
-    proved require kept_staff
-
-    is_recorded = samples.all_changes(before.samples, (id, _, now) => {
-      now is not none and history.count_under(id) > before.history.count_under(id)
-    })
-      and aliquots.all_changes(before.aliquots, (id, _, now) => {
-        now is not none and history.count_under(id) > before.history.count_under(id)
-      })
-
-    kept_record = tx.keeps_rule("a container stays on record, with each change to it", is_recorded)
-    proved require kept_record
-
-    samples_are_kept_by_clerks = samples.all_changes(before.samples, (_, was, now) => {
-      is_sample_change_allowed(before, tx, was, now else return true)
-    })
-
-    kept_samples =
-      tx.keeps_rule("only clerks keep samples, and only analysts draw", samples_are_kept_by_clerks)
-    proved require kept_samples
-
-    origins_are_fixed = aliquots.all_changes(before.aliquots, (_, was, now) => {
-      earlier = was else return true
-      now is some(later) and has_same_origin(earlier, later)
-    })
-
-    kept_origins = tx.keeps_rule("an aliquot's origin never changes", origins_are_fixed)
-    proved require kept_origins
-
-    // Its deadline and its result's late mark come from that sample.
-    lineage_is_true = aliquots.all_changes(before.aliquots, (_, was, now) => {
-      (none, some(aliquot)) = (was, now) else return true
-      parent = aliquot.parent else return before.samples.has(aliquot.sample)
-      before.aliquots.get(parent)?.sample == aliquot.sample
-    })
-
-    kept_lineage = tx.keeps_rule("an aliquot belongs to its parent's sample", lineage_is_true)
-    proved require kept_lineage
-
-    // `Contents` keeps each container's total within its volume, and this keeps the total honest.
-    kept_volumes =
-      tx.keeps_rule("what's drawn from a container adds up", volumes_add_up(before, after))
-    proved require kept_volumes
-
-    custodians_are_analysts = aliquots.all_new_values(
-      before.aliquots,
-      aliquot => aliquot.custodian,
-      name => before.has_role(name, :analyst),
-    )
-    kept_custodians =
-      tx.keeps_rule("custody only goes to a current analyst", custodians_are_analysts)
-    proved require kept_custodians
-
-    only_custodian_acts = aliquots.all_changes(before.aliquots, (_, was, now) => {
-      earlier = was else return now?.custodian == tx.user_id
-      (earlier.custodian == tx.user_id and before.has_role(tx.user_id, :analyst))
-        or (tx.user_id == manager and now?.contents == earlier.contents)
-    })
-
-    kept_custody = tx.keeps_rule(
-      "only its custodian uses an aliquot, though the manager may move it",
-      only_custodian_acts,
-    )
-    proved require kept_custody
-
-    emptied_is_final = aliquots.all_old_rows(before.aliquots, row => not row.contents.is_emptied)
-      and samples.all_changes(before.samples, (_, was, now) => {
-        was?.contents.is_emptied != true or now?.contents == was?.contents
-      })
-
-    kept_emptied = tx.keeps_rule("an emptied container stays empty", emptied_is_final)
-    proved require kept_emptied
+    // rules/aliquots.stet
+    origins_never_change(before, after, edit tx)
+    aliquots_have_their_parents_sample(before, after, edit tx)
+    volumes_add_up(before, after, edit tx)
+    custodians_are_analysts(before, after, edit tx)
+    only_custodians_use_aliquots(before, after, edit tx)
+    emptied_containers_stay_empty(before, after, edit tx)
 
     runs_only_advance = runs.all_changes(before.runs, (_, was, now) => {
       later = now else return false
@@ -303,24 +227,6 @@ pub State is saved_state.Stored {
       tx.keeps_rule("only a correction supersedes a result", successors_are_corrections)
     proved require kept_successors
 
-    late_stays_late = samples.all_changes(before.samples, (id, was, now) => {
-      (some(earlier), some(later)) = (was, now) else return true
-      later.collected_at <= earlier.collected_at
-        or before.results.count_by(it => it.sample, id) == 0
-    })
-
-    kept_late = tx.keeps_rule("a tested sample never gets younger", late_stays_late)
-    proved require kept_late
-
-    times_have_passed = samples.all_changes(before.samples, (_, was, now) => {
-      sample = now else return true
-      was?.collected_at == sample.collected_at or sample.collected_at <= tx.now
-    })
-
-    kept_times =
-      tx.keeps_rule("no sample is given a collection time in the future", times_have_passed)
-    proved require kept_times
-
     orders_are_kept_by_clerks = orders.all_changes(before.orders, (_, was, now) => {
       now?.is_cancelled == was?.is_cancelled or before.has_role(tx.user_id, :clerk)
     })
@@ -337,14 +243,6 @@ pub State is saved_state.Stored {
     kept_order_record =
       tx.keeps_rule("an order stays on record, with each change to it", orders_are_recorded)
     proved require kept_order_record
-
-    owed_samples_stay = samples.all_changes(before.samples, (id, was, now) => {
-      was?.contents.is_emptied == true
-        or now?.contents.is_emptied != true
-        or progress.outstanding(after, id).is_empty()
-    })
-
-    tx.guard_rule("no sample is discarded with an open order", owed_samples_stay)
 
     events_are_true = history.all_changes(before.history, ((id, _), _, now) => {
       is_true_event(before, after, tx, id, now else return true)
@@ -403,33 +301,6 @@ fn State.is_valid_run(self, id: Str) -> Bool {
   run = @runs.get(id) else return false
   lab_test = @lab_tests.get(run.lab_test) else return false
   run.voiding is none and run.blank is some(blank) and blank.value <= lab_test.blank_limit
-}
-
-fn has_same_origin(a: Aliquot, b: Aliquot) -> Bool {
-  (a.sample, a.parent, a.lab_test, a.contents.volume)
-    == (b.sample, b.parent, b.lab_test, b.contents.volume)
-}
-
-fn volumes_add_up(before: State, after: State) -> Bool {
-  from_samples = after.aliquots.totals_match(
-    before.aliquots,
-    key: aliquot => aliquot.sample,
-    amount: aliquot => if aliquot.parent is none { aliquot.contents.volume.units } else { 0 },
-    totals: after.samples,
-    totals_before: before.samples,
-    total: sample => sample.contents.drawn.units,
-  )
-
-  from_aliquots = after.aliquots.totals_match(
-    before.aliquots,
-    key: aliquot => aliquot.parent else "",
-    amount: aliquot => if aliquot.parent is none { 0 } else { aliquot.contents.volume.units },
-    totals: after.aliquots,
-    totals_before: before.aliquots,
-    total: parent => parent.contents.drawn.units,
-  )
-
-  from_samples and from_aliquots
 }
 
 // Its analyst has a rule of its own.

@@ -65,30 +65,3 @@ fn is_true_staff_event(before: State, after: State, tx: Tx, name: Str, event: St
     :token_revoked => not is_new and person.token_hash is none
   }
 }
-
-// Whether there's a new event for each way in which the person's row has changed.
-fn is_staff_change_recorded(
-  before: State,
-  after: State,
-  name: Str,
-  was: Person?,
-  person: Person,
-) -> Bool {
-  given = Given { roles: person.roles }
-  earlier = was else return adds_staff_event(before, after, name, :enrolled(given))
-  token_change: StaffChange = if person.token_hash is none {
-    :token_revoked
-  } else {
-    :token_replaced
-  }
-
-  (person.roles == earlier.roles or adds_staff_event(before, after, name, :roles_changed(given)))
-    and (person.token_hash == earlier.token_hash
-      or adds_staff_event(before, after, name, token_change))
-}
-
-fn adds_staff_event(before: State, after: State, name: Str, what: StaffChange) -> Bool {
-  not after.staff_history.all_changes(before.staff_history, ((whose, _), was, now) => {
-    not (was is none and whose == name and now?.what == what)
-  })
-}
