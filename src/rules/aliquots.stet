@@ -1,7 +1,7 @@
 // The rules on aliquots: where they come from, the volumes that they take, and their custody.
 part of state
 
-inline fn origins_never_change(before: State, after: State, edit tx: Tx) {
+fn origins_never_change(before: State, after: State, edit tx: Tx) {
   holds = after.aliquots.all_changes(before.aliquots, (_, was, now) => {
     earlier = was else return true
     now is some(later) and has_same_origin(earlier, later)
@@ -17,7 +17,7 @@ fn has_same_origin(a: Aliquot, b: Aliquot) -> Bool {
 }
 
 // Its deadline and its result's late mark come from that sample.
-inline fn aliquots_have_their_parents_sample(before: State, after: State, edit tx: Tx) {
+fn aliquots_have_their_parents_sample(before: State, after: State, edit tx: Tx) {
   holds = after.aliquots.all_changes(before.aliquots, (_, was, now) => {
     (none, some(aliquot)) = (was, now) else return true
     parent = aliquot.parent else return before.samples.has(aliquot.sample)
@@ -29,7 +29,7 @@ inline fn aliquots_have_their_parents_sample(before: State, after: State, edit t
 }
 
 // `Contents` keeps each container's total within its volume, and this keeps the total honest.
-inline fn volumes_add_up(before: State, after: State, edit tx: Tx) {
+fn volumes_add_up(before: State, after: State, edit tx: Tx) {
   from_samples = after.aliquots.totals_match(
     before.aliquots,
     key: aliquot => aliquot.sample,
@@ -52,7 +52,7 @@ inline fn volumes_add_up(before: State, after: State, edit tx: Tx) {
   proved require kept
 }
 
-inline fn custodians_are_analysts(before: State, after: State, edit tx: Tx) {
+fn custodians_are_analysts(before: State, after: State, edit tx: Tx) {
   holds = after.aliquots.all_new_values(
     before.aliquots,
     aliquot => aliquot.custodian,
@@ -63,7 +63,7 @@ inline fn custodians_are_analysts(before: State, after: State, edit tx: Tx) {
   proved require kept
 }
 
-inline fn only_custodians_use_aliquots(before: State, after: State, edit tx: Tx) {
+fn only_custodians_use_aliquots(before: State, after: State, edit tx: Tx) {
   holds = after.aliquots.all_changes(before.aliquots, (_, was, now) => {
     earlier = was else return now?.custodian == tx.user_id
     (earlier.custodian == tx.user_id and before.has_role(tx.user_id, :analyst))
@@ -74,7 +74,7 @@ inline fn only_custodians_use_aliquots(before: State, after: State, edit tx: Tx)
   proved require kept
 }
 
-inline fn emptied_containers_stay_empty(before: State, after: State, edit tx: Tx) {
+fn emptied_containers_stay_empty(before: State, after: State, edit tx: Tx) {
   holds = after.aliquots.all_old_rows(before.aliquots, row => not row.contents.is_emptied)
     and after.samples.all_changes(before.samples, (_, was, now) => {
       was?.contents.is_emptied != true or now?.contents == was?.contents

@@ -1,7 +1,7 @@
 // The rules that keep the histories whole. true_events.stet has the one on what their events say.
 part of state
 
-inline fn history_is_never_rewritten(before: State, after: State, edit tx: Tx) {
+fn history_is_never_rewritten(before: State, after: State, edit tx: Tx) {
   holds = after.history.all_old_rows(before.history, _ => false)
     and after.staff_history.all_old_rows(before.staff_history, _ => false)
     and after.run_handovers.all_old_rows(before.run_handovers, _ => false)
@@ -9,7 +9,7 @@ inline fn history_is_never_rewritten(before: State, after: State, edit tx: Tx) {
   proved require kept
 }
 
-inline fn containers_stay_on_record(before: State, after: State, edit tx: Tx) {
+fn containers_stay_on_record(before: State, after: State, edit tx: Tx) {
   holds = after.samples.all_changes(before.samples, (id, _, now) => {
     now is not none and adds_event(before, after, id)
   })

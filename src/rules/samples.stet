@@ -3,7 +3,7 @@ part of state
 
 // A clerk vouches for a sample's details, and an analyst only draws from it. An analyst who could
 // raise its volume could overdraw it, and one who could change its time could avoid a late mark.
-inline fn only_clerks_keep_samples(before: State, after: State, edit tx: Tx) {
+fn only_clerks_keep_samples(before: State, after: State, edit tx: Tx) {
   holds = after.samples.all_changes(before.samples, (_, was, now) => {
     later = now else return true
     is_clerk = before.has_role(tx.user_id, :clerk)
@@ -22,7 +22,7 @@ fn has_same_details(a: Sample, b: Sample) -> Bool {
     == (b.label, b.collected_at, b.contents.volume, b.contents.is_emptied)
 }
 
-inline fn tested_samples_never_get_younger(before: State, after: State, edit tx: Tx) {
+fn tested_samples_never_get_younger(before: State, after: State, edit tx: Tx) {
   holds = after.samples.all_changes(before.samples, (id, was, now) => {
     (some(earlier), some(later)) = (was, now) else return true
     later.collected_at <= earlier.collected_at or before.results.count_by(it => it.sample, id) == 0
@@ -32,7 +32,7 @@ inline fn tested_samples_never_get_younger(before: State, after: State, edit tx:
   proved require kept
 }
 
-inline fn collection_times_have_passed(before: State, after: State, edit tx: Tx) {
+fn collection_times_have_passed(before: State, after: State, edit tx: Tx) {
   holds = after.samples.all_changes(before.samples, (_, was, now) => {
     sample = now else return true
     was?.collected_at == sample.collected_at or sample.collected_at <= tx.now
@@ -43,7 +43,7 @@ inline fn collection_times_have_passed(before: State, after: State, edit tx: Tx)
 }
 
 // `definitions.owed_samples_stay` is what's proved of this.
-inline fn owed_samples_are_not_discarded(before: State, after: State, edit tx: Tx) {
+fn owed_samples_are_not_discarded(before: State, after: State, edit tx: Tx) {
   holds = after.samples.all_changes(before.samples, (id, was, now) => {
     was?.contents.is_emptied == true
       or now?.contents.is_emptied != true

@@ -1,13 +1,13 @@
 // The rules on the lab's tests and people.
 part of state
 
-inline fn limits_never_change(before: State, after: State, edit tx: Tx) {
+fn limits_never_change(before: State, after: State, edit tx: Tx) {
   holds = after.lab_tests.all_old_rows(before.lab_tests, _ => false)
   kept = tx.keeps_rule("a test's limits never change", holds)
   proved require kept
 }
 
-inline fn names_keep_their_meaning(before: State, after: State, edit tx: Tx) {
+fn names_keep_their_meaning(before: State, after: State, edit tx: Tx) {
   holds = after.people.all_changes(before.people, (name, was, now) => {
     now is not none and (was is not none or name != manager)
   })
@@ -16,7 +16,7 @@ inline fn names_keep_their_meaning(before: State, after: State, edit tx: Tx) {
   proved require kept
 }
 
-inline fn only_the_manager_sets_up(before: State, after: State, edit tx: Tx) {
+fn only_the_manager_sets_up(before: State, after: State, edit tx: Tx) {
   holds = tx.user_id == manager
     or (after.people.all_changes(before.people, (_, _, _) => false)
       and after.staff_history.all_changes(before.staff_history, (_, _, _) => false)
@@ -24,7 +24,7 @@ inline fn only_the_manager_sets_up(before: State, after: State, edit tx: Tx) {
   tx.guard_rule("only the manager sets up people and tests", holds)
 }
 
-inline fn staff_changes_are_on_record(before: State, after: State, edit tx: Tx) {
+fn staff_changes_are_on_record(before: State, after: State, edit tx: Tx) {
   holds = after.people.all_changes(before.people, (name, was, now) => {
     is_staff_change_recorded(before, after, name, was, now else return true)
   })
