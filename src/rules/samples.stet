@@ -42,7 +42,7 @@ fn collection_times_have_passed(before: State, after: State, edit tx: Tx) {
   proved require kept
 }
 
-// `definitions.owed_samples_stay` is what's proved of this.
+// This is proved at the end of `State.rules`, as `definitions.owed_samples_stay`.
 fn owed_samples_are_not_discarded(before: State, after: State, edit tx: Tx) {
   holds = after.samples.all_changes(before.samples, (id, was, now) => {
     was?.contents.is_emptied == true

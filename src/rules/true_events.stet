@@ -1,5 +1,21 @@
-// What each event in a history says about the change that added it.
+// The rule that each event in a history, and each handover of a run, says truly what happened in
+// the change that added it.
 part of state
+
+fn events_are_true(before: State, after: State, edit tx: Tx) {
+  holds = after.history.all_changes(before.history, ((id, _), _, now) => {
+    is_true_event(before, after, tx, id, now else return true)
+  })
+    and after.staff_history.all_changes(before.staff_history, ((name, _), _, now) => {
+      is_true_staff_event(before, after, tx, name, now else return true)
+    })
+    and after.run_handovers.all_changes(before.run_handovers, ((id, _), _, now) => {
+      is_true_handover(before, after, tx, id, now else return true)
+    })
+
+  kept = tx.keeps_rule("an event says truly what happened", holds)
+  proved require kept
+}
 
 fn is_true_event(before: State, after: State, tx: Tx, id: Str, event: Event) -> Bool {
   if event.by != tx.user_id or event.at != tx.now { return false }
