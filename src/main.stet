@@ -20,6 +20,7 @@ import ./disposal
 import ./runs
 import ./results
 import ./reviews
+import ./reports
 import ./corrections
 import ./deadlines
 import ./orders
@@ -39,6 +40,7 @@ fn add_routes(edit router: http.Router<Text>) {
   runs.add_routes(edit router)
   results.add_routes(edit router)
   reviews.add_routes(edit router)
+  reports.add_routes(edit router)
   corrections.add_routes(edit router)
   deadlines.add_routes(edit router)
   orders.add_routes(edit router)

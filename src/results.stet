@@ -34,14 +34,7 @@ pub type ResultView {
 
 pub ResultView is Json { writes_null = true }
 
-// A result on a report. Clerks read those, so it mustn't tell of other results, as a correction's
-// reason might.
-pub type Reported { pub readonly summary: Flat<Summary>, correction: CorrectionTime? }
-pub Reported is Json { writes_null = true }
-
-data CorrectionTime { at: Moment }
-
-// What those two have in common.
+// What a `ResultView` has in common with an item on a report.
 pub type Summary {
   pub readonly id: Text,
   pub readonly sample: Text,
@@ -79,7 +72,7 @@ pub fn view(state: State, id: Str) -> ResultView {
 }
 
 // It reads the row itself, so that no caller can pass a stale or altered one.
-fn summary(state: State, id: Str) -> Summary {
+pub fn summary(state: State, id: Str) -> Summary {
   claim result.id == id and is_true_to_record(state, result)
 
   // A value that was entered after its deadline never looks like any other.
@@ -160,26 +153,6 @@ pub spec fn is_true_to_record(state: State, shown: Summary) -> Bool {
     })
     and shown.rejection == row.rejection
     and shown.superseded_by == row.superseded_by
-}
-
-pub spec fn is_truly_reported(state: State, shown: Reported) -> Bool {
-  is_true_to_record(state, shown.summary.value)
-    and shown.correction?.at == state.results.row(shown.summary.value.id)?.correction?.at
-}
-
-pub fn report_if_released(state: State, id: Str, row: LabResult) -> Reported? {
-  claim (result is not none) == definitions.has_status(state, row, :released)
-  claim if result is some(shown) {
-    shown.summary.value.id == id and is_truly_reported(state, shown)
-  }
-
-  claim if result is some(shown) and state.results.row(id) == some(row) {
-    shown.summary.value.status == :released
-  }
-
-  if status(state, row) != :released { return none }
-  correction = state.lab_result(id).correction.map(made => CorrectionTime { at: made.at })
-  Reported { summary: Flat(summary(state, id)), correction }
 }
 
 pub fn status(state: State, row: LabResult) -> ResultStatus {
