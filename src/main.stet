@@ -18,6 +18,7 @@ import ./aliquots
 import ./custody
 import ./disposal
 import ./runs
+import ./recording
 import ./results
 import ./reviews
 import ./reports
@@ -38,6 +39,7 @@ fn add_routes(edit router: http.Router<Text>) {
   custody.add_routes(edit router)
   disposal.add_routes(edit router)
   runs.add_routes(edit router)
+  recording.add_routes(edit router)
   results.add_routes(edit router)
   reviews.add_routes(edit router)
   reports.add_routes(edit router)

@@ -1,24 +1,21 @@
-// Recording results, and showing them with their verdicts.
+// Showing results, with their verdicts.
 import error
 import format { Flat }
 import json { Json }
-import server/http { Created, Reply, Request, Response, SignedIn }
+import server/http { Request, SignedIn }
 import server/verbs { Verbs }
 import ./access
 import ./definitions {
-  has_clean_blank, has_dirty_blank, has_test_after, was_entered_late, was_ever_overdue,
-  was_tested_late,
+  has_clean_blank, has_dirty_blank, was_entered_late, was_ever_overdue, was_tested_late,
 }
-import ./history { Tested }
+import ./history
 import ./paging { Listing, Wanted }
 import ./quality { ResultStatus }
 import ./records { Approval, Correction, LabResult, Reading, Remark }
 import ./rejections { Rejection }
-import ./runs
 import ./state { State, database }
 
 pub fn add_routes(edit router: http.Router<Text>) {
-  router.write("POST /runs/:id/results", record)
   router.read("GET /runs/:id/results", list_of_run)
   router.read("GET /results", list)
   router.read("GET /results/:id", show)
@@ -174,64 +171,6 @@ pub fn conflict_with(status: ResultStatus) -> error.Error {
     :superseded => error.conflict("a correction has replaced the result", code: "superseded")
     :void => error.conflict("the run is void", code: "run_void")
   }
-}
-
-// A clock that has gone back could put an overdue test in time. Only this run's times count, so
-// that work can go on in a new one once a fast clock is put right.
-fn check_clock(state: State, run_id: Str, now: Moment) {
-  claim state.runs.row(run_id) is some(run)
-    and fails == (now < run.opened_at or has_test_after(state, run_id, now))
-
-  latest = state.results.all_by(it => it.tested).under(run_id).reversed().limit(1).values()
-  if now < state.run(run_id).opened_at or (latest.first() is some(row) and now < row.tested_at) {
-    fail error.conflict(
-      "the server's clock is earlier than a time that the run already has",
-      code: "clock_is_behind",
-    )
-  }
-}
-
-data NewResult is Json { aliquot: Text, value: Reading }
-
-fn record(caller: SignedIn<Text>, request: Request, id: Str, new: NewResult) -> Response {
-  database.write(request, caller, (state, tx) => {
-    run = access.own_run(state, tx.user_id, id)
-    runs.check_open(run)
-    if not state.aliquots.has(new.aliquot) {
-      fail error.bad_request("there's no such aliquot", code: "unknown_aliquot")
-    }
-
-    var aliquot = access.own_aliquot(state, tx.user_id, new.aliquot)
-    if aliquot.lab_test != run.lab_test {
-      fail error.conflict("the aliquot wasn't drawn for this run's test", code: "wrong_test")
-    }
-
-    // A result with that date would count as in time, however long the sample had waited.
-    if tx.now < state.sample(aliquot.sample).collected_at {
-      fail error.conflict(
-        "the server's clock says that the sample hasn't been collected yet",
-        code: "clock_is_behind",
-      )
-    }
-
-    tested = Tested { run: id, volume_ml: aliquot.contents.empty_out() }
-    check_clock(state, id, tx.now)  // Every other refusal comes first, even `empty`.
-    state.aliquots.put(new.aliquot, aliquot)
-    history.record(edit state, edit tx, new.aliquot, :tested(tested))
-
-    result_id = tx.new_id()
-    row = LabResult {
-      sample: aliquot.sample,
-      aliquot: new.aliquot,
-      run: id,
-      analyst: tx.user_id,
-      value: new.value,
-      tested_at: tx.now,
-    }
-
-    state.results.insert(result_id, row)
-    Created(view(state, result_id)).respond()
-  })
 }
 
 fn list_of_run(
