@@ -250,8 +250,9 @@ pub spec fn releases_stay(before: State, after: State) -> Bool {
   }
 }
 
-// Whether `id` is one of the sample's results that was released, and no longer is.
-pub spec fn was_taken_back(state: State, sample_id: Str, id: Str) -> Bool {
+// Whether `id` is one of the sample's results that was released, and no longer is. Those are what
+// a report lists as `withdrawn`.
+pub spec fn was_withdrawn(state: State, sample_id: Str, id: Str) -> Bool {
   state.results.row(id) is some(row)
     and row.sample == sample_id
     and row.approvals.size == 2
@@ -259,16 +260,17 @@ pub spec fn was_taken_back(state: State, sample_id: Str, id: Str) -> Bool {
 }
 
 // No change revives a void run, or a result that has been voided, rejected or corrected.
-pub spec fn withdrawals_stay(before: State, after: State) -> Bool {
+pub spec fn nothing_is_revived(before: State, after: State) -> Bool {
   (every id: Text {
     if is_void(before, id) { is_void(after, id) }
   })
     and every id: Text {
-      if is_withdrawn(before, id) { is_withdrawn(after, id) }
+      if is_struck_out(before, id) { is_struck_out(after, id) }
     }
 }
 
-spec fn is_withdrawn(state: State, id: Str) -> Bool {
+// Whether it has been voided, rejected or corrected, even if it was never released.
+spec fn is_struck_out(state: State, id: Str) -> Bool {
   state.results.row(id) is some(row)
     and (is_void(state, row.run) or row.rejection is not none or row.superseded_by is not none)
 }

@@ -489,7 +489,9 @@ fn Model.compare_results(self) {
       expect shown.json_at("earlier_rejections.{i}.value") == "{other.value}.000000"
     }
   }
+}
 
+fn Model.compare_runs(self) {
   for batch_at, batch in @batches {
     status = if batch.is_void { "void" } else if batch.is_open { "open" } else { "valid" }
     shown = @auditor.get("/runs/{batch.id}")
@@ -652,6 +654,7 @@ fn agrees_on(moves: [Move]) {
     var model = Model(lab)
     for (who, step) in moves { model.take_step(who, step) }
     model.compare_results()
+    model.compare_runs()
     model.compare_reports()
     model.compare_containers()
     model.compare_orders()
@@ -767,6 +770,7 @@ test "the model agrees on an order that's answered and reopened" (twists: [Twist
     }
 
     model.compare_results()
+    model.compare_runs()
   })
 }
 

@@ -9,8 +9,8 @@ pub data Rejection { result: Text, value: Reading, by: Text, at: Moment, reason:
 pub Rejection is Json
 
 // The rejections of the results for the same sample and test that were made before `id`.
-pub fn before(state: State, id: Str) -> List<Rejection> {
-  claim are_all_before(state, id, result)
+pub fn earlier_than(state: State, id: Str) -> List<Rejection> {
+  claim are_all_earlier(state, id, result)
 
   later = state.lab_result(id)
   test = state.run(later.run).lab_test
@@ -36,7 +36,7 @@ pub fn before(state: State, id: Str) -> List<Rejection> {
 
 // Whether the list has the rejection of each earlier result for the same sample and test as it's
 // stored, in order, and nothing else.
-pub spec fn are_all_before(state: State, id: Str, shown: [Rejection]) -> Bool {
+pub spec fn are_all_earlier(state: State, id: Str, shown: [Rejection]) -> Bool {
   (every item in shown {
     is_earlier_attempt(state, item.result, id)
       and state.results.row(item.result) is some(row)

@@ -5,7 +5,7 @@ import format { Flat }
 import json { Json }
 import server/http { Request, SignedIn }
 import server/verbs { Verbs }
-import ./definitions { was_taken_back }
+import ./definitions { was_withdrawn }
 import ./paging { Listing, Wanted }
 import ./progress
 import ./records { LabResult }
@@ -94,7 +94,7 @@ spec fn is_truly_reported(state: State, shown: Reported) -> Bool {
 fn withdrawn(state: State, sample_id: Str) -> List<Withdrawn> {
   claim every item in result { is_true_notice(state, sample_id, item) }
   claim every id: Text {
-    if was_taken_back(state, sample_id, id) {
+    if was_withdrawn(state, sample_id, id) {
       any item in result { item.id == id }
     }
   }
@@ -102,7 +102,7 @@ fn withdrawn(state: State, sample_id: Str) -> List<Withdrawn> {
   var notices = List<Withdrawn>()
   for found in state.results.all_with_key(it => it.sample, sample_id) {
     invariant every id: Text {
-      if was_taken_back(state, sample_id, id) {
+      if was_withdrawn(state, sample_id, id) {
         _rest.rows_left().has(id) or any item in notices { item.id == id }
       }
     }
@@ -117,7 +117,7 @@ fn withdrawn(state: State, sample_id: Str) -> List<Withdrawn> {
 }
 
 spec fn is_true_notice(state: State, sample_id: Str, notice: Withdrawn) -> Bool {
-  was_taken_back(state, sample_id, notice.id)
+  was_withdrawn(state, sample_id, notice.id)
     and state.results.row(notice.id) is some(row)
     and state.runs.row(row.run)?.lab_test == notice.test
     and row.approvals is [_, second]

@@ -59,12 +59,12 @@ pub Summary is Json { writes_null = true }
 pub fn view(state: State, id: Str) -> ResultView {
   claim result.summary.value.id == id and is_true_to_record(state, result.summary.value)
   claim state.results.row(id) is some(row) and result.correction == row.correction
-  claim rejections.are_all_before(state, id, result.earlier_rejections)
+  claim rejections.are_all_earlier(state, id, result.earlier_rejections)
 
   ResultView {
     summary: Flat(summary(state, id)),
     correction: state.lab_result(id).correction,
-    earlier_rejections: rejections.before(state, id),
+    earlier_rejections: rejections.earlier_than(state, id),
   }
 }
 

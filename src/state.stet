@@ -172,7 +172,7 @@ pub State is saved_state.Stored {
       proved require definitions.tests_follow_their_run(before, after)
       proved require definitions.late_marks_stay(before, after)
       proved require definitions.releases_stay(before, after)
-      proved require definitions.withdrawals_stay(before, after)
+      proved require definitions.nothing_is_revived(before, after)
     }
   }
 }
