@@ -7,7 +7,7 @@ import server/verbs { Verbs }
 import ./access
 import ./contents { Contents, Milliliters, Volume }
 import ./definitions
-import ./history { Drawn, EventView }
+import ./history { Drawn, Event }
 import ./lab_tests
 import ./paging { Listing, Wanted }
 import ./quality
@@ -115,12 +115,7 @@ fn show(_: SignedIn<Text>, request: Request, id: Str) -> AliquotView {
   database.read(request, state => view(state, id, error.found(state.aliquots.get(id))))
 }
 
-fn show_history(
-  _: SignedIn<Text>,
-  request: Request,
-  id: Str,
-  wanted: Wanted,
-) -> Listing<EventView> {
+fn show_history(_: SignedIn<Text>, request: Request, id: Str, wanted: Wanted) -> Listing<Event> {
   database.read(request, state => {
     if not state.aliquots.has(id) { fail error.not_found() }
     history.of(state, id, wanted)

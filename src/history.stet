@@ -28,7 +28,9 @@ pub type Happening =
 
 pub Happening is Json { tag = :member("event") }
 
+// It's sent as it's stored, to anyone who's signed in.
 pub data Event { at: Moment, by: Text, what: Happening }
+pub Event is Json
 
 // The collection time that the event gave its sample, if it's that kind of event.
 pub fn Event.collected_at(self) -> Moment? {
@@ -54,13 +56,7 @@ pub fn record(edit state: State, edit tx: Tx, container_id: Str, what: Happening
   state.history.insert((container_id, tx.new_id()), Event { at: tx.now, by: tx.user_id, what })
 }
 
-pub data EventView { at: Moment, by: Text, what: Happening }
-pub EventView is Json
-
-pub fn of(state: State, container_id: Str, wanted: Wanted) -> Listing<EventView> {
-  page = state.history.all().under(container_id).page(wanted.from, wanted.limit, (_, event) => {
-    EventView { at: event.at, by: event.by, what: event.what }
-  })
-
-  paging.listing(page)
+pub fn of(state: State, container_id: Str, wanted: Wanted) -> Listing<Event> {
+  events = state.history.all().under(container_id)
+  paging.listing(events.page(wanted.from, wanted.limit, (_, event) => event))
 }

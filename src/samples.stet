@@ -5,7 +5,7 @@ import server/http { Created, Reply, Request, Response, SignedIn }
 import server/verbs { Verbs }
 import ./access
 import ./contents { Contents, Milliliters, Volume }
-import ./history { EventView, Logged }
+import ./history { Event, Logged }
 import ./orders
 import ./paging { Listing, Wanted }
 import ./records { Line, Sample }
@@ -100,12 +100,7 @@ fn show(_: SignedIn<Text>, request: Request, id: Str) -> SampleView {
   database.read(request, state => view(id, error.found(state.samples.get(id))))
 }
 
-fn show_history(
-  _: SignedIn<Text>,
-  request: Request,
-  id: Str,
-  wanted: Wanted,
-) -> Listing<EventView> {
+fn show_history(_: SignedIn<Text>, request: Request, id: Str, wanted: Wanted) -> Listing<Event> {
   database.read(request, state => {
     if not state.samples.has(id) { fail error.not_found() }
     history.of(state, id, wanted)
