@@ -1,5 +1,8 @@
 import server/scenarios { move_clock }
-import ./lab { because, column, divide, draw, enter, open_run, with_lab }
+import ./lab {
+  because, column, divide, draw, enter, open_run, set_clock, ten_o_clock, with_lab,
+  with_three_tests,
+}
 
 with scenarios
 
@@ -43,5 +46,17 @@ test "pages miss none of the aliquots that share a deadline" {
     second = lab.ann.get("/deadlines?limit=2&from={first.text_at("next")}")
     expect column(first, "aliquot.id") + column(second, "aliquot.id") == ids
     expect second.json_at("next") == "null"
+  })
+}
+
+test "an aliquot is overdue within the millisecond of its deadline, and its order only after it" {
+  with_three_tests(lab => {
+    set_clock(ten_o_clock + 5m)
+    sample = lab.log_sample(collected_at: "2027-03-01T10:00:00Z", tests: ["ph"])
+    expect lab.ann.post("/samples/{sample}/aliquots", `{"volume_ml":1,"test":"ph"}`).status() == 201
+    for (list, overdue) in [("/deadlines", "true"), ("/orders", "false")] {
+      set_clock(ten_o_clock + 15m)
+      expect lab.ann.get(list).json_at("items.0.overdue") == overdue
+    }
   })
 }

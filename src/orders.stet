@@ -62,9 +62,9 @@ pub fn view(state: State, viewer: Str, now: Moment, sample_id: Str, test: Str) -
   OrderView { ..shown, stage: some(stage), overdue: some(some(overdue)) }
 }
 
-// A result is dated in whole milliseconds. So is a list, or it could call an order overdue while a
-// result would still be in time.
-pub fn time_now() -> Moment { Moment.from_ms(Clock.now().ms()) }
+// A result is dated in whole milliseconds. So is a list of orders, or it could call one overdue
+// while a result would still be in time.
+pub fn now_in_whole_ms() -> Moment { Moment.from_ms(Clock.now().ms()) }
 
 // Places an order, or reopens a cancelled one.
 fn place(edit state: State, edit tx: Tx, sample_id: Str, test: Str) {
@@ -159,7 +159,7 @@ fn list_of_sample(
   id: Str,
   wanted: Wanted,
 ) -> Listing<OrderView> {
-  now = time_now()
+  now = now_in_whole_ms()
   database.read(request, state => {
     if not state.samples.has(id) { fail error.not_found() }
     rows = state.orders.all().under(id)

@@ -2,6 +2,7 @@
 import server/http { Request, SignedIn }
 import server/verbs { Verbs }
 import ./access
+import ./by_deadline { Place }
 import ./definitions { answers_are_true, is_open, is_traceable }
 import ./lab_tests
 import ./orders { OrderView }
@@ -12,9 +13,12 @@ import ./state { State, database }
 
 pub fn add_routes(edit router: http.Router<Text>) { router.read("GET /orders", list) }
 
+// A sample's id and a test's name.
+type OrderKey = (Text, Text)
+
 // The keys of the orders that may be open. Voiding a run edits none of its orders, so that no run
 // is ever too large to void. They're found from the run instead.
-fn candidates(state: State) -> List<(Text, Text)> {
+fn candidates(state: State) -> List<OrderKey> {
   claim if answers_are_true(state) {
     every id: Text, test: Text {
       if is_open(state, id, test) { result.has((id, test)) }
@@ -35,21 +39,18 @@ fn candidates(state: State) -> List<(Text, Text)> {
   keys
 }
 
-// A place in the list: a deadline, and then a sample's id and a test's name to settle ties.
-type Place = (Moment, Text, Text)
-
-// A deadline moves when a collection time is corrected, so it's sorted here and not in an index.
-fn queue(state: State) -> List<Place> {
+fn queue(state: State) -> List<Place<OrderKey>> {
   claim if answers_are_true(state) {
     every id: Text, test: Text {
       if is_open(state, id, test) {
-        any place in result { place.1 == id and place.2 == test }
+        any place in result { place.key.0 == id and place.key.1 == test }
       }
     }
   }
 
-  var places: List<Place> = candidates(state).map(((id, test)) => {
-    (quality.deadline(state.sample(id).collected_at, state.lab_test(test)), copy id, copy test)
+  var places: List<Place<OrderKey>> = candidates(state).map(((id, test)) => {
+    deadline = quality.deadline(state.sample(id).collected_at, state.lab_test(test))
+    Place { deadline, key: (copy id, copy test) }
   })
 
   places.sort()
@@ -58,9 +59,14 @@ fn queue(state: State) -> List<Place> {
 
 data Filter is http.Query { test: Text?, stage: Stage? }
 
-fn is_listed(state: State, filter: Filter, start: Place?, place: Place) -> Bool {
-  (_, id, test) = place
-  if start is some(earlier) and place <= earlier { return false }
+fn is_listed(
+  state: State,
+  filter: Filter,
+  start: Place<OrderKey>?,
+  place: Place<OrderKey>,
+) -> Bool {
+  (id, test) = place.key
+  if not by_deadline.is_after(place, start) { return false }
   if filter.test is some(wanted) and test != wanted { return false }
   order = state.orders.get((id, test)) else panic("the queue has just found it")
   progress.status(state, id, test, order) == :open
@@ -68,9 +74,14 @@ fn is_listed(state: State, filter: Filter, start: Place?, place: Place) -> Bool 
 }
 
 // Up to `count` of the open orders that pass the filter and come after `start`.
-fn first_listed(state: State, filter: Filter, start: Place?, count: Int) -> List<Place> {
+fn first_listed(
+  state: State,
+  filter: Filter,
+  start: Place<OrderKey>?,
+  count: Int,
+) -> List<Place<OrderKey>> {
   claim if is_traceable(state) {
-    every place in result { is_open(state, place.1, place.2) }
+    every place in result { is_open(state, place.key.0, place.key.1) }
   }
 
   // A list that nothing narrows or cuts short has every open order.
@@ -80,12 +91,12 @@ fn first_listed(state: State, filter: Filter, start: Place?, count: Int) -> List
           and filter.test is none
           and filter.stage is none
           and start is none {
-        any place in result { place.1 == id and place.2 == test }
+        any place in result { place.key.0 == id and place.key.1 == test }
       }
     }
   }
 
-  var found = List<Place>()
+  var found = List<Place<OrderKey>>()
   places = queue(state)
   for done, place in places {
     invariant if is_traceable(state)
@@ -93,7 +104,7 @@ fn first_listed(state: State, filter: Filter, start: Place?, count: Int) -> List
         and filter.stage is none
         and start is none {
       every i in 0..done {
-        if is_open(state, places[i].1, places[i].2) { found.has(places[i]) }
+        if is_open(state, places[i].key.0, places[i].key.1) { found.has(places[i]) }
       }
     }
 
@@ -104,14 +115,12 @@ fn first_listed(state: State, filter: Filter, start: Place?, count: Int) -> List
   found
 }
 
-fn cursor_of(place: Place) -> Text { "{place.0.micros()}_{place.1}_{place.2}" }
+// How a cursor spells a key. A test's name may have a '_', but an id has none.
+fn write_key(key: OrderKey) -> Text { "{key.0}_{key.1}" }
 
-// As in the other lists, anything but a cursor asks for the first page. A test's name may have a
-// '_', but an id has none.
-fn place_of(cursor: Str) -> Place? {
-  (micros, rest) = cursor.cut('_')
-  (id, test) = (try rest).cut('_')
-  (try Moment.checked_from_micros(try micros.to_int()), id, try test)
+fn read_key(text: Str) -> OrderKey? {
+  (id, test) = text.cut('_')
+  (id, try test)
 }
 
 fn list(
@@ -120,16 +129,15 @@ fn list(
   filter: Filter,
   wanted: Wanted,
 ) -> Listing<OrderView> {
-  now = orders.time_now()
+  now = orders.now_in_whole_ms()
   database.read(request, state => {
     if filter.stage is not none { access.permit(state, caller.id, :see_unreleased) }
     if filter.test is some(name) { lab_tests.check_known(state, name) }
 
-    found = first_listed(state, filter, place_of(wanted.from), wanted.limit + 1)
-    items = found.first_items(wanted.limit)
-      .map(((_, id, test)) => { orders.view(state, caller.id, now, id, test) })
-
-    next = if found.size > wanted.limit { some(cursor_of(found[wanted.limit - 1])) } else { none }
-    Listing { items, next }
+    start = by_deadline.start_of(wanted.from, read_key)
+    found = first_listed(state, filter, start, wanted.limit + 1)
+    by_deadline.page(found, wanted.limit, write_key, place => {
+      orders.view(state, caller.id, now, place.key.0, place.key.1)
+    })
   })
 }
