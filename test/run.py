@@ -21,58 +21,142 @@ HANDOVERS = int(os.environ.get("HANDOVERS", 300))
 OPEN_ORDERS = int(os.environ.get("OPEN_ORDERS", 20))  # Each has 50 beside it that are done.
 TESTS = int(os.environ.get("TESTS", 300))
 WORKLIST_SECONDS = float(os.environ.get("WORKLIST_SECONDS", "inf"))
-MANAGER = secrets.token_hex(16)
 LONGEST_LINE = "\U0001F9EA" * 500
-local = threading.local()
+LONGEST_NAME = "t" * 40
+LARGEST_VOLUME = 1_000_000
+LARGEST_READING = 1_000_000_000
 
 
-def start():
-    server = subprocess.Popen(
-        [os.environ["PROGRAM"]],
-        env={**os.environ, "MANAGER_TOKEN": MANAGER},
-        stdout=subprocess.PIPE,
-        stderr=open("server.log", "a"),
-    )
-    assert server.stdout.readline(), "the server didn't start"
-    local.connection = None
-    return server
+class Server:
+    """The built program, with one connection to it for each thread."""
+
+    def __init__(self):
+        self.manager_token = secrets.token_hex(16)
+        self.start()
+
+    def start(self):
+        self.process = subprocess.Popen(
+            [os.environ["PROGRAM"]],
+            env={**os.environ, "MANAGER_TOKEN": self.manager_token},
+            stdout=subprocess.PIPE,
+            stderr=open("server.log", "a"),
+        )
+        assert self.process.stdout.readline(), "the server didn't start"
+        self.drop_connections()
+
+    def kill_and_restart(self):
+        self.process.kill()
+        self.process.wait()
+        self.start()
+
+    def drop_connections(self):
+        self.local = threading.local()
+
+    def connection(self):
+        if not hasattr(self.local, "connection"):
+            port = os.environ["PORT"]
+            self.local.connection = http.client.HTTPConnection("127.0.0.1", port, timeout=60)
+        return self.local.connection
 
 
-def send(token, method, path, body=None):
-    if not getattr(local, "connection", None):
-        local.connection = http.client.HTTPConnection("127.0.0.1", os.environ["PORT"], timeout=60)
-    headers = {"authorization": f"Bearer {token}", "content-type": "application/json"}
-    text = None if body is None else json.dumps(body, separators=(",", ":"))
-    local.connection.request(method, path, text, headers)
-    reply = local.connection.getresponse()
-    return reply.status, json.loads(reply.read())
+class Client:
+    """Someone who's signed in."""
 
+    def __init__(self, server, token):
+        self.server = server
+        self.headers = {"authorization": f"Bearer {token}", "content-type": "application/json"}
 
-def post(token, path, body=None):
-    status, reply = send(token, "POST", path, body)
-    assert status in (200, 201), (path, status, reply)
-    return reply
+    def send(self, method, path, body=None):
+        connection = self.server.connection()
+        text = None if body is None else json.dumps(body, separators=(",", ":"))
+        connection.request(method, path, text, self.headers)
+        reply = connection.getresponse()
+        return reply.status, json.loads(reply.read())
 
+    def post(self, path, body=None):
+        status, reply = self.send("POST", path, body)
+        assert status in (200, 201), (path, status, reply)
+        return reply
 
-def get(token, path):
-    status, reply = send(token, "GET", path)
-    assert status == 200, (path, status, reply)
-    return reply
+    def expect_conflict(self, code, path, body):
+        status, reply = self.send("POST", path, body)
+        assert (status, reply.get("error")) == (409, code), (path, status, reply)
 
+    def get(self, path):
+        status, reply = self.send("GET", path)
+        assert status == 200, (path, status, reply)
+        return reply
 
-def first_page(token, path):
-    began = time.monotonic()
-    items = get(token, path + ("&" if "?" in path else "?") + "limit=200")["items"]
-    print(f"{time.monotonic() - began:.3f}s {path}")
-    return items
+    def first_page(self, path):
+        began = time.monotonic()
+        items = self.get(path + ("&" if "?" in path else "?") + "limit=200")["items"]
+        print(f"{time.monotonic() - began:.3f}s {path}")
+        return items
 
+    def worklist_page(self, query=""):
+        began = time.monotonic()
+        items = self.first_page(f"/orders{query}")
+        assert time.monotonic() - began < WORKLIST_SECONDS, query
+        return [(item["sample"], item["test"]) for item in items]
 
-def every_item(token, path):
-    page = get(token, f"{path}?limit=200")
-    yield from page["items"]
-    while page["next"]:
-        page = get(token, f"{path}?limit=200&from={page['next']}")
+    def every_item(self, path):
+        page = self.get(f"{path}?limit=200")
         yield from page["items"]
+        while page["next"]:
+            page = self.get(f"{path}?limit=200&from={page['next']}")
+            yield from page["items"]
+
+
+class Lab:
+    """The staff and their usual steps. Ann does the bench work, by default for LONGEST_NAME."""
+
+    def __init__(self, server):
+        self.server = server
+        self.manager = Client(server, server.manager_token)
+        self.cleo = self.hire("cleo", "clerk")
+        self.ann, self.bo = self.hire("ann", "analyst"), self.hire("bo", "analyst")
+        self.rita, self.rex = self.hire("rita", "reviewer"), self.hire("rex", "reviewer")
+        self.reviewers = [self.rita, self.rex]
+        self.runs = []  # every run that has been opened, oldest first
+        self.define_test(LONGEST_NAME, unit=LONGEST_LINE)
+
+    def hire(self, name, role):
+        hired = self.manager.post("/staff", {"name": name, "roles": [role]})
+        return Client(self.server, hired["token"])
+
+    def define_test(self, name, unit="g"):
+        limits = {"blank_limit": LARGEST_READING, "holding_minutes": 100 * 366 * 24 * 60}
+        self.manager.post("/tests", {"name": name, "unit": unit, **limits})
+
+    def log_sample(self, volume, tests=None):
+        body = {"label": LONGEST_LINE, "volume_ml": volume, "collected_at": "2020-01-01T00:00:00Z"}
+        return self.cleo.post("/samples", {**body, "tests": tests})["id"]
+
+    def draw(self, container_path, volume, test=LONGEST_NAME):
+        body = {"volume_ml": volume, "test": test}
+        return self.ann.post(f"{container_path}/aliquots", body)["id"]
+
+    def open_run(self, test=LONGEST_NAME):
+        run = self.ann.post("/runs", {"test": test})["id"]
+        self.runs.append(run)
+        return run
+
+    def record(self, run, aliquot, value):
+        return self.ann.post(f"/runs/{run}/results", {"aliquot": aliquot, "value": value})
+
+    def reject(self, result):
+        self.rita.post(f"/results/{result}/reject", {"reason": LONGEST_LINE})
+
+    def release_in_one_run(self, test, samples):
+        run = self.open_run(test)
+
+        def record(sample):
+            return self.record(run, self.draw(f"/samples/{sample}", 1, test), 1)["id"]
+
+        ids = at_once(record, samples)
+        self.ann.post(f"/runs/{run}/close", {"blank": 0})
+        at_once(lambda id: [one.post(f"/results/{id}/approve") for one in self.reviewers], ids)
+        return run
 
 
 def at_once(work, items):
@@ -80,183 +164,193 @@ def at_once(work, items):
         return list(pool.map(work, items))
 
 
-def hire(name, role):
-    return post(MANAGER, "/staff", {"name": name, "roles": [role]})["token"]
-
-
-def log_sample(volume, tests=None):
-    details = {"label": LONGEST_LINE, "volume_ml": volume, "collected_at": "2020-01-01T00:00:00Z"}
-    return post(clerk, "/samples", {**details, "tests": tests})["id"]
-
-
-def record_one(_):
-    aliquot = post(ann, f"/samples/{large}/aliquots", {"volume_ml": 2, "test": test})["id"]
-    part = post(ann, f"/aliquots/{aliquot}/aliquots", {"volume_ml": 1, "test": test})["id"]
-    return post(ann, f"/runs/{run}/results", {"aliquot": part, "value": -1_000_000_000})["id"]
-
-
-def worklist_page(token, query=""):
-    began = time.monotonic()
-    items = first_page(token, f"/orders{query}")
-    assert time.monotonic() - began < WORKLIST_SECONDS, query
-    return [(item["sample"], item["test"]) for item in items]
-
-
-def release_in_one_run(name, samples):
-    run = post(ann, "/runs", {"test": name})["id"]
-
-    def record(sample):
-        aliquot = post(ann, f"/samples/{sample}/aliquots", {"volume_ml": 1, "test": name})["id"]
-        return post(ann, f"/runs/{run}/results", {"aliquot": aliquot, "value": 1})["id"]
-
-    ids = at_once(record, samples)
-    post(ann, f"/runs/{run}/close", {"blank": 0})
-    at_once(lambda id: [post(reviewer, f"/results/{id}/approve") for reviewer in reviewers], ids)
-    return run
-
-
-server = start()
-try:
-    clerk, ann, bo = hire("cleo", "clerk"), hire("ann", "analyst"), hire("bo", "analyst")
-    reviewers = [hire("rita", "reviewer"), hire("rex", "reviewer")]
-    test = "t" * 40
-    limits = {"blank_limit": 1_000_000_000, "holding_minutes": 100 * 366 * 24 * 60}
-    post(MANAGER, "/tests", {"name": test, "unit": LONGEST_LINE, **limits})
-
-    # A client's own clock has microseconds, and its request often arrives in the same millisecond.
+def samples_collected_just_now(lab):
+    """A client's clock has microseconds, and its request often arrives in the same millisecond."""
     for _ in range(200):
         just_now = datetime.now(timezone.utc).isoformat()
-        post(clerk, "/samples", {"volume_ml": 1, "collected_at": just_now})
+        lab.cleo.post("/samples", {"volume_ml": 1, "collected_at": just_now})
 
-    # 200 draws race for a sample that has enough for 33.
-    small = log_sample(100)
+
+def racing_draws(lab):
+    """200 draws race for a sample that has enough for 33, and those outlast a kill."""
+    sample = lab.log_sample(100)
     statuses = at_once(
-        lambda token: send(token, "POST", f"/samples/{small}/aliquots", {"volume_ml": 3})[0],
-        [ann, bo] * 100,
+        lambda analyst: analyst.send("POST", f"/samples/{sample}/aliquots", {"volume_ml": 3})[0],
+        [lab.ann, lab.bo] * 100,
     )
     assert sorted(statuses) == [201] * 33 + [409] * 167, statuses
 
-    # One large run, from the largest sample. Half of each aliquot is left waiting.
-    large = log_sample(1_000_000)
-    run = post(ann, "/runs", {"test": test})["id"]
+    lab.server.kill_and_restart()
+    assert lab.cleo.get(f"/samples/{sample}")["remaining_ml"] == 1
+
+
+def one_large_run(lab):
+    """A run from the largest sample is released, outlasts a kill, and is voided.
+
+    Half of each aliquot is left waiting. Returns the sample.
+    """
+    sample, run = lab.log_sample(LARGEST_VOLUME), lab.open_run()
+
+    def record_one(_):
+        aliquot = lab.draw(f"/samples/{sample}", 2)
+        return lab.record(run, lab.draw(f"/aliquots/{aliquot}", 1), -LARGEST_READING)["id"]
+
     results = at_once(record_one, range(RESULTS))
-    post(ann, f"/runs/{run}/close", {"blank": 1_000_000_000})
-    for reviewer in reviewers:
-        at_once(lambda id: post(reviewer, f"/results/{id}/approve"), results)
+    lab.ann.post(f"/runs/{run}/close", {"blank": LARGEST_READING})
+    for reviewer in lab.reviewers:
+        at_once(lambda id: reviewer.post(f"/results/{id}/approve"), results)
 
-    server.kill()
-    server.wait()
-    server = start()
-    assert get(clerk, f"/samples/{small}")["remaining_ml"] == 1
-    assert get(clerk, f"/samples/{large}")["remaining_ml"] == 1_000_000 - 2 * RESULTS
-    assert first_page(ann, "/results?status=in_review") == []
+    lab.server.kill_and_restart()
+    assert lab.cleo.get(f"/samples/{sample}")["remaining_ml"] == LARGEST_VOLUME - 2 * RESULTS
+    assert lab.ann.first_page("/results?status=in_review") == []
     for path in ["/deadlines", "/results", f"/runs/{run}/results", "/staff/ann/aliquots"]:
-        assert len(first_page(ann, path)) == 200
+        assert len(lab.ann.first_page(path)) == 200
     for part in ["report", "aliquots", "history"]:
-        assert len(first_page(clerk, f"/samples/{large}/{part}")) == 200
+        assert len(lab.cleo.first_page(f"/samples/{sample}/{part}")) == 200
 
-    post(reviewers[0], f"/runs/{run}/void", {"reason": LONGEST_LINE})
-    assert first_page(clerk, f"/samples/{large}/report") == []
-    withdrawn = get(clerk, f"/samples/{large}/report")["withdrawn"]
+    lab.rita.post(f"/runs/{run}/void", {"reason": LONGEST_LINE})
+    assert lab.cleo.first_page(f"/samples/{sample}/report") == []
+    withdrawn = lab.cleo.get(f"/samples/{sample}/report")["withdrawn"]
     assert [item["id"] for item in withdrawn] == sorted(results)
+    return sample
 
-    # One long chain, whose first results are each rejected at the greatest length.
-    chained = log_sample(1)
-    aliquot = post(ann, f"/samples/{chained}/aliquots", {"volume_ml": 1, "test": test})["id"]
-    chain_run = post(ann, "/runs", {"test": test})["id"]
-    latest = post(ann, f"/runs/{chain_run}/results", {"aliquot": aliquot, "value": 0})["id"]
-    post(ann, f"/runs/{chain_run}/close", {"blank": 0})
+
+def one_long_chain(lab):
+    """A result is corrected again and again, and its first values are rejected at length."""
+    sample, run = lab.log_sample(1), lab.open_run()
+    latest = lab.record(run, lab.draw(f"/samples/{sample}", 1), 0)["id"]
+    lab.ann.post(f"/runs/{run}/close", {"blank": 0})
     for value in range(1, CORRECTIONS + 1):
         if value <= REJECTIONS:
-            post(reviewers[0], f"/results/{latest}/reject", {"reason": LONGEST_LINE})
+            lab.reject(latest)
         correction = {"value": value, "reason": LONGEST_LINE}
-        latest = post(ann, f"/results/{latest}/correct", correction)["id"]
+        latest = lab.ann.post(f"/results/{latest}/correct", correction)["id"]
 
     # The largest body that a request may have, where none is wanted.
-    assert send(reviewers[0], "POST", f"/results/{latest}/approve", "x" * 65_534)[0] == 400
-    for reviewer in reviewers:
-        post(reviewer, f"/results/{latest}/approve", {})
+    assert lab.rita.send("POST", f"/results/{latest}/approve", "x" * 65_534)[0] == 400
+    for reviewer in lab.reviewers:
+        reviewer.post(f"/results/{latest}/approve", {})
 
-    shown = first_page(ann, "/results")[0]["earlier_rejections"]
+    shown = lab.ann.first_page("/results")[0]["earlier_rejections"]
     assert [rejection["value"] for rejection in shown] == list(range(REJECTIONS))
-    assert [item["id"] for item in first_page(clerk, f"/samples/{chained}/report")] == [latest]
-    status, reply = send(ann, "POST", f"/results/{latest}/correct", {"value": 0, "reason": "Back."})
-    assert (status, reply["error"]) == (409, "was_rejected"), (status, reply)
+    assert [item["id"] for item in lab.cleo.first_page(f"/samples/{sample}/report")] == [latest]
+    back = {"value": 0, "reason": "Back."}
+    lab.ann.expect_conflict("was_rejected", f"/results/{latest}/correct", back)
 
     # The store ends a page early if its items are large, but the pages still have every row.
-    chain = every_item(ann, f"/runs/{chain_run}/results")
+    chain = lab.ann.every_item(f"/runs/{run}/results")
     expected = [min(value, REJECTIONS) for value in range(CORRECTIONS + 1)]
     assert [len(item["earlier_rejections"]) for item in chain] == expected
 
-    # A sample whose time is corrected again and again, and whose every retest is then rejected.
-    redated = log_sample(1_000_000)
-    for n in range(CORRECTIONS):
-        moved = {"collected_at": f"{n % 2020:04}-01-01T00:00:00Z", "reason": LONGEST_LINE}
-        post(clerk, f"/samples/{redated}/correct", moved)
-    moved = {"collected_at": "2020-01-01T00:00:00Z", "reason": LONGEST_LINE}
-    post(clerk, f"/samples/{redated}/correct", moved)
 
-    retest_run, rejected = post(ann, "/runs", {"test": test})["id"], []
+def many_times_and_retests(lab):
+    """A sample's time is corrected again and again, and then its every retest is rejected."""
+    sample = lab.log_sample(LARGEST_VOLUME)
+    for year in [n % 2020 for n in range(CORRECTIONS)] + [2020]:
+        moved = {"collected_at": f"{year:04}-01-01T00:00:00Z", "reason": LONGEST_LINE}
+        lab.cleo.post(f"/samples/{sample}/correct", moved)
+
+    run, rejected = lab.open_run(), []
     for _ in range(REJECTIONS):
-        aliquot = post(ann, f"/samples/{redated}/aliquots", {"volume_ml": 1, "test": test})["id"]
-        retest = post(ann, f"/runs/{retest_run}/results", {"aliquot": aliquot, "value": 0})
+        retest = lab.record(run, lab.draw(f"/samples/{sample}", 1), 0)
         assert (retest["late"], retest["late_by_earlier_time"]) == (False, True)
         assert [rejection["result"] for rejection in retest["earlier_rejections"]] == rejected
-        post(reviewers[0], f"/results/{retest['id']}/reject", {"reason": LONGEST_LINE})
+        lab.reject(retest["id"])
         rejected.append(retest["id"])
 
-    assert [item["id"] for item in every_item(ann, f"/runs/{retest_run}/results")] == rejected
+    assert [item["id"] for item in lab.ann.every_item(f"/runs/{run}/results")] == rejected
 
-    at_once(lambda _: post(MANAGER, "/staff/bo/token"), range(RESULTS))
-    assert len(list(every_item(clerk, "/staff/bo/history"))) == RESULTS + 1
 
-    # Each sample's last order stays open.
+def one_long_staff_history(lab):
+    """Someone's token is replaced many times at once."""
+    lab.hire("cy", "analyst")
+    at_once(lambda _: lab.manager.post("/staff/cy/token"), range(RESULTS))
+    assert len(list(lab.cleo.every_item("/staff/cy/history"))) == RESULTS + 1
+
+
+def define_many_tests(lab):
     names = [f"{n:x}" for n in range(TESTS)]
-    at_once(lambda name: post(MANAGER, "/tests", {"name": name, "unit": "g", **limits}), names)
-    ordered = sorted(at_once(lambda _: log_sample(100, names[:51]), range(OPEN_ORDERS)))
-    runs = [release_in_one_run(name, ordered) for name in names[:50]]
-    owed = [(sample, names[50]) for sample in ordered]
-    for token, query in [(clerk, ""), (ann, ""), (ann, f"?test={names[50]}&stage=to_draw")]:
-        assert worklist_page(token, query) == owed[:200]
-    for query in ["?stage=exhausted", f"?test={names[0]}"]:
-        assert worklist_page(ann, query) == []
+    at_once(lab.define_test, names)
+    return names
 
-    post(ann, f"/runs/{runs[0]}/void", {"reason": LONGEST_LINE})
-    owed += [(sample, names[0]) for sample in ordered]
-    assert [(item["sample"], item["test"]) for item in every_item(ann, "/orders")] == sorted(owed)
 
-    # One sample with an order for every test.
-    wide = log_sample(1, names)
-    events = list(every_item(clerk, f"/samples/{wide}/history"))
-    assert [event["what"]["test"] for event in events[1:]] == names
-    assert [item["test"] for item in every_item(ann, f"/samples/{wide}/orders")] == sorted(names)
-    assert get(clerk, f"/samples/{wide}/report")["outstanding"] == sorted(names)
-    status, reply = send(clerk, "POST", f"/samples/{wide}/discard", {"reason": "Broken."})
-    assert (status, reply["error"]) == (409, "tests_owed"), (status, reply)
+def a_long_worklist(lab, tests):
+    """Many samples have 50 done orders and one open. It needs a lab that has no other open ones."""
+    done, left = tests[:50], tests[50]
+    samples = sorted(at_once(lambda _: lab.log_sample(100, done + [left]), range(OPEN_ORDERS)))
+    runs = [lab.release_in_one_run(test, samples) for test in done]
+    owed = [(sample, left) for sample in samples]
+    for client, query in [(lab.cleo, ""), (lab.ann, ""), (lab.ann, f"?test={left}&stage=to_draw")]:
+        assert client.worklist_page(query) == owed[:200]
+    for query in ["?stage=exhausted", f"?test={done[0]}"]:
+        assert lab.ann.worklist_page(query) == []
 
-    # An order on the largest sample, all of whose results are void.
-    assert post(clerk, f"/samples/{large}/orders", {"test": test})["status"] == "open"
-    assert worklist_page(ann, "?stage=drawn") == [(large, test)]
-    post(clerk, f"/samples/{large}/orders/{test}/cancel", {"reason": LONGEST_LINE})
+    lab.ann.post(f"/runs/{runs[0]}/void", {"reason": LONGEST_LINE})
+    owed += [(sample, done[0]) for sample in samples]
+    listed = [(item["sample"], item["test"]) for item in lab.ann.every_item("/orders")]
+    assert listed == sorted(owed)
 
-    # Two reviewers race to hand one run back and forth, with the longest notes.
-    passed = post(ann, "/runs", {"test": test})["id"]
+
+def an_order_for_every_test(lab, tests):
+    """One sample has all these tests ordered as it's logged."""
+    path = f"/samples/{lab.log_sample(1, tests)}"
+    events = list(lab.cleo.every_item(f"{path}/history"))
+    assert [event["what"]["test"] for event in events[1:]] == tests
+    assert [item["test"] for item in lab.ann.every_item(f"{path}/orders")] == sorted(tests)
+    assert lab.cleo.get(f"{path}/report")["outstanding"] == sorted(tests)
+    lab.cleo.expect_conflict("tests_owed", f"{path}/discard", {"reason": "Broken."})
+
+
+def an_order_after_many_void_results(lab, sample):
+    """The sample has many results, all void, and many aliquots that are still waiting."""
+    assert lab.cleo.post(f"/samples/{sample}/orders", {"test": LONGEST_NAME})["status"] == "open"
+    assert lab.ann.worklist_page("?stage=drawn") == [(sample, LONGEST_NAME)]
+    lab.cleo.post(f"/samples/{sample}/orders/{LONGEST_NAME}/cancel", {"reason": LONGEST_LINE})
+
+
+def racing_handovers(lab):
+    """Two reviewers race to hand one run back and forth, with the longest notes."""
+    run = lab.open_run()
 
     def hand_over(n):
         body = {"to": ["ann", "bo"][n % 2], "note": LONGEST_LINE}
-        status, reply = send(reviewers[n % 2], "POST", f"/runs/{passed}/handover", body)
-        assert status == 200 or (status, reply["error"]) == (409, "already_analyst"), (status, reply)
+        status, reply = lab.reviewers[n % 2].send("POST", f"/runs/{run}/handover", body)
+        assert status == 200 or (status, reply["error"]) == (409, "already_analyst"), reply
         return status
 
     accepted = at_once(hand_over, range(HANDOVERS)).count(200)
-    local.connection = None  # It may have been idle for long enough to be closed.
-    shown = first_page(ann, "/runs")[0]
+    lab.server.drop_connections()  # This thread's may have been idle for long enough to be closed.
+    shown = lab.ann.first_page("/runs")[0]
     holders = ["ann"] + [item["to"] for item in shown["handovers"]]
     assert [item["from"] for item in shown["handovers"]] + [shown["analyst"]] == holders
     assert len(shown["handovers"]) == accepted > 0
-    assert len(list(every_item(ann, "/runs"))) == len(runs) + 4
 
-    server.terminate()
-    assert server.wait(30) == 0, "the server didn't stop cleanly"
-finally:
-    server.kill()
+    # So large a run may end its page early, but the pages still have every run.
+    assert [item["id"] for item in lab.ann.every_item("/runs")] == lab.runs[::-1]
+
+
+def main():
+    server = Server()
+    try:
+        # The scenes share one lab, so that the later ones run on a large one.
+        lab = Lab(server)
+        samples_collected_just_now(lab)
+        racing_draws(lab)
+        large_sample = one_large_run(lab)
+        one_long_chain(lab)
+        many_times_and_retests(lab)
+        one_long_staff_history(lab)
+        tests = define_many_tests(lab)
+        a_long_worklist(lab, tests)
+        an_order_for_every_test(lab, tests)
+        an_order_after_many_void_results(lab, large_sample)
+        racing_handovers(lab)
+
+        server.process.terminate()
+        assert server.process.wait(30) == 0, "the server didn't stop cleanly"
+    finally:
+        server.process.kill()
+
+
+if __name__ == "__main__":
+    main()
