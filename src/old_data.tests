@@ -1,5 +1,5 @@
-// Opens a data folder that the server wrote at commit 45f68e0. In it, Rita rejected Ann's 4.2, Ann
-// corrected that to 4.3 and then back, and Rex and Roy released it. Cleo is the clerk.
+// Opens data folders that earlier builds of the server wrote. They're in test/, and each is named
+// for the feature that it came before.
 import server/scenarios { TestClient, kill, start }
 import ./lab {
   ask_for, close_run, column, draw, enter, refusal, retype, sign, the_manager, with_files,
@@ -8,10 +8,13 @@ import ./lab {
 
 with scenarios
 
-const old_files: [(Str, [u8])] = embed "../test/old_lab/"
+// The server wrote this one at commit 45f68e0, when a correction could also still restore a
+// rejected value. Rita rejected Ann's 4.2, Ann corrected that to 4.3 and then back, and Rex and Roy
+// released it. Cleo is the clerk.
+const files_before_staff_histories: [(Str, [u8])] = embed "../test/lab_before_staff_histories/"
 
 test "a rejected value that was released earlier stays released, and shows its rejection" {
-  with_files(old_files, () => {
+  with_files(files_before_staff_histories, () => {
     ann = with_new_token("ann")
     [released, _, rejected] =
       column(ann.get("/results"), "id") else panic("the chain has three results")
@@ -30,7 +33,7 @@ test "a rejected value that was released earlier stays released, and shows its r
 }
 
 test "someone who was enrolled earlier has an empty history until their next change" {
-  with_files(old_files, () => {
+  with_files(files_before_staff_histories, () => {
     for name in ["cleo", "ann", "rita", "rex", "roy"] {
       expect the_manager().get("/staff/{name}/history").body == `{"items":[],"next":null}`
       expect the_manager().delete("/staff/{name}/token").status() == 204
