@@ -1,40 +1,86 @@
 # Sample aliquot custody
 
-An HTTP service that tracks a lab's samples, the aliquots drawn from them, their custody and their
-deadlines, and releases results only from valid runs, after two reviews. SPEC.md is the brief, and
-NOTES.md has the rules that were left to us.
+This is an HTTP service for a testing lab. It tracks each sample from its arrival to its report: how
+much of it remains, who has each portion of it, and when it has to be tested. It releases a result
+only if the test was valid, and two people who didn't perform it have approved it.
+
+- A **sample** is what arrives at the lab, such as a bottle of river water. A clerk logs it, and may
+  place an **order** for each test that it needs.
+- An **aliquot** is a measured portion that an analyst draws from a sample, or from another aliquot.
+  The one person who has it is its **custodian**. Testing it uses it up, and gives a **result**.
+- A **run** is a batch of aliquots that an analyst tests together, all for the same test.
+- A **blank** is a clean sample that's tested with a run, to reveal contamination. If it reads over
+  the test's blank limit, the run and every result in it are void.
+- A test's **holding time** is the longest that a sample may wait between its collection and that
+  test. It ends at the **deadline**, and a result that's recorded after that is marked late.
+
+Clerks, analysts and reviewers sign in by token, and a person may have several roles. The lab's
+manager defines the tests and gives out the tokens. SPEC.md is the owner's brief. NOTES.md has the
+rules that must always hold, and some finer ones that aren't given here.
 
 ## Running it
 
+Build the server and start it, from the project's top folder:
+
     stet build
     export MANAGER_TOKEN=$(python3 -c 'import secrets; print(secrets.token_hex(32))')
-    tmp/main &
+    DATA=$(mktemp -d) tmp/main &
+    curl -s --retry 10 --retry-connrefused -o /dev/null 127.0.0.1:8080/healthz
 
-It listens on `HOST`:`PORT` (127.0.0.1:8080), and saves each change in the folder `DATA` (data)
-before it replies. All rows are also kept in memory, which takes about 400 MB for 300,000 results.
-`MANAGER_TOKEN` signs in the lab's manager, who defines the tests and gives everyone else a token.
-This takes one sample through to its report:
+It listens on `HOST`:`PORT` (127.0.0.1:8080), and `MANAGER_TOKEN` signs in the manager. It saves
+each change in the folder `DATA` before it replies. That's a new, empty folder here. For a real lab,
+name one that you'll keep, or leave it unset to use `data`.
+
+In the same shell, this takes one sample through to its report:
 
     post() { curl -s "127.0.0.1:8080$2" -H "Authorization: Bearer $1" --json "$3"; }
     field() { python3 -c "import json, sys; print(json.load(sys.stdin)['$1'])"; }
     hire() { post $MANAGER_TOKEN /staff '{"name":"'$1'","roles":["'$2'"]}' | field token; }
 
     CLEO=$(hire cleo clerk) ANN=$(hire ann analyst) RITA=$(hire rita reviewer) REX=$(hire rex reviewer)
-    post $MANAGER_TOKEN /tests '{"name":"nitrate","unit":"mg/L","blank_limit":0.05,"holding_minutes":2880}'
+    post $MANAGER_TOKEN /tests '{"name":"nitrate","unit":"mg/L","blank_limit":0.05,"holding_minutes":2880}' | field name
 
     SAMPLE=$(post $CLEO /samples '{"volume_ml":250,"collected_at":"'$(date -u +%FT%TZ)'"}' | field id)
     ALIQUOT=$(post $ANN /samples/$SAMPLE/aliquots '{"volume_ml":10,"test":"nitrate"}' | field id)
     RUN=$(post $ANN /runs '{"test":"nitrate"}' | field id)
     RESULT=$(post $ANN /runs/$RUN/results '{"aliquot":"'$ALIQUOT'","value":4.2}' | field id)
-    post $ANN /runs/$RUN/close '{"blank":0.01}'
-    post $RITA /results/$RESULT/approve ''
-    post $REX /results/$RESULT/approve ''
+    post $ANN /runs/$RUN/close '{"blank":0.01}' | field status
+    post $RITA /results/$RESULT/approve '' | field status
+    post $REX /results/$RESULT/approve '' | field status
     curl -s 127.0.0.1:8080/samples/$SAMPLE/report -H "Authorization: Bearer $CLEO"
 
-## Routes
+That prints `nitrate` for the new test, and `valid` for the run, whose blank is within its limit.
+The result is then `in_review` after Rita's approval, and `released` after Rex's. Last comes the
+report, on one line. It's laid out here, with its ids and times left out:
 
-Bodies are JSON, and a field with `?` is optional. A write that takes no body accepts only an empty
-one or `{}`, and anything else gets 400. A person may have several roles.
+    {"items": [{
+       "id": "…", "sample": "…", "aliquot": "…", "run": "…",
+       "test": "nitrate", "value": 4.200000, "unit": "mg/L", "analyst": "ann",
+       "tested_at": "…", "deadline": "…",
+       "late": false, "late_by_earlier_time": false, "corrected_after_deadline": false,
+       "status": "released", "approvals": [{"by": "rita", "at": "…"}, {"by": "rex", "at": "…"}],
+       "released_at": "…", "rejection": null, "superseded_by": null, "correction": null}],
+     "next": null, "outstanding": [], "withdrawn": []}
+
+The server also prints `ready 8080` as it starts, and logs to standard error. Stop it with
+`kill $!`.
+
+## Using it
+
+### Sending a request
+
+- Bodies are JSON, and in the tables below a field with `?` is optional. A write that takes no body
+  accepts only an empty one or `{}`, and anything else gets 400.
+- Volumes have up to 3 decimal places, and go up to 1,000,000 mL. Readings have up to 6, and go up
+  to 1,000,000,000 either side of zero. Nothing is rounded. Times are RFC 3339.
+- A list is `{"items": […], "next": …}`, with 50 items on a page. Pass `next` back as `?from=`, and
+  `?limit=` for 1 to 200. A page of large items may end sooner, so go on until `next` is null.
+- A history lists `{at, by, what}`, oldest first, and `what.event` says what kind of event it is.
+- A refusal is `{"error": "not_enough", "message": "…"}`, with a 4xx status.
+- Send an `Idempotency-Key` header with a write, and it's safe to retry for a day.
+- `GET /healthz` needs no token. Below, "anyone" means anyone who's signed in.
+
+### Setting up the lab
 
 | Who | Request | Body |
 |-|-|-|
@@ -42,88 +88,143 @@ one or `{}`, and anything else gets 400. A person may have several roles.
 | Manager | `POST /staff`, which shows the new token once | `name`, `roles` |
 | Manager | `PUT /staff/:name/roles` | `roles` |
 | Manager | `POST /staff/:name/token` replaces a token, and `DELETE` revokes it | |
+| Anyone | `GET /tests`, `/staff`, `/staff/:name/history` | |
+
+The roles are `clerk`, `analyst` and `reviewer`. In a person's history, `what.event` is `enrolled`
+or `roles_changed`, each with the new `roles`, or `token_replaced` or `token_revoked`. Each accepted
+request adds one, even if it changes nothing. Changes from before the server kept these histories
+aren't in them.
+
+### Receiving samples and ordering tests
+
+| Who | Request | Body |
+|-|-|-|
 | Clerk | `POST /samples` | `volume_ml`, `collected_at`, `label?`, `tests?` (names to order) |
 | Clerk | `POST /samples/:id/correct` | `reason`, `volume_ml?`, `collected_at?`, `label?` |
 | Clerk | `POST /samples/:id/discard`, once it has no open order | `reason` |
 | Clerk | `POST /samples/:id/orders`, which also reopens a cancelled order | `test` |
 | Clerk | `POST /samples/:id/orders/:test/cancel`, while it's open | `reason` |
+| Anyone | `GET /samples`, `/samples/:id`, `/samples/:id/history` | |
+| Anyone | `GET /samples/:id/orders`, all the sample's orders, by test name | |
+
+An order asks for one test on one sample, and shows `{sample, label, test, deadline, status}`.
+Unless it's `cancelled`, it's `done` while the sample has a released result for that test, and
+otherwise `open`. So withdrawing that result reopens it. Work needs no order.
+
+### Finding what to do next
+
+| Who | Request |
+|-|-|
+| Anyone | `GET /orders`, `/orders?test=ph`: the worklist of open orders, by deadline, sample id and test |
+| Analyst or reviewer | `GET /orders?stage=to_draw`, with or without `test` |
+| Anyone | `GET /deadlines`, the untested aliquots, most urgent first |
+
+Only for analysts and reviewers, an order also has `stage` and `overdue`. An open order's stage is
+the first of these that applies:
+
+1. It's `in_review` if a result for it has that status.
+2. It's `awaiting_blank` if a result for it has that status.
+3. It's `drawn` if something remains in an aliquot for its test.
+4. It's `to_draw` if something remains in the sample or any of its aliquots.
+5. Otherwise it's `exhausted`.
+
+An order is `overdue` at the last three, once its deadline has passed. One that isn't open has null
+and false.
+
+### Drawing aliquots and handing them on
+
+| Who | Request | Body |
+|-|-|-|
 | Analyst | `POST /samples/:id/aliquots` | `volume_ml`, `test?` |
 | Custodian | `POST /aliquots/:id/aliquots` | `volume_ml`, `test?` |
 | Custodian or manager | `POST /aliquots/:id/handover` | `to`, `note?` |
 | Custodian | `POST /aliquots/:id/discard` | `reason` |
+| Anyone | `GET /aliquots/:id`, `/aliquots/:id/history`, `/samples/:id/aliquots`, `/staff/:name/aliquots` | |
+
+An aliquot is drawn for one test, or for none if it's only to be divided. Only one with a test has a
+deadline. It doesn't inherit its parent's test, so **name the test again when you divide one,** or
+the parts won't be on `/deadlines`.
+
+### Testing in a run
+
+| Who | Request | Body |
+|-|-|-|
 | Analyst | `POST /runs` | `test` |
 | The run's analyst | `POST /runs/:id/results` | `aliquot`, `value` |
 | The run's analyst | `POST /runs/:id/close` | `blank` |
 | The run's analyst, or a reviewer | `POST /runs/:id/void` | `reason` |
 | The run's analyst, or a reviewer | `POST /runs/:id/handover`, while it's open | `to`, `note?` |
-| The run's analyst | `POST /results/:id/correct` | `value`, `reason` |
+| Analyst or reviewer | `GET /runs`, `/runs/:id`, `/runs/:id/results` | |
+
+A run is `open` until its blank is entered or someone voids it. It's then `valid` or `void`, and
+takes no more aliquots. A blank at exactly its limit is valid.
+
+A run has `handovers`, oldest first, each as `{from, to, by, at, note}`. The receiver is its
+`analyst` at once, and may correct any of its results. No aliquot changes hands, and a result's
+`analyst` is still whoever entered its value. A handover gets the first 409 that applies:
+`run_not_open`, `not_an_analyst` or `already_analyst`.
+
+Recording a result gets 409 `clock_is_behind` if the server's clock is earlier than its sample's
+collection time, its run's `opened_at` or any `tested_at` in that run. Other runs don't count, so
+once a fast clock is put right, go on in a new run.
+
+### Reviewing and correcting results
+
+| Who | Request | Body |
+|-|-|-|
+| Analyst or reviewer | `GET /results`, `/results?status=in_review`, `/results/:id` | |
 | Reviewer | `POST /results/:id/approve`. The second approval releases the result | |
 | Reviewer | `POST /results/:id/reject` | `reason` |
-| Analyst or reviewer | `GET /runs`, `/runs/:id`, `/runs/:id/results` | |
-| Analyst or reviewer | `GET /results`, `/results?status=in_review`, `/results/:id` | |
-| Anyone signed in | `GET /samples/:id/report`, the sample's released results. Each page also has `outstanding`, the tests of its open orders, and `withdrawn` | |
-| Anyone signed in | `GET /samples/:id/orders`, all the sample's orders, by test name | |
-| Anyone signed in | `GET /orders`, `/orders?test=ph`: the worklist of open orders, by deadline, sample id and test | |
-| Analyst or reviewer | `GET /orders?stage=to_draw`, with or without `test` | |
-| Anyone signed in | `GET /deadlines`, the untested aliquots, most urgent first | |
-| Anyone signed in | `GET /samples`, `/samples/:id`, `/samples/:id/aliquots`, `/samples/:id/history` | |
-| Anyone signed in | `GET /aliquots/:id`, `/aliquots/:id/history` | |
-| Anyone signed in | `GET /tests`, `/staff`, `/staff/:name/aliquots`, `/staff/:name/history` | |
-| Anyone | `GET /healthz` | |
+| The run's analyst | `POST /results/:id/correct` | `value`, `reason` |
 
-- An order asks for one test on one sample, and shows `{sample, label, test, deadline, status}`.
-  Unless it's `cancelled`, it's `done` while the sample has a released result for that test, and
-  otherwise `open`. So withdrawing that result reopens it. Work needs no order.
-- Only for analysts and reviewers, an order also has `stage` and `overdue`. An open order's stage is
-  the first that applies: `in_review` or `awaiting_blank` if a result for it has that status,
-  `drawn` if something remains in an aliquot for its test, `to_draw` if something remains in the
-  sample or any of its aliquots, and otherwise `exhausted`. It's `overdue` at the last three, once
-  its deadline has passed. An order that isn't open has null and false.
-- A run is `open`, `valid` or `void`. A result is `awaiting_blank`, `in_review`, `released`,
-  `rejected`, `superseded` or `void`, and always says whether it's `late`.
-- A run has `handovers`, oldest first, each as `{from, to, by, at, note}`. The receiver is its
-  `analyst` at once, and may correct any of its results. No aliquot changes hands. A handover gets
-  the first 409 that applies: `run_not_open`, `not_an_analyst` or `already_analyst`.
-- Recording a result gets 409 `clock_is_behind` if the server's clock is earlier than its sample's
-  collection time, its run's `opened_at` or any `tested_at` in that run. Other runs don't count, so
-  once a fast clock is put right, go on in a new run. **A wrong clock can still go unnoticed** in a
-  new run, and in corrections, blanks and approvals.
-- A result's `analyst` is whoever entered its value. **Nobody who has ever been a run's analyst
-  reviews any of its results:** they get 403 `own_work`.
-- A result's chain is the first result and each correction that follows from it. A correction gets
-  409 `unchanged` if it repeats the value that it corrects, and otherwise 409 `was_rejected` if its
-  value was rejected anywhere in the chain. A value that was only superseded may come back, and a
-  retest may have any value.
-- Except in a report, a result has `earlier_rejections`, with `{result, value, by, at, reason}` for
-  each rejected result for the same sample and test that was made before it, whatever its aliquot or
-  run, and even if that has since been corrected or voided. They're in the order in which they were
-  made, and a correction counts from when it was entered. The server can't tell whether 4.200001 is
-  an honest correction of a rejected 4.2, or 4.2 an honest retest. Their reviewers have to judge.
-- Every page of a report has `withdrawn`, with `{id, test, released_at}` for each of the sample's
-  results that was released and has since been voided, rejected or corrected. They're in the order
-  in which the results were made, and stay listed for good. Nothing says why.
-- A result's `correction` is null or `{of, at, reason}`. In a report it's null or `{at}`.
-- A correction keeps its result's time, and so its `late`. Every result also has
-  `corrected_after_deadline`, which is true if it's a correction that was made after its deadline.
-  Both follow a corrected collection time. A correction is for a value that was written down wrong.
-  **Testing again calls for a new aliquot, and not a correction,** though the server can't tell.
-- Every result, also on a report, has `late_by_earlier_time`. It's true exactly if the result isn't
-  `late`, but would be by the earliest collection time that its sample has ever had. It doesn't stop
-  a release. **The server can't tell whether the change of time was honest,** so the mark is there
-  for a typo too, and the sample's history has the reason.
-- Only that mark goes by an earlier collection time. `deadline`, `overdue` and
-  `corrected_after_deadline` go by the present one. So if a sample's time was moved later, and it
-  was tested in time by both, a value that's corrected between the two deadlines has no mark.
-- A history lists `{at, by, what}`, oldest first. In a person's, `what.event` is `enrolled` or
-  `roles_changed`, each with the new `roles`, or `token_replaced` or `token_revoked`. Each accepted
-  request adds one, even if it changes nothing. Changes from before the server kept these histories
-  aren't in them.
-- Volumes have up to 3 decimal places, and go up to 1,000,000 mL. Readings have up to 6, and go up
-  to 1,000,000,000 either side of zero. Nothing is rounded. Times are RFC 3339.
-- A list is `{"items": […], "next": …}`. Pass `next` back as `?from=`, and `?limit=` for up to 200.
-  A page of large items may end sooner, so go on until `next` is null.
-- A refusal is `{"error": "not_enough", "message": "…"}`, with a 4xx status.
-- Send an `Idempotency-Key` header with a write, and it's safe to retry for a day.
+A result is `awaiting_blank`, `in_review`, `released`, `rejected`, `superseded` or `void`. **Nobody
+who has ever been a run's analyst reviews any of its results:** they get 403 `own_work`. One
+reviewer's rejection is final, even after a release, but the analyst may answer it with a correction
+to another value.
+
+A correction is for a value that was written down wrong. **Testing again calls for a new aliquot,
+and not a correction,** though the server can't tell. A correction is a new result with the
+original's run and time, and needs two approvals of its own. There's no time limit on making one. A
+result's `correction` is null or `{of, at, reason}`.
+
+A result's chain is the first result and each correction that follows from it. A correction gets 409
+`unchanged` if it repeats the value that it corrects, and otherwise 409 `was_rejected` if its value
+was rejected anywhere in the chain. A value that was only superseded may come back, and a retest may
+have any value.
+
+Except in a report, a result has `earlier_rejections`, with `{result, value, by, at, reason}` for
+each rejected result for the same sample and test that was made before it, whatever its aliquot or
+run, and even if that has since been corrected or voided. They're in the order in which they were
+made, and a correction counts from when it was entered. The server can't tell whether 4.200001 is an
+honest correction of a rejected 4.2, or 4.2 an honest retest. Their reviewers have to judge.
+
+### Telling whether a result was in time
+
+Every result has three marks, also on a report. None of them stops its release.
+
+- It's `late` if it was recorded after its deadline, and not at it. That goes by the server's clock,
+  so a value that was read in time but typed in afterwards is late. A correction keeps its result's
+  time, and so its `late`.
+- It's `corrected_after_deadline` if it's a correction that was made after its deadline. This mark
+  and `late` both follow a corrected collection time.
+- It's `late_by_earlier_time` if it isn't `late`, but would be by the earliest collection time that
+  its sample has ever had. **The server can't tell whether the change of time was honest,** so the
+  mark is there for a typo too, and the sample's history has the reason.
+
+**Only `late_by_earlier_time` goes by an earlier collection time.** `deadline`, `overdue` and
+`corrected_after_deadline` go by the present one. So if a sample's time was moved later, and it was
+tested in time by both, a value that's corrected between the two deadlines has no mark.
+
+### Reading a report
+
+Anyone may `GET /samples/:id/report`. Its items are the sample's released results, in which
+`correction` is just null or `{at}`. Every page also has these two lists:
+
+- `outstanding` names the tests of the sample's open orders.
+- `withdrawn` has `{id, test, released_at}` for each of the sample's results that was released and
+  has since been voided, rejected or corrected. They're in the order in which the results were made,
+  and stay listed for good. Nothing says why. A result moves there at once and **nobody is
+  notified,** so whoever sent the report out has to read it again.
 
 ## What's proved
 
