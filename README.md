@@ -226,6 +226,51 @@ Anyone may `GET /samples/:id/report`. Its items are the sample's released result
   and stay listed for good. Nothing says why. A result moves there at once and **nobody is
   notified,** so whoever sent the report out has to read it again.
 
+## Its limits
+
+**Some mistakes can't be undone.**
+
+- A test can't be changed or retired. To change its limits, define a new one under a new name. The
+  old one can still be ordered and used, even if its limit was mistyped.
+- A draw or a discard can't be undone or corrected, even if it leaves too little for another test.
+- Once a sample has a result, a correction can only move its collection time earlier. That may mark
+  its results late or corrected after their deadline, even released ones, and a typo does so for
+  good.
+- A blank can't be corrected. If it was mistyped, void the run and retest.
+- An approval can't be taken back. It still counts after its reviewer's token or role is revoked,
+  even if the token had been stolen. To stop the result, reject it.
+- A closed run can't be handed over. So once its analyst has left, nobody can correct its results.
+  That leaves a rejection and a retest, if any of the sample remains.
+
+**It trusts people.**
+
+- The manager is trusted to give each person one account, and to hand over its token. One who uses
+  two reviewers' new tokens can release a result alone, in their names. Only those reviewers'
+  histories show the replacements.
+- A clerk alone can relabel a sample that has released results. They stay released, with no mark and
+  no new review, and only the sample's history shows the change.
+- A reviewer who's also an analyst can hand any open run to themselves, and correct its values. Two
+  others still have to approve those, but the report then doesn't name whoever did the test.
+- A run's receiver doesn't confirm its handover. So an analyst can keep a reviewer who's also an
+  analyst from reviewing a run, by handing it to them.
+
+**It checks only so much.**
+
+- A blank has no lower limit, so any negative one is valid.
+- An open run has no time limit. A blank that's entered months after its results makes the run
+  valid, with no mark, and their orders aren't `overdue` while they wait.
+- A wrong clock can go unnoticed in a new run, and in corrections, blanks and approvals. A slow one
+  can make a late result count as in time. A fast one can mark a good result late for good, and its
+  approvals may then be dated before its test.
+
+**It keeps all its rows in memory,** as well as on disk.
+
+- With 300,000 results, we measured about 400 MB, and 5 seconds to start. Asking for
+  `/results?status=in_review` then took 0.2 s, or up to 11 s with 100 callers who never paused.
+- If its memory or its disk is full, a write gets 507, and nothing that was saved is lost.
+- It won't start if its journal of changes in `DATA` is damaged. But one whose end was cut off after
+  a crash opens without those writes, and the log says that it was torn.
+
 ## What's proved
 
 **About what's saved.** These hold for every change that any route can make. Most also have a rule
