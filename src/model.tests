@@ -1,5 +1,6 @@
-// Compares the server with a plain model of SPEC.md and NOTES.md, which calls none of its code. The
-// proofs show that nothing wrong is accepted, and this also shows that nothing right is refused.
+// Compares the server with a plain model of SPEC.md, README.md and NOTES.md, which calls none of
+// its code. The proofs show that nothing wrong is accepted, and this also shows that nothing right
+// is refused.
 import json
 import server/scenarios { Reply, TestClient, kill, move_clock, start }
 import ./lab {
