@@ -23,8 +23,8 @@
    sees an order's `stage` or `overdue`, and a report says of a correction only when it was made.
 10. A result that was ever released is always on its sample's report, as an item or as withdrawn,
     and never both. Of a withdrawn one, the report gives just the id, test and release time.
-11. No rejection is bypassed unseen. No correction restores a value that was rejected in its chain,
-    and a result's reviewers see every rejection of an earlier result for its sample and test.
+11. No correction restores a value that was rejected in its chain, and a result's reviewers see
+    every rejection of an earlier result for its sample and test.
 12. An ordered test is on the worklist exactly while it's neither cancelled nor answered by a
     released result.
 13. No sample is discarded while it has an open order, even when two people act at once.
